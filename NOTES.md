@@ -1,0 +1,16 @@
+# Notes
+
+## Open questions
+SPEC.md is silent on these, so each has the answer that the package gives today.
+- **May tasks start at different times, or have a deadline later than their period?** No. Every task releases its first job at tick 0, and a set with such a deadline is refused.
+- **Who sets the priorities?** The caller does, by the order of the list. The package doesn't look for an order that would work.
+- **Does a tap's delay include its own work?** No. A tap that's served at once, without a break, has a delay of 0.
+
+## Rules that must always hold
+1. Serving taps never makes a periodic job in an accepted set miss its deadline.
+2. A waiting tap runs immediately whenever every level has slack left.
+3. Taps finish in the order that they arrived.
+4. No slack counter ever goes below zero.
+5. No slack is hidden: a level's counter is all the delay that it can absorb, including the time that jobs gave back by finishing early.
+6. No tap finishes later than it would have under background service.
+7. A set is only refused as too slow if one of its jobs really could miss a deadline.

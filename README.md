@@ -1,0 +1,2 @@
+# slackgate
+A simulated fixed-priority kernel for a ticket gate. It works out how long its periodic tasks can safely be postponed, and gives that time at once to a passenger's card tap.
