@@ -1,0 +1,63 @@
+// A slow, plain model of the schedule, which goes one tick at a time. It has no table and no
+// counters, and calls none of the package's code.
+import ./task { Task }
+
+// A set of tasks at the start of a tick. For each task, `ended` counts the jobs that are over, and
+// `used` is the time that the next one has had.
+pub data Model { tasks: List<Task>, now: Int = 0, ended: List<Int>, used: List<Int> }
+
+pub fn Model.new(tasks: [Task]) -> Model {
+  Model { tasks, ended: List.filled(tasks.size, 0), used: List.filled(tasks.size, 0) }
+}
+
+// The level with the highest priority that has a job to run.
+pub fn Model.ready_level(self) -> Int? {
+  for level, task in @tasks {
+    if @ended[level] * task.period <= @now { return level }
+  }
+
+  none
+}
+
+// Gives one tick to a level's job, which needs `needed` ticks in all.
+pub fn Model.run_job(edit self, level: Int, needed: Int) {
+  @now += 1
+  @used[level] += 1
+  if @used[level] == needed {
+    @ended[level] += 1
+    @used[level] = 0
+  }
+}
+
+// Whether a level has a job that has reached its deadline unfinished.
+pub fn Model.is_late(self, level: Int) -> Bool {
+  @now >= @ended[level] * @tasks[level].period + @tasks[level].deadline
+}
+
+// Whether a level would meet its deadlines for the next `horizon` ticks, if every task were first
+// held up for `delay` ticks, and every job then took its whole budget.
+pub fn Model.survives(self, level: Int, delay: Int, horizon: Int) -> Bool {
+  var future = Model { ..self, now: @now + delay }
+  while not future.is_late(level) {
+    if future.now >= @now + horizon { return true }
+    if future.ready_level() is some(ready) {
+      future.run_job(ready, @tasks[ready].budget)
+    } else {
+      future.now += 1
+    }
+  }
+
+  false
+}
+
+// Every task that has one of these periods.
+pub fn tasks_with_periods(periods: [Int]) -> List<Task> {
+  var tasks = List<Task>()
+  for period in periods {
+    for deadline in 1..=period {
+      for budget in 1..=deadline { tasks.push(Task { period, budget, deadline }) }
+    }
+  }
+
+  tasks
+}
