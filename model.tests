@@ -1,5 +1,6 @@
 // A slow, plain model of the schedule, which goes one tick at a time. It has no table and no
 // counters, and calls none of the package's code.
+import random
 import ./task { Task }
 
 // A set of tasks at the start of a tick. For each task, `ended` counts the jobs that are over, and
@@ -48,6 +49,28 @@ pub fn Model.survives(self, level: Int, delay: Int, horizon: Int) -> Bool {
   }
 
   false
+}
+
+// The longest delay that a level can absorb now. Its next unfinished job is due within two periods,
+// and the model looks twice as far, in case a later job were the tighter one.
+pub fn Model.slack(self, level: Int) -> Int {
+  var delay = 0
+  while @survives(level, delay, 4 * @tasks[level].period) { delay += 1 }
+  delay - 1
+}
+
+// Up to five tasks that meet their deadlines, in no particular order. They repeat within 120 ticks.
+pub fn random_tasks(edit rng: random.Rng) -> List<Task> {
+  periods = [2, 3, 4, 5, 6, 8, 10, 12, 15, 20, 24]
+  var tasks = List<Task>()
+  for _ in 0..5 {
+    period = periods[rng.below(periods.size)]
+    deadline = if rng.chance(0.5) { period } else { rng.between(1, period) }
+    tasks.push(Task { period, budget: rng.between(1, deadline.ceil_div(3)), deadline })
+    if not Model(tasks).survives(tasks.size - 1, 0, 120) { _ = tasks.pop() }
+  }
+
+  tasks
 }
 
 // Every task that has one of these periods.

@@ -3,7 +3,12 @@
 
 pub module
 
+import ./slack_table
 import ./task
 
 pub type Ticks = task.Ticks
 pub type Task = task.Task
+pub type SlackTable = slack_table.SlackTable
+pub type Row = slack_table.Row
+pub type EntryLimit = slack_table.EntryLimit
+pub type Refusal = slack_table.Refusal

@@ -1,0 +1,68 @@
+import random
+import ./model { Model, random_tasks }
+import ./task { Ticks, max_ticks }
+
+fn periodic(period: Ticks, budget: Ticks) -> Task { Task { period, budget, deadline: period } }
+
+test "a table that was worked out by hand" {
+  // The first task runs in ticks 0, 4, 8, 12 and 16, so it leaves 4, 9 and 13 ticks free before
+  // the second's deadlines at 6, 12 and 18.
+  slack_table = SlackTable([periodic(4, 1), periodic(6, 2)])
+  expect slack_table.rows == [Row { initial: 3, gains: [3] }, Row { initial: 2, gains: [3, 2] }]
+  expect slack_table.cycle == 12 and slack_table.entry_count() == 3
+}
+
+test "periods that divide each other need one entry each" {
+  slack_table = SlackTable([periodic(10, 1), periodic(1_000, 100), periodic(1_000_000, 100_000)])
+  expect slack_table.cycle == 1_000_000 and slack_table.entry_count() == 3
+}
+
+expect SlackTable([]).entry_count() == 0
+expect SlackTable([periodic(2, 1), periodic(4, 2)]) succeeds
+expect SlackTable([periodic(4, 2), periodic(2, 1)]) fails :misses_deadline(1)
+expect SlackTable([periodic(4, 5)]) fails :misses_deadline(0)
+expect SlackTable([Task { period: 4, budget: 1, deadline: 5 }]) fails :deadline_after_period(0)
+
+test "a table may have as many entries as the limit, and no more" {
+  tasks = [periodic(7, 1), periodic(11, 1), periodic(13, 1)]
+  expect SlackTable(tasks, max_entries: 85).entry_count() == 1 + 7 + 77
+  expect SlackTable(tasks, max_entries: 84) fails :too_large(84)
+}
+
+test "a cycle that wouldn't fit in an Int is refused" {
+  tasks = [periodic((1 << 30) - 5, 1), periodic(max_ticks, 1), periodic(max_ticks - 1, 1)]
+  expect SlackTable(tasks, max_entries: 1 << 30) fails :too_large(_)
+}
+
+test "the longest period works below the shortest" {
+  slack_table = SlackTable([periodic(2, 1), periodic(max_ticks, 1 << 30), periodic(max_ticks, 1)])
+  expect slack_table.rows[1] == Row { initial: (1 << 30) - 1, gains: [1 << 30, (1 << 30) - 1] }
+  expect slack_table.rows[2].initial == (1 << 30) - 2
+}
+
+test "a slow task below a full processor is refused promptly" {
+  tasks = [periodic(2, 1), periodic(2, 1), periodic(max_ticks, 1)]
+  expect SlackTable(tasks) fails :misses_deadline(2)
+}
+
+test "a row adds up to the time that's idle at its level before each deadline" (seed: u32) {
+  var rng = random.new(seed)
+  tasks = random_tasks(edit rng)
+  for level, row in SlackTable(tasks).rows {
+    var plain = Model(tasks[..=level]), idle = 0, total = Int(row.initial)
+    expect row.initial == plain.slack(level)
+    for job in 0..=2 * row.gains.size {
+      while plain.now < job * tasks[level].period + tasks[level].deadline {
+        if plain.ready_level() is some(ready) {
+          plain.run_job(ready, tasks[ready].budget)
+        } else {
+          plain.now += 1
+          idle += 1
+        }
+      }
+
+      expect total == idle
+      total += row.gains[job % row.gains.size]
+    }
+  }
+}
