@@ -3,6 +3,7 @@
 
 pub module
 
+import ./kernel
 import ./slack_table
 import ./task
 
@@ -12,3 +13,9 @@ pub type SlackTable = slack_table.SlackTable
 pub type Row = slack_table.Row
 pub type EntryLimit = slack_table.EntryLimit
 pub type Refusal = slack_table.Refusal
+
+pub type Kernel = kernel.Kernel
+pub type Policy = kernel.Policy
+pub type Decision = kernel.Decision
+pub type Work = kernel.Work
+pub type Job = kernel.Job

@@ -1,0 +1,157 @@
+// The simulated kernel. Its caller plays the processor: it asks for a decision, does that work, and
+// says how long it ran. So the kernel never knows in advance how long a job or a tap will take.
+import ./slack_table { SlackTable }
+import ./task { Ticks, max_ticks }
+
+// A waiting tap runs either whenever every level has slack, or only when no job is ready.
+pub type Policy = slack_stealing | background
+
+// Taps are numbered from 0 as they arrive, and each level's jobs from 0 as they're released.
+pub data Job { level: Size, number: Size }
+pub type Work = tap(Size) | job(Job) | idle
+
+// What to run now, and for how long at most. A tap that arrives meanwhile may change it.
+pub data Decision { work: Work, ticks: Ticks }
+
+// A level's slack counter, and its next unfinished job. That job is ready from the time `release`,
+// so the kernel has nothing to do when a job is released.
+type Level { slack: Size, job: Size, release: Int, budget_left: Ticks, table_index: Size }
+
+// All that a decision needs to know about the levels. The job at `ready_level` is the most urgent
+// one, and nothing ends it or takes its place before the time `changes_at`.
+type Outlook { least_slack: Size, ready_level: Size?, changes_at: Int }
+
+pub type Kernel {
+  slack_table: SlackTable,
+  policy: Policy,
+  levels: List<Level>,
+  outlook: Outlook,
+  pub readonly now: Int = 0,
+  // The queue of taps is the numbers from `taps_finished` up to `taps_arrived`, so it never fills.
+  pub readonly taps_arrived: Size = 0,
+  pub readonly taps_finished: Size = 0,
+}
+
+pub fn Kernel.new(take slack_table: SlackTable, policy: Policy = :slack_stealing) -> Kernel {
+  levels = List.filled_by(slack_table.tasks.size, index => Level {
+    slack: slack_table.rows[index].initial,
+    job: 0,
+    release: 0,
+    budget_left: slack_table.tasks[index].budget,
+    table_index: 0,
+  })
+
+  var outlook = Outlook(0)
+  for index, level in reverse levels { outlook.include(index, level, 0) }
+  Kernel { slack_table, policy, levels, outlook }
+}
+
+// How long a level could be held up from now on, and still meet all its deadlines.
+pub fn Kernel.slack(self, level: Size) -> Size {
+  require level < @levels.size
+
+  @levels[level].slack
+}
+
+pub fn Kernel.has_waiting_tap(self) -> Bool { @taps_finished < @taps_arrived }
+
+// Queues a tap that arrives now, and returns its number.
+pub fn Kernel.add_tap(edit self) -> ignorable Size {
+  @taps_arrived += 1
+  @taps_arrived - 1
+}
+
+// This takes constant time, since the pass over the levels is made as the clock moves.
+pub fn Kernel.decide(self) -> Decision {
+  if @has_waiting_tap() and @policy is :slack_stealing and @outlook.least_slack > 0 {
+    return Decision { work: :tap(@taps_finished), ticks: @outlook.least_slack }
+  }
+
+  work: Work = if @outlook.ready_level is some(level) {
+    :job(Job { level, number: @levels[level].job })
+  } else if @has_waiting_tap() {
+    :tap(@taps_finished)
+  } else {
+    :idle
+  }
+
+  Decision { work, ticks: @outlook.changes_at - @now }
+}
+
+// Carries out the current decision for some of its ticks. `is_finished` says that they completed
+// the tap or the job. A job also ends when it has used its whole budget, so it can't overrun.
+pub fn Kernel.advance(edit self, ticks: Ticks, is_finished: Bool = false) {
+  require ticks <= @decide().ticks
+
+  work = @decide().work
+  @now += ticks
+  var delayed_levels = @levels.size, reclaimed = 0
+  match work {
+    :job(job) => {
+      delayed_levels = job.level
+      unused = @levels[job.level].budget_left - ticks
+      if is_finished or unused == 0 {
+        reclaimed = unused
+        @end_job(job.level)
+      } else {
+        @levels[job.level].budget_left = unused
+      }
+    }
+    :tap(_) => if is_finished { @taps_finished += 1 }
+    :idle => {}
+  }
+
+  @outlook = settle(edit @levels, @now, delayed_levels, ticks, reclaimed)
+}
+
+// Moves a level on to its next job, whose later deadline brings more slack.
+fn Kernel.end_job(edit self, index: Size) {
+  task = @slack_table.tasks[index]
+  gains = @slack_table.rows[index].gains
+  edit level = @levels[index]
+  if @now > level.release + task.deadline { panic("an accepted job missed its deadline") }
+
+  level.slack += gains[level.table_index]
+  level.table_index = if level.table_index + 1 < gains.size { level.table_index + 1 } else { 0 }
+  level.job += 1
+  level.release += task.period
+  level.budget_left = task.budget
+}
+
+// The one pass over the levels, which updates their counters and prepares the next decision.
+//
+// The first `delayed_levels` lose the ticks that have passed, since those went to a tap, a lower
+// job or nothing. The others had set aside the whole budget of the job that ran, so they lose
+// nothing, and gain the `reclaimed` part that it didn't need.
+fn settle(
+  edit levels: [Level],
+  now: Int,
+  delayed_levels: Size,
+  ticks: Ticks,
+  reclaimed: Size,
+) -> Outlook {
+  var outlook = Outlook(now)
+  for index in reverse 0..levels.size {
+    levels[index].slack += if index < delayed_levels { -ticks } else { reclaimed }
+    outlook.include(index, levels[index], now)
+  }
+
+  outlook
+}
+
+// With no levels, a decision lasts for as long as the timer can count.
+fn Outlook.new(now: Int) -> Outlook {
+  Outlook { least_slack: max_ticks, ready_level: none, changes_at: now + max_ticks }
+}
+
+// Levels have to be included from the lowest priority up, so that a ready job replaces whatever the
+// levels below it have said.
+fn Outlook.include(edit self, index: Size, level: Level, now: Int) {
+  @least_slack = min(@least_slack, level.slack)
+  if level.release <= now {
+    @ready_level = index
+    @changes_at = now + level.budget_left
+  } else {
+    @changes_at = min(@changes_at, level.release)
+  }
+}
