@@ -1,3 +1,5 @@
+import random
+import ./model { Model, random_tasks, tasks_with_periods }
 import ./task { Task }
 
 const sensor = Task { period: 4, budget: 1, deadline: 4 }
@@ -51,4 +53,116 @@ test "a level may have more slack than one decision can spend" {
   kernel.add_tap()
   kernel.advance(max_ticks)
   expect kernel.decide() == Decision { work: :tap(0), ticks: max_ticks - 2 }
+}
+
+// What the spec says should run, given the number of the oldest tap that's waiting.
+fn expected_work(plain: Model, policy: Policy, oldest_tap: Size?) -> Work {
+  if oldest_tap is some(number) {
+    may_run = match policy {
+      :slack_stealing => every level in 0..plain.tasks.size { plain.slack(level) > 0 }
+      :background => plain.ready_level() is none
+    }
+
+    if may_run { return :tap(number) }
+  }
+
+  level = plain.ready_level() else return :idle
+  job(level, plain.ended[level])
+}
+
+// Does a tick of some work in the model.
+fn follow(edit plain: Model, work: Work, is_finished: Bool) {
+  if work is :job(Job { level, .. }) {
+    plain.run_job(
+      level,
+      if is_finished { plain.used[level] + 1 } else { plain.tasks[level].budget },
+    )
+  } else {
+    plain.now += 1
+  }
+}
+
+fn expect_exact_slack(kernel: Kernel, plain: Model) {
+  expect kernel.now == plain.now
+  for level in 0..plain.tasks.size {
+    expect not plain.is_late(level)
+    expect kernel.slack(level) == plain.slack(level)
+  }
+}
+
+test "the kernel agrees with the model in every tick of a random run" (seed: u32, policy: Policy) {
+  var rng = random.new(seed)
+  tasks = random_tasks(edit rng)
+  tap_chance = rng.float() / 2.0
+  var kernel = Kernel(SlackTable(tasks), policy), plain = Model(tasks), queue = Deque<Size>()
+  while plain.now < 300 {
+    while rng.chance(tap_chance) { queue.push_back(kernel.add_tap()) }
+    decision = kernel.decide()
+    ticks = if rng.chance(0.7) { decision.ticks } else { rng.between(1, decision.ticks) }
+    is_finished = rng.chance(0.5)
+    for tick in 1..=ticks {
+      expect decision.work == expected_work(plain, policy, queue.first())
+      follow(edit plain, decision.work, is_finished and tick == ticks)
+    }
+
+    kernel.advance(ticks, is_finished)
+    if is_finished and decision.work is :tap(_) { queue.pop_front() }
+    expect_exact_slack(kernel, plain)
+  }
+}
+
+// Visits every state that the levels can reach in a cycle, whichever ticks a tap asks for and
+// whenever each job finishes. Each cycle ends as the first began, so that covers the later ones.
+fn check_every_run(slack_table: SlackTable, policy: Policy) {
+  start = Kernel(slack_table, policy)
+  var pending: List<(Kernel, Model)> = [(start, Model(slack_table.tasks))]
+  var seen = Set<(Int, Bool, List<Int>, List<Int>)>()
+  while pending.pop() is some((kernel, plain)) {
+    expect_exact_slack(kernel, plain)
+    if not seen.add((plain.now, kernel.has_waiting_tap(), plain.ended, plain.used)) { continue }
+    if plain.now == slack_table.cycle {
+      for index, level in kernel.levels {
+        expect level == Level { ..start.levels[index], job: plain.ended[index], release: plain.now }
+      }
+
+      continue
+    }
+
+    if not kernel.has_waiting_tap() {
+      var tapped = copy kernel
+      tapped.add_tap()
+      pending.push((tapped, plain))
+    }
+
+    work = kernel.decide().work
+    oldest_tap: Size? = if kernel.has_waiting_tap() { kernel.taps_finished } else { none }
+    expect work == expected_work(plain, policy, oldest_tap)
+    for is_finished in [false, true] {
+      var next_kernel = copy kernel, next_plain = copy plain
+      next_kernel.advance(1, is_finished)
+      follow(edit next_plain, work, is_finished)
+      pending.push((next_kernel, next_plain))
+    }
+  }
+}
+
+test "no pattern of taps and early finishes makes a small set miss a deadline" {
+  policy = each(Policy.all)
+  small_tasks = tasks_with_periods([1, 2, 3, 4, 5, 6])
+  first = each(small_tasks)
+  for second in small_tasks {
+    if not second.fits_below([first]) { continue }
+    check_every_run(SlackTable([first, second]), policy)
+    for third in small_tasks {
+      if not third.fits_below([first, second]) { continue }
+      check_every_run(SlackTable([first, second, third]), policy)
+    }
+  }
+
+  check_every_run(SlackTable([first]), policy)
+}
+
+test "no pattern makes a random set of up to five tasks miss one" (seed: u32, policy: Policy) {
+  var rng = random.new(seed)
+  check_every_run(SlackTable(random_tasks(edit rng)), policy)
 }
