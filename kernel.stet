@@ -33,16 +33,8 @@ pub type Kernel {
 }
 
 pub fn Kernel.new(take slack_table: SlackTable, policy: Policy = :slack_stealing) -> Kernel {
-  levels = List.filled_by(slack_table.tasks.size, index => Level {
-    slack: slack_table.rows[index].initial,
-    job: 0,
-    release: 0,
-    budget_left: slack_table.tasks[index].budget,
-    table_index: 0,
-  })
-
-  var outlook = Outlook(0)
-  for index, level in reverse levels { outlook.include(index, level, 0) }
+  levels = List.filled_by(slack_table.tasks.size, index => Level(slack_table, index, 0))
+  outlook = Outlook.of(levels, 0)
   Kernel { slack_table, policy, levels, outlook }
 }
 
@@ -104,6 +96,19 @@ pub fn Kernel.advance(edit self, ticks: Ticks, is_finished: Bool = false) {
   @outlook = settle(edit @levels, @now, delayed_levels, ticks, reclaimed)
 }
 
+// Jumps to the start of the cycle that holds `time`, or returns false if that isn't ahead. No job
+// outlasts its cycle, so every cycle starts in the same state, whatever happened before it.
+internal fn Kernel.skip_to_cycle_of(edit self, time: Size) -> Bool {
+  require not @has_waiting_tap()
+
+  start = time - time % @slack_table.cycle
+  if start <= @now { return false }
+  @now = start
+  for index in 0..@levels.size { @levels[index] = Level(@slack_table, index, start) }
+  @outlook = Outlook.of(@levels, start)
+  true
+}
+
 // Moves a level on to its next job, whose later deadline brings more slack.
 fn Kernel.end_job(edit self, index: Size) {
   task = @slack_table.tasks[index]
@@ -136,6 +141,24 @@ fn settle(
     outlook.include(index, levels[index], now)
   }
 
+  outlook
+}
+
+// A level at the start of a cycle.
+fn Level.new(slack_table: SlackTable, index: Size, start: Size) -> Level {
+  task = slack_table.tasks[index]
+  Level {
+    slack: slack_table.rows[index].initial,
+    job: start / task.period,
+    release: start,
+    budget_left: task.budget,
+    table_index: 0,
+  }
+}
+
+fn Outlook.of(levels: [Level], now: Int) -> Outlook {
+  var outlook = Outlook(now)
+  for index, level in reverse levels { outlook.include(index, level, now) }
   outlook
 }
 

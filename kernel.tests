@@ -57,15 +57,7 @@ test "a level may have more slack than one decision can spend" {
 
 // What the spec says should run, given the number of the oldest tap that's waiting.
 fn expected_work(plain: Model, policy: Policy, oldest_tap: Size?) -> Work {
-  if oldest_tap is some(number) {
-    may_run = match policy {
-      :slack_stealing => every level in 0..plain.tasks.size { plain.slack(level) > 0 }
-      :background => plain.ready_level() is none
-    }
-
-    if may_run { return :tap(number) }
-  }
-
+  if oldest_tap is some(number) and plain.lets_tap_run(policy) { return :tap(number) }
   level = plain.ready_level() else return :idle
   job(level, plain.ended[level])
 }

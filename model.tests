@@ -1,6 +1,7 @@
 // A slow, plain model of the schedule, which goes one tick at a time. It has no table and no
 // counters, and calls none of the package's code.
 import random
+import ./kernel { Policy }
 import ./task { Task }
 
 // A set of tasks at the start of a tick. For each task, `ended` counts the jobs that are over, and
@@ -57,6 +58,13 @@ pub fn Model.slack(self, level: Int) -> Int {
   var delay = 0
   while @survives(level, delay, 4 * @tasks[level].period) { delay += 1 }
   delay - 1
+}
+
+pub fn Model.lets_tap_run(self, policy: Policy) -> Bool {
+  match policy {
+    :slack_stealing => every level in 0..@tasks.size { @slack(level) > 0 }
+    :background => @ready_level() is none
+  }
 }
 
 // Up to five tasks that meet their deadlines, in no particular order. They repeat within 120 ticks.

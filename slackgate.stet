@@ -4,6 +4,7 @@
 pub module
 
 import ./kernel
+import ./simulation
 import ./slack_table
 import ./task
 
@@ -19,3 +20,7 @@ pub type Policy = kernel.Policy
 pub type Decision = kernel.Decision
 pub type Work = kernel.Work
 pub type Job = kernel.Job
+
+pub type Tap = simulation.Tap
+pub type Run = simulation.Run
+pub type RunError = simulation.RunError

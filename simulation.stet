@@ -1,0 +1,93 @@
+// Plays a list of taps through the kernel, and records when each one finishes.
+import ./kernel { Job, Kernel, Policy }
+import ./slack_table { SlackTable }
+import ./task { Ticks }
+
+// A card tap, which needs `work` ticks of the processor.
+pub data Tap { arrival: Size, work: Ticks }
+
+// The first two cases hold the index of the tap at fault.
+pub type RunError = out_of_order(Size) | starved(Size) | bad_job_time(Job)
+
+pub RunError is Shown {
+  fn text(self) -> LogLine {
+    match self {
+      :out_of_order(index) => "tap {index} arrives before the one that's listed ahead of it"
+      :starved(index) => "the tasks left no time for tap {index} in two whole cycles"
+      :bad_job_time(job) =>
+        "job {job.number} of task {job.level} has to take from 1 tick up to its budget"
+    }
+  }
+}
+
+// The results for each tap, in the order that they arrived. A tap's delay is the time that it spent
+// waiting, so it leaves out the tap's own work.
+pub data Run { finish_times: List<Int> = [], delays: List<Int> = [] }
+
+// Runs a new kernel until all the taps have finished. They have to be in order of arrival.
+// `job_time` says how long a job really takes. It isn't asked about cycles that have no taps.
+pub fn Run.new(
+  slack_table: SlackTable,
+  policy: Policy,
+  taps: [Tap],
+  job_time: pure fn(Job) -> Int,
+) -> Run fails RunError {
+  for index in 1..taps.size {
+    if taps[index].arrival < taps[index - 1].arrival { fail :out_of_order(index) }
+  }
+
+  var kernel = Kernel(slack_table, policy), run = Run {}
+  var job_progress = List.filled(slack_table.tasks.size, 0), tap_progress = 0, stalled_since = 0
+  while kernel.taps_finished < taps.size {
+    if not kernel.has_waiting_tap() {
+      stalled_since = taps[kernel.taps_arrived].arrival
+      if kernel.skip_to_cycle_of(stalled_since) { job_progress.fill(0) }
+    }
+
+    until_next_tap = add_due_taps(edit kernel, taps)
+
+    // Tasks that fill the processor could otherwise keep this loop going forever.
+    if kernel.now - stalled_since >= 2 * slack_table.cycle { fail :starved(kernel.taps_finished) }
+
+    decision = kernel.decide()
+    limit = min(decision.ticks, until_next_tap else decision.ticks)
+    match decision.work {
+      :idle => kernel.advance(limit)
+      :job(job) => {
+        needed = job_time(job)
+        if needed < 1 or needed > slack_table.tasks[job.level].budget { fail :bad_job_time(job) }
+        _ = execute(edit kernel, edit job_progress[job.level], needed, limit)
+      }
+      :tap(number) => {
+        if execute(edit kernel, edit tap_progress, taps[number].work, limit) {
+          run.finish_times.push(kernel.now)
+          run.delays.push(kernel.now - taps[number].arrival - taps[number].work)
+        }
+
+        stalled_since = kernel.now
+      }
+    }
+  }
+
+  run
+}
+
+// Gives the kernel the taps that arrive now, and returns the time until the next, if there is one.
+fn add_due_taps(edit kernel: Kernel, taps: [Tap]) -> Int? {
+  for tap in taps[kernel.taps_arrived..] {
+    if tap.arrival > kernel.now { return tap.arrival - kernel.now }
+    kernel.add_tap()
+  }
+
+  none
+}
+
+// Runs the current job or tap for up to `limit` ticks, and returns whether it finished. It has had
+// `progress` of the ticks that it needs.
+fn execute(edit kernel: Kernel, edit progress: Int, needed: Ticks, limit: Ticks) -> Bool {
+  ticks = min(needed - progress, limit)
+  is_finished = progress + ticks == needed
+  kernel.advance(ticks, is_finished)
+  progress = if is_finished { 0 } else { progress + ticks }
+  is_finished
+}
