@@ -3,6 +3,7 @@
 
 pub module
 
+import ./comparison
 import ./kernel
 import ./simulation
 import ./slack_table
@@ -24,3 +25,5 @@ pub type Job = kernel.Job
 pub type Tap = simulation.Tap
 pub type Run = simulation.Run
 pub type RunError = simulation.RunError
+pub type Comparison = comparison.Comparison
+pub type Summary = comparison.Summary

@@ -1,0 +1,64 @@
+// Compares the delays of the same taps under slack stealing and under background service.
+import unicode
+import ./kernel { Job }
+import ./simulation { Run, RunError, Tap }
+import ./slack_table { SlackTable }
+
+pub data Comparison { slack_stealing: Run, background: Run }
+
+// Makes a Run with each policy. A job takes the same time in both.
+pub fn Comparison.new(
+  slack_table: SlackTable,
+  taps: [Tap],
+  job_time: pure fn(Job) -> Int,
+) -> Comparison fails RunError {
+  Comparison {
+    slack_stealing: Run(slack_table, :slack_stealing, taps, job_time),
+    background: Run(slack_table, :background, taps, job_time),
+  }
+}
+
+// A table with a row for each policy.
+pub Comparison is Shown {
+  fn text(self) -> Text {
+    rows: List<List<Text>> = [
+      ["Delay in ticks", "mean", "median", "99%", "worst", "not delayed"],
+      table_row("slack stealing", @slack_stealing),
+      table_row("background", @background),
+    ]
+
+    unicode.format_table(rows, [:left, :right, :right, :right, :right, :right]).trim_end()
+  }
+}
+
+fn table_row(title: Str, run: Run) -> List<Text> {
+  summary = Summary.of(run.delays) else return [title, "no taps"]
+  [
+    title,
+    summary.mean.to_fixed(1),
+    "{summary.median}",
+    "{summary.percentile_99}",
+    "{summary.worst}",
+    "{summary.undelayed_count} of {run.delays.size}",
+  ]
+}
+
+// The median and the 99th percentile go by nearest rank, so each is a delay that some tap had.
+pub data Summary { mean: F64, median: Int, percentile_99: Int, worst: Int, undelayed_count: Size }
+
+// Returns none if there are no delays.
+pub fn Summary.of(take delays: List<Int>) -> Summary? {
+  delays.sort_by_int(delay => delay)
+  worst = try delays.last()
+  Summary {
+    mean: delays.sum(delay => F64(delay)) / F64(delays.size),
+    median: percentile(delays, 50),
+    percentile_99: percentile(delays, 99),
+    worst,
+    undelayed_count: delays.count(delay => delay == 0),
+  }
+}
+
+fn percentile(sorted_delays: [Int], percent: Int) -> Int {
+  sorted_delays[(sorted_delays.size * percent).ceil_div(100) - 1]
+}
