@@ -1,7 +1,7 @@
 // The simulated kernel. Its caller plays the processor: it asks for a decision, does that work, and
 // says how long it ran. So the kernel never knows in advance how long a job or a tap will take.
 import ./slack_table { SlackTable }
-import ./task { Ticks, max_ticks }
+import ./task { Task, Ticks, max_ticks }
 
 // A waiting tap runs either whenever every level has slack, or only when no job is ready.
 pub type Policy = slack_stealing | background
@@ -31,6 +31,8 @@ pub type Kernel {
   pub readonly taps_arrived: Size = 0,
   pub readonly taps_finished: Size = 0,
 }
+  claim @taps_finished <= @taps_arrived
+  claim @outlook.describes(@levels, @now)
 
 pub fn Kernel.new(take slack_table: SlackTable, policy: Policy = :slack_stealing) -> Kernel {
   levels = List.filled_by(slack_table.tasks.size, index => Level(slack_table, index, 0))
@@ -49,12 +51,32 @@ pub fn Kernel.has_waiting_tap(self) -> Bool { @taps_finished < @taps_arrived }
 
 // Queues a tap that arrives now, and returns its number.
 pub fn Kernel.add_tap(edit self) -> ignorable Size {
+  claim result == old @taps_arrived and @taps_arrived == result + 1
+  claim @taps_finished == old @taps_finished
+  claim never allocates
+
   @taps_arrived += 1
   @taps_arrived - 1
 }
 
 // This takes constant time, since the pass over the levels is made as the clock moves.
 pub fn Kernel.decide(self) -> Decision {
+  // A waiting tap runs whenever every level has slack left, and for no longer than any of them has.
+  claim if @taps_finished < @taps_arrived and @policy is :slack_stealing {
+    if every level in @levels { level.slack > 0 } {
+      result.work is :tap(_) and every level in @levels { result.ticks <= level.slack }
+    }
+  }
+
+  // A tap never holds up a ready job with slack that a level doesn't have.
+  claim if result.work is :tap(_) and (any level in @levels { level.release <= @now }) {
+    every level in @levels { result.ticks <= level.slack }
+  }
+
+  // Only the oldest tap that's waiting ever runs.
+  claim if result.work is :tap(number) { number == @taps_finished and number < @taps_arrived }
+  claim never allocates
+
   if @has_waiting_tap() and @policy is :slack_stealing and @outlook.least_slack > 0 {
     return Decision { work: :tap(@taps_finished), ticks: @outlook.least_slack }
   }
@@ -75,18 +97,25 @@ pub fn Kernel.decide(self) -> Decision {
 pub fn Kernel.advance(edit self, ticks: Ticks, is_finished: Bool = false) {
   require ticks <= @decide().ticks
 
+  // A tap leaves the queue exactly when it was running and has finished.
+  claim @taps_finished
+    == old @taps_finished + Int(is_finished and (old self).decide().work is :tap(_))
+  claim @taps_arrived == old @taps_arrived
+  claim never allocates
+
   work = @decide().work
   @now += ticks
   var delayed_levels = @levels.size, reclaimed = 0
   match work {
     :job(job) => {
       delayed_levels = job.level
-      unused = @levels[job.level].budget_left - ticks
+      edit level = @levels[job.level]
+      unused = level.budget_left - ticks
       if is_finished or unused == 0 {
         reclaimed = unused
-        @end_job(job.level)
+        level.end_job(@slack_table.tasks[job.level], @slack_table.rows[job.level].gains, @now)
       } else {
-        @levels[job.level].budget_left = unused
+        level.budget_left = unused
       }
     }
     :tap(_) => if is_finished { @taps_finished += 1 }
@@ -109,20 +138,6 @@ internal fn Kernel.skip_to_cycle_of(edit self, time: Size) -> Bool {
   true
 }
 
-// Moves a level on to its next job, whose later deadline brings more slack.
-fn Kernel.end_job(edit self, index: Size) {
-  task = @slack_table.tasks[index]
-  gains = @slack_table.rows[index].gains
-  edit level = @levels[index]
-  if @now > level.release + task.deadline { panic("an accepted job missed its deadline") }
-
-  level.slack += gains[level.table_index]
-  level.table_index = if level.table_index + 1 < gains.size { level.table_index + 1 } else { 0 }
-  level.job += 1
-  level.release += task.period
-  level.budget_left = task.budget
-}
-
 // The one pass over the levels, which updates their counters and prepares the next decision.
 //
 // The first `delayed_levels` lose the ticks that have passed, since those went to a tap, a lower
@@ -135,8 +150,12 @@ fn settle(
   ticks: Ticks,
   reclaimed: Size,
 ) -> Outlook {
+  claim result.describes(levels, now)
+
   var outlook = Outlook(now)
   for index in reverse 0..levels.size {
+    invariant outlook.describes(levels[index..], now)
+
     levels[index].slack += if index < delayed_levels { -ticks } else { reclaimed }
     outlook.include(index, levels[index], now)
   }
@@ -156,9 +175,27 @@ fn Level.new(slack_table: SlackTable, index: Size, start: Size) -> Level {
   }
 }
 
+// Moves on to the next job, whose later deadline brings more slack.
+fn Level.end_job(edit self, task: Task, gains: [u32], now: Int) {
+  if now > @release + task.deadline { panic("an accepted job missed its deadline") }
+
+  @slack += gains[@table_index]
+  @table_index = if @table_index + 1 < gains.size { @table_index + 1 } else { 0 }
+  @job += 1
+  @release += task.period
+  @budget_left = task.budget
+}
+
 fn Outlook.of(levels: [Level], now: Int) -> Outlook {
+  claim result.describes(levels, now)
+
   var outlook = Outlook(now)
-  for index, level in reverse levels { outlook.include(index, level, now) }
+  for index, level in reverse levels {
+    invariant outlook.describes(levels[index..], now)
+
+    outlook.include(index, level, now)
+  }
+
   outlook
 }
 
@@ -177,4 +214,12 @@ fn Outlook.include(edit self, index: Size, level: Level, now: Int) {
   } else {
     @changes_at = min(@changes_at, level.release)
   }
+}
+
+// `least_slack` is the smallest of the counters, or `max_ticks` if they're all larger, and there's
+// a `ready_level` exactly when some job is ready.
+spec fn Outlook.describes(self, levels: [Level], now: Int) -> Bool {
+  (every level in levels { @least_slack <= level.slack })
+    and (@least_slack == max_ticks or any level in levels { @least_slack == level.slack })
+    and (@ready_level is none) == (every level in levels { level.release > now })
 }
