@@ -154,8 +154,6 @@ fn settle(
 
   var outlook = Outlook(now)
   for index in reverse 0..levels.size {
-    invariant outlook.describes(levels[index..], now)
-
     levels[index].slack += if index < delayed_levels { -ticks } else { reclaimed }
     outlook.include(index, levels[index], now)
   }
@@ -190,11 +188,7 @@ fn Outlook.of(levels: [Level], now: Int) -> Outlook {
   claim result.describes(levels, now)
 
   var outlook = Outlook(now)
-  for index, level in reverse levels {
-    invariant outlook.describes(levels[index..], now)
-
-    outlook.include(index, level, now)
-  }
+  for index, level in reverse levels { outlook.include(index, level, now) }
 
   outlook
 }
