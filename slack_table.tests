@@ -45,9 +45,7 @@ test "a slow task below a full processor is refused promptly" {
   expect SlackTable(tasks) fails :misses_deadline(2)
 }
 
-test "a row adds up to the time that's idle at its level before each deadline" (seed: u32) {
-  var rng = random.new(seed)
-  tasks = random_tasks(edit rng)
+fn expect_rows_match_idle_time(tasks: [Task]) {
   for level, row in SlackTable(tasks).rows {
     var plain = Model(tasks[..=level]), idle = 0, total = Int(row.initial)
     expect row.initial == plain.slack(level)
@@ -65,4 +63,14 @@ test "a row adds up to the time that's idle at its level before each deadline" (
       total += row.gains[job % row.gains.size]
     }
   }
+}
+
+test "a row adds up to the time that's idle at its level before each deadline" (seed: u32) {
+  var rng = random.new(seed)
+  expect_rows_match_idle_time(random_tasks(edit rng))
+}
+
+test "so do the long rows of busy tasks whose periods have no common factor" {
+  expect_rows_match_idle_time([periodic(13, 4), periodic(37, 12), periodic(401, 135)])
+  expect_rows_match_idle_time([periodic(2, 1), periodic(3, 1), periodic(7, 1), periodic(43, 1)])
 }

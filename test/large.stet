@@ -8,11 +8,22 @@ const tasks = [
   Task { period: 400_009, budget: 132_000, deadline: 400_009 },
 ]
 
+// Over one of its cycles, a level gains just the time that it and the levels above leave idle.
+fn check_row_totals(slack_table: SlackTable) {
+  for level, row in slack_table.rows {
+    cycle = row.gains.size * tasks[level].period
+    busy = tasks[..=level].sum(task => cycle / task.period * task.budget)
+    if row.gains.sum(gain => Int(gain)) != cycle - busy { panic("a row has the wrong total") }
+  }
+}
+
 fn main() {
   slack_table = SlackTable(tasks)
   if slack_table.entry_count() != 1 + 1_009 + 1_009 * 4_099 {
     panic("the table has the wrong size")
   }
+
+  check_row_totals(slack_table)
 
   // An hour of taps, each of which needs more than the lowest level's slack.
   taps = List.filled_by(3_600, index => Tap { arrival: index * 1_000_000, work: 9_000 })
