@@ -14,3 +14,12 @@ SPEC.md is silent on these, so each has the answer that the package gives today.
 5. No slack is hidden: a level's counter is all the delay that it can absorb, including the time that jobs gave back by finishing early.
 6. No tap finishes later than it would have under background service.
 7. A set is only refused as too slow if one of its jobs really could miss a deadline.
+
+## Other rules
+- A period, a budget, a deadline and a tap's work are each from 1 to 2^32 - 1 ticks, and so is a decision.
+- A job that finishes exactly at its deadline is on time.
+- A job ends when it has used its budget, even if the caller doesn't say that it's finished.
+- Taps that arrive in the same tick are served in the order that they're listed or added.
+- A tap that runs out of slack is paused, and keeps its place in the queue.
+- A set that fills the whole processor is accepted. A Run fails with `starved` if a waiting tap then gets no time for two cycles, even if a later job would have finished early.
+- The median and the 99th percentile go by nearest rank.

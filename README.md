@@ -1,2 +1,84 @@
 # slackgate
 A simulated fixed-priority kernel for a ticket gate. It works out how long its periodic tasks can safely be postponed, and gives that time at once to a passenger's card tap.
+
+Add it to a program with `stet add DIR gates/slackgate`, where DIR is this folder.
+
+## Comparing tap delays
+```stet
+import gates/slackgate { Comparison, SlackTable, Tap, Task }
+
+fn main() {
+  // The first task has the highest priority. Times are in ticks, of whatever length you like.
+  tasks = [
+    Task { period: 5, budget: 2, deadline: 5 },
+    Task { period: 15, budget: 6, deadline: 15 },
+  ]
+  taps = [Tap { arrival: 1, work: 3 }, Tap { arrival: 16, work: 4 }]
+
+  // The closure says how long each job really takes. The second task's jobs finish a tick early.
+  Console.print("{Comparison(SlackTable(tasks), taps, job => [2, 5][job.level])}")
+}
+```
+```text
+Delay in ticks  mean  median  99%  worst  not delayed
+slack stealing   5.0       0   10     10       1 of 2
+background      10.0      10   10     10       0 of 2
+```
+
+| Call | What it gives | When it fails |
+|-|-|-|
+| `SlackTable(tasks)` | An accepted set, with its slack table | A deadline could be missed or is longer than its period, or the table needs more than `max_entries` (4,194,304 unless you pass another) |
+| `Run(slack_table, policy, taps, job_time)` | The taps' `finish_times` and `delays`, under `:slack_stealing` or `:background` | The taps aren't in order of arrival, a job's time isn't from 1 up to its budget, or the tasks leave no time for a tap |
+| `Comparison(slack_table, taps, job_time)` | Two Runs, `slack_stealing` and `background`, which print as above | Either Run fails |
+| `Summary.of(run.delays)` | One row's figures, or none if there were no taps | Never |
+
+## Driving the kernel yourself
+You play the processor. `decide` says what to run and for how long at most, and `advance` reports how long it ran. When a tap arrives, advance to that time, add the tap and ask again.
+```stet
+import gates/slackgate { Kernel, SlackTable, Task }
+
+fn main() {
+  var kernel = Kernel(SlackTable([Task { period: 10, budget: 6, deadline: 10 }]))
+  kernel.add_tap()
+  Console.print("{kernel.decide()}")
+  kernel.advance(3, is_finished: true)
+  Console.print("{kernel.decide()}, with a slack of {kernel.slack(0)}")
+}
+```
+```text
+Decision { work: tap(0), ticks: 4 }
+Decision { work: job(Job { level: 0, number: 0 }), ticks: 6 }, with a slack of 1
+```
+demo/main.stet uses both ways, to draw a schedule and to simulate a rush hour. Build it with `stet build demo/main.stet -o tmp/demo`, and `tmp/demo` prints:
+```text
+A tap (T) arrives at tick 1, among sensor (s) and door (d) jobs.
+slack stealing  sTTTsTssddssdddssdddssdd.ss...
+background      ssdddssddTssTTTssdddssdd.ss...
+
+A rush hour, in microseconds, from a table of 7 entries.
+Delay in ticks     mean  median    99%  worst  not delayed
+slack stealing    710.3     385   2237   2493  922 of 3600
+background      19028.1    8798  75201  87512   19 of 3600
+```
+
+## How it works
+This is Lehoczky and Ramos-Thuel's slack stealing, with a table of differences. Each level has a counter of the delay that it can absorb. The counter falls while the processor serves a tap, runs a lower level or idles. It rises by the unused budget when a job at that level or above finishes early, and by the table's next entry when one of the level's own jobs ends. An entry is four bytes, and a level's row only covers the cycle of that task and those above it, so a period that's a multiple of all those above needs just one.
+
+`advance` makes one pass over the levels, and `decide` and `add_tap` take constant time. None of them allocates. A Run jumps over cycles that have no taps, so its time goes by the number of jobs in those that do.
+
+On one core, bench/main.stet measured about 13 ns a decision with 8 levels, and 80 ns with 64. A table of four million entries took 0.2 s and 70 MB to build, and a day of 86,400 taps under both policies took 0.6 s.
+
+## What's proved
+These hold for every call of the kernel that returns:
+- Under slack stealing, it chooses a waiting tap whenever every level's counter is above zero.
+- While a job is ready, it never gives a tap more ticks than any level's counter holds.
+- Taps finish in the order that they were added, since only the oldest one ever runs or leaves the queue.
+
+## What's checked at run time
+The kernel panics if a counter would go below zero, if a job ends after its deadline, or if its caller advances further than a decision allows. The first two would be bugs in this package.
+
+## What's only tested
+- **No job misses its deadline, and each counter is exactly the delay that its level can absorb,** so it's never below zero. The tests compare the kernel with a model that has no table, and finds the slack by trying each delay. They cover every pattern of taps and early finishes for every accepted set of up to three tasks with periods up to 6, and for random sets of up to five.
+- The table's entries are right, and a set is refused as too slow exactly when a job could be late.
+- Runs give the model's finish times, and stealing never makes a tap finish later than background service would.
+- The summaries' figures are right.

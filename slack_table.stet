@@ -9,7 +9,7 @@ import ./task { FreeTime, Task }
 // The upper limit keeps the length of a cycle within an Int.
 pub type EntryLimit = Int where 0 <= it <= 1 << 30
 
-// This many entries take 16 MiB.
+// This many entries take 16 MiB, and up to five times that while they're being built.
 const default_max_entries = 1 << 22
 
 // Why a set of tasks wasn't accepted. The first two cases hold the level of the task at fault, and
@@ -42,41 +42,53 @@ pub type SlackTable {
 // table, which `max_entries` refuses before any of it is built.
 pub fn SlackTable.new(tasks: [Task], max_entries: EntryLimit = default_max_entries) -> SlackTable
     fails Refusal {
-  // `spare` is the free time in one cycle of the tasks so far.
-  var row_sizes = List<Size>(), entry_count = 0, cycle = 1, spare = 1
+  // `cycles[level]` is the cycle of the tasks above that level.
+  var cycles: List<Cycle> = [Cycle { ticks: 1, free: 1 }], entry_count = 0
   for level, task in tasks {
     if task.deadline > task.period { fail :deadline_after_period(level) }
 
-    // With no time to spare, `fits_below` would creep all the way to the deadline to say no.
-    if spare == 0 or not task.fits_below(tasks[..level]) { fail :misses_deadline(level) }
+    // With no time free, `fits_below` would creep all the way to the deadline to say no.
+    cycle = cycles[level]
+    if cycle.free == 0 or not task.fits_below(tasks[..level]) { fail :misses_deadline(level) }
 
-    common = cycle.gcd(task.period)
-    row_size = cycle / common
-    entry_count += row_size
+    entry_count += cycle.row_size(task)
     if entry_count > max_entries { fail :too_large(max_entries) }
-    row_sizes.push(row_size)
-    cycle = row_size * task.period
-    spare = spare * (task.period / common) - row_size * task.budget
+    cycles.push(cycle.including(task))
   }
 
-  rows =
-    List.filled_by(tasks.size, level => row_for(tasks[level], tasks[..level], row_sizes[level]))
-  SlackTable { tasks, rows, cycle }
+  rows = List.filled_by(tasks.size, level => row_for(tasks[level], tasks[..level], cycles[level]))
+  SlackTable { tasks, rows, cycle: cycles[tasks.size].ticks }
 }
 
 // The number of gains in all the rows. Each takes four bytes.
 pub fn SlackTable.entry_count(self) -> Int { @rows.sum(row => row.gains.size) }
 
-fn row_for(task: Task, above: [Task], size: Size) -> Row {
-  var free_time = FreeTime(above), gains = List<u32>()
-  var free = free_time.up_to(task.deadline)
-  initial = u32(free - task.budget)
-  gains.reserve(size)
-  for job in 1..=size {
-    next_free = free_time.up_to(job * task.period + task.deadline)
-    gains.push(u32(next_free - free - task.budget))
-    free = next_free
-  }
+// The time after which some tasks repeat, and how much of it they leave free.
+type Cycle { ticks: Int, free: Int }
 
-  Row { initial, gains }
+// The number of jobs that one more task releases before it's in step with the cycle again.
+fn Cycle.row_size(self, task: Task) -> Int { @ticks / @ticks.gcd(task.period) }
+
+fn Cycle.including(self, task: Task) -> Cycle {
+  job_count = @row_size(task)
+  ticks = job_count * task.period
+  Cycle { ticks, free: ticks / @ticks * @free - job_count * task.budget }
+}
+
+fn row_for(task: Task, above: [Task], cycle: Cycle) -> Row {
+  // The deadlines fall at evenly spaced points of the higher tasks' cycle, though not in order. So
+  // that cycle is measured just once, even if the row spans millions of them.
+  size = cycle.row_size(task)
+  spacing = cycle.ticks / size
+  var free_time = FreeTime(above)
+  measured = List.filled_by(size, at => free_time.up_to(at * spacing + task.deadline % spacing))
+
+  idle_times = List.filled_by(size + 1, job => {
+    deadline = job * task.period + task.deadline
+    free = deadline / cycle.ticks * cycle.free + measured[deadline % cycle.ticks / spacing]
+    free - (job + 1) * task.budget
+  })
+
+  gains = List.filled_by(size, job => u32(idle_times[job + 1] - idle_times[job]))
+  Row { initial: u32(idle_times[0]), gains }
 }

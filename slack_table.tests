@@ -45,6 +45,12 @@ test "a slow task below a full processor is refused promptly" {
   expect SlackTable(tasks) fails :misses_deadline(2)
 }
 
+test "a long row is built promptly below tasks that leave one tick in three million" {
+  periods: List<Ticks> = [2, 3, 7, 43, 1_807, 3_263_442 + 43]
+  gains = SlackTable(periods.map(period => periodic(period, 1))).rows[5].gains
+  expect gains.size == 3_263_442 / 43 and gains.sum() == 1
+}
+
 fn expect_rows_match_idle_time(tasks: [Task]) {
   for level, row in SlackTable(tasks).rows {
     var plain = Model(tasks[..=level]), idle = 0, total = Int(row.initial)

@@ -17,8 +17,8 @@ pub fn Task.fits_below(self, above: [Task]) -> Bool {
 }
 
 // Measures the free time that some tasks leave, up to each of a rising series of times. `free` is
-// the latest answer, and `reached_at` is the earliest time by which that much was free.
-pub type FreeTime { tasks: [Task], free: Int = 0, reached_at: Int = 0 }
+// the answer for `time`, which is the latest of them.
+pub type FreeTime { tasks: [Task], time: Int = 0, free: Int = 0 }
 
 // The tasks have to meet their deadlines.
 pub fn FreeTime.new(tasks: [Task]) -> FreeTime { FreeTime { tasks } }
@@ -26,22 +26,19 @@ pub fn FreeTime.new(tasks: [Task]) -> FreeTime { FreeTime { tasks } }
 // The number of ticks before `time` in which none of the tasks runs. This is a binary search and
 // not a walk over the jobs, since a fast task may release billions in one period of a slow one.
 pub fn FreeTime.up_to(edit self, time: Int) -> Int {
-  // All that was released has run, apart from at most one job of each task.
-  at_least = time - demand(@tasks, time)
-  var at_most = at_least + @tasks.sum(task => task.budget)
-  var guess = max(at_least, @free + 1)
+  var at_most = @free + (time - @time)
   while @free < at_most {
     decreases at_most - @free
 
-    if time_to_free(@tasks, guess, @reached_at, time) is some(reached_at) {
-      (@free, @reached_at) = (guess, reached_at)
+    guess = at_most - (at_most - @free) / 2
+    if time_to_free(@tasks, guess, @time, time) is some(reached_at) {
+      (@time, @free) = (reached_at, guess)
     } else {
       at_most = guess - 1
     }
-
-    guess = at_most - (at_most - @free) / 2
   }
 
+  @time = time
   @free
 }
 
