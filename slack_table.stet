@@ -4,12 +4,12 @@
 // free before that job's deadline, less the work that the level itself has to do by then. The
 // table holds only how much that grows from each job to the next, which is less than a period and
 // is the same in every cycle.
-import ./task { FreeTime, Task }
+import ./task { Task, Ticks }
 
 // The upper limit keeps the length of a cycle within an Int.
 pub type EntryLimit = Int where 0 <= it <= 1 << 30
 
-// This many entries take 16 MiB, and up to five times that while they're being built.
+// This many entries take 16 MiB, and building them takes no more.
 const default_max_entries = 1 << 22
 
 // Why a set of tasks wasn't accepted. The first two cases hold the level of the task at fault, and
@@ -56,8 +56,7 @@ pub fn SlackTable.new(tasks: [Task], max_entries: EntryLimit = default_max_entri
     cycles.push(cycle.including(task))
   }
 
-  rows = List.filled_by(tasks.size, level => row_for(tasks[level], tasks[..level], cycles[level]))
-  SlackTable { tasks, rows, cycle: cycles[tasks.size].ticks }
+  SlackTable { tasks, rows: rows_for(tasks, cycles), cycle: cycles[tasks.size].ticks }
 }
 
 // The number of gains in all the rows. Each takes four bytes.
@@ -75,20 +74,81 @@ fn Cycle.including(self, task: Task) -> Cycle {
   Cycle { ticks, free: ticks / @ticks * @free - job_count * task.budget }
 }
 
-fn row_for(task: Task, above: [Task], cycle: Cycle) -> Row {
-  // The deadlines fall at evenly spaced points of the higher tasks' cycle, though not in order. So
-  // that cycle is measured just once, even if the row spans millions of them.
-  size = cycle.row_size(task)
-  spacing = cycle.ticks / size
-  var free_time = FreeTime(above)
-  measured = List.filled_by(size, at => free_time.up_to(at * spacing + task.deadline % spacing))
+// A reading of a 32-bit timer that runs only while some levels leave the processor free. It wraps,
+// but two readings that are at most a period apart give the exact free time between them.
+type Reading = u32
 
-  idle_times = List.filled_by(size + 1, job => {
-    deadline = job * task.period + task.deadline
-    free = deadline / cycle.ticks * cycle.free + measured[deadline % cycle.ticks / spacing]
-    free - (job + 1) * task.budget
+// The readings of the timer for the levels above a task, at the end of each of its periods. After
+// the last they repeat, higher by `per_cycle` each time.
+type Timeline { task: Task, readings: List<Reading>, per_cycle: Reading }
+
+// Each level's timeline follows from those above it, and then becomes its row in the same memory.
+fn rows_for(tasks: [Task], cycles: [Cycle]) -> List<Row> {
+  var timelines = List<Timeline>()
+  for level, task in tasks {
+    above = cycles[level]
+    var readings = List.filled(above.row_size(task), Reading(0))
+    read_timer(edit readings, timelines, task.period, task.period)
+    per_cycle = u32.wrap(cycles[level + 1].ticks / above.ticks * above.free)
+    timelines.push(Timeline { task, readings, per_cycle })
+  }
+
+  var rows = List<Row>()
+  while timelines.pop() is some(timeline) { rows.push(timeline.into_row(timelines)) }
+  rows.reverse()
+  rows
+}
+
+fn Timeline.into_row(take self, above: [Timeline]) -> Row {
+  var values = take @readings
+  if @task.deadline < @task.period { read_timer(edit values, above, @task.deadline, @task.period) }
+
+  // Each reading at a deadline gives way to the free time until the next, less a job's budget.
+  budget = u32(@task.budget)
+  first = values[0]
+  last = values.size - 1
+  for job in 0..last { values[job] = (values[job + 1] -% values[job]) - budget }
+  values[last] = (first +% @per_cycle -% values[last]) - budget
+  Row { initial: first - budget, gains: values }
+}
+
+// This many readings stay in the fastest cache while each level in turn is taken out of them.
+const block_size = 4_096
+
+// Reads the timer for the levels `above` at evenly spaced times, from `start` on.
+fn read_timer(edit readings: [Reading], above: [Timeline], start: Ticks, step: Ticks) {
+  readings.parallel_chunks(block_size, (offset, edit block) => {
+    block_start = start + offset * step
+    for at, edit reading in block { reading = u32.wrap(block_start + at * step) }
+    for timeline in above { timeline.take_out_of(edit block, block_start, step) }
   })
+}
 
-  gains = List.filled_by(size, job => u32(idle_times[job + 1] - idle_times[job]))
-  Row { initial: u32(idle_times[0]), gains }
+// Takes the time that this level's jobs use out of readings for the levels above it. At any time,
+// its earlier jobs are over, and the latest has had all that was free since its release, up to its
+// budget. The loop keeps each quotient and remainder up to date, so that it needn't divide.
+fn Timeline.take_out_of(self, edit block: [Reading], start: Int, step: Ticks) {
+  Task { period, budget, .. } = @task
+  size = @readings.size
+  job_step = step / period
+  phase_step = step % period
+  index_step = job_step % size
+  base_step = u32.wrap(job_step / size) *% @per_cycle
+
+  // A job is released as the period before it ends, so that's the reading to start from.
+  var job = start / period, phase = start % period
+  var index = (job - 1).floor_mod(size), base = u32.wrap((job - 1).floor_div(size)) *% @per_cycle
+  for edit reading in block {
+    free_since_release = reading -% (base +% @readings[index])
+    reading -%= u32.wrap(job * budget) +% min(free_since_release, u32(budget))
+
+    phase += phase_step
+    carry = Int(phase >= period)
+    phase -= carry * period
+    job += job_step + carry
+    index += index_step + carry
+    lap = Int(index >= size)
+    index -= lap * size
+    base +%= base_step +% u32(lap) *% @per_cycle
+  }
 }

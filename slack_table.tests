@@ -1,5 +1,6 @@
 import random
-import ./model { Model, random_tasks }
+import ./model { Model, random_tasks, random_wide_tasks }
+import ./plain_table { plain_rows }
 import ./task { Ticks, max_ticks }
 
 fn periodic(period: Ticks, budget: Ticks) -> Task { Task { period, budget, deadline: period } }
@@ -79,4 +80,21 @@ test "a row adds up to the time that's idle at its level before each deadline" (
 test "so do the long rows of busy tasks whose periods have no common factor" {
   expect_rows_match_idle_time([periodic(13, 4), periodic(37, 12), periodic(401, 135)])
   expect_rows_match_idle_time([periodic(2, 1), periodic(3, 1), periodic(7, 1), periodic(43, 1)])
+}
+
+test "rows are the plain ones, with periods of any length" (seed: u32) {
+  var rng = random.new(seed)
+  tasks = random_wide_tasks(edit rng)
+  expect SlackTable(tasks).rows == plain_rows(tasks)
+}
+
+test "so are rows of several blocks, whose readings wrap many times" {
+  unit = 10_000_000
+  tasks = [
+    periodic(73 * unit, 20 * unit + 1),
+    Task { period: 127 * unit, budget: 30 * unit + 7, deadline: 100 * unit + 3 },
+    Task { period: 401 * unit, budget: 60 * unit, deadline: each(333 * unit + 1, 401 * unit) },
+  ]
+  rows = SlackTable(tasks).rows
+  expect rows[2].gains.size > 2 * block_size and rows == plain_rows(tasks)
 }
