@@ -1,7 +1,8 @@
 // The simulated kernel. Its caller plays the processor: it asks for a decision, does that work, and
 // says how long it ran. So the kernel never knows in advance how long a job or a tap will take.
+import ./levels { Level, Outlook, counter, slack_at, survey }
 import ./slack_table { SlackTable }
-import ./task { Task, Ticks, max_ticks }
+import ./task { Ticks, max_ticks }
 
 // A waiting tap runs either whenever every level has slack, or only when no job is ready.
 pub type Policy = slack_stealing | background
@@ -13,88 +14,84 @@ pub type Work = tap(Size) | job(Job) | idle
 // What to run now, and for how long at most. A tap that arrives meanwhile may change it.
 pub data Decision { work: Work, ticks: Ticks }
 
-// A level's slack counter, and its next unfinished job. That job is ready from the time `release`,
-// so the kernel has nothing to do when a job is released.
-type Level { slack: Size, job: Size, release: Int, budget_left: Ticks, table_index: Size }
-
-// All that a decision needs to know about the levels. The job at `ready_level` is the most urgent
-// one, and nothing ends it or takes its place before the time `changes_at`.
-type Outlook { least_slack: Size, ready_level: Size?, changes_at: Int }
+// Most jobs belong to the first few levels, which usually have the shortest periods. So what the
+// rest have to say is remembered from one decision to the next.
+const upper_count = 4
 
 pub type Kernel {
   slack_table: SlackTable,
   policy: Policy,
   levels: List<Level>,
-  outlook: Outlook,
+  // The outlook for the levels from `upper_count` on. It's out of date from its `changes_at`.
+  lower: Outlook,
+  decision: Decision,
   pub readonly now: Int = 0,
   // The queue of taps is the numbers from `taps_finished` up to `taps_arrived`, so it never fills.
   pub readonly taps_arrived: Size = 0,
   pub readonly taps_finished: Size = 0,
 }
   claim @taps_finished <= @taps_arrived
-  claim @outlook.describes(@levels, @now)
+  claim @decision.keeps_rules(@levels, @now, @policy, @taps_finished, @taps_arrived)
 
 pub fn Kernel.new(take slack_table: SlackTable, policy: Policy = :slack_stealing) -> Kernel {
   levels = List.filled_by(slack_table.tasks.size, index => Level(slack_table, index, 0))
-  outlook = Outlook.of(levels, 0)
-  Kernel { slack_table, policy, levels, outlook }
+  var lower = Outlook.stale()
+  decision = plan(levels, edit lower, 0, policy, 0, 0)
+  Kernel { slack_table, policy, levels, lower, decision }
 }
 
 // How long a level could be held up from now on, and still meet all its deadlines.
 pub fn Kernel.slack(self, level: Size) -> Size {
   require level < @levels.size
+  tested claim result == counter(@levels, level, @now)
 
-  @levels[level].slack
+  slack_at(@levels, level, @now)
 }
 
 pub fn Kernel.has_waiting_tap(self) -> Bool { @taps_finished < @taps_arrived }
 
 // Queues a tap that arrives now, and returns its number.
-pub fn Kernel.add_tap(edit self) -> ignorable Size {
+pub inline fn Kernel.add_tap(edit self) -> ignorable Size {
   claim result == old @taps_arrived and @taps_arrived == result + 1
   claim @taps_finished == old @taps_finished
   claim never allocates
 
   @taps_arrived += 1
+  if @taps_arrived == @taps_finished + 1 {
+    @decision = plan(@levels, edit @lower, @now, @policy, @taps_finished, @taps_arrived)
+  }
+
   @taps_arrived - 1
 }
 
 // This takes constant time, since the pass over the levels is made as the clock moves.
 pub fn Kernel.decide(self) -> Decision {
   // A waiting tap runs whenever every level has slack left, and for no longer than any of them has.
-  claim if @taps_finished < @taps_arrived and @policy is :slack_stealing {
-    if every level in @levels { level.slack > 0 } {
-      result.work is :tap(_) and every level in @levels { result.ticks <= level.slack }
+  tested claim if @taps_finished < @taps_arrived and @policy is :slack_stealing {
+    if every index in 0..@levels.size { counter(@levels, index, @now) > 0 } {
+      result.work is :tap(_)
+        and every index in 0..@levels.size { result.ticks <= counter(@levels, index, @now) }
     }
   }
 
   // A tap never holds up a ready job with slack that a level doesn't have.
-  claim if result.work is :tap(_) and (any level in @levels { level.release <= @now }) {
-    every level in @levels { result.ticks <= level.slack }
+  tested claim if result.work is :tap(_) and (any level in @levels { level.release <= @now }) {
+    every index in 0..@levels.size { result.ticks <= counter(@levels, index, @now) }
   }
 
   // Only the oldest tap that's waiting ever runs.
-  claim if result.work is :tap(number) { number == @taps_finished and number < @taps_arrived }
+  tested claim if result.work is :tap(number) {
+    number == @taps_finished and number < @taps_arrived
+  }
+
   claim never allocates
 
-  if @has_waiting_tap() and @policy is :slack_stealing and @outlook.least_slack > 0 {
-    return Decision { work: :tap(@taps_finished), ticks: @outlook.least_slack }
-  }
-
-  work: Work = if @outlook.ready_level is some(level) {
-    :job(Job { level, number: @levels[level].job })
-  } else if @has_waiting_tap() {
-    :tap(@taps_finished)
-  } else {
-    :idle
-  }
-
-  Decision { work, ticks: @outlook.changes_at - @now }
+  @decision
 }
 
 // Carries out the current decision for some of its ticks. `is_finished` says that they completed
 // the tap or the job. A job also ends when it has used its whole budget, so it can't overrun.
-pub fn Kernel.advance(edit self, ticks: Ticks, is_finished: Bool = false) {
+pub inline fn Kernel.advance(edit self, ticks: Ticks, is_finished: Bool = false) {
   require ticks <= @decide().ticks
 
   // A tap leaves the queue exactly when it was running and has finished.
@@ -103,26 +100,17 @@ pub fn Kernel.advance(edit self, ticks: Ticks, is_finished: Bool = false) {
   claim @taps_arrived == old @taps_arrived
   claim never allocates
 
-  work = @decide().work
   @now += ticks
-  var delayed_levels = @levels.size, reclaimed = 0
-  match work {
-    :job(job) => {
-      delayed_levels = job.level
-      edit level = @levels[job.level]
-      unused = level.budget_left - ticks
-      if is_finished or unused == 0 {
-        reclaimed = unused
-        level.end_job(@slack_table.tasks[job.level], @slack_table.rows[job.level].gains, @now)
-      } else {
-        level.budget_left = unused
-      }
+  match @decision.work {
+    :job(Job { level, .. }) => {
+      is_over = @levels[level].run(ticks, is_finished, @slack_table.rows[level].gains, @now)
+      if is_over and level >= upper_count { @lower = Outlook.stale() }
     }
     :tap(_) => if is_finished { @taps_finished += 1 }
     :idle => {}
   }
 
-  @outlook = settle(edit @levels, @now, delayed_levels, ticks, reclaimed)
+  @decision = plan(@levels, edit @lower, @now, @policy, @taps_finished, @taps_arrived)
 }
 
 // Jumps to the start of the cycle that holds `time`, or returns false if that isn't ahead. No job
@@ -134,86 +122,66 @@ internal fn Kernel.skip_to_cycle_of(edit self, time: Size) -> Bool {
   if start <= @now { return false }
   @now = start
   for index in 0..@levels.size { @levels[index] = Level(@slack_table, index, start) }
-  @outlook = Outlook.of(@levels, start)
+  @lower = Outlook.stale()
+  @decision = plan(@levels, edit @lower, @now, @policy, @taps_finished, @taps_arrived)
   true
 }
 
-// The one pass over the levels, which updates their counters and prepares the next decision.
-//
-// The first `delayed_levels` lose the ticks that have passed, since those went to a tap, a lower
-// job or nothing. The others had set aside the whole budget of the job that ran, so they lose
-// nothing, and gain the `reclaimed` part that it didn't need.
-fn settle(
-  edit levels: [Level],
+// Prepares the next decision, in one pass over the levels. The counters only matter if a tap could
+// spend them, so otherwise the pass ends at the first job that's ready.
+inline fn plan(
+  levels: [Level],
+  edit lower: Outlook,
   now: Int,
-  delayed_levels: Size,
-  ticks: Ticks,
-  reclaimed: Size,
-) -> Outlook {
-  claim result.describes(levels, now)
-
-  var outlook = Outlook(now)
-  for index in reverse 0..levels.size {
-    levels[index].slack += if index < delayed_levels { -ticks } else { reclaimed }
-    outlook.include(index, levels[index], now)
+  policy: Policy,
+  taps_finished: Size,
+  taps_arrived: Size,
+) -> Decision {
+  has_tap = taps_finished < taps_arrived
+  filler: Work = if has_tap { :tap(taps_finished) } else { :idle }
+  if not has_tap or policy is :background {
+    return Decision.of(look_ahead(levels, edit lower, now), levels, now, filler)
   }
 
-  outlook
+  (least_slack, outlook) = survey(levels, now)
+  if least_slack > 0 { return Decision { work: filler, ticks: least_slack } }
+  Decision.of(outlook, levels, now, filler)
 }
 
-// A level at the start of a cycle.
-fn Level.new(slack_table: SlackTable, index: Size, start: Size) -> Level {
-  task = slack_table.tasks[index]
-  Level {
-    slack: slack_table.rows[index].initial,
-    job: start / task.period,
-    release: start,
-    budget_left: task.budget,
-    table_index: 0,
-  }
+// The outlook for all the levels. It brings `lower` up to date if it has to look that far.
+inline fn look_ahead(levels: [Level], edit lower: Outlook, now: Int) -> Outlook {
+  if levels.size < upper_count { return Outlook.of(levels, 0, now) }
+
+  upper = Outlook.of(levels[..upper_count], 0, now)
+  if upper.ready_level is not none { return upper }
+  if lower.changes_at <= now { lower = Outlook.of(levels, upper_count, now) }
+  Outlook { ready_level: lower.ready_level, changes_at: min(upper.changes_at, lower.changes_at) }
 }
 
-// Moves on to the next job, whose later deadline brings more slack.
-fn Level.end_job(edit self, task: Task, gains: [u32], now: Int) {
-  if now > @release + task.deadline { panic("an accepted job missed its deadline") }
-
-  @slack += gains[@table_index]
-  @table_index = if @table_index + 1 < gains.size { @table_index + 1 } else { 0 }
-  @job += 1
-  @release += task.period
-  @budget_left = task.budget
+// Runs the most urgent job, or the `filler` if none is ready. With no levels, a decision lasts for
+// as long as the timer can count.
+inline fn Decision.of(outlook: Outlook, levels: [Level], now: Int, filler: Work) -> Decision {
+  limit = outlook.changes_at - now
+  level = outlook.ready_level else return Decision { work: filler, ticks: min(limit, max_ticks) }
+  job = Job { level, number: levels[level].job }
+  Decision { work: :job(job), ticks: min(limit, levels[level].budget_left) }
 }
 
-fn Outlook.of(levels: [Level], now: Int) -> Outlook {
-  claim result.describes(levels, now)
-
-  var outlook = Outlook(now)
-  for index, level in reverse levels { outlook.include(index, level, now) }
-
-  outlook
-}
-
-// With no levels, a decision lasts for as long as the timer can count.
-fn Outlook.new(now: Int) -> Outlook {
-  Outlook { least_slack: max_ticks, ready_level: none, changes_at: now + max_ticks }
-}
-
-// Levels have to be included from the lowest priority up, so that a ready job replaces whatever the
-// levels below it have said.
-fn Outlook.include(edit self, index: Size, level: Level, now: Int) {
-  @least_slack = min(@least_slack, level.slack)
-  if level.release <= now {
-    @ready_level = index
-    @changes_at = now + level.budget_left
-  } else {
-    @changes_at = min(@changes_at, level.release)
-  }
-}
-
-// `least_slack` is the smallest of the counters, or `max_ticks` if they're all larger, and there's
-// a `ready_level` exactly when some job is ready.
-spec fn Outlook.describes(self, levels: [Level], now: Int) -> Bool {
-  (every level in levels { @least_slack <= level.slack })
-    and (@least_slack == max_ticks or any level in levels { @least_slack == level.slack })
-    and (@ready_level is none) == (every level in levels { level.release > now })
+// What `decide` claims, which the kernel has to keep true of the decision that it has prepared.
+spec fn Decision.keeps_rules(
+  self,
+  levels: [Level],
+  now: Int,
+  policy: Policy,
+  taps_finished: Int,
+  taps_arrived: Int,
+) -> Bool {
+  may_steal = taps_finished < taps_arrived
+    and policy is :slack_stealing
+    and every index in 0..levels.size { counter(levels, index, now) > 0 }
+  :tap(number) = @work else return not may_steal
+  is_within_slack = every index in 0..levels.size { @ticks <= counter(levels, index, now) }
+  number == taps_finished
+    and number < taps_arrived
+    and (is_within_slack or (not may_steal and every level in levels { level.release > now }))
 }

@@ -1,5 +1,6 @@
 import random
-import ./model { Model, random_tasks, tasks_with_periods }
+import ./model { Model, random_tasks, random_wide_tasks, tasks_with_periods }
+import ./plain_kernel { PlainKernel }
 import ./task { Task }
 
 const sensor = Task { period: 4, budget: 1, deadline: 4 }
@@ -103,6 +104,30 @@ test "the kernel agrees with the model in every tick of a random run" (seed: u32
   }
 }
 
+test "it makes the plain kernel's decisions, with many levels and long periods" (
+  seed: u32,
+  policy: Policy,
+) {
+  var rng = random.new(seed)
+  slack_table = SlackTable(random_wide_tasks(edit rng))
+  tap_chance = rng.float() / 10.0
+  var kernel = Kernel(slack_table, policy), plain = PlainKernel(slack_table, policy)
+  for _ in 0..500 {
+    while rng.chance(tap_chance) {
+      expect kernel.add_tap() == plain.taps_arrived
+      plain.taps_arrived += 1
+    }
+
+    decision = kernel.decide()
+    expect decision == plain.decide()
+    ticks = if rng.chance(0.7) { decision.ticks } else { rng.between(1, decision.ticks) }
+    is_finished = rng.chance(0.5)
+    kernel.advance(ticks, is_finished)
+    plain.advance(ticks, is_finished)
+    for index, level in plain.levels { expect kernel.slack(index) == level.slack }
+  }
+}
+
 // Visits every state that the levels can reach in a cycle, whichever ticks a tap asks for and
 // whenever each job finishes. Each cycle ends as the first began, so that covers the later ones.
 fn check_every_run(slack_table: SlackTable, policy: Policy) {
@@ -114,7 +139,9 @@ fn check_every_run(slack_table: SlackTable, policy: Policy) {
     if not seen.add((plain.now, kernel.has_waiting_tap(), plain.ended, plain.used)) { continue }
     if plain.now == slack_table.cycle {
       for index, level in kernel.levels {
-        expect level == Level { ..start.levels[index], job: plain.ended[index], release: plain.now }
+        expect level == Level(slack_table, index, plain.now)
+        expect level.job == plain.ended[index] and level.release == plain.now
+        expect kernel.slack(index) == start.slack(index)
       }
 
       continue

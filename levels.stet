@@ -1,0 +1,109 @@
+// The state of the priority levels: which job is next at each, and how much slack each has.
+//
+// A level's slack counter isn't stored as one number, since every tick would then change them all.
+// It's the level's `allowance`, plus what it and the levels above have `spent`, less the time. So a
+// step only changes the level that ran.
+import ./slack_table { SlackTable }
+import ./task { Task, Ticks, max_ticks }
+
+// A level's next unfinished job. That job is ready from the time `release`, so there's nothing to
+// do when a job is released.
+pub data Level {
+  task: Task,
+  job: Size,
+  release: Int,
+  budget_left: Ticks,
+  // The budget that the level's jobs have used, or given back by finishing early.
+  spent: Int,
+  // The total of the level's row before `table_index`, through all of its cycles so far.
+  allowance: Int,
+  table_index: Size,
+}
+
+// A level at the start of a cycle. All the earlier jobs are over, and its counter is as at tick 0.
+pub fn Level.new(slack_table: SlackTable, index: Size, start: Size) -> Level {
+  task = slack_table.tasks[index]
+  job = start / task.period
+  all_spent = slack_table.tasks[..=index].sum(other => start / other.period * other.budget)
+  Level {
+    task,
+    job,
+    release: start,
+    budget_left: task.budget,
+    spent: job * task.budget,
+    allowance: slack_table.rows[index].initial + (start - all_spent),
+    table_index: 0,
+  }
+}
+
+// Gives the level's job some ticks, which end at `now`. Returns whether the job is over.
+pub inline fn Level.run(
+  edit self,
+  ticks: Ticks,
+  is_finished: Bool,
+  gains: [u32],
+  now: Int,
+) -> Bool {
+  if not is_finished and ticks != @budget_left {
+    @budget_left -= ticks
+    @spent += ticks
+    return false
+  }
+
+  if now > @release + @task.deadline { panic("an accepted job missed its deadline") }
+
+  // The next job has a later deadline, which brings more slack.
+  @allowance += gains[@table_index]
+  @table_index = if @table_index + 1 < gains.size { @table_index + 1 } else { 0 }
+  @spent += @budget_left
+  @job += 1
+  @release += @task.period
+  @budget_left = @task.budget
+  true
+}
+
+pub spec fn counter(levels: [Level], index: Int, now: Int) -> Int {
+  levels[index].allowance + levels[..index + 1].sum(level => level.spent) - now
+}
+
+pub fn slack_at(levels: [Level], index: Size, now: Int) -> Size {
+  require index < levels.size
+  tested claim result == counter(levels, index, now)
+
+  levels[index].allowance + levels[..=index].sum(level => level.spent) - now
+}
+
+// The job at `ready_level` is the most urgent one of some levels, and no other takes its place
+// before the time `changes_at`.
+pub data Outlook { ready_level: Size? = none, changes_at: Int = Int.max_value() }
+
+// An outlook that has already expired.
+pub fn Outlook.stale() -> Outlook { Outlook { changes_at: Int.min_value() } }
+
+// Looks down the levels from `first`, as far as one that's ready.
+pub inline fn Outlook.of(levels: [Level], first: Size, now: Int) -> Outlook {
+  var changes_at = Int.max_value()
+  for index in first..levels.size {
+    if levels[index].release <= now { return Outlook { ready_level: index, changes_at } }
+    changes_at = min(changes_at, levels[index].release)
+  }
+
+  Outlook { changes_at }
+}
+
+// Gives the smallest of the counters, or `max_ticks` if they're all larger, and the outlook.
+pub fn survey(levels: [Level], now: Int) -> (Size, Outlook) {
+  var least = max_ticks, balance = -now, outlook = Outlook {}
+  for index, level in levels {
+    balance += level.spent
+    least = min(least, level.allowance + balance)
+    if outlook.ready_level is not none { continue }
+    if level.release <= now {
+      outlook.ready_level = index
+    } else {
+      outlook.changes_at = min(outlook.changes_at, level.release)
+    }
+  }
+
+  (least, outlook)
+}
