@@ -1,4 +1,5 @@
 // Plays a list of taps through the kernel, and records when each one finishes.
+import ./bursts { background_finish_times }
 import ./kernel { Job, Kernel, Policy }
 import ./slack_table { SlackTable }
 import ./task { Ticks }
@@ -36,6 +37,26 @@ pub fn Run.new(
     if taps[index].arrival < taps[index - 1].arrival { fail :out_of_order(index) }
   }
 
+  if policy is :background and background_finish_times(slack_table, taps, job_time) is some(times) {
+    return Run.of(taps, times)
+  }
+
+  Run.step_by_step(slack_table, policy, taps, job_time)
+}
+
+fn Run.of(taps: [Tap], take finish_times: List<Int>) -> Run {
+  delays = List.filled_by(taps.size, at => finish_times[at] - taps[at].arrival - taps[at].work)
+  Run { finish_times, delays }
+}
+
+// Plays every decision of the cycles that have taps. This is slow, but it works for any set, and
+// finds the first thing that goes wrong.
+internal fn Run.step_by_step(
+  slack_table: SlackTable,
+  policy: Policy,
+  taps: [Tap],
+  job_time: pure fn(Job) -> Int,
+) -> Run fails RunError {
   var kernel = Kernel(slack_table, policy), run = Run {}
   var job_progress = List.filled(slack_table.tasks.size, 0), tap_progress = 0, stalled_since = 0
   while kernel.taps_finished < taps.size {

@@ -62,6 +62,11 @@ pub fn SlackTable.new(tasks: [Task], max_entries: EntryLimit = default_max_entri
 // The number of gains in all the rows. Each takes four bytes.
 pub fn SlackTable.entry_count(self) -> Int { @rows.sum(row => row.gains.size) }
 
+// Whether the budgets fill the whole processor.
+internal fn SlackTable.is_full(self) -> Bool {
+  @tasks.sum(task => @cycle / task.period * task.budget) == @cycle
+}
+
 // The time after which some tasks repeat, and how much of it they leave free.
 type Cycle { ticks: Int, free: Int }
 

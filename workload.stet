@@ -1,0 +1,176 @@
+// The work that the jobs really bring, from which the schedule at any time can be worked out
+// without playing it from the start.
+//
+// The time that some levels leave free before `time` is the largest value, at any moment up to
+// then, of that moment less the work that's been released before it. The moment that matters is the
+// start of their current busy spell, so only recent jobs have to be remembered.
+import ./kernel { Job }
+import ./slack_table { SlackTable }
+import ./task { Task }
+
+// Some job's time isn't from 1 up to its budget.
+pub data BadJobTime {}
+
+// A Workload keeps up to 16 bytes for each job that's released in the longest busy spell. A set
+// with more than this many is played step by step instead.
+const max_recent_jobs = 1 << 16
+
+// Each level's longest time from a release to the job's end. The last is the longest busy spell.
+// Returns none if that holds too many jobs for a Workload.
+pub fn response_times(tasks: [Task]) -> List<Int>? {
+  var times = List<Int>(), limit = Int.max_value()
+  for level, task in tasks {
+    limit = min(limit, task.period * max_recent_jobs)
+    times.push(try task.response_time(tasks[..level], limit))
+  }
+
+  longest = times.last() else 0
+  if tasks.sum(task => longest / task.period) > max_recent_jobs { return none }
+  times
+}
+
+// One level's recent jobs. `totals` is a ring, which has the time that they take up to each job.
+type History {
+  task: Task,
+  response_time: Int,
+  totals: List<Int>,
+  next_job: Size = 0,
+  // The time that the higher levels left free before the release of one job, the latest that's been
+  // needed. Jobs are only ever needed in order, so none is worked out twice.
+  measured_job: Int = -1,
+  free_at_release: Int = 0,
+}
+
+// The time that the jobs before this one take. Only the differences between totals have a meaning.
+fn History.total_before(self, job: Int) -> Int { @totals[job & (@totals.size - 1)] }
+
+// Records the jobs that are released before `time`, and returns the level's total.
+inline fn History.record_until(
+  edit self,
+  level: Size,
+  time: Int,
+  job_time: pure fn(Job) -> Int,
+) -> Int fails BadJobTime {
+  Task { period, budget, .. } = @task
+  var job = @next_job, total = @total_before(job)
+  edit totals = @totals[..]
+  while job * period < time {
+    needed = job_time(Job { level, number: job })
+    if needed < 1 or needed > budget { fail BadJobTime {} }
+    total += needed
+    job += 1
+    totals[job & (totals.size - 1)] = total
+  }
+
+  @next_job = job
+  total
+}
+
+fn History.skip_until(edit self, time: Size) {
+  job = time.ceil_div(@task.period)
+  if job <= @next_job { return }
+  @totals[job & (@totals.size - 1)] = @total_before(@next_job)
+  @next_job = job
+}
+
+// Moves forward through a run, and checks every job's time on the way.
+pub type Workload {
+  histories: List<History>,
+  cycle: Int,
+  longest_spell: Int,
+  // Every job that's released before this time has been dealt with.
+  reached: Int = 0,
+}
+
+pub fn Workload.new(slack_table: SlackTable, response_times: [Int]) -> Workload {
+  longest_spell = response_times.last() else 0
+  histories = List.filled_by(response_times.size, level => {
+    task = slack_table.tasks[level]
+    ring_size = 1 << (longest_spell / task.period + 1).bit_width()
+    History { task, response_time: response_times[level], totals: List.filled(ring_size, 0) }
+  })
+
+  Workload { histories, cycle: slack_table.cycle, longest_spell }
+}
+
+// Moves on to `time`, and returns the time that the jobs leave free before it. That's counted from
+// no particular start. Jobs of earlier cycles that haven't been reached yet are never asked about.
+pub fn Workload.jump_to(edit self, time: Size, job_time: pure fn(Job) -> Int) -> Int
+    fails BadJobTime {
+  require time >= @reached
+
+  cycle_start = time - time % @cycle
+  earliest = max(cycle_start, time - @longest_spell)
+  if earliest > @reached {
+    check_jobs(@histories, max(cycle_start, @reached), earliest, job_time)
+    for edit history in @histories { history.skip_until(earliest) }
+  }
+
+  _ = @record_until(time, job_time)
+  free_time(edit @histories, time, earliest)
+}
+
+// Moves on to the first time by which the jobs have left `wanted` ticks free, and returns it. That
+// mustn't be before `start`.
+pub fn Workload.run_until_free(
+  edit self,
+  wanted: Int,
+  start: Int,
+  job_time: pure fn(Job) -> Int,
+) -> Int fails BadJobTime {
+  var time = start
+  loop {
+    needed = wanted + @record_until(time, job_time)
+    if needed <= time { return time }
+    time = needed
+  }
+}
+
+// Returns the total time of the jobs that are released before `time`.
+fn Workload.record_until(edit self, time: Int, job_time: pure fn(Job) -> Int) -> Int
+    fails BadJobTime {
+  var total = 0
+  for level, edit history in @histories { total += history.record_until(level, time, job_time) }
+  @reached = time
+  total
+}
+
+// The time that these levels leave free before `time`, if their busy spell didn't begin before
+// `earliest`. Either they're idle at `time`, or the lowest one with work to do has left none free
+// since it released that job.
+fn free_time(edit histories: [History], time: Int, earliest: Int) -> Int {
+  var most = Int.min_value(), work_below = 0
+  for level in reverse 0..histories.size {
+    job = time.ceil_div(histories[level].task.period) - 1
+    release = job * histories[level].task.period
+    if release >= earliest and time - release < histories[level].response_time {
+      if histories[level].measured_job != job {
+        free = free_time(edit histories[..level], release, earliest)
+        (histories[level].measured_job, histories[level].free_at_release) = (job, free)
+      }
+
+      history = histories[level]
+      most = max(most, history.free_at_release - history.total_before(job) - work_below)
+    }
+
+    work_below += histories[level].total_before(job + 1)
+  }
+
+  max(most, time - work_below)
+}
+
+// Checks the times of the jobs that are released from `start` up to `end`. They can't affect a tap,
+// but a Run refuses a bad time anywhere in a cycle, up to its last tap.
+simd fn check_jobs(histories: [History], start: Size, end: Size, job_time: pure fn(Job) -> Int)
+    fails BadJobTime {
+  for level, history in histories {
+    Task { period, budget, .. } = history.task
+    var is_bad = false
+    for number in start.ceil_div(period)..end.ceil_div(period) {
+      needed = job_time(Job { level, number })
+      is_bad |= (needed < 1) | (needed > budget)
+    }
+
+    if is_bad { fail BadJobTime {} }
+  }
+}
