@@ -3,49 +3,149 @@
 // A burst is a run of taps in which each arrives before background service has finished the one
 // ahead. When a burst ends there's no work of any kind left, so the jobs then carry on as if there
 // had never been a tap, and the next burst depends on nothing but their times.
-import ./kernel { Job }
+import ./kernel { Job, Policy }
+import ./levels { Level, Outlook, survey }
 import ./simulation { Tap }
-import ./slack_table { SlackTable }
-import ./workload { BadJobTime, Workload, response_times }
+import ./slack_table { RowTotals, SlackTable }
+import ./workload { BadJobTime, Workload, checked_time, response_times }
+
+// When each tap finishes under each policy. Only a policy that was asked for has the true times.
+pub data FinishTimes { slack_stealing: List<Int>, background: List<Int> }
 
 // Returns none if the taps have to be played step by step: for a set that fills the processor and
 // so may starve them, for one with too long a busy spell, or to find which job's time is bad.
-pub fn background_finish_times(
+pub fn FinishTimes.of(
   slack_table: SlackTable,
+  policies: [Policy],
   taps: [Tap],
   job_time: pure fn(Job) -> Int,
-) -> List<Int>? {
+) -> FinishTimes? {
   if slack_table.is_full() { return none }
-  var workload = Workload(slack_table, try response_times(slack_table.tasks))
-  var finish_times = List.filled(taps.size, 0), first = 0
-  while first < taps.size {
-    first += serve_in_background(
-      edit workload,
-      taps[first..],
-      edit finish_times[first..],
-      job_time,
-    ) catch _ {
-      return none
-    }
+  steals = policies.has(:slack_stealing)
+  plan = Plan {
+    slack_table,
+    response_times: try response_times(slack_table.tasks),
+    row_totals: if steals { slack_table.rows.map(row => RowTotals(row)) } else { none },
+    horizon: if policies.has(:background) { Int.max_value() } else { taps.last()?.arrival else 0 },
   }
 
-  finish_times
+  var slack_stealing = List.filled(taps.size, 0), background = List.filled(taps.size, 0)
+  plan.serve(taps, edit slack_stealing, edit background, job_time) catch _ { return none }
+  FinishTimes { slack_stealing, background }
 }
 
-// Serves the burst that the taps begin with, and returns its size.
-fn serve_in_background(
+// What all the bursts of a run share.
+type Plan {
+  slack_table: read SlackTable,
+  response_times: List<Int>,
+  // This is none if slack stealing isn't wanted.
+  row_totals: List<RowTotals>?,
+  // Background service isn't followed past this time. If it's only wanted for finding the bursts,
+  // that's the last arrival, so that `job_time` isn't asked about jobs after the run has ended.
+  horizon: Int,
+}
+
+// Fills in the taps' finish times.
+fn Plan.serve(
+  self,
+  taps: [Tap],
+  edit slack_stealing: [Int],
+  edit background: [Int],
+  job_time: pure fn(Job) -> Int,
+) fails BadJobTime {
+  var workload = Workload(@slack_table, @response_times), levels = List<Level>(), first = 0
+  while first < taps.size {
+    free = workload.jump_to(taps[first].arrival, job_time)
+    if @row_totals is some(totals) {
+      levels.clear()
+      workload.visit_progress((index, job, used) => {
+        levels.push(
+          Level.resume(
+            @slack_table.tasks[index],
+            @slack_table.rows[index],
+            totals[index],
+            job,
+            used,
+          )
+        )
+      })
+    }
+
+    end = first
+      + @serve_in_background(edit workload, free, taps[first..], edit background[first..], job_time)
+    if @row_totals is not none {
+      @steal_slack(edit levels, taps[first..end], edit slack_stealing[first..end], job_time)
+    }
+
+    first = end
+  }
+}
+
+// Serves the burst that the taps begin with, and returns its size. The jobs have left `free` ticks
+// before it begins, and each tap finishes when they've left enough more.
+fn Plan.serve_in_background(
+  self,
   edit workload: Workload,
+  free: Int,
   taps: [Tap],
   edit finish_times: [Int],
   job_time: pure fn(Job) -> Int,
 ) -> Size fails BadJobTime {
-  var now: Int = taps[0].arrival, free = workload.jump_to(taps[0].arrival, job_time)
+  var now: Int = taps[0].arrival, wanted = free
   for index, tap in taps {
     if index > 0 and tap.arrival >= now { return index }
-    free += tap.work
-    now = workload.run_until_free(free, now + tap.work, job_time)
+    wanted += tap.work
+    now = workload.run_until_free(wanted, now + tap.work, @horizon, job_time)
     finish_times[index] = now
   }
 
   taps.size
+}
+
+// Plays one burst under slack stealing, from the levels' state as it begins. This follows the same
+// rule as a Kernel, but borrows the table and knows that the processor never idles.
+fn Plan.steal_slack(
+  self,
+  edit levels: [Level],
+  taps: [Tap],
+  edit finish_times: [Int],
+  job_time: pure fn(Job) -> Int,
+) fails BadJobTime {
+  var now: Int = taps[0].arrival
+  for index, tap in taps {
+    while now < tap.arrival { _ = @run_job(edit levels, edit now, tap.arrival, job_time) }
+
+    var work_left: Int = tap.work
+    loop {
+      (least_slack, _) = survey(levels, now)
+      ticks = min(least_slack, work_left)
+      now += ticks
+      work_left -= ticks
+      if work_left == 0 { break }
+
+      // There's no more slack until a job ends.
+      while not @run_job(edit levels, edit now, Int.max_value(), job_time) {}
+    }
+
+    finish_times[index] = now
+  }
+}
+
+// Runs the most urgent job until it ends, another takes its place or the time is `limit`. Returns
+// whether it ended.
+inline fn Plan.run_job(
+  self,
+  edit levels: [Level],
+  edit now: Int,
+  limit: Int,
+  job_time: pure fn(Job) -> Int,
+) -> Bool fails BadJobTime {
+  outlook = Outlook.of(levels, 0, now)
+  index = outlook.ready_level else panic("the processor was idle during a burst")
+  edit level = levels[index]
+  needed = checked_time(Job { level: index, number: level.job }, level.task.budget, job_time)
+  work_left = needed - (level.task.budget - level.budget_left)
+  ticks = min(work_left, min(outlook.changes_at, limit) - now)
+  now += ticks
+  level.run(ticks, ticks == work_left, @slack_table.rows[index].gains, now)
 }

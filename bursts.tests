@@ -1,5 +1,4 @@
 import random
-import ./kernel { Policy }
 import ./model { random_wide_tasks }
 import ./simulation { Run, RunError }
 import ./task { Task }
@@ -23,17 +22,59 @@ fn random_job_time(tasks: [Task], seed: u32, job: Job) -> Int {
   rng.between([budget, budget - budget / 4, 1][seed % 3], budget)
 }
 
+fn expect_same_as_played(tasks: [Task], taps: [Tap], job_time: pure fn(Job) -> Int) {
+  slack_table = SlackTable(tasks)
+  both = FinishTimes.of(slack_table, Policy.all, taps, job_time)
+  expect (both is none) == slack_table.is_full()
+  if both is none { return }
+
+  stealing = Run.step_by_step(slack_table, :slack_stealing, taps, job_time).finish_times
+  background = Run.step_by_step(slack_table, :background, taps, job_time).finish_times
+  expect both == FinishTimes { slack_stealing: stealing, background }
+  expect FinishTimes.of(slack_table, [:slack_stealing], taps, job_time)?.slack_stealing == stealing
+  expect FinishTimes.of(slack_table, [:background], taps, job_time)?.background == background
+}
+
 test "bursts end as they do when they're played step by step" (seed: u32) {
   var rng = random.new(seed)
   tasks = random_wide_tasks(edit rng)
-  slack_table = SlackTable(tasks)
   taps = random_taps(edit rng, tasks, rng.below(12))
-  times = background_finish_times(slack_table, taps, job => random_job_time(tasks, seed, job))
-  expect (times is none) == slack_table.is_full()
-  if times is none { return }
-  played =
-    Run.step_by_step(slack_table, :background, taps, job => random_job_time(tasks, seed, job))
-  expect times == played.finish_times
+  expect_same_as_played(tasks, taps, job => random_job_time(tasks, seed, job))
+}
+
+test "so do those that begin far along a long row" {
+  tasks = [
+    Task { period: 17, budget: 5, deadline: 17 },
+    Task { period: 43, budget: 13, deadline: 40 },
+    Task { period: 101, budget: 25, deadline: 101 },
+  ]
+  taps = List.filled_by(40, index => Tap { arrival: index * 2_003, work: 60 })
+  seed = u32(each(0..3))
+  expect_same_as_played(tasks, taps, job => random_job_time(tasks, seed, job))
+}
+
+test "nothing is asked about a cycle with no tap, or after the last tap" (
+  seed: u32,
+  policy: Policy,
+) {
+  var rng = random.new(seed)
+  tasks = random_wide_tasks(edit rng)
+  slack_table = SlackTable(tasks)
+  if slack_table.is_full() { return }
+  taps = random_taps(edit rng, tasks, rng.between(1, 6))
+  ends = Run(slack_table, policy, taps, job => random_job_time(tasks, seed, job)).finish_times
+  cycle = slack_table.cycle
+  again = Run(slack_table, policy, taps, job => {
+    release = job.number * tasks[job.level].period
+    is_needed = release < ends[ends.size - 1] and any at in 0..taps.size {
+      taps[at].arrival / cycle <= release / cycle <= (ends[at] - 1) / cycle
+    }
+
+    if not is_needed { panic("a job that isn't in the run was asked about") }
+    random_job_time(tasks, seed, job)
+  })
+
+  expect again.finish_times == ends
 }
 
 // The finish times, or the reason why there are none.

@@ -1,7 +1,8 @@
 // Compares the delays of the same taps under slack stealing and under background service.
 import unicode
-import ./kernel { Job }
-import ./simulation { Run, RunError, Tap }
+import ./bursts { FinishTimes }
+import ./kernel { Job, Policy }
+import ./simulation { Run, RunError, Tap, check_order }
 import ./slack_table { SlackTable }
 
 pub data Comparison { slack_stealing: Run, background: Run }
@@ -12,9 +13,15 @@ pub fn Comparison.new(
   taps: [Tap],
   job_time: pure fn(Job) -> Int,
 ) -> Comparison fails RunError {
+  check_order(taps)
+  times = FinishTimes.of(slack_table, Policy.all, taps, job_time) else return Comparison {
+    slack_stealing: Run.step_by_step(slack_table, :slack_stealing, taps, job_time),
+    background: Run.step_by_step(slack_table, :background, taps, job_time),
+  }
+
   Comparison {
-    slack_stealing: Run(slack_table, :slack_stealing, taps, job_time),
-    background: Run(slack_table, :background, taps, job_time),
+    slack_stealing: Run.of(taps, take times.slack_stealing),
+    background: Run.of(taps, take times.background),
   }
 }
 

@@ -3,7 +3,7 @@
 // A level's slack counter isn't stored as one number, since every tick would then change them all.
 // It's the level's `allowance`, plus what it and the levels above have `spent`, less the time. So a
 // step only changes the level that ran.
-import ./slack_table { SlackTable }
+import ./slack_table { Row, RowTotals, SlackTable }
 import ./task { Task, Ticks, max_ticks }
 
 // A level's next unfinished job. That job is ready from the time `release`, so there's nothing to
@@ -33,6 +33,19 @@ pub fn Level.new(slack_table: SlackTable, index: Size, start: Size) -> Level {
     spent: job * task.budget,
     allowance: slack_table.rows[index].initial + (start - all_spent),
     table_index: 0,
+  }
+}
+
+// A level whose next unfinished job has had `used` ticks.
+pub fn Level.resume(task: Task, row: Row, totals: RowTotals, job: Size, used: Size) -> Level {
+  Level {
+    task,
+    job,
+    release: job * task.period,
+    budget_left: task.budget - used,
+    spent: job * task.budget + used,
+    allowance: totals.before(row, job),
+    table_index: job % row.gains.size,
   }
 }
 
@@ -92,7 +105,7 @@ pub inline fn Outlook.of(levels: [Level], first: Size, now: Int) -> Outlook {
 }
 
 // Gives the smallest of the counters, or `max_ticks` if they're all larger, and the outlook.
-pub fn survey(levels: [Level], now: Int) -> (Size, Outlook) {
+pub inline fn survey(levels: [Level], now: Int) -> (Size, Outlook) {
   var least = max_ticks, balance = -now, outlook = Outlook {}
   for index, level in levels {
     balance += level.spent

@@ -1,5 +1,5 @@
 // Plays a list of taps through the kernel, and records when each one finishes.
-import ./bursts { background_finish_times }
+import ./bursts { FinishTimes }
 import ./kernel { Job, Kernel, Policy }
 import ./slack_table { SlackTable }
 import ./task { Ticks }
@@ -26,25 +26,30 @@ pub RunError is Shown {
 pub data Run { finish_times: List<Int> = [], delays: List<Int> = [] }
 
 // Runs a new kernel until all the taps have finished. They have to be in order of arrival.
-// `job_time` says how long a job really takes. It isn't asked about cycles that have no taps.
+// `job_time` says how long a job really takes. It's only asked about jobs that are released before
+// the last tap finishes, and not about cycles that have no taps.
 pub fn Run.new(
   slack_table: SlackTable,
   policy: Policy,
   taps: [Tap],
   job_time: pure fn(Job) -> Int,
 ) -> Run fails RunError {
+  check_order(taps)
+  times = FinishTimes.of(slack_table, [policy], taps, job_time)
+    else return Run.step_by_step(slack_table, policy, taps, job_time)
+  match policy {
+    :slack_stealing => Run.of(taps, take times.slack_stealing)
+    :background => Run.of(taps, take times.background)
+  }
+}
+
+pub fn check_order(taps: [Tap]) fails RunError {
   for index in 1..taps.size {
     if taps[index].arrival < taps[index - 1].arrival { fail :out_of_order(index) }
   }
-
-  if policy is :background and background_finish_times(slack_table, taps, job_time) is some(times) {
-    return Run.of(taps, times)
-  }
-
-  Run.step_by_step(slack_table, policy, taps, job_time)
 }
 
-fn Run.of(taps: [Tap], take finish_times: List<Int>) -> Run {
+internal fn Run.of(taps: [Tap], take finish_times: List<Int>) -> Run {
   delays = List.filled_by(taps.size, at => finish_times[at] - taps[at].arrival - taps[at].work)
   Run { finish_times, delays }
 }

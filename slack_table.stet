@@ -67,6 +67,27 @@ internal fn SlackTable.is_full(self) -> Bool {
   @tasks.sum(task => @cycle / task.period * task.budget) == @cycle
 }
 
+// Finds the total of a row up to any job. It keeps the total before every so many of the gains.
+internal type RowTotals { checkpoints: List<Int>, per_cycle: Int }
+
+const checkpoint_spacing = 256
+
+internal fn RowTotals.new(row: Row) -> RowTotals {
+  var total = 0
+  checkpoints = row.gains.chunks(checkpoint_spacing)
+    .map(gains => { replace(edit total, total + gains.sum(gain => Int(gain))) })
+
+  RowTotals { checkpoints, per_cycle: total }
+}
+
+// The row's initial slack, plus the gains of all the jobs before this one.
+internal fn RowTotals.before(self, row: Row, job: Size) -> Int {
+  index = job % row.gains.size
+  checkpoint = index / checkpoint_spacing
+  rest = row.gains[checkpoint * checkpoint_spacing..index].sum(gain => Int(gain))
+  job / row.gains.size * @per_cycle + @checkpoints[checkpoint] + rest + row.initial
+}
+
 // The time after which some tasks repeat, and how much of it they leave free.
 type Cycle { ticks: Int, free: Int }
 

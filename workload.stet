@@ -6,10 +6,17 @@
 // start of their current busy spell, so only recent jobs have to be remembered.
 import ./kernel { Job }
 import ./slack_table { SlackTable }
-import ./task { Task }
+import ./task { Task, Ticks }
 
 // Some job's time isn't from 1 up to its budget.
 pub data BadJobTime {}
+
+pub inline fn checked_time(job: Job, budget: Ticks, job_time: pure fn(Job) -> Int) -> Ticks
+    fails BadJobTime {
+  needed = job_time(job)
+  if needed < 1 or needed > budget { fail BadJobTime {} }
+  needed
+}
 
 // A Workload keeps up to 16 bytes for each job that's released in the longest busy spell. A set
 // with more than this many is played step by step instead.
@@ -55,9 +62,7 @@ inline fn History.record_until(
   var job = @next_job, total = @total_before(job)
   edit totals = @totals[..]
   while job * period < time {
-    needed = job_time(Job { level, number: job })
-    if needed < 1 or needed > budget { fail BadJobTime {} }
-    total += needed
+    total += checked_time(Job { level, number: job }, budget, job_time)
     job += 1
     totals[job & (totals.size - 1)] = total
   }
@@ -110,20 +115,41 @@ pub fn Workload.jump_to(edit self, time: Size, job_time: pure fn(Job) -> Int) ->
   free_time(edit @histories, time, earliest)
 }
 
+// Gives each level's next unfinished job and the ticks that it's had, in a schedule with no taps.
+// This has to come straight after `jump_to`, which measures each job that could be unfinished.
+pub fn Workload.visit_progress(self, visit: fn(Size, Size, Size)) {
+  var free = @reached
+  for level, history in @histories {
+    job = history.next_job - 1
+    is_recent = @reached - job * history.task.period < history.response_time
+    used = free - history.free_at_release
+    if is_recent and history.total_before(job) + used < history.total_before(job + 1) {
+      visit(level, job, used)
+      free -= history.total_before(job) + used
+    } else {
+      visit(level, job + 1, 0)
+      free -= history.total_before(job + 1)
+    }
+  }
+}
+
 // Moves on to the first time by which the jobs have left `wanted` ticks free, and returns it. That
-// mustn't be before `start`.
+// mustn't be before `start`. If it's after `limit`, this stops there and returns some later time.
 pub fn Workload.run_until_free(
   edit self,
   wanted: Int,
   start: Int,
+  limit: Int,
   job_time: pure fn(Job) -> Int,
 ) -> Int fails BadJobTime {
   var time = start
-  loop {
+  while time <= limit {
     needed = wanted + @record_until(time, job_time)
-    if needed <= time { return time }
+    if needed <= time { break }
     time = needed
   }
+
+  time
 }
 
 // Returns the total time of the jobs that are released before `time`.
