@@ -3,6 +3,7 @@
 // A burst is a run of taps in which each arrives before background service has finished the one
 // ahead. When a burst ends there's no work of any kind left, so the jobs then carry on as if there
 // had never been a tap, and the next burst depends on nothing but their times.
+import parallel
 import ./kernel { Job, Policy }
 import ./levels { Level, Outlook, survey }
 import ./simulation { Tap }
@@ -19,6 +20,7 @@ pub fn FinishTimes.of(
   policies: [Policy],
   taps: [Tap],
   job_time: pure fn(Job) -> Int,
+  part_size: Size = 64,
 ) -> FinishTimes? {
   if slack_table.is_full() { return none }
   steals = policies.has(:slack_stealing)
@@ -30,7 +32,10 @@ pub fn FinishTimes.of(
   }
 
   var slack_stealing = List.filled(taps.size, 0), background = List.filled(taps.size, 0)
-  plan.serve(taps, edit slack_stealing, edit background, job_time) catch _ { return none }
+  plan.serve_in_parts(taps, part_size, edit slack_stealing, edit background, job_time) catch _ {
+    return none
+  }
+
   FinishTimes { slack_stealing, background }
 }
 
@@ -45,16 +50,62 @@ type Plan {
   horizon: Int,
 }
 
-// Fills in the taps' finish times.
-fn Plan.serve(
+// Fills in the taps' finish times, on all cores. Each part of the list is served as if a burst
+// began with it. A burst that turns out to span several parts is then served again, whole.
+fn Plan.serve_in_parts(
   self,
   taps: [Tap],
+  part_size: Size,
   edit slack_stealing: [Int],
   edit background: [Int],
   job_time: pure fn(Job) -> Int,
 ) fails BadJobTime {
-  var workload = Workload(@slack_table, @response_times), levels = List<Level>(), first = 0
-  while first < taps.size {
+  parallel.each_index(taps.size.ceil_div(part_size), part => {
+    start = part * part_size
+    own = taps[start..min(start + part_size, taps.size)]
+    check_from = if start == 0 { 0 } else { taps[start - 1].arrival }
+    _ = @serve(
+      own,
+      own.size,
+      check_from,
+      edit slack_stealing.chunk_up_to(part, part_size),
+      edit background.chunk_up_to(part, part_size),
+      job_time,
+    )
+  })
+
+  var correct_count = 0
+  for start in part_size..taps.size by part_size {
+    if start <= correct_count { continue }
+    var first = start
+    while first > 0 and taps[first].arrival < background[first - 1] { first -= 1 }
+    if first == start { continue }
+    correct_count = first + @serve(
+      taps[first..],
+      1,
+      taps[first].arrival,
+      edit slack_stealing[first..],
+      edit background[first..],
+      job_time,
+    )
+  }
+}
+
+// Serves whole bursts until at least `count` taps have finished, and returns how many have. The
+// jobs that are released before the time `check_from` are someone else's to check.
+fn Plan.serve(
+  self,
+  taps: [Tap],
+  count: Size,
+  check_from: Size,
+  edit slack_stealing: [Int],
+  edit background: [Int],
+  job_time: pure fn(Job) -> Int,
+) -> Size fails BadJobTime {
+  var workload = Workload(@slack_table, @response_times, check_from)
+  var levels = List<Level>()
+  var first = 0
+  while first < count {
     free = workload.jump_to(taps[first].arrival, job_time)
     if @row_totals is some(totals) {
       levels.clear()
@@ -79,6 +130,8 @@ fn Plan.serve(
 
     first = end
   }
+
+  first
 }
 
 // Serves the burst that the taps begin with, and returns its size. The jobs have left `free` ticks

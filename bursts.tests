@@ -22,24 +22,31 @@ fn random_job_time(tasks: [Task], seed: u32, job: Job) -> Int {
   rng.between([budget, budget - budget / 4, 1][seed % 3], budget)
 }
 
-fn expect_same_as_played(tasks: [Task], taps: [Tap], job_time: pure fn(Job) -> Int) {
+fn expect_same_as_played(
+  tasks: [Task],
+  taps: [Tap],
+  part_size: Size,
+  job_time: pure fn(Job) -> Int,
+) {
   slack_table = SlackTable(tasks)
-  both = FinishTimes.of(slack_table, Policy.all, taps, job_time)
+  both = FinishTimes.of(slack_table, Policy.all, taps, job_time, part_size)
   expect (both is none) == slack_table.is_full()
   if both is none { return }
 
   stealing = Run.step_by_step(slack_table, :slack_stealing, taps, job_time).finish_times
   background = Run.step_by_step(slack_table, :background, taps, job_time).finish_times
   expect both == FinishTimes { slack_stealing: stealing, background }
-  expect FinishTimes.of(slack_table, [:slack_stealing], taps, job_time)?.slack_stealing == stealing
-  expect FinishTimes.of(slack_table, [:background], taps, job_time)?.background == background
+  expect FinishTimes.of(slack_table, [:slack_stealing], taps, job_time, part_size)?.slack_stealing
+    == stealing
+  expect FinishTimes.of(slack_table, [:background], taps, job_time, part_size)?.background
+    == background
 }
 
 test "bursts end as they do when they're played step by step" (seed: u32) {
   var rng = random.new(seed)
   tasks = random_wide_tasks(edit rng)
   taps = random_taps(edit rng, tasks, rng.below(12))
-  expect_same_as_played(tasks, taps, job => random_job_time(tasks, seed, job))
+  expect_same_as_played(tasks, taps, rng.between(1, 12), job => random_job_time(tasks, seed, job))
 }
 
 test "so do those that begin far along a long row" {
@@ -50,7 +57,7 @@ test "so do those that begin far along a long row" {
   ]
   taps = List.filled_by(40, index => Tap { arrival: index * 2_003, work: 60 })
   seed = u32(each(0..3))
-  expect_same_as_played(tasks, taps, job => random_job_time(tasks, seed, job))
+  expect_same_as_played(tasks, taps, 16, job => random_job_time(tasks, seed, job))
 }
 
 test "nothing is asked about a cycle with no tap, or after the last tap" (
@@ -104,6 +111,27 @@ test "one bad job is refused exactly if playing step by step would reach it" (
     } else {
       random_job_time(tasks, seed, job)
     }))
+}
+
+test "a bad job is found wherever the list is cut into parts" {
+  slack_table = SlackTable([
+    Task { period: 7, budget: 2, deadline: 7 },
+    Task { period: 31, budget: 9, deadline: 31 },
+  ])
+  taps = [30, 31, 90, 150, 210].map(arrival => Tap { arrival, work: 2 })
+  bad = Job { level: 0, number: each(0..31) }
+  part_size = each(1, 2, 3)
+  expect FinishTimes.of(slack_table, Policy.all, taps, job => Int(job != bad), part_size) is none
+}
+
+test "a bad job is found in any slice of a long quiet stretch" {
+  slack_table = SlackTable([
+    Task { period: 2, budget: 1, deadline: 2 },
+    Task { period: 1_000_001, budget: 1, deadline: 1_000_001 },
+  ])
+  taps = [Tap { arrival: 300_000, work: 1 }]
+  bad = Job { level: 0, number: each(0, 65_535, 65_536, 131_072, 149_998) }
+  expect FinishTimes.of(slack_table, Policy.all, taps, job => Int(job != bad)) is none
 }
 
 test "a busy spell of a billion jobs is played step by step" {

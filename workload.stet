@@ -4,6 +4,7 @@
 // The time that some levels leave free before `time` is the largest value, at any moment up to
 // then, of that moment less the work that's been released before it. The moment that matters is the
 // start of their current busy spell, so only recent jobs have to be remembered.
+import parallel
 import ./kernel { Job }
 import ./slack_table { SlackTable }
 import ./task { Task, Ticks }
@@ -83,11 +84,13 @@ pub type Workload {
   histories: List<History>,
   cycle: Int,
   longest_spell: Int,
-  // Every job that's released before this time has been dealt with.
+  // Every job that's released before this time has been recorded or passed over.
   reached: Int = 0,
+  check_from: Size,
 }
 
-pub fn Workload.new(slack_table: SlackTable, response_times: [Int]) -> Workload {
+// Jobs that are released before `check_from` are only asked about if they could affect an answer.
+pub fn Workload.new(slack_table: SlackTable, response_times: [Int], check_from: Size) -> Workload {
   longest_spell = response_times.last() else 0
   histories = List.filled_by(response_times.size, level => {
     task = slack_table.tasks[level]
@@ -95,7 +98,7 @@ pub fn Workload.new(slack_table: SlackTable, response_times: [Int]) -> Workload 
     History { task, response_time: response_times[level], totals: List.filled(ring_size, 0) }
   })
 
-  Workload { histories, cycle: slack_table.cycle, longest_spell }
+  Workload { histories, cycle: slack_table.cycle, longest_spell, check_from }
 }
 
 // Moves on to `time`, and returns the time that the jobs leave free before it. That's counted from
@@ -107,7 +110,7 @@ pub fn Workload.jump_to(edit self, time: Size, job_time: pure fn(Job) -> Int) ->
   cycle_start = time - time % @cycle
   earliest = max(cycle_start, time - @longest_spell)
   if earliest > @reached {
-    check_jobs(@histories, max(cycle_start, @reached), earliest, job_time)
+    check_jobs(@histories, max(cycle_start, max(@reached, @check_from)), earliest, job_time)
     for edit history in @histories { history.skip_until(earliest) }
   }
 
@@ -187,7 +190,23 @@ fn free_time(edit histories: [History], time: Int, earliest: Int) -> Int {
 
 // Checks the times of the jobs that are released from `start` up to `end`. They can't affect a tap,
 // but a Run refuses a bad time anywhere in a cycle, up to its last tap.
-simd fn check_jobs(histories: [History], start: Size, end: Size, job_time: pure fn(Job) -> Int)
+fn check_jobs(histories: [History], start: Size, end: Size, job_time: pure fn(Job) -> Int)
+    fails BadJobTime {
+  shortest = histories.min_by(history => history.task.period)?.task.period else return
+  length = shortest * periods_per_slice
+  if end - start <= length { return check_slice(histories, start, end, job_time) }
+
+  parallel.each_index((end - start).ceil_div(length), slice => {
+    from = start + slice * length
+    check_slice(histories, from, min(from + length, end), job_time)
+  })
+}
+
+// A long quiet stretch is shared among the cores, in slices of this many of the shortest period.
+const periods_per_slice = 1 << 16
+
+// The loop has no early exit, so that it can be vectorized if `job_time` is simple enough.
+simd fn check_slice(histories: [History], start: Size, end: Size, job_time: pure fn(Job) -> Int)
     fails BadJobTime {
   for level, history in histories {
     Task { period, budget, .. } = history.task
