@@ -205,17 +205,12 @@ fn check_jobs(histories: [History], start: Size, end: Size, job_time: pure fn(Jo
 // A long quiet stretch is shared among the cores, in slices of this many of the shortest period.
 const periods_per_slice = 1 << 16
 
-// The loop has no early exit, so that it can be vectorized if `job_time` is simple enough.
-simd fn check_slice(histories: [History], start: Size, end: Size, job_time: pure fn(Job) -> Int)
+fn check_slice(histories: [History], start: Size, end: Size, job_time: pure fn(Job) -> Int)
     fails BadJobTime {
   for level, history in histories {
     Task { period, budget, .. } = history.task
-    var is_bad = false
     for number in start.ceil_div(period)..end.ceil_div(period) {
-      needed = job_time(Job { level, number })
-      is_bad |= (needed < 1) | (needed > budget)
+      _ = checked_time(Job { level, number }, budget, job_time)
     }
-
-    if is_bad { fail BadJobTime {} }
   }
 }
