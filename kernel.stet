@@ -31,6 +31,7 @@ pub type Kernel {
   pub readonly taps_finished: Size = 0,
 }
   claim @taps_finished <= @taps_arrived
+  claim @lower.hides_no_job(@levels, upper_count)
   claim @decision.keeps_rules(@levels, @now, @policy, @taps_finished, @taps_arrived)
 
 pub fn Kernel.new(take slack_table: SlackTable, policy: Policy = :slack_stealing) -> Kernel {
@@ -43,7 +44,7 @@ pub fn Kernel.new(take slack_table: SlackTable, policy: Policy = :slack_stealing
 // How long a level could be held up from now on, and still meet all its deadlines.
 pub fn Kernel.slack(self, level: Size) -> Size {
   require level < @levels.size
-  tested claim result == counter(@levels, level, @now)
+  claim result == counter(@levels, level, @now)
 
   slack_at(@levels, level, @now)
 }
@@ -67,7 +68,7 @@ pub inline fn Kernel.add_tap(edit self) -> ignorable Size {
 // This takes constant time, since the pass over the levels is made as the clock moves.
 pub fn Kernel.decide(self) -> Decision {
   // A waiting tap runs whenever every level has slack left, and for no longer than any of them has.
-  tested claim if @taps_finished < @taps_arrived and @policy is :slack_stealing {
+  claim if @taps_finished < @taps_arrived and @policy is :slack_stealing {
     if every index in 0..@levels.size { counter(@levels, index, @now) > 0 } {
       result.work is :tap(_)
         and every index in 0..@levels.size { result.ticks <= counter(@levels, index, @now) }
@@ -75,14 +76,12 @@ pub fn Kernel.decide(self) -> Decision {
   }
 
   // A tap never holds up a ready job with slack that a level doesn't have.
-  tested claim if result.work is :tap(_) and (any level in @levels { level.release <= @now }) {
+  claim if result.work is :tap(_) and (any level in @levels { level.release <= @now }) {
     every index in 0..@levels.size { result.ticks <= counter(@levels, index, @now) }
   }
 
   // Only the oldest tap that's waiting ever runs.
-  tested claim if result.work is :tap(number) {
-    number == @taps_finished and number < @taps_arrived
-  }
+  claim if result.work is :tap(number) { number == @taps_finished and number < @taps_arrived }
 
   claim never allocates
 

@@ -81,7 +81,7 @@ pub spec fn counter(levels: [Level], index: Int, now: Int) -> Int {
 
 pub fn slack_at(levels: [Level], index: Size, now: Int) -> Size {
   require index < levels.size
-  tested claim result == counter(levels, index, now)
+  claim result == counter(levels, index, now)
 
   levels[index].allowance + levels[..=index].sum(level => level.spent) - now
 }
@@ -90,11 +90,19 @@ pub fn slack_at(levels: [Level], index: Size, now: Int) -> Size {
 // before the time `changes_at`.
 pub data Outlook { ready_level: Size? = none, changes_at: Int = Int.max_value() }
 
+// If an outlook has no job ready among the levels from `first`, none is until it changes.
+pub spec fn Outlook.hides_no_job(self, levels: [Level], first: Int) -> Bool {
+  @ready_level is not none
+    or every index in first..levels.size { levels[index].release >= @changes_at }
+}
+
 // An outlook that has already expired.
 pub fn Outlook.stale() -> Outlook { Outlook { changes_at: Int.min_value() } }
 
 // Looks down the levels from `first`, as far as one that's ready.
 pub inline fn Outlook.of(levels: [Level], first: Size, now: Int) -> Outlook {
+  claim result.hides_no_job(levels, first)
+
   var changes_at = Int.max_value()
   for index in first..levels.size {
     if levels[index].release <= now { return Outlook { ready_level: index, changes_at } }
@@ -106,8 +114,18 @@ pub inline fn Outlook.of(levels: [Level], first: Size, now: Int) -> Outlook {
 
 // Gives the smallest of the counters, or `max_ticks` if they're all larger, and the outlook.
 pub inline fn survey(levels: [Level], now: Int) -> (Size, Outlook) {
+  claim every index in 0..levels.size { result.0 <= counter(levels, index, now) }
+  claim result.0 == max_ticks
+    or any index in 0..levels.size { result.0 == counter(levels, index, now) }
+  claim result.1.hides_no_job(levels, 0)
+
   var least = max_ticks, balance = -now, outlook = Outlook {}
   for index, level in levels {
+    invariant balance == levels[..index].sum(above => above.spent) - now
+    invariant every above in 0..index { least <= counter(levels, above, now) }
+    invariant least == max_ticks or any above in 0..index { least == counter(levels, above, now) }
+    invariant outlook.hides_no_job(levels[..index], 0)
+
     balance += level.spent
     least = min(least, level.allowance + balance)
     if outlook.ready_level is not none { continue }

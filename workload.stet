@@ -168,6 +168,8 @@ fn Workload.record_until(edit self, time: Int, job_time: pure fn(Job) -> Int) ->
 // `earliest`. Either they're idle at `time`, or the lowest one with work to do has left none free
 // since it released that job.
 fn free_time(edit histories: [History], time: Int, earliest: Int) -> Int {
+  claim terminates
+
   var most = Int.min_value(), work_below = 0
   for level in reverse 0..histories.size {
     job = time.ceil_div(histories[level].task.period) - 1
