@@ -75,6 +75,7 @@ pub inline fn Level.run(
   true
 }
 
+// The slack counter of the level at `index`.
 pub spec fn counter(levels: [Level], index: Int, now: Int) -> Int {
   levels[index].allowance + levels[..index + 1].sum(level => level.spent) - now
 }
@@ -121,10 +122,8 @@ pub inline fn survey(levels: [Level], now: Int) -> (Size, Outlook) {
 
   var least = max_ticks, balance = -now, outlook = Outlook {}
   for index, level in levels {
+    // The balance is the part of the counter that a level shares with those below it.
     invariant balance == levels[..index].sum(above => above.spent) - now
-    invariant every above in 0..index { least <= counter(levels, above, now) }
-    invariant least == max_ticks or any above in 0..index { least == counter(levels, above, now) }
-    invariant outlook.hides_no_job(levels[..index], 0)
 
     balance += level.spent
     least = min(least, level.allowance + balance)

@@ -167,6 +167,7 @@ fn Workload.record_until(edit self, time: Int, job_time: pure fn(Job) -> Int) ->
 // The time that these levels leave free before `time`, if their busy spell didn't begin before
 // `earliest`. Either they're idle at `time`, or the lowest one with work to do has left none free
 // since it released that job.
+// allow(deep-input): each call is for fewer levels and an earlier time in one busy spell.
 fn free_time(edit histories: [History], time: Int, earliest: Int) -> Int {
   claim terminates
 
