@@ -27,7 +27,8 @@ pub fn FinishTimes.of(
   plan = Plan {
     slack_table,
     response_times: try response_times(slack_table.tasks),
-    row_totals: if steals { slack_table.rows.map(row => RowTotals(row)) } else { none },
+    steals,
+    row_totals: if steals { slack_table.rows.map(row => RowTotals(row)) } else { [] },
     horizon: if policies.has(:background) { Int.max_value() } else { taps.last()?.arrival else 0 },
   }
 
@@ -43,8 +44,9 @@ pub fn FinishTimes.of(
 type Plan {
   slack_table: read SlackTable,
   response_times: List<Int>,
-  // This is none if slack stealing isn't wanted.
-  row_totals: List<RowTotals>?,
+  // Whether slack stealing is wanted. If it isn't, there are no `row_totals`.
+  steals: Bool,
+  row_totals: List<RowTotals>,
   // Background service isn't followed past this time. If it's only wanted for finding the bursts,
   // that's the last arrival, so that `job_time` isn't asked about jobs after the run has ended.
   horizon: Int,
@@ -103,35 +105,29 @@ fn Plan.serve(
   job_time: pure fn(Job) -> Int,
 ) -> Size fails BadJobTime {
   var workload = Workload(@slack_table, @response_times, check_from)
-  var levels = List<Level>()
-  var first = 0
+  var levels = List<Level>(), first = 0
   while first < count {
-    free = workload.jump_to(taps[first].arrival, job_time)
-    if @row_totals is some(totals) {
-      levels.clear()
-      workload.visit_progress((index, job, used) => {
-        levels.push(
-          Level.resume(
-            @slack_table.tasks[index],
-            @slack_table.rows[index],
-            totals[index],
-            job,
-            used,
-          )
-        )
-      })
+    rest = taps[first..]
+    free = workload.jump_to(rest[0].arrival, job_time)
+    if @steals { @resume(edit levels, workload) }
+    size = @serve_in_background(edit workload, free, rest, edit background[first..], job_time)
+    if @steals {
+      @steal_slack(edit levels, rest[..size], edit slack_stealing[first..], job_time)
     }
 
-    end = first
-      + @serve_in_background(edit workload, free, taps[first..], edit background[first..], job_time)
-    if @row_totals is not none {
-      @steal_slack(edit levels, taps[first..end], edit slack_stealing[first..end], job_time)
-    }
-
-    first = end
+    first += size
   }
 
   first
+}
+
+// Sets the levels to their state at the time that the workload has just jumped to.
+fn Plan.resume(self, edit levels: List<Level>, workload: Workload) {
+  levels.clear()
+  workload.visit_progress((index, job, used) => {
+    task = @slack_table.tasks[index]
+    levels.push(Level.resume(task, @slack_table.rows[index], @row_totals[index], job, used))
+  })
 }
 
 // Serves the burst that the taps begin with, and returns its size. The jobs have left `free` ticks

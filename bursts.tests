@@ -49,6 +49,12 @@ test "bursts end as they do when they're played step by step" (seed: u32) {
   expect_same_as_played(tasks, taps, rng.between(1, 12), job => random_job_time(tasks, seed, job))
 }
 
+test "so do those at the last tick that a tap can name" {
+  tasks = [Task { period: 6, budget: 2, deadline: 6 }, Task { period: 10, budget: 5, deadline: 10 }]
+  taps = [Tap { arrival: (1 << 56) - 9, work: 1 }, Tap { arrival: 1 << 56, work: 30 }]
+  expect_same_as_played(tasks, taps, each(1, 2), job => tasks[job.level].budget)
+}
+
 test "so do those that begin far along a long row" {
   tasks = [
     Task { period: 17, budget: 5, deadline: 17 },
