@@ -64,21 +64,33 @@ background      19028.1    8798  75201  87512   19 of 3600
 ## How it works
 This is Lehoczky and Ramos-Thuel's slack stealing, with a table of differences. Each level has a counter of the delay that it can absorb. The counter falls while the processor serves a tap, runs a lower level or idles. It rises by the unused budget when a job at that level or above finishes early, and by the table's next entry when one of the level's own jobs ends. An entry is four bytes, and a level's row only covers the cycle of that task and those above it, so a period that's a multiple of all those above needs just one.
 
-`advance` makes one pass over the levels, and `decide` and `add_tap` take constant time. None of them allocates. A Run jumps over cycles that have no taps, so its time goes by the number of jobs in those that do.
+A counter is kept in parts, so that a step only changes the level that ran. `advance`, and an `add_tap` that starts a queue, make at most one pass over the levels, which adds up the counters only if a tap could spend them. `slack` adds up one counter, and `decide` takes constant time. None of them allocates. A Kernel owns its table, so it gets a copy if you use the table afterward.
 
-On one core, bench/main.stet measured about 13 ns a decision with 8 levels, and 80 ns with 64. A table of four million entries took 0.2 s and 70 MB to build, and a day of 86,400 taps under both policies took 0.6 s.
+A Run works out the schedule at each burst of taps from the recent jobs' times, and plays only the burst. It still checks the time of every job in a cycle up to that cycle's last tap, so with a long cycle nearly all of its time goes to your `job_time`. That function is called in no set order, on all cores. It's only asked about jobs that are released before the last tap finishes, and never about a cycle that has no taps. A Comparison shares those checks between its two Runs. A Run plays every decision instead, on one core, if the budgets fill the whole processor, if a busy spell can hold more than 65,536 jobs, or to find which job's time is bad.
+
+## Speed
+bench/day.stet is a day at six gates, with 70,000 taps. On four cores it takes about 3.5 s and 15 MB, and on one, 8 s.
+
+| Part | Time | What it's mostly spent on |
+|-|-|-|
+| Six tables, of up to 2.4 million entries | 0.06 s | The two large ones |
+| Six Comparisons | 1.7 s | Calling `job_time` for about a billion jobs |
+| Six hours of driving the kernel | 1.7 s | 123 million decisions, at 14 ns each with the caller's own work |
+
+With a tap always waiting, bench/main.stet measured about 20 ns a decision with 8 levels, and 100 ns with 64. A table of four million entries took 0.02 s to build, and no memory beyond its own 16 MB.
 
 ## What's proved
-These hold for every call of the kernel that returns:
+These hold for every call of a Kernel that returns. Runs and Comparisons have their own faster code, which is only tested.
 - Under slack stealing, it chooses a waiting tap whenever every level's counter is above zero.
 - While a job is ready, it never gives a tap more ticks than any level's counter holds.
 - Taps finish in the order that they were added, since only the oldest one ever runs or leaves the queue.
 
 ## What's checked at run time
-The kernel panics if a counter would go below zero, if a job ends after its deadline, or if its caller advances further than a decision allows. The first two would be bugs in this package.
+The kernel panics if a counter that it adds up is below zero, if a job ends after its deadline, or if its caller advances further than a decision allows. The first two would be bugs in this package.
 
 ## What's only tested
 - **No job misses its deadline, and each counter is exactly the delay that its level can absorb,** so it's never below zero. The tests compare the kernel with a model that has no table, and finds the slack by trying each delay. They cover every pattern of taps and early finishes for every accepted set of up to three tasks with periods up to 6, and for random sets of up to five.
+- With up to a dozen levels and periods of any length, the kernel makes the same decisions as a plain one that updates every counter at each step.
 - The table's entries are right, and a set is refused as too slow exactly when a job could be late.
-- Runs give the model's finish times, and stealing never makes a tap finish later than background service would.
+- Runs give the model's finish times, and the same times and failures as playing every decision. Their taps finish in order, and stealing never makes a tap finish later than background service would.
 - The summaries' figures are right.
