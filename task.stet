@@ -1,4 +1,7 @@
 // Periodic tasks, and whether they meet their deadlines if every job takes its whole budget.
+part proofs/free_time
+
+must not panic
 
 // The range of a 32-bit timer, which is what lets a slack table keep each entry in four bytes.
 pub const max_ticks = 0xffff_ffff
@@ -10,19 +13,69 @@ pub type Ticks = Int where 1 <= it <= max_ticks
 // ticks, and has to finish within `deadline` ticks of its release.
 pub data Task { period: Ticks, budget: Ticks, deadline: Ticks }
 
-// Whether every job of a task meets its deadline, below the tasks that have a higher priority.
-pub fn Task.fits_below(self, above: [Task]) -> Bool { @response_time(above, @deadline) is not none }
+// The total budget of the task's jobs that are released before `time`.
+pub spec fn Task.demand(self, time: Int) -> Int { (time + @period - 1) / @period * @budget }
+
+pub spec fn demand(tasks: [Task], time: Int) -> Int { tasks.sum(task => task.demand(time)) }
+
+// The ticks that some tasks leave free before `time`, if every job takes its whole budget. That's
+// the furthest that the clock has ever been ahead of their demand.
+pub spec fn free_before(tasks: [Task], time: Int) -> Int {
+  claim 0 <= result <= max(time, 0)
+
+  if time <= 0 {
+    0
+  } else {
+    max(free_before(tasks, time - 1), time - demand(tasks, time))
+  }
+}
+
+// Whether a task's first job meets its deadline, below the tasks that have a higher priority. If
+// that deadline is within its period, so do all its later jobs.
+pub fn Task.fits_below(self, above: [Task]) -> Bool {
+  claim result == (free_before(above, @deadline) >= @budget)
+
+  @response_time(above, @deadline) is not none
+}
 
 // The longest that a job can take from its release to its end when there are no taps, or none if
 // that's more than `limit`. The first job takes that long, since it's released together with all of
 // those above, which is the worst case.
-internal fn Task.response_time(self, above: [Task], limit: Int) -> Int? {
+internal fn Task.response_time(self, above: [Task], limit: Size) -> Size? {
+  claim (result is not none) == (free_before(above, limit) >= @budget)
+
   var time = 0
   while time <= limit {
-    needed = @budget + above.sum(task => time.ceil_div(task.period) * task.budget)
+    invariant time >= 0 and free_before(above, time - 1) < @budget
+
+    proof too_little_is_free(above, @budget, time, limit)
+    proof too_little_is_free(above, @budget, time, @budget + demand(above, time) - 1)
+    proof free_time_rises(above, time, limit)
+    needed = try @work_before(above, time)
     if needed <= time { return time }
     time = needed
   }
 
+  proof free_time_rises(above, limit, time - 1)
   none
+}
+
+// One job's budget and the demand from above it, or none if that's too much for an Int.
+fn Task.work_before(self, above: [Task], time: Size) -> Int? {
+  spec exact = @budget + demand(above, time)
+
+  claim if result is some(work) { work == exact } else { exact > Int.max_value() }
+
+  var total: Int = @budget
+  for at, task in above {
+    invariant total == @budget + demand(above[..at], time) and total > 0
+
+    proof demand_rises(above[at + 1..], 0, time)
+    prove demand(above, time)
+      == demand(above[..at], time) + task.demand(time) + demand(above[at + 1..], time)
+    prove time.ceil_div(task.period) * task.budget == task.demand(time)
+    total = try total.checked_add(try time.ceil_div(task.period).checked_mul(task.budget))
+  }
+
+  total
 }
