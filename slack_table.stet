@@ -4,10 +4,17 @@
 // free before that job's deadline, less the work that the level itself has to do by then. The
 // table holds only how much that grows from each job to the next, which is less than a period and
 // is the same in every cycle.
-import ./task { Task, Ticks }
+part proofs/rows
+
+import ./task {
+  Task, Ticks, cycles_repeat, free_before, free_time_after_cycles, free_time_below, free_time_rises,
+  is_schedulable, max_ticks, starts_cycle,
+}
 
 // The upper limit keeps the length of a cycle within an Int.
 pub type EntryLimit = Int where 0 <= it <= 1 << 30
+
+type CycleLength = Int where 1 <= it <= (1 << 30) * max_ticks
 
 // This many entries take 16 MiB, and building them takes no more.
 const default_max_entries = 1 << 22
@@ -35,25 +42,48 @@ pub type SlackTable {
   pub readonly tasks: List<Task>,
   pub readonly rows: List<Row>,
   // The number of ticks after which the releases of all the tasks repeat.
-  pub readonly cycle: Int,
-}
+  pub readonly cycle: CycleLength,
+} where rows.size == tasks.size
+  claim is_schedulable(@tasks)
+  claim starts_cycle(@tasks, @cycle)
 
 // Takes the tasks in order of priority, highest first. Periods with few common factors need a huge
 // table, which `max_entries` refuses before any of it is built.
 pub fn SlackTable.new(tasks: [Task], max_entries: EntryLimit = default_max_entries) -> SlackTable
     fails Refusal {
+  claim if succeeds { result.tasks == tasks }
+
+  // A task is only blamed if it's at fault, and those above it aren't.
+  claim if fails :deadline_after_period(level) {
+    level < tasks.size
+      and is_schedulable(tasks[..level])
+      and tasks[level].deadline > tasks[level].period
+  }
+
+  claim if fails :misses_deadline(level) {
+    level < tasks.size
+      and is_schedulable(tasks[..level])
+      and free_before(tasks[..level], tasks[level].deadline) < tasks[level].budget
+  }
+
   // `cycles[level]` is the cycle of the tasks above that level.
   var cycles: List<Cycle> = [Cycle { ticks: 1, free: 1 }], entry_count = 0
   for level, task in tasks {
+    invariant is_schedulable(tasks[..level]) and 0 <= entry_count <= max_entries
+    invariant cycles.size == level + 1
+    invariant every index in 0..=level { cycles[index].is_of(tasks[..index]) }
+
     if task.deadline > task.period { fail :deadline_after_period(level) }
 
     // With no time free, `fits_below` would creep all the way to the deadline to say no.
     cycle = cycles[level]
+    proof cycle.none_is_free_if_full(tasks[..level], task.deadline)
     if cycle.free == 0 or not task.fits_below(tasks[..level]) { fail :misses_deadline(level) }
 
     entry_count += cycle.row_size(task)
     if entry_count > max_entries { fail :too_large(max_entries) }
-    cycles.push(cycle.including(task))
+    prove tasks[..level + 1] == tasks[..level] + [task]
+    cycles.push(cycle.including(task, proof_only(tasks[..level])))
   }
 
   SlackTable { tasks, rows: rows_for(tasks, cycles), cycle: cycles[tasks.size].ticks }
@@ -89,14 +119,31 @@ internal fn RowTotals.before(self, row: Row, job: Size) -> Int {
 }
 
 // The time after which some tasks repeat, and how much of it they leave free.
-type Cycle { ticks: Int, free: Int }
+type Cycle { ticks: CycleLength, free: Int } where 0 <= free <= ticks
+
+spec fn Cycle.is_of(self, tasks: [Task]) -> Bool {
+  starts_cycle(tasks, @ticks) and @free == free_before(tasks, @ticks)
+}
 
 // The number of jobs that one more task releases before it's in step with the cycle again.
-fn Cycle.row_size(self, task: Task) -> Int { @ticks / @ticks.gcd(task.period) }
+fn Cycle.row_size(self, task: Task) -> CycleLength {
+  claim result * task.period % @ticks == 0
 
-fn Cycle.including(self, task: Task) -> Cycle {
+  divisor = @ticks.gcd(task.period)
+  proof quotient_bound(@ticks / divisor * task.period, @ticks, task.period / divisor)
+  @ticks / divisor
+}
+
+fn Cycle.including(self, task: Task, above: ProofOnly<List<Task>>) -> Cycle {
+  proved require @is_of(above), is_schedulable(above), task.is_schedulable_below(above)
+  proved require @row_size(task) <= 1 << 30
+  claim result.is_of(above + [task])
+  claim result.ticks == @row_size(task) * task.period
+
   job_count = @row_size(task)
   ticks = job_count * task.period
+  proof @repeats_until(above, ticks)
+  proof free_time_below(above, task, job_count, ticks)
   Cycle { ticks, free: ticks / @ticks * @free - job_count * task.budget }
 }
 

@@ -30,6 +30,20 @@ pub spec fn free_before(tasks: [Task], time: Int) -> Int {
   }
 }
 
+// The tasks above leave a job enough time before its deadline, which is within its period.
+pub spec fn Task.is_schedulable_below(self, above: [Task]) -> Bool {
+  @deadline <= @period and free_before(above, @deadline) >= @budget
+}
+
+pub spec fn is_schedulable(tasks: [Task]) -> Bool {
+  every level in 0..tasks.size { tasks[level].is_schedulable_below(tasks[..level]) }
+}
+
+// Whether all the tasks release a job at this time, as they do at tick 0.
+pub spec fn starts_cycle(tasks: [Task], time: Int) -> Bool {
+  time >= 0 and every task in tasks { time % task.period == 0 }
+}
+
 // Whether a task's first job meets its deadline, below the tasks that have a higher priority. If
 // that deadline is within its period, so do all its later jobs.
 pub fn Task.fits_below(self, above: [Task]) -> Bool {

@@ -40,3 +40,137 @@ proof fn too_little_is_free(tasks: [Task], wanted: Int, time: Int, end: Int) {
     demand_rises(tasks, time, end)
   }
 }
+
+// A task's demand is the same from just after one release until the next.
+pub proof fn demand_in_period(task: Task, job_count: Int, time: Int) {
+  require time >= 0, job_count >= 0
+  claim if time <= job_count * task.period { task.demand(time) <= job_count * task.budget }
+  claim if time > (job_count - 1) * task.period { task.demand(time) >= job_count * task.budget }
+
+  quotient_bound(time + task.period - 1, task.period, job_count)
+  quotient_bound(time + task.period - 1, task.period, job_count + 1)
+}
+
+// The end of the last free tick before `time`, or 0 if there's been none.
+pub spec fn last_free(tasks: [Task], time: Int) -> Int {
+  claim 0 <= result <= max(time, 0)
+  claim result - demand(tasks, result) == free_before(tasks, time)
+
+  if time <= 0 { return 0 }
+  if time - demand(tasks, time) > free_before(tasks, time - 1) { return time }
+  last_free(tasks, time - 1)
+}
+
+proof fn task_demand_is_worst_at_first(task: Task, start: Int, length: Int) {
+  require start >= 0, length >= 0
+  claim task.demand(start + length) <= task.demand(start) + task.demand(length)
+
+  job_count = (start + task.period - 1) / task.period + (length + task.period - 1) / task.period
+  demand_in_period(task, job_count, start + length)
+}
+
+// No stretch has less free time than the one that begins at tick 0, where all the tasks release a
+// job together. That's why a task only has to be tested on its first job.
+pub proof fn free_time_is_worst_at_first(tasks: [Task], start: Int, length: Int) {
+  require start >= 0, length >= 0
+  claim free_before(tasks, start + length) >= free_before(tasks, start) + free_before(tasks, length)
+
+  a = last_free(tasks, start)
+  b = last_free(tasks, length)
+  prove every task in tasks { task.demand(a + b) <= task.demand(a) + task.demand(b) } by {
+    task_demand_is_worst_at_first(task, a, b)
+  }
+
+  prove demand(tasks, a + b) <= demand(tasks, a) + demand(tasks, b)
+  free_time_rises(tasks, a + b, start + length)
+}
+
+// What one more task leaves free, at a time in the period of one of its jobs. Its earlier jobs are
+// over, and that one has had all that was free since its release, up to its budget.
+pub proof fn free_time_below(above: [Task], task: Task, job: Int, time: Int) {
+  require task.is_schedulable_below(above)
+  require job >= 0, job * task.period <= time <= (job + 1) * task.period
+  decreases job + time
+  claim free_before(above + [task], time) + job * task.budget
+    == max(free_before(above, job * task.period), free_before(above, time) - task.budget)
+
+  if time > job * task.period {
+    free_time_below(above, task, job, time - 1)
+    demand_in_period(task, job + 1, time)
+    prove demand(above + [task], time) == demand(above, time) + (job + 1) * task.budget
+  } else if job > 0 {
+    free_time_below(above, task, job - 1, time)
+    free_time_is_worst_at_first(above, (job - 1) * task.period, task.period)
+    free_time_rises(above, task.deadline, task.period)
+  }
+}
+
+// A cycle ends with no work left.
+pub proof fn cycle_meets_its_demand(tasks: [Task], cycle: Int) {
+  require is_schedulable(tasks), starts_cycle(tasks, cycle)
+  decreases tasks.size
+  claim free_before(tasks, cycle) == cycle - demand(tasks, cycle)
+
+  if tasks.size > 0 {
+    above = tasks[..tasks.size - 1]
+    task = tasks[tasks.size - 1]
+    upper_tasks_are_schedulable(tasks, tasks.size - 1)
+    cycle_meets_its_demand(above, cycle)
+    free_time_below(above, task, cycle / task.period, cycle)
+    demand_in_period(task, cycle / task.period, cycle)
+    prove tasks == above + [task]
+  }
+}
+
+pub proof fn upper_tasks_are_schedulable(tasks: [Task], count: Int) {
+  require is_schedulable(tasks), 0 <= count <= tasks.size
+  claim is_schedulable(tasks[..count])
+}
+
+proof fn task_demand_repeats(task: Task, cycle: Int, time: Int) {
+  require cycle >= 0, cycle % task.period == 0, time >= 0
+  claim task.demand(cycle + time) == task.demand(cycle) + task.demand(time)
+
+  demand_in_period(task, cycle / task.period, cycle)
+  demand_in_period(task, cycle / task.period + (time + task.period - 1) / task.period, cycle + time)
+}
+
+// So the same ticks are free in the next.
+pub proof fn free_time_repeats(tasks: [Task], cycle: Int, time: Int) {
+  require is_schedulable(tasks), starts_cycle(tasks, cycle), time >= 0
+  decreases time
+  claim free_before(tasks, cycle + time) == free_before(tasks, cycle) + free_before(tasks, time)
+
+  if time > 0 {
+    free_time_repeats(tasks, cycle, time - 1)
+    cycle_meets_its_demand(tasks, cycle)
+    prove every task in tasks {
+      task.demand(cycle + time) == task.demand(cycle) + task.demand(time)
+    } by {
+      task_demand_repeats(task, cycle, time)
+    }
+
+    prove demand(tasks, cycle + time) == demand(tasks, cycle) + demand(tasks, time)
+  }
+}
+
+pub proof fn cycles_repeat(tasks: [Task], cycle: Int, count: Int) {
+  require starts_cycle(tasks, cycle), count >= 0
+  claim starts_cycle(tasks, count * cycle)
+
+  prove every task in tasks { count * cycle % task.period == 0 } by {
+    quotient_bound(count * cycle, task.period, count * (cycle / task.period))
+  }
+}
+
+pub proof fn free_time_after_cycles(tasks: [Task], cycle: Int, count: Int, time: Int) {
+  require is_schedulable(tasks), starts_cycle(tasks, cycle), count >= 0, time >= 0
+  decreases count
+  claim free_before(tasks, count * cycle + time)
+    == count * free_before(tasks, cycle) + free_before(tasks, time)
+
+  if count > 0 {
+    free_time_after_cycles(tasks, cycle, count - 1, time)
+    free_time_repeats(tasks, cycle, (count - 1) * cycle + time)
+  }
+}
