@@ -8,13 +8,14 @@ part proofs/rows
 
 import ./task {
   Task, Ticks, cycles_repeat, free_before, free_time_after_cycles, free_time_below, free_time_rises,
-  is_schedulable, max_ticks, starts_cycle,
+  free_time_is_worst_at_first, upper_tasks_are_schedulable, is_schedulable, max_ticks, starts_cycle,
 }
 
-// The upper limit keeps the length of a cycle within an Int.
-pub type EntryLimit = Int where 0 <= it <= 1 << 30
+// This keeps the length of a cycle within an Int.
+const largest_limit = 1 << 30
 
-type CycleLength = Int where 1 <= it <= (1 << 30) * max_ticks
+pub type EntryLimit = Int where 0 <= it <= largest_limit
+type CycleLength = Int where 1 <= it <= largest_limit * max_ticks
 
 // This many entries take 16 MiB, and building them takes no more.
 const default_max_entries = 1 << 22
@@ -37,6 +38,22 @@ pub Refusal is Shown {
 // affect it, so `gains` only covers the cycle of this task and those above it, and then repeats.
 pub data Row { initial: u32, gains: List<u32> }
 
+// The time that the tasks above leave free before a job's deadline, less the budgets of that job
+// and those before it.
+pub spec fn allowance(above: [Task], task: Task, job: Int) -> Int {
+  free_before(above, job * task.period + task.deadline) - (job + 1) * task.budget
+}
+
+// A row covers a whole cycle, and adds up to the allowance of each job in it.
+internal spec fn Row.is_of(self, above: [Task], task: Task) -> Bool {
+  @gains.size > 0
+    and starts_cycle(above, @gains.size * task.period)
+    and @initial == allowance(above, task, 0)
+    and every job in 0..@gains.size {
+      @gains[job] == allowance(above, task, job + 1) - allowance(above, task, job)
+    }
+}
+
 // An accepted set of tasks. A task's level is its index, and level 0 has the highest priority.
 pub type SlackTable {
   pub readonly tasks: List<Task>,
@@ -46,6 +63,7 @@ pub type SlackTable {
 } where rows.size == tasks.size
   claim is_schedulable(@tasks)
   claim starts_cycle(@tasks, @cycle)
+  claim every level in 0..@tasks.size { @rows[level].is_of(@tasks[..level], @tasks[level]) }
 
 // Takes the tasks in order of priority, highest first. Periods with few common factors need a huge
 // table, which `max_entries` refuses before any of it is built.
@@ -70,8 +88,7 @@ pub fn SlackTable.new(tasks: [Task], max_entries: EntryLimit = default_max_entri
   var cycles: List<Cycle> = [Cycle { ticks: 1, free: 1 }], entry_count = 0
   for level, task in tasks {
     invariant is_schedulable(tasks[..level]) and 0 <= entry_count <= max_entries
-    invariant cycles.size == level + 1
-    invariant every index in 0..=level { cycles[index].is_of(tasks[..index]) }
+    invariant are_cycles_of(cycles, tasks, level)
 
     if task.deadline > task.period { fail :deadline_after_period(level) }
 
@@ -125,6 +142,17 @@ spec fn Cycle.is_of(self, tasks: [Task]) -> Bool {
   starts_cycle(tasks, @ticks) and @free == free_before(tasks, @ticks)
 }
 
+// There's a cycle for the tasks above each of the first `count` levels, and one for them all.
+spec fn are_cycles_of(cycles: [Cycle], tasks: [Task], count: Int) -> Bool {
+  cycles.size == count + 1
+    and count <= tasks.size
+    and (every level in 0..=count { cycles[level].is_of(tasks[..level]) })
+    and every level in 0..count {
+      cycles[level].row_size(tasks[level]) <= largest_limit
+        and cycles[level + 1].ticks == cycles[level].row_size(tasks[level]) * tasks[level].period
+    }
+}
+
 // The number of jobs that one more task releases before it's in step with the cycle again.
 fn Cycle.row_size(self, task: Task) -> CycleLength {
   claim result * task.period % @ticks == 0
@@ -136,7 +164,7 @@ fn Cycle.row_size(self, task: Task) -> CycleLength {
 
 fn Cycle.including(self, task: Task, above: ProofOnly<List<Task>>) -> Cycle {
   proved require @is_of(above), is_schedulable(above), task.is_schedulable_below(above)
-  proved require @row_size(task) <= 1 << 30
+  proved require @row_size(task) <= largest_limit
   claim result.is_of(above + [task])
   claim result.ticks == @row_size(task) * task.period
 
@@ -155,33 +183,94 @@ type Reading = u32
 // the last they repeat, higher by `per_cycle` each time.
 type Timeline { task: Task, readings: List<Reading>, per_cycle: Reading }
 
+spec fn reading_at(tasks: [Task], time: Int) -> Int { free_before(tasks, time) % (1 << 32) }
+
+spec fn are_readings(readings: [Reading], tasks: [Task], start: Int, step: Int) -> Bool {
+  every at in 0..readings.size { readings[at] == reading_at(tasks, start + at * step) }
+}
+
+spec fn Timeline.is_of(self, above: [Task], task: Task) -> Bool {
+  @task == task
+    and 0 < @readings.size <= largest_limit
+    and is_schedulable(above)
+    and task.is_schedulable_below(above)
+    and starts_cycle(above, @readings.size * task.period)
+    and @per_cycle == reading_at(above, @readings.size * task.period)
+    and are_readings(@readings, above, task.period, task.period)
+}
+
+spec fn are_timelines_of(timelines: [Timeline], tasks: [Task]) -> Bool {
+  timelines.size <= tasks.size
+    and every level in 0..timelines.size { timelines[level].is_of(tasks[..level], tasks[level]) }
+}
+
 // Each level's timeline follows from those above it, and then becomes its row in the same memory.
 fn rows_for(tasks: [Task], cycles: [Cycle]) -> List<Row> {
+  require cycles.size == tasks.size + 1
+  proved require is_schedulable(tasks), are_cycles_of(cycles, tasks, tasks.size)
+  claim result.size == tasks.size
+  claim every level in 0..tasks.size { result[level].is_of(tasks[..level], tasks[level]) }
+
   var timelines = List<Timeline>()
   for level, task in tasks {
+    invariant timelines.size == level and are_timelines_of(timelines, tasks)
+
     above = cycles[level]
     var readings = List.filled(above.row_size(task), Reading(0))
-    read_timer(edit readings, timelines, task.period, task.period)
+    read_timer(edit readings, timelines, task.period, task.period, proof_only(tasks))
+    proof upper_tasks_are_schedulable(tasks, level)
+    proof above.repeats_until(tasks[..level], cycles[level + 1].ticks)
     per_cycle = u32.wrap(cycles[level + 1].ticks / above.ticks * above.free)
     timelines.push(Timeline { task, readings, per_cycle })
+    prove timelines[level].is_of(tasks[..level], task)
   }
 
   var rows = List<Row>()
-  while timelines.pop() is some(timeline) { rows.push(timeline.into_row(timelines)) }
+  while timelines.pop() is some(timeline) {
+    invariant timelines.size + rows.size == tasks.size and are_timelines_of(timelines, tasks)
+    invariant every level in timelines.size..tasks.size {
+      rows[tasks.size - 1 - level].is_of(tasks[..level], tasks[level])
+    }
+
+    rows.push(timeline.into_row(timelines, proof_only(tasks)))
+  }
+
   rows.reverse()
   rows
 }
 
-fn Timeline.into_row(take self, above: [Timeline]) -> Row {
-  var values = take @readings
-  if @task.deadline < @task.period { read_timer(edit values, above, @task.deadline, @task.period) }
+fn Timeline.into_row(take self, above: [Timeline], tasks: ProofOnly<List<Task>>) -> Row {
+  proved require are_timelines_of(above, tasks), @is_of(tasks[..above.size], @task)
+  claim result.is_of(tasks[..above.size], @task)
+
+  spec higher = tasks[..above.size]
+  Timeline { task, readings, per_cycle } = take self
+  var values = take readings
+  if task.deadline < task.period {
+    read_timer(edit values, above, task.deadline, task.period, tasks)
+  }
 
   // Each reading at a deadline gives way to the free time until the next, less a job's budget.
-  budget = u32(@task.budget)
+  budget = u32(task.budget)
   first = values[0]
   last = values.size - 1
-  for job in 0..last { values[job] = (values[job + 1] -% values[job]) - budget }
-  values[last] = (first +% @per_cycle -% values[last]) - budget
+  for job in 0..last {
+    invariant values.size == last + 1
+    invariant every at in 0..job {
+      values[at] == allowance(higher, task, at + 1) - allowance(higher, task, at)
+    }
+
+    invariant every at in job..=last {
+      values[at] == reading_at(higher, task.deadline + at * task.period)
+    }
+
+    proof readings_give_gain(higher, task, job, values[job], values[job + 1])
+    values[job] = (values[job + 1] -% values[job]) - budget
+  }
+
+  proof free_time_after_cycles(higher, values.size * task.period, 1, task.deadline)
+  proof readings_give_gain(higher, task, last, values[last], first +% per_cycle)
+  values[last] = (first +% per_cycle -% values[last]) - budget
   Row { initial: first - budget, gains: values }
 }
 
@@ -189,18 +278,65 @@ fn Timeline.into_row(take self, above: [Timeline]) -> Row {
 const block_size = 4_096
 
 // Reads the timer for the levels `above` at evenly spaced times, from `start` on.
-fn read_timer(edit readings: [Reading], above: [Timeline], start: Ticks, step: Ticks) {
+fn read_timer(
+  edit readings: [Reading],
+  above: [Timeline],
+  start: Ticks,
+  step: Ticks,
+  tasks: ProofOnly<List<Task>>,
+) {
+  require readings.size <= largest_limit
+  proved require are_timelines_of(above, tasks)
+  claim are_readings(readings, tasks[..above.size], start, step)
+
   readings.parallel_chunks(block_size, (offset, edit block) => {
-    block_start = start + offset * step
-    for at, edit reading in block { reading = u32.wrap(block_start + at * step) }
-    for timeline in above { timeline.take_out_of(edit block, block_start, step) }
+    invariant every at in 0..min(offset, readings.size) {
+      readings[at] == reading_at(tasks[..above.size], start + at * step)
+    }
+
+    read_block(edit block, above, start + offset * step, step, tasks)
   })
+}
+
+inline fn read_block(
+  edit block: [Reading],
+  above: [Timeline],
+  start: CycleLength,
+  step: Ticks,
+  tasks: ProofOnly<List<Task>>,
+) {
+  require block.size <= block_size
+  proved require are_timelines_of(above, tasks)
+  claim are_readings(block, tasks[..above.size], start, step)
+
+  for at, edit reading in block {
+    invariant every done in 0..at { block[done] == reading_at(tasks[..0], start + done * step) }
+
+    reading = u32.wrap(start + at * step)
+  }
+
+  for level, timeline in above {
+    invariant are_readings(block, tasks[..level], start, step)
+
+    prove tasks[..level + 1] == tasks[..level] + [timeline.task]
+    timeline.take_out_of(edit block, start, step, proof_only(tasks[..level]))
+  }
 }
 
 // Takes the time that this level's jobs use out of readings for the levels above it. At any time,
 // its earlier jobs are over, and the latest has had all that was free since its release, up to its
 // budget. The loop keeps each quotient and remainder up to date, so that it needn't divide.
-fn Timeline.take_out_of(self, edit block: [Reading], start: Int, step: Ticks) {
+fn Timeline.take_out_of(
+  self,
+  edit block: [Reading],
+  start: CycleLength,
+  step: Ticks,
+  above: ProofOnly<List<Task>>,
+) {
+  require block.size <= block_size
+  proved require @is_of(above, @task), are_readings(block, above, start, step)
+  claim are_readings(block, above + [@task], start, step)
+
   Task { period, budget, .. } = @task
   size = @readings.size
   job_step = step / period
@@ -211,7 +347,22 @@ fn Timeline.take_out_of(self, edit block: [Reading], start: Int, step: Ticks) {
   // A job is released as the period before it ends, so that's the reading to start from.
   var job = start / period, phase = start % period
   var index = (job - 1).floor_mod(size), base = u32.wrap((job - 1).floor_div(size)) *% @per_cycle
-  for edit reading in block {
+  spec var laps = (job - 1).floor_div(size)
+  proof product_wraps(laps, @per_cycle)
+  proof product_wraps(job_step / size, @per_cycle)
+  for at, edit reading in block {
+    invariant 0 <= phase < period and job >= 0 and job * period + phase == start + at * step
+    invariant 0 <= index < size
+    invariant laps * size + index == job - 1
+    invariant base == u32.wrap(laps * @per_cycle)
+    invariant every done in 0..at {
+      block[done] == reading_at(above + [@task], start + done * step)
+    }
+
+    invariant every rest in at..block.size { block[rest] == reading_at(above, start + rest * step) }
+
+    proof @reading_at_release(above, job, laps, index)
+    proof reading_below(above, @task, job, start + at * step, base +% @readings[index], reading)
     free_since_release = reading -% (base +% @readings[index])
     reading -%= u32.wrap(job * budget) +% min(free_since_release, u32(budget))
 
@@ -223,5 +374,6 @@ fn Timeline.take_out_of(self, edit block: [Reading], start: Int, step: Ticks) {
     lap = Int(index >= size)
     index -= lap * size
     base +%= base_step +% u32(lap) *% @per_cycle
+    spec laps += job_step / size + lap
   }
 }

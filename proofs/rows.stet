@@ -17,3 +17,63 @@ proof fn Cycle.none_is_free_if_full(self, tasks: [Task], time: Int) {
   free_time_after_cycles(tasks, @ticks, time, 0)
   free_time_rises(tasks, time, time * @ticks)
 }
+
+proof fn product_wraps(count: Int, reading: Reading) {
+  claim u32.wrap(count) *% reading == u32.wrap(count * reading)
+}
+
+proof fn Timeline.reading_at_release(self, above: [Task], job: Int, laps: Int, index: Int) {
+  require @is_of(above, @task)
+  require job >= 0, 0 <= index < @readings.size, laps * @readings.size + index == job - 1
+  claim u32.wrap(laps * @per_cycle) +% @readings[index] == reading_at(above, job * @task.period)
+
+  if laps >= 0 {
+    free_time_after_cycles(above, @readings.size * @task.period, laps, (index + 1) * @task.period)
+  } else {
+    prove laps == -1 and index == @readings.size - 1 and job == 0
+  }
+}
+
+// A period has fewer ticks than the timer can count, so its wrapping loses nothing.
+proof fn reading_below(
+  above: [Task],
+  task: Task,
+  job: Int,
+  time: Int,
+  at_release: Reading,
+  reading: Reading,
+) {
+  require task.is_schedulable_below(above)
+  require job >= 0, job * task.period <= time < (job + 1) * task.period
+  require at_release == reading_at(above, job * task.period), reading == reading_at(above, time)
+  claim reading -% (u32.wrap(job * task.budget) +% min(reading -% at_release, u32(task.budget)))
+    == reading_at(above + [task], time)
+
+  free_time_below(above, task, job, time)
+  free_time_rises(above, job * task.period, time)
+  prove reading -% at_release == free_before(above, time) - free_before(above, job * task.period)
+}
+
+// Each job's allowance is at least that of the one before, and less than a period more.
+pub proof fn allowance_rises(above: [Task], task: Task, job: Int) {
+  require task.is_schedulable_below(above), job >= 0
+  claim 0
+    <= allowance(above, task, job + 1) - allowance(above, task, job)
+    <= task.period - task.budget
+
+  due = job * task.period + task.deadline
+  free_time_is_worst_at_first(above, due, task.period)
+  free_time_rises(above, task.deadline, task.period)
+  free_time_rises(above, due, due + task.period)
+}
+
+proof fn readings_give_gain(above: [Task], task: Task, job: Int, reading: Reading, next: Reading) {
+  require task.is_schedulable_below(above), job >= 0
+  require reading == reading_at(above, task.deadline + job * task.period)
+  require next == reading_at(above, task.deadline + (job + 1) * task.period)
+  claim next -% reading >= task.budget
+  claim (next -% reading) - task.budget
+    == allowance(above, task, job + 1) - allowance(above, task, job)
+
+  allowance_rises(above, task, job)
+}
