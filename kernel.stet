@@ -1,6 +1,6 @@
 // The simulated kernel. Its caller plays the processor: it asks for a decision, does that work, and
 // says how long it ran. So the kernel never knows in advance how long a job or a tap will take.
-import ./levels { Level, Outlook, counter, slack_at, survey }
+import ./levels { Level, Outlook, are_quiet, counter, have_slack, may_run, slack_at, survey }
 import ./slack_table { SlackTable }
 import ./task { Ticks, max_ticks }
 
@@ -31,7 +31,7 @@ pub type Kernel {
   pub readonly taps_finished: Size = 0,
 }
   claim @taps_finished <= @taps_arrived
-  claim @lower.hides_no_job(@levels, upper_count)
+  claim @lower.changes_at <= @now or @lower.describes(@levels, upper_count, @now)
   claim @decision.keeps_rules(@levels, @now, @policy, @taps_finished, @taps_arrived)
 
 pub fn Kernel.new(take slack_table: SlackTable, policy: Policy = :slack_stealing) -> Kernel {
@@ -82,6 +82,23 @@ pub fn Kernel.decide(self) -> Decision {
 
   // Only the oldest tap that's waiting ever runs.
   claim if result.work is :tap(number) { number == @taps_finished and number < @taps_arrived }
+
+  // A job only runs once it's been released, within its budget, and while no more urgent one is
+  // ready. So its decision ends by the next release of one.
+  claim if result.work is :job(Job { level, number }) {
+    level < @levels.size
+      and number == @levels[level].job
+      and @levels[level].release <= @now
+      and result.ticks <= @levels[level].budget_left
+      and every above in 0..level { @levels[above].release >= @now + result.ticks }
+  }
+
+  // The processor never idles while a job is ready or a tap is waiting, and a tap in the background
+  // never runs while a job is ready.
+  claim if result.work is :idle { not @has_waiting_tap() }
+  claim if result.work is :idle or (result.work is :tap(_) and @policy is :background) {
+    every level in @levels { level.release >= @now + result.ticks }
+  }
 
   claim never allocates
 
@@ -175,12 +192,15 @@ spec fn Decision.keeps_rules(
   taps_finished: Int,
   taps_arrived: Int,
 ) -> Bool {
-  may_steal = taps_finished < taps_arrived
-    and policy is :slack_stealing
-    and every index in 0..levels.size { counter(levels, index, now) > 0 }
-  :tap(number) = @work else return not may_steal
-  is_within_slack = every index in 0..levels.size { @ticks <= counter(levels, index, now) }
-  number == taps_finished
-    and number < taps_arrived
-    and (is_within_slack or (not may_steal and every level in levels { level.release > now }))
+  has_tap = taps_finished < taps_arrived
+  may_steal = has_tap and policy is :slack_stealing and have_slack(levels, now, 1)
+  is_quiet = are_quiet(levels, 0, levels.size, now + @ticks)
+  match @work {
+    :tap(number) => has_tap
+      and number == taps_finished
+      and if may_steal { have_slack(levels, now, @ticks) } else { is_quiet }
+    :job(Job { level, number }) =>
+      not may_steal and may_run(levels, level, now, @ticks) and number == levels[level].job
+    :idle => not has_tap and is_quiet
+  }
 }

@@ -80,6 +80,11 @@ pub spec fn counter(levels: [Level], index: Int, now: Int) -> Int {
   levels[index].allowance + levels[..index + 1].sum(level => level.spent) - now
 }
 
+// Every level's counter holds at least this many ticks.
+pub spec fn have_slack(levels: [Level], now: Int, ticks: Int) -> Bool {
+  every index in 0..levels.size { counter(levels, index, now) >= ticks }
+}
+
 pub fn slack_at(levels: [Level], index: Size, now: Int) -> Size {
   require index < levels.size
   claim result == counter(levels, index, now)
@@ -91,10 +96,26 @@ pub fn slack_at(levels: [Level], index: Size, now: Int) -> Size {
 // before the time `changes_at`.
 pub data Outlook { ready_level: Size? = none, changes_at: Int = Int.max_value() }
 
-// If an outlook has no job ready among the levels from `first`, none is until it changes.
-pub spec fn Outlook.hides_no_job(self, levels: [Level], first: Int) -> Bool {
-  @ready_level is not none
-    or every index in first..levels.size { levels[index].release >= @changes_at }
+// Whether an outlook is right at `now`, for the levels from `first` on.
+pub spec fn Outlook.describes(self, levels: [Level], first: Int, now: Int) -> Bool {
+  until = max(@changes_at, now + 1)
+  level = @ready_level else return are_quiet(levels, first, levels.size, until)
+  first <= level < levels.size
+    and levels[level].release <= now
+    and are_quiet(levels, first, level, until)
+}
+
+// None of the levels in `first..end` has a job that's ready before the time `until`.
+pub spec fn are_quiet(levels: [Level], first: Int, end: Int, until: Int) -> Bool {
+  every index in first..end { levels[index].release >= until }
+}
+
+// A level's job is the most urgent one for all of the next `ticks`, and has the budget for them.
+pub spec fn may_run(levels: [Level], index: Int, now: Int, ticks: Int) -> Bool {
+  0 <= index < levels.size
+    and levels[index].release <= now
+    and 1 <= ticks <= levels[index].budget_left
+    and are_quiet(levels, 0, index, now + ticks)
 }
 
 // An outlook that has already expired.
@@ -102,7 +123,7 @@ pub fn Outlook.stale() -> Outlook { Outlook { changes_at: Int.min_value() } }
 
 // Looks down the levels from `first`, as far as one that's ready.
 pub inline fn Outlook.of(levels: [Level], first: Size, now: Int) -> Outlook {
-  claim result.hides_no_job(levels, first)
+  claim result.describes(levels, first, now)
 
   var changes_at = Int.max_value()
   for index in first..levels.size {
@@ -115,10 +136,10 @@ pub inline fn Outlook.of(levels: [Level], first: Size, now: Int) -> Outlook {
 
 // Gives the smallest of the counters, or `max_ticks` if they're all larger, and the outlook.
 pub inline fn survey(levels: [Level], now: Int) -> (Size, Outlook) {
-  claim every index in 0..levels.size { result.0 <= counter(levels, index, now) }
+  claim have_slack(levels, now, result.0)
   claim result.0 == max_ticks
     or any index in 0..levels.size { result.0 == counter(levels, index, now) }
-  claim result.1.hides_no_job(levels, 0)
+  claim result.1.describes(levels, 0, now)
 
   var least = max_ticks, balance = -now, outlook = Outlook {}
   for index, level in levels {
