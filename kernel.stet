@@ -1,8 +1,14 @@
 // The simulated kernel. Its caller plays the processor: it asks for a decision, does that work, and
 // says how long it ran. So the kernel never knows in advance how long a job or a tap will take.
-import ./levels { Level, Outlook, are_quiet, counter, have_slack, may_run, slack_at, survey }
+import ./levels {
+  Level, Outlook, are_quiet, are_safe, counter, have_slack, may_run, slack_at, survey,
+}
+import ./proofs/safety {
+  cycle_starts_safely, quiet_time_is_slack, running_is_safe, safe_levels_are_on_time,
+  stealing_is_safe,
+}
 import ./slack_table { SlackTable }
-import ./task { Ticks, max_ticks }
+import ./task { Ticks, cycles_repeat, max_ticks }
 
 // A waiting tap runs either whenever every level has slack, or only when no job is ready.
 pub type Policy = slack_stealing | background
@@ -31,11 +37,31 @@ pub type Kernel {
   pub readonly taps_finished: Size = 0,
 }
   claim @taps_finished <= @taps_arrived
+  claim are_safe(@levels, @slack_table, @now)
   claim @lower.changes_at <= @now or @lower.describes(@levels, upper_count, @now)
   claim @decision.keeps_rules(@levels, @now, @policy, @taps_finished, @taps_arrived)
+  claim every method { @slack_table == old @slack_table and @policy == old @policy }
+
+// Whatever its caller does, a kernel leaves each task's next job enough time before its deadline
+// for the rest of its budget, and no counter is below zero.
+pub proof fn Kernel.is_never_late(self) {
+  claim @levels.size == @slack_table.tasks.size
+  claim every index, task in @slack_table.tasks {
+    @now + @levels[index].budget_left <= @levels[index].job * task.period + task.deadline
+  }
+
+  claim every index in 0..@levels.size { counter(@levels, index, @now) >= 0 }
+
+  safe_levels_are_on_time(@levels, @slack_table, @now)
+}
 
 pub fn Kernel.new(take slack_table: SlackTable, policy: Policy = :slack_stealing) -> Kernel {
+  claim result.slack_table == slack_table and result.policy == policy
+  claim result.now == 0 and result.taps_arrived == 0
+  claim every level in result.levels { level.job == 0 and level.budget_left == level.task.budget }
+
   levels = List.filled_by(slack_table.tasks.size, index => Level(slack_table, index, 0))
+  proof cycle_starts_safely(levels, slack_table, 0)
   var lower = Outlook.stale()
   decision = plan(levels, edit lower, 0, policy, 0, 0)
   Kernel { slack_table, policy, levels, lower, decision }
@@ -54,7 +80,7 @@ pub fn Kernel.has_waiting_tap(self) -> Bool { @taps_finished < @taps_arrived }
 // Queues a tap that arrives now, and returns its number.
 pub inline fn Kernel.add_tap(edit self) -> ignorable Size {
   claim result == old @taps_arrived and @taps_arrived == result + 1
-  claim @taps_finished == old @taps_finished
+  claim @taps_finished == old @taps_finished and @now == old @now and @levels == old @levels
   claim never allocates
 
   @taps_arrived += 1
@@ -113,13 +139,34 @@ pub inline fn Kernel.advance(edit self, ticks: Ticks, is_finished: Bool = false)
   // A tap leaves the queue exactly when it was running and has finished.
   claim @taps_finished
     == old @taps_finished + Int(is_finished and (old self).decide().work is :tap(_))
-  claim @taps_arrived == old @taps_arrived
+  claim @taps_arrived == old @taps_arrived and @now == old @now + ticks
+
+  // Only the job that ran uses any budget. It ends exactly when it has finished or has none left.
+  claim every index, was in old @levels {
+    level = @levels[index]
+    has_run = (old self).decide().work is :job(job) and job.level == index
+    if not has_run {
+      level == was
+    } else if is_finished or ticks == was.budget_left {
+      level.job == was.job + 1 and level.budget_left == was.task.budget
+    } else {
+      level.job == was.job and level.budget_left == was.budget_left - ticks
+    }
+  }
+
   claim never allocates
+
+  spec before = @levels
+  proof if @decision.work is not :job(_) {
+    quiet_time_is_slack(@levels, @slack_table, @now, ticks)
+    stealing_is_safe(@levels, @slack_table, @now, ticks)
+  }
 
   @now += ticks
   match @decision.work {
     :job(Job { level, .. }) => {
       is_over = @levels[level].run(ticks, is_finished, @slack_table.rows[level].gains, @now)
+      proof running_is_safe(before, @slack_table, old @now, level, ticks, is_over, @levels[level])
       if is_over and level >= upper_count { @lower = Outlook.stale() }
     }
     :tap(_) => if is_finished { @taps_finished += 1 }
@@ -137,7 +184,17 @@ internal fn Kernel.skip_to_cycle_of(edit self, time: Size) -> Bool {
   start = time - time % @slack_table.cycle
   if start <= @now { return false }
   @now = start
-  for index in 0..@levels.size { @levels[index] = Level(@slack_table, index, start) }
+  for index in 0..@levels.size {
+    invariant every done in 0..index {
+      @levels[done].follows(@slack_table, done)
+        and @levels[done].release == start
+        and @levels[done].budget_left == @levels[done].task.budget
+    }
+
+    @levels[index] = Level(@slack_table, index, start)
+  }
+
+  proof cycle_starts_safely(@levels, @slack_table, start)
   @lower = Outlook.stale()
   @decision = plan(@levels, edit @lower, @now, @policy, @taps_finished, @taps_arrived)
   true

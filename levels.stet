@@ -3,8 +3,9 @@
 // A level's slack counter isn't stored as one number, since every tick would then change them all.
 // It's the level's `allowance`, plus what it and the levels above have `spent`, less the time. So a
 // step only changes the level that ran.
-import ./slack_table { Row, RowTotals, SlackTable }
-import ./task { Task, Ticks, max_ticks }
+import ./slack_table { Row, RowTotals, SlackTable, allowance }
+import ./task { Task, Ticks, free_before, max_ticks, starts_cycle }
+import ./proofs/safety { allowance_at_cycle_start }
 
 // A level's next unfinished job. That job is ready from the time `release`, so there's nothing to
 // do when a job is released.
@@ -20,8 +21,43 @@ pub data Level {
   table_index: Size,
 }
 
+// A level's fields agree with its job's number and with the table.
+pub spec fn Level.follows(self, slack_table: SlackTable, index: Int) -> Bool {
+  @task == slack_table.tasks[index]
+    and @release == @job * @task.period
+    and @budget_left <= @task.budget
+    and @spent == (@job + 1) * @task.budget - @budget_left
+    and @allowance == allowance(slack_table.tasks[..index], @task, @job)
+    and @table_index == @job % slack_table.rows[index].gains.size
+}
+
+// A level hasn't run ahead of its releases, and the tasks above it have yet to leave free all that
+// its job may need before its deadline.
+pub spec fn Level.is_on_track(self, above: [Task], now: Int) -> Bool {
+  @spent <= @task.demand_before(now)
+    and free_before(above, now) + @budget_left <= free_before(above, @release + @task.deadline)
+}
+
+// What every step of a schedule keeps true. proofs/safety.stet shows why, and that no job is then
+// late.
+pub spec fn are_safe(levels: [Level], slack_table: SlackTable, now: Int) -> Bool {
+  now >= 0
+    and levels.size == slack_table.tasks.size
+    and (every index in 0..levels.size { levels[index].follows(slack_table, index) })
+    and (every index in 0..levels.size {
+      levels[index].is_on_track(slack_table.tasks[..index], now)
+    })
+    and have_slack(levels, now, 0)
+}
+
 // A level at the start of a cycle. All the earlier jobs are over, and its counter is as at tick 0.
 pub fn Level.new(slack_table: SlackTable, index: Size, start: Size) -> Level {
+  require index < slack_table.tasks.size
+  proved require start % slack_table.cycle == 0
+  claim result.follows(slack_table, index)
+  claim result.release == start and result.budget_left == result.task.budget
+
+  proof allowance_at_cycle_start(slack_table, index, start)
   task = slack_table.tasks[index]
   job = start / task.period
   all_spent = slack_table.tasks[..=index].sum(other => start / other.period * other.budget)
@@ -57,6 +93,9 @@ pub inline fn Level.run(
   gains: [u32],
   now: Int,
 ) -> Bool {
+  claim result == (is_finished or ticks == old @budget_left)
+  claim @comes_from(old self, ticks, result, gains)
+
   if not is_finished and ticks != @budget_left {
     @budget_left -= ticks
     @spent += ticks
@@ -73,6 +112,24 @@ pub inline fn Level.run(
   @release += @task.period
   @budget_left = @task.budget
   true
+}
+
+// What `run` does to a level.
+pub spec fn Level.comes_from(self, was: Level, ticks: Int, is_over: Bool, gains: [u32]) -> Bool {
+  if not is_over {
+    return self == Level { ..was, budget_left: @budget_left, spent: @spent }
+      and @budget_left == was.budget_left - ticks
+      and @spent == was.spent + ticks
+  }
+
+  @task == was.task
+    and @job == was.job + 1
+    and @release == was.release + @task.period
+    and @budget_left == @task.budget
+    and @spent == was.spent + was.budget_left
+    and was.table_index < gains.size
+    and @allowance == was.allowance + gains[was.table_index]
+    and @table_index == (was.table_index + 1) % gains.size
 }
 
 // The slack counter of the level at `index`.

@@ -8,7 +8,8 @@ part proofs/rows
 
 import ./task {
   Task, Ticks, cycles_repeat, free_before, free_time_after_cycles, free_time_below, free_time_rises,
-  free_time_is_worst_at_first, upper_tasks_are_schedulable, is_schedulable, max_ticks, starts_cycle,
+  multiple_of_multiple, free_time_is_worst_at_first, upper_tasks_are_schedulable, is_schedulable,
+  max_ticks, starts_cycle,
 }
 
 // This keeps the length of a cycle within an Int.
@@ -64,6 +65,7 @@ pub type SlackTable {
   claim is_schedulable(@tasks)
   claim starts_cycle(@tasks, @cycle)
   claim every level in 0..@tasks.size { @rows[level].is_of(@tasks[..level], @tasks[level]) }
+  claim every level, row in @rows { @cycle % (row.gains.size * @tasks[level].period) == 0 }
 
 // Takes the tasks in order of priority, highest first. Periods with few common factors need a huge
 // table, which `max_entries` refuses before any of it is built.
@@ -89,6 +91,7 @@ pub fn SlackTable.new(tasks: [Task], max_entries: EntryLimit = default_max_entri
   for level, task in tasks {
     invariant is_schedulable(tasks[..level]) and 0 <= entry_count <= max_entries
     invariant are_cycles_of(cycles, tasks, level)
+    invariant every earlier in cycles { cycles[level].ticks % earlier.ticks == 0 }
 
     if task.deadline > task.period { fail :deadline_after_period(level) }
 
@@ -101,6 +104,9 @@ pub fn SlackTable.new(tasks: [Task], max_entries: EntryLimit = default_max_entri
     if entry_count > max_entries { fail :too_large(max_entries) }
     prove tasks[..level + 1] == tasks[..level] + [task]
     cycles.push(cycle.including(task, proof_only(tasks[..level])))
+    prove every index in 0..=level { cycles[level + 1].ticks % cycles[index].ticks == 0 } by {
+      multiple_of_multiple(cycles[level + 1].ticks, cycle.ticks, cycles[index].ticks)
+    }
   }
 
   SlackTable { tasks, rows: rows_for(tasks, cycles), cycle: cycles[tasks.size].ticks }
@@ -210,10 +216,14 @@ fn rows_for(tasks: [Task], cycles: [Cycle]) -> List<Row> {
   proved require is_schedulable(tasks), are_cycles_of(cycles, tasks, tasks.size)
   claim result.size == tasks.size
   claim every level in 0..tasks.size { result[level].is_of(tasks[..level], tasks[level]) }
+  claim every level, row in result { row.gains.size == cycles[level].row_size(tasks[level]) }
 
   var timelines = List<Timeline>()
   for level, task in tasks {
     invariant timelines.size == level and are_timelines_of(timelines, tasks)
+    invariant every index, each in timelines {
+      each.readings.size == cycles[index].row_size(tasks[index])
+    }
 
     above = cycles[level]
     var readings = List.filled(above.row_size(task), Reading(0))
@@ -228,8 +238,13 @@ fn rows_for(tasks: [Task], cycles: [Cycle]) -> List<Row> {
   var rows = List<Row>()
   while timelines.pop() is some(timeline) {
     invariant timelines.size + rows.size == tasks.size and are_timelines_of(timelines, tasks)
+    invariant every index, each in timelines {
+      each.readings.size == cycles[index].row_size(tasks[index])
+    }
+
     invariant every level in timelines.size..tasks.size {
       rows[tasks.size - 1 - level].is_of(tasks[..level], tasks[level])
+        and rows[tasks.size - 1 - level].gains.size == cycles[level].row_size(tasks[level])
     }
 
     rows.push(timeline.into_row(timelines, proof_only(tasks)))
@@ -241,7 +256,7 @@ fn rows_for(tasks: [Task], cycles: [Cycle]) -> List<Row> {
 
 fn Timeline.into_row(take self, above: [Timeline], tasks: ProofOnly<List<Task>>) -> Row {
   proved require are_timelines_of(above, tasks), @is_of(tasks[..above.size], @task)
-  claim result.is_of(tasks[..above.size], @task)
+  claim result.is_of(tasks[..above.size], @task) and result.gains.size == @readings.size
 
   spec higher = tasks[..above.size]
   Timeline { task, readings, per_cycle } = take self

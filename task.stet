@@ -14,9 +14,9 @@ pub type Ticks = Int where 1 <= it <= max_ticks
 pub data Task { period: Ticks, budget: Ticks, deadline: Ticks }
 
 // The total budget of the task's jobs that are released before `time`.
-pub spec fn Task.demand(self, time: Int) -> Int { (time + @period - 1) / @period * @budget }
+pub spec fn Task.demand_before(self, time: Int) -> Int { (time + @period - 1) / @period * @budget }
 
-pub spec fn demand(tasks: [Task], time: Int) -> Int { tasks.sum(task => task.demand(time)) }
+pub spec fn demand(tasks: [Task], time: Int) -> Int { tasks.sum(task => task.demand_before(time)) }
 
 // The ticks that some tasks leave free before `time`, if every job takes its whole budget. That's
 // the furthest that the clock has ever been ahead of their demand.
@@ -65,7 +65,7 @@ internal fn Task.response_time(self, above: [Task], limit: Size) -> Size? {
     proof too_little_is_free(above, @budget, time, limit)
     proof too_little_is_free(above, @budget, time, @budget + demand(above, time) - 1)
     proof free_time_rises(above, time, limit)
-    needed = try @work_before(above, time)
+    needed = try @work_to_finish(above, time)
     if needed <= time { return time }
     time = needed
   }
@@ -75,7 +75,7 @@ internal fn Task.response_time(self, above: [Task], limit: Size) -> Size? {
 }
 
 // One job's budget and the demand from above it, or none if that's too much for an Int.
-fn Task.work_before(self, above: [Task], time: Size) -> Int? {
+fn Task.work_to_finish(self, above: [Task], time: Size) -> Int? {
   spec exact = @budget + demand(above, time)
 
   claim if result is some(work) { work == exact } else { exact > Int.max_value() }
@@ -86,8 +86,8 @@ fn Task.work_before(self, above: [Task], time: Size) -> Int? {
 
     proof demand_rises(above[at + 1..], 0, time)
     prove demand(above, time)
-      == demand(above[..at], time) + task.demand(time) + demand(above[at + 1..], time)
-    prove time.ceil_div(task.period) * task.budget == task.demand(time)
+      == demand(above[..at], time) + task.demand_before(time) + demand(above[at + 1..], time)
+    prove time.ceil_div(task.period) * task.budget == task.demand_before(time)
     total = try total.checked_add(try time.ceil_div(task.period).checked_mul(task.budget))
   }
 

@@ -3,14 +3,14 @@ part of task
 
 pub proof fn task_demand_rises(task: Task, early: Int, late: Int) {
   require 0 <= early <= late
-  claim 0 <= task.demand(early) <= task.demand(late)
+  claim 0 <= task.demand_before(early) <= task.demand_before(late)
 }
 
 pub proof fn demand_rises(tasks: [Task], early: Int, late: Int) {
   require 0 <= early <= late
   claim 0 <= demand(tasks, early) <= demand(tasks, late)
 
-  prove every task in tasks { 0 <= task.demand(early) <= task.demand(late) } by {
+  prove every task in tasks { 0 <= task.demand_before(early) <= task.demand_before(late) } by {
     task_demand_rises(task, early, late)
   }
 }
@@ -44,8 +44,10 @@ proof fn too_little_is_free(tasks: [Task], wanted: Int, time: Int, end: Int) {
 // A task's demand is the same from just after one release until the next.
 pub proof fn demand_in_period(task: Task, job_count: Int, time: Int) {
   require time >= 0, job_count >= 0
-  claim if time <= job_count * task.period { task.demand(time) <= job_count * task.budget }
-  claim if time > (job_count - 1) * task.period { task.demand(time) >= job_count * task.budget }
+  claim if time <= job_count * task.period { task.demand_before(time) <= job_count * task.budget }
+  claim if time > (job_count - 1) * task.period {
+    task.demand_before(time) >= job_count * task.budget
+  }
 
   quotient_bound(time + task.period - 1, task.period, job_count)
   quotient_bound(time + task.period - 1, task.period, job_count + 1)
@@ -63,7 +65,7 @@ pub spec fn last_free(tasks: [Task], time: Int) -> Int {
 
 proof fn task_demand_is_worst_at_first(task: Task, start: Int, length: Int) {
   require start >= 0, length >= 0
-  claim task.demand(start + length) <= task.demand(start) + task.demand(length)
+  claim task.demand_before(start + length) <= task.demand_before(start) + task.demand_before(length)
 
   job_count = (start + task.period - 1) / task.period + (length + task.period - 1) / task.period
   demand_in_period(task, job_count, start + length)
@@ -77,7 +79,9 @@ pub proof fn free_time_is_worst_at_first(tasks: [Task], start: Int, length: Int)
 
   a = last_free(tasks, start)
   b = last_free(tasks, length)
-  prove every task in tasks { task.demand(a + b) <= task.demand(a) + task.demand(b) } by {
+  prove every task in tasks {
+    task.demand_before(a + b) <= task.demand_before(a) + task.demand_before(b)
+  } by {
     task_demand_is_worst_at_first(task, a, b)
   }
 
@@ -129,7 +133,7 @@ pub proof fn upper_tasks_are_schedulable(tasks: [Task], count: Int) {
 
 proof fn task_demand_repeats(task: Task, cycle: Int, time: Int) {
   require cycle >= 0, cycle % task.period == 0, time >= 0
-  claim task.demand(cycle + time) == task.demand(cycle) + task.demand(time)
+  claim task.demand_before(cycle + time) == task.demand_before(cycle) + task.demand_before(time)
 
   demand_in_period(task, cycle / task.period, cycle)
   demand_in_period(task, cycle / task.period + (time + task.period - 1) / task.period, cycle + time)
@@ -145,7 +149,7 @@ pub proof fn free_time_repeats(tasks: [Task], cycle: Int, time: Int) {
     free_time_repeats(tasks, cycle, time - 1)
     cycle_meets_its_demand(tasks, cycle)
     prove every task in tasks {
-      task.demand(cycle + time) == task.demand(cycle) + task.demand(time)
+      task.demand_before(cycle + time) == task.demand_before(cycle) + task.demand_before(time)
     } by {
       task_demand_repeats(task, cycle, time)
     }
@@ -154,12 +158,20 @@ pub proof fn free_time_repeats(tasks: [Task], cycle: Int, time: Int) {
   }
 }
 
-pub proof fn cycles_repeat(tasks: [Task], cycle: Int, count: Int) {
-  require starts_cycle(tasks, cycle), count >= 0
-  claim starts_cycle(tasks, count * cycle)
+pub proof fn multiple_of_multiple(large: Int, middle: Int, small: Int) {
+  require large >= 0, middle > 0, small > 0, large % middle == 0, middle % small == 0
+  claim large % small == 0 and large / small % (middle / small) == 0
 
-  prove every task in tasks { count * cycle % task.period == 0 } by {
-    quotient_bound(count * cycle, task.period, count * (cycle / task.period))
+  quotient_bound(large, small, large / middle * (middle / small))
+  quotient_bound(large / small, middle / small, large / middle)
+}
+
+pub proof fn cycles_repeat(tasks: [Task], cycle: Int, time: Int) {
+  require starts_cycle(tasks, cycle), cycle > 0, time >= 0, time % cycle == 0
+  claim starts_cycle(tasks, time)
+
+  prove every task in tasks { time % task.period == 0 } by {
+    multiple_of_multiple(time, cycle, task.period)
   }
 }
 

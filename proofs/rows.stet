@@ -6,7 +6,7 @@ proof fn Cycle.repeats_until(self, tasks: [Task], time: Int) {
   claim starts_cycle(tasks, time)
   claim free_before(tasks, time) == time / @ticks * @free
 
-  cycles_repeat(tasks, @ticks, time / @ticks)
+  cycles_repeat(tasks, @ticks, time)
   free_time_after_cycles(tasks, @ticks, time / @ticks, 0)
 }
 
@@ -76,4 +76,20 @@ proof fn readings_give_gain(above: [Task], task: Task, job: Int, reading: Readin
     == allowance(above, task, job + 1) - allowance(above, task, job)
 
   allowance_rises(above, task, job)
+}
+
+// A row is right in every later cycle too.
+internal proof fn Row.repeats(self, above: [Task], task: Task, job: Int) {
+  require @is_of(above, task), is_schedulable(above), job >= 0
+  claim @gains[job % @gains.size] == allowance(above, task, job + 1) - allowance(above, task, job)
+  claim allowance(above, task, job)
+    == allowance(above, task, job % @gains.size)
+      + job / @gains.size * (allowance(above, task, @gains.size) - @initial)
+
+  cycle = @gains.size * task.period
+  due = job % @gains.size * task.period + task.deadline
+  prove job * task.period + task.deadline == job / @gains.size * cycle + due
+  free_time_after_cycles(above, cycle, job / @gains.size, due)
+  free_time_after_cycles(above, cycle, job / @gains.size, due + task.period)
+  free_time_after_cycles(above, cycle, 1, task.deadline)
 }
