@@ -13,8 +13,17 @@ pub type Ticks = Int where 1 <= it <= max_ticks
 // ticks, and has to finish within `deadline` ticks of its release.
 pub data Task { period: Ticks, budget: Ticks, deadline: Ticks }
 
-// The total budget of the task's jobs that are released before `time`.
-pub spec fn Task.demand_before(self, time: Int) -> Int { (time + @period - 1) / @period * @budget }
+// The number of jobs that the task releases before `time`.
+pub spec fn Task.jobs_before(self, time: Int) -> Int {
+  claim if time >= 0 {
+    result >= 0 and (result - 1) * @period < time <= result * @period
+  }
+
+  (time + @period - 1) / @period
+}
+
+// The total budget of those jobs.
+pub spec fn Task.demand_before(self, time: Int) -> Int { @jobs_before(time) * @budget }
 
 pub spec fn demand(tasks: [Task], time: Int) -> Int { tasks.sum(task => task.demand_before(time)) }
 
@@ -52,11 +61,17 @@ pub fn Task.fits_below(self, above: [Task]) -> Bool {
   @response_time(above, @deadline) is not none
 }
 
+// The first moment by which the tasks above have left a whole budget free.
+pub spec fn Task.responds_in(self, above: [Task], time: Int) -> Bool {
+  free_before(above, time - 1) < @budget <= free_before(above, time)
+}
+
 // The longest that a job can take from its release to its end when there are no taps, or none if
 // that's more than `limit`. The first job takes that long, since it's released together with all of
 // those above, which is the worst case.
 internal fn Task.response_time(self, above: [Task], limit: Size) -> Size? {
   claim (result is not none) == (free_before(above, limit) >= @budget)
+  claim if result is some(time) { @responds_in(above, time) and time <= limit }
 
   var time = 0
   while time <= limit {

@@ -1,6 +1,11 @@
 // Lemmas about the demand of some tasks, and the time that they leave free.
 part of task
 
+pub proof fn releases_rise(task: Task, early: Int, late: Int) {
+  require 0 <= early <= late
+  claim 0 <= task.jobs_before(late) - task.jobs_before(early) <= (late - early) / task.period + 1
+}
+
 pub proof fn task_demand_rises(task: Task, early: Int, late: Int) {
   require 0 <= early <= late
   claim 0 <= task.demand_before(early) <= task.demand_before(late)
@@ -185,4 +190,16 @@ pub proof fn free_time_after_cycles(tasks: [Task], cycle: Int, count: Int, time:
     free_time_after_cycles(tasks, cycle, count - 1, time)
     free_time_repeats(tasks, cycle, (count - 1) * cycle + time)
   }
+}
+
+// No tick is free for a lower level until a task's first job is over.
+pub proof fn first_job_comes_first(tasks: [Task], level: Int, lower: Int, time: Int) {
+  require 0 <= level < lower <= tasks.size, free_before(tasks[..lower], time) > 0
+  claim free_before(tasks[..level], time) > tasks[level].budget
+
+  end = last_free(tasks[..lower], time)
+  demand_in_period(tasks[level], 1, end)
+  demand_rises(tasks[level + 1..lower], 0, end)
+  prove demand(tasks[..lower], end) >= demand(tasks[..level], end) + tasks[level].budget
+  free_time_rises(tasks[..level], end, time)
 }
