@@ -8,7 +8,9 @@ import ./kernel { Job, Policy }
 import ./levels { Level, Outlook, survey }
 import ./simulation { Tap }
 import ./slack_table { RowTotals, SlackTable }
-import ./workload { BadJobTime, Workload, checked_time, response_times }
+import ./workload {
+  BadJobTime, Progress, Workload, are_response_times, checked_time, response_times,
+}
 
 // When each tap finishes under each policy. Only a policy that was asked for has the true times.
 pub data FinishTimes { slack_stealing: List<Int>, background: List<Int> }
@@ -43,7 +45,7 @@ pub fn FinishTimes.of(
 // What all the bursts of a run share.
 type Plan {
   slack_table: read SlackTable,
-  response_times: List<Int>,
+  response_times: List<Size>,
   // Whether slack stealing is wanted. If it isn't, there are no `row_totals`.
   steals: Bool,
   row_totals: List<RowTotals>,
@@ -51,6 +53,7 @@ type Plan {
   // that's the last arrival, so that `job_time` isn't asked about jobs after the run has ended.
   horizon: Int,
 }
+  claim are_response_times(@response_times, @slack_table.tasks)
 
 // Fills in the taps' finish times, on all cores. Each part of the list is served as if a burst
 // began with it. A burst that turns out to span several parts is then served again, whole.
@@ -105,11 +108,17 @@ fn Plan.serve(
   job_time: pure fn(Job) -> Int,
 ) -> Size fails BadJobTime {
   var workload = Workload(@slack_table, @response_times, check_from)
-  var levels = List<Level>(), first = 0
+  var levels = List<Level>(), progress = List<Progress>(), first = 0
   while first < count {
+    invariant workload.is_of(@slack_table.tasks)
+
     rest = taps[first..]
     free = workload.jump_to(rest[0].arrival, job_time)
-    if @steals { @resume(edit levels, workload) }
+    if @steals {
+      workload.list_progress(edit progress)
+      @resume(edit levels, progress)
+    }
+
     size = @serve_in_background(edit workload, free, rest, edit background[first..], job_time)
     if @steals {
       @steal_slack(edit levels, rest[..size], edit slack_stealing[first..], job_time)
@@ -121,13 +130,13 @@ fn Plan.serve(
   first
 }
 
-// Sets the levels to their state at the time that the workload has just jumped to.
-fn Plan.resume(self, edit levels: List<Level>, workload: Workload) {
+// Sets the levels to the state that their jobs have reached.
+fn Plan.resume(self, edit levels: List<Level>, progress: [Progress]) {
   levels.clear()
-  workload.visit_progress((index, job, used) => {
-    task = @slack_table.tasks[index]
+  for index, task in @slack_table.tasks {
+    Progress { job, used } = progress[index]
     levels.push(Level.resume(task, @slack_table.rows[index], @row_totals[index], job, used))
-  })
+  }
 }
 
 // Serves the burst that the taps begin with, and returns its size. The jobs have left `free` ticks
@@ -140,8 +149,14 @@ fn Plan.serve_in_background(
   edit finish_times: [Int],
   job_time: pure fn(Job) -> Int,
 ) -> Size fails BadJobTime {
+  require taps.size > 0
+  proved require workload.is_of(@slack_table.tasks), workload.reached == taps[0].arrival
+  claim if succeeds { workload.is_of(@slack_table.tasks) }
+
   var now: Int = taps[0].arrival, wanted = free
   for index, tap in taps {
+    invariant workload.is_of(@slack_table.tasks) and workload.reached <= now
+
     if index > 0 and tap.arrival >= now { return index }
     wanted += tap.work
     now = workload.run_until_free(wanted, now + tap.work, @horizon, job_time)

@@ -16,7 +16,7 @@ import ./task {
 const largest_limit = 1 << 30
 
 pub type EntryLimit = Int where 0 <= it <= largest_limit
-type CycleLength = Int where 1 <= it <= largest_limit * max_ticks
+internal type CycleLength = Int where 1 <= it <= largest_limit * max_ticks
 
 // This many entries take 16 MiB, and building them takes no more.
 const default_max_entries = 1 << 22

@@ -4,10 +4,16 @@
 // The time that some levels leave free before `time` is the largest value, at any moment up to
 // then, of that moment less the work that's been released before it. The moment that matters is the
 // start of their current busy spell, so only recent jobs have to be remembered.
+part proofs/histories
+
 import parallel
 import ./kernel { Job }
-import ./slack_table { SlackTable }
-import ./task { Task, Ticks }
+import ./proofs/job_times { JobTimes, are_totals_of }
+import ./slack_table { CycleLength, SlackTable }
+import ./task {
+  Task, Ticks, cycles_repeat, first_job_comes_first, free_before, free_time_rises, releases_rise,
+  starts_cycle,
+}
 
 // Some job's time isn't from 1 up to its budget.
 pub data BadJobTime {}
@@ -23,11 +29,21 @@ pub inline fn checked_time(job: Job, budget: Ticks, job_time: pure fn(Job) -> In
 // with more than this many is played step by step instead.
 const max_recent_jobs = 1 << 16
 
+pub spec fn are_response_times(times: [Int], tasks: [Task]) -> Bool {
+  times.size == tasks.size
+    and every level in 0..tasks.size { tasks[level].responds_in(tasks[..level], times[level]) }
+}
+
 // Each level's longest time from a release to the job's end. The last is the longest busy spell.
 // Returns none if that holds too many jobs for a Workload.
-pub fn response_times(tasks: [Task]) -> List<Int>? {
-  var times = List<Int>(), limit = Int.max_value()
+pub fn response_times(tasks: [Task]) -> List<Size>? {
+  claim if result is some(times) { are_response_times(times, tasks) }
+
+  var times = List<Size>(), limit = Int.max_value()
   for level, task in tasks {
+    invariant times.size == level
+    invariant every done in 0..level { tasks[done].responds_in(tasks[..done], times[done]) }
+
     limit = min(limit, task.period * max_recent_jobs)
     times.push(try task.response_time(tasks[..level], limit))
   }
@@ -40,17 +56,31 @@ pub fn response_times(tasks: [Task]) -> List<Int>? {
 // One level's recent jobs. `totals` is a ring, which has the time that they take up to each job.
 type History {
   task: Task,
-  response_time: Int,
+  response_time: Size,
   totals: List<Int>,
   next_job: Size = 0,
   // The time that the higher levels left free before the release of one job, the latest that's been
   // needed. Jobs are only ever needed in order, so none is worked out twice.
   measured_job: Int = -1,
   free_at_release: Int = 0,
+  // What the ring would hold if it never forgot. A job that was skipped counts as taking no time.
+  all_totals: ProofOnly<List<Int>> = proof_only([0]),
+} where totals.size > 0
+
+// The ring has room for all the jobs of the longest busy spell.
+fn History.new(task: Task, response_time: Size, longest_spell: Size) -> History {
+  claim result.remembers(0) and result.has_room_for(longest_spell)
+
+  ring_size = 1 << (longest_spell / task.period + 1).bit_width()
+  History { task, response_time, totals: List.filled(ring_size, 0) }
 }
 
 // The time that the jobs before this one take. Only the differences between totals have a meaning.
-fn History.total_before(self, job: Int) -> Int { @totals[job & (@totals.size - 1)] }
+fn History.total_before(self, job: Int) -> Int {
+  claim if job >= 0 and @totals.size.is_power_of_two() { result == @totals[job % @totals.size] }
+
+  @totals[job & (@totals.size - 1)]
+}
 
 // Records the jobs that are released before `time`, and returns the level's total.
 inline fn History.record_until(
@@ -58,47 +88,91 @@ inline fn History.record_until(
   level: Size,
   time: Int,
   job_time: pure fn(Job) -> Int,
+  earliest: ProofOnly<Size>,
 ) -> Int fails BadJobTime {
+  spec first = (old @task).jobs_before(earliest)
+
+  proved require @remembers(first), time >= 0, @next_job <= @task.jobs_before(time)
+  claim if succeeds { @continues(old self, time) and @remembers(first) }
+
   Task { period, budget, .. } = @task
   var job = @next_job, total = @total_before(job)
+  spec var all = @all_totals
   edit totals = @totals[..]
   while job * period < time {
+    invariant old @next_job <= job <= @task.jobs_before(time)
+      and all.size == job + 1
+      and total == all[job]
+    invariant (old @all_totals).is_prefix_of(all) and are_totals_of(all, @task)
+    invariant is_ring_of(totals, all, first)
+
     total += checked_time(Job { level, number: job }, budget, job_time)
     job += 1
+    proof ring_takes_one_more(totals, all, first, total)
     totals[job & (totals.size - 1)] = total
+    spec all += [total]
   }
 
-  @next_job = job
+  (@next_job, @all_totals) = (job, proof_only(all))
   total
 }
 
 fn History.skip_until(edit self, time: Size) {
+  proved require @remembers(@next_job), @next_job <= @task.jobs_before(time)
+  claim @continues(old self, time) and @remembers(@next_job)
+
   job = time.ceil_div(@task.period)
   if job <= @next_job { return }
-  @totals[job & (@totals.size - 1)] = @total_before(@next_job)
+  total = @total_before(@next_job)
+  @totals[job & (@totals.size - 1)] = total
+  @all_totals = proof_only(@all_totals + range_list(@next_job, job).map(_ => total))
   @next_job = job
 }
 
 // Moves forward through a run, and checks every job's time on the way.
 pub type Workload {
   histories: List<History>,
-  cycle: Int,
-  longest_spell: Int,
+  cycle: CycleLength,
+  longest_spell: Size,
   // Every job that's released before this time has been recorded or passed over.
-  reached: Int = 0,
+  pub readonly reached: Int = 0,
   check_from: Size,
+  // The jobs so far, and the time before which they no longer matter.
+  known: ProofOnly<JobTimes>,
+  earliest: ProofOnly<Size> = proof_only(0),
+}
+
+pub spec fn Workload.tasks(self) -> [Task] { @known.tasks }
+
+// What each method keeps true, unless it fails.
+pub spec fn Workload.is_of(self, tasks: [Task]) -> Bool {
+  @tasks() == tasks and @is_consistent() and @earliest <= @earliest_spell(@reached)
+}
+
+// Every job that could be unfinished has been measured, from as far back as matters.
+pub spec fn Workload.has_just_jumped(self) -> Bool {
+  @earliest == @earliest_spell(@reached) and every history in @histories {
+    history.reaches_back_to(@earliest) and history.is_measured_at(@earliest, @reached)
+  }
 }
 
 // Jobs that are released before `check_from` are only asked about if they could affect an answer.
-pub fn Workload.new(slack_table: SlackTable, response_times: [Int], check_from: Size) -> Workload {
+pub fn Workload.new(slack_table: SlackTable, response_times: [Size], check_from: Size) -> Workload {
+  proved require are_response_times(response_times, slack_table.tasks)
+  claim result.is_of(slack_table.tasks) and result.reached == 0
+
   longest_spell = response_times.last() else 0
   histories = List.filled_by(response_times.size, level => {
-    task = slack_table.tasks[level]
-    ring_size = 1 << (longest_spell / task.period + 1).bit_width()
-    History { task, response_time: response_times[level], totals: List.filled(ring_size, 0) }
+    History(slack_table.tasks[level], response_times[level], longest_spell)
   })
 
-  Workload { histories, cycle: slack_table.cycle, longest_spell, check_from }
+  Workload {
+    histories,
+    cycle: slack_table.cycle,
+    longest_spell,
+    check_from,
+    known: proof_only(JobTimes.new(slack_table.tasks, slack_table.tasks.map(_ => [0][..]), 0)),
+  }
 }
 
 // Moves on to `time`, and returns the time that the jobs leave free before it. That's counted from
@@ -106,31 +180,86 @@ pub fn Workload.new(slack_table: SlackTable, response_times: [Int], check_from: 
 pub fn Workload.jump_to(edit self, time: Size, job_time: pure fn(Job) -> Int) -> Int
     fails BadJobTime {
   require time >= @reached
+  proved require @is_of(@tasks())
+  claim if succeeds {
+    @is_of((old self).tasks()) and @reached == time and @has_just_jumped()
+  }
 
   cycle_start = time - time % @cycle
   earliest = max(cycle_start, time - @longest_spell)
+  proof @earliest_spell_rises(@reached, time)
   if earliest > @reached {
     check_jobs(@histories, max(cycle_start, max(@reached, @check_from)), earliest, job_time)
-    for edit history in @histories { history.skip_until(earliest) }
+    @skip_until(earliest)
   }
 
+  proof histories_forget(@histories, @known, @earliest, earliest)
+  @earliest = proof_only(earliest)
   _ = @record_until(time, job_time)
-  free_time(edit @histories, time, earliest)
+  proof @rings_reach_back()
+  free_time(edit @histories, time, earliest, @known)
 }
 
-// Gives each level's next unfinished job and the ticks that it's had, in a schedule with no taps.
-// This has to come straight after `jump_to`, which measures each job that could be unfinished.
-pub fn Workload.visit_progress(self, visit: fn(Size, Size, Size)) {
+fn Workload.skip_until(edit self, time: Size) {
+  proved require @is_consistent(), time > @reached
+  claim @follows(old self) and @reached == time and @earliest == time
+
+  for level, edit history in @histories {
+    invariant every done in 0..level {
+      @histories[done].continues((old @histories)[done], time)
+        and @histories[done].remembers(@histories[done].next_job)
+    }
+
+    invariant every rest in level..@histories.size { @histories[rest] == (old @histories)[rest] }
+
+    proof releases_rise(history.task, @reached, time)
+    history.skip_until(time)
+  }
+
+  @known = proof_only(JobTimes.new(@tasks(), @histories.map(history => history.all_totals), time))
+  (@reached, @earliest) = (time, proof_only(time))
+}
+
+// A level's next unfinished job, and the ticks that it's had.
+pub data Progress { job: Size, used: Size }
+
+// A level is at least as far on as it would be with no taps, if every job took its whole budget.
+pub spec fn Progress.keeps_up(self, above: [Task], task: Task, now: Int) -> Bool {
+  if @job == task.jobs_before(now) { return @used == 0 }
+  @job == task.jobs_before(now) - 1
+    and free_before(above, now) - free_before(above, @job * task.period) <= @used < task.budget
+}
+
+// Gives each level's progress, in a schedule with no taps.
+pub fn Workload.list_progress(self, edit progress: List<Progress>) {
+  spec tasks = @tasks()
+
+  proved require @is_of(tasks), @has_just_jumped()
+  claim progress.size == tasks.size
+  claim every level, task in tasks { progress[level].keeps_up(tasks[..level], task, @reached) }
+
+  progress.clear()
   var free = @reached
   for level, history in @histories {
+    invariant progress.size == level and @known.is_estimate(level, @earliest, @reached, free)
+    invariant every done in 0..level {
+      progress[done].keeps_up(tasks[..done], tasks[done], @reached)
+    }
+
+    proof @looks_back_far_enough(level)
     job = history.next_job - 1
     is_recent = @reached - job * history.task.period < history.response_time
     used = free - history.free_at_release
+    proof history.gives_free_time_below(@known, level, @earliest, @reached)
+    proof if is_recent {
+      @known.beats_worst_case(level, 0, job * history.task.period, @reached)
+    }
+
     if is_recent and history.total_before(job) + used < history.total_before(job + 1) {
-      visit(level, job, used)
+      progress.push(Progress { job, used })
       free -= history.total_before(job) + used
     } else {
-      visit(level, job + 1, 0)
+      progress.push(Progress { job: job + 1, used: 0 })
       free -= history.total_before(job + 1)
     }
   }
@@ -145,8 +274,16 @@ pub fn Workload.run_until_free(
   limit: Int,
   job_time: pure fn(Job) -> Int,
 ) -> Int fails BadJobTime {
+  proved require @is_of(@tasks()), start >= @reached
+  claim if succeeds {
+    @is_of((old self).tasks()) and result >= start and result >= @reached
+  }
+
   var time = start
   while time <= limit {
+    invariant @is_of((old self).tasks()) and time >= start and time >= @reached
+
+    proof @earliest_spell_rises(@reached, time)
     needed = wanted + @record_until(time, job_time)
     if needed <= time { break }
     time = needed
@@ -158,8 +295,29 @@ pub fn Workload.run_until_free(
 // Returns the total time of the jobs that are released before `time`.
 fn Workload.record_until(edit self, time: Int, job_time: pure fn(Job) -> Int) -> Int
     fails BadJobTime {
+  proved require @is_consistent(), time >= @reached
+  claim if succeeds {
+    @follows(old self) and @reached == time and @earliest == old @earliest
+  }
+
   var total = 0
-  for level, edit history in @histories { total += history.record_until(level, time, job_time) }
+  for level, edit history in @histories {
+    invariant every done in 0..level {
+      @histories[done].continues((old @histories)[done], time)
+        and @histories[done].remembers(@histories[done].task.jobs_before(@earliest))
+    }
+
+    invariant every rest in level..@histories.size { @histories[rest] == (old @histories)[rest] }
+
+    proof releases_rise(history.task, @reached, time)
+    total += history.record_until(level, time, job_time, @earliest)
+  }
+
+  @known = proof_only(JobTimes.new(@tasks(), @histories.map(history => history.all_totals), time))
+  prove every level, history in @histories { history.is_of(@known, level, @earliest) } by {
+    history.keeps_its_measure((old @histories)[level], old @known, @known, level, @earliest)
+  }
+
   @reached = time
   total
 }
@@ -168,23 +326,50 @@ fn Workload.record_until(edit self, time: Int, job_time: pure fn(Job) -> Int) ->
 // `earliest`. Either they're idle at `time`, or the lowest one with work to do has left none free
 // since it released that job.
 // allow(deep-input): each call is for fewer levels and an earlier time in one busy spell.
-fn free_time(edit histories: [History], time: Int, earliest: Int) -> Int {
+fn free_time(
+  edit histories: [History],
+  time: Size,
+  earliest: Size,
+  known: ProofOnly<JobTimes>,
+) -> Int {
+  proved require are_ready(histories, known, earliest), earliest <= time <= known.until
+  claim known.is_estimate(histories.size, earliest, time, result)
+  claim are_ready(histories, known, earliest)
+  claim every level, history in histories { history.totals == (old histories)[level].totals }
+  claim every history in histories { history.is_measured_at(earliest, time) }
   claim terminates
 
+  spec count = histories.size
   var most = Int.min_value(), work_below = 0
   for level in reverse 0..histories.size {
+    invariant are_ready(histories, known, earliest)
+    invariant every index, history in histories { history.totals == (old histories)[index].totals }
+    invariant every done in level..count { histories[done].is_measured_at(earliest, time) }
+    invariant max(most, known.free(level, earliest, time) - work_below)
+      >= known.free(count, earliest, time)
+    invariant known.free(level, 0, time) - work_below <= known.free(count, 0, time)
+    invariant most == Int.min_value() or most <= known.free(count, 0, time)
+
+    proof histories[level].gives_free_time_below(known, level, earliest, time)
     job = time.ceil_div(histories[level].task.period) - 1
+    prove job == known.tasks[level].jobs_before(time) - 1
     release = job * histories[level].task.period
     if release >= earliest and time - release < histories[level].response_time {
       if histories[level].measured_job != job {
-        free = free_time(edit histories[..level], release, earliest)
+        free = free_time(edit histories[..level], release, earliest, known)
         (histories[level].measured_job, histories[level].free_at_release) = (job, free)
       }
 
       history = histories[level]
+      prove known.is_estimate(level, earliest, release, history.free_at_release)
+      prove history.total_before(job) == known.total(level, job)
       most = max(most, history.free_at_release - history.total_before(job) - work_below)
     }
 
+    prove histories[level].totals[(job + 1) % histories[level].totals.size]
+      == known.total(level, job + 1)
+    prove histories[level].totals.size.is_power_of_two()
+    prove histories[level].total_before(job + 1) == known.total(level, job + 1)
     work_below += histories[level].total_before(job + 1)
   }
 
