@@ -5,9 +5,14 @@
 // had never been a tap, and the next burst depends on nothing but their times.
 import parallel
 import ./kernel { Job, Policy }
-import ./levels { Level, Outlook, survey }
-import ./simulation { Tap }
+import ./levels { Level, Outlook, are_safe, counter, have_slack, survey }
+import ./proofs/safety {
+  has_kept_up, keeping_up_leaves_slack, resumed_level_has_kept_up, running_is_safe,
+  stealing_is_safe,
+}
+import ./simulation { Tap, finish_in_order }
 import ./slack_table { RowTotals, SlackTable }
+import ./task { Ticks }
 import ./workload {
   BadJobTime, Progress, Workload, are_response_times, checked_time, response_times,
 }
@@ -54,6 +59,10 @@ type Plan {
   horizon: Int,
 }
   claim are_response_times(@response_times, @slack_table.tasks)
+  claim if @steals {
+    @row_totals.size == @slack_table.rows.size
+      and every level, totals in @row_totals { totals.is_of(@slack_table.rows[level]) }
+  }
 
 // Fills in the taps' finish times, on all cores. Each part of the list is served as if a burst
 // began with it. A burst that turns out to span several parts is then served again, whole.
@@ -116,7 +125,7 @@ fn Plan.serve(
     free = workload.jump_to(rest[0].arrival, job_time)
     if @steals {
       workload.list_progress(edit progress)
-      @resume(edit levels, progress)
+      @resume(edit levels, progress, proof_only(workload.reached))
     }
 
     size = @serve_in_background(edit workload, free, rest, edit background[first..], job_time)
@@ -131,12 +140,24 @@ fn Plan.serve(
 }
 
 // Sets the levels to the state that their jobs have reached.
-fn Plan.resume(self, edit levels: List<Level>, progress: [Progress]) {
+fn Plan.resume(self, edit levels: List<Level>, progress: [Progress], now: ProofOnly<Int>) {
+  spec tasks = @slack_table.tasks
+
+  proved require @steals, now >= 0, progress.size == tasks.size
+  proved require every level, task in tasks { progress[level].keeps_up(tasks[..level], task, now) }
+  claim are_safe(levels, @slack_table, now)
+
   levels.clear()
-  for index, task in @slack_table.tasks {
+  for index in 0..@slack_table.tasks.size {
+    invariant levels.size == index
+    invariant every done in 0..index { has_kept_up(levels[done], @slack_table, done, now) }
+
     Progress { job, used } = progress[index]
-    levels.push(Level.resume(task, @slack_table.rows[index], @row_totals[index], job, used))
+    levels.push(Level.resume(@slack_table, index, @row_totals[index], job, used))
+    proof resumed_level_has_kept_up(levels[index], progress[index], @slack_table, index, now)
   }
+
+  proof keeping_up_leaves_slack(levels, @slack_table, now, levels.size)
 }
 
 // Serves the burst that the taps begin with, and returns its size. The jobs have left `free` ticks
@@ -175,24 +196,83 @@ fn Plan.steal_slack(
   edit finish_times: [Int],
   job_time: pure fn(Job) -> Int,
 ) fails BadJobTime {
+  require taps.size > 0, finish_times.size >= taps.size
+  proved require are_safe(levels, @slack_table, taps[0].arrival)
+  claim if succeeds { finish_in_order(taps, finish_times[..taps.size]) }
+
   var now: Int = taps[0].arrival
   for index, tap in taps {
-    while now < tap.arrival { _ = @run_job(edit levels, edit now, tap.arrival, job_time) }
+    invariant are_safe(levels, @slack_table, now)
+    invariant finish_in_order(taps[..index], finish_times[..index])
+    invariant index == 0 or now == finish_times[index - 1]
 
-    var work_left: Int = tap.work
-    loop {
-      (least_slack, _) = survey(levels, now)
-      ticks = min(least_slack, work_left)
-      now += ticks
-      work_left -= ticks
-      if work_left == 0 { break }
-
-      // There's no more slack until a job ends.
-      while not @run_job(edit levels, edit now, Int.max_value(), job_time) {}
-    }
-
+    @serve_tap(edit levels, edit now, tap, job_time)
     finish_times[index] = now
   }
+}
+
+// Runs the jobs until a tap has arrived, and then steals slack for it until it has finished.
+inline fn Plan.serve_tap(
+  self,
+  edit levels: [Level],
+  edit now: Int,
+  tap: Tap,
+  job_time: pure fn(Job) -> Int,
+) fails BadJobTime {
+  proved require are_safe(levels, @slack_table, now)
+  claim if succeeds {
+    are_safe(levels, @slack_table, now) and now >= max(old now, tap.arrival) + tap.work
+  }
+
+  // A job only runs until the tap arrives, or while some level has no slack left.
+  claim before Plan.run_job(_, state, time, limit, _) {
+    limit <= tap.arrival or not have_slack(state, time, 1)
+  }
+
+  // A waiting tap isn't delayed at all if every level has the slack for it.
+  claim if tap.arrival <= old now and have_slack(old levels, old now, tap.work) {
+    succeeds and now == old now + tap.work
+  }
+
+  while now < tap.arrival {
+    invariant are_safe(levels, @slack_table, now) and now >= old now
+    invariant if tap.arrival <= old now { now == old now and levels == old levels }
+
+    _ = @run_job(edit levels, edit now, tap.arrival, job_time)
+  }
+
+  var work_left = @spend_slack(levels, edit now, tap.work)
+  while work_left > 0 {
+    invariant are_safe(levels, @slack_table, now)
+      and now + work_left >= max(old now, tap.arrival) + tap.work
+    invariant 0 <= work_left <= tap.work
+    invariant work_left == 0 or not have_slack(levels, now, 1)
+    invariant if tap.arrival <= old now and have_slack(old levels, old now, tap.work) {
+      work_left == 0 and now == old now + tap.work
+    }
+
+    decreases Int.max_value() - now
+
+    // There's no more slack until a job ends.
+    if @run_job(edit levels, edit now, Int.max_value(), job_time) {
+      work_left = @spend_slack(levels, edit now, work_left)
+    }
+  }
+}
+
+// Does as much of a tap's work as every counter allows, and returns what's left.
+inline fn Plan.spend_slack(self, levels: [Level], edit now: Int, work: Ticks) -> Size {
+  proved require are_safe(levels, @slack_table, now)
+  claim result <= work and now == old now + work - result
+  claim have_slack(levels, old now, work - result) and are_safe(levels, @slack_table, now)
+  claim (result == 0) == have_slack(levels, old now, work)
+  claim result == 0 or not have_slack(levels, now, 1)
+
+  (least_slack, _) = survey(levels, now)
+  ticks = min(least_slack, work)
+  proof stealing_is_safe(levels, @slack_table, now, ticks)
+  now += ticks
+  work - ticks
 }
 
 // Runs the most urgent job until it ends, another takes its place or the time is `limit`. Returns
@@ -204,12 +284,23 @@ inline fn Plan.run_job(
   limit: Int,
   job_time: pure fn(Job) -> Int,
 ) -> Bool fails BadJobTime {
+  proved require are_safe(levels, @slack_table, now)
+  claim if succeeds { old now < now <= limit }
+  claim if succeeds { are_safe(levels, @slack_table, now) }
+  claim if succeeds and not result {
+    every index in 0..levels.size {
+      counter(levels, index, now) <= counter(old levels, index, old now)
+    }
+  }
+
   outlook = Outlook.of(levels, 0, now)
   index = outlook.ready_level else panic("the processor was idle during a burst")
   edit level = levels[index]
   needed = checked_time(Job { level: index, number: level.job }, level.task.budget, job_time)
   work_left = needed - (level.task.budget - level.budget_left)
-  ticks = min(work_left, min(outlook.changes_at, limit) - now)
+  ticks: Ticks = min(work_left, min(outlook.changes_at, limit) - now)
   now += ticks
-  level.run(ticks, ticks == work_left, @slack_table.rows[index].gains, now)
+  is_over = level.run(ticks, ticks == work_left, @slack_table.rows[index].gains, now)
+  proof running_is_safe(old levels, @slack_table, old now, index, ticks, is_over, level)
+  is_over
 }

@@ -5,7 +5,7 @@
 // step only changes the level that ran.
 import ./slack_table { Row, RowTotals, SlackTable, allowance }
 import ./task { Task, Ticks, free_before, max_ticks, starts_cycle }
-import ./proofs/safety { allowance_at_cycle_start }
+import ./proofs/safety { allowance_at_cycle_start, allowance_from_totals }
 
 // A level's next unfinished job. That job is ready from the time `release`, so there's nothing to
 // do when a job is released.
@@ -73,7 +73,21 @@ pub fn Level.new(slack_table: SlackTable, index: Size, start: Size) -> Level {
 }
 
 // A level whose next unfinished job has had `used` ticks.
-pub fn Level.resume(task: Task, row: Row, totals: RowTotals, job: Size, used: Size) -> Level {
+pub fn Level.resume(
+  slack_table: SlackTable,
+  index: Size,
+  totals: RowTotals,
+  job: Size,
+  used: Size,
+) -> Level {
+  require index < slack_table.tasks.size
+  proved require totals.is_of(slack_table.rows[index])
+  claim result.follows(slack_table, index)
+  claim result.job == job and result.budget_left == result.task.budget - used
+
+  task = slack_table.tasks[index]
+  row = slack_table.rows[index]
+  proof allowance_from_totals(slack_table, index, job)
   Level {
     task,
     job,

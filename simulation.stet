@@ -25,6 +25,14 @@ pub RunError is Shown {
 // waiting, so it leaves out the tap's own work.
 pub data Run { finish_times: List<Int> = [], delays: List<Int> = [] }
 
+// Each tap gets all of its work, after it has arrived and the one ahead of it has finished.
+pub spec fn finish_in_order(taps: [Tap], finish_times: [Int]) -> Bool {
+  finish_times.size == taps.size and every at in 0..taps.size {
+    start = finish_times[at] - taps[at].work
+    start >= taps[at].arrival and (at == 0 or start >= finish_times[at - 1])
+  }
+}
+
 // Runs a new kernel until all the taps have finished. They have to be in order of arrival.
 // `job_time` says how long a job really takes. It's only asked about jobs that are released before
 // the last tap finishes, and not about cycles that have no taps.

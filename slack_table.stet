@@ -125,16 +125,42 @@ internal type RowTotals { checkpoints: List<Int>, per_cycle: Int }
 
 const checkpoint_spacing = 256
 
+internal spec fn RowTotals.is_of(self, row: Row) -> Bool {
+  @per_cycle == row.gains.sum()
+    and @checkpoints.size * checkpoint_spacing >= row.gains.size
+    and every at, total in @checkpoints {
+      total == row.gains[..min(at * checkpoint_spacing, row.gains.size)].sum()
+    }
+}
+
 internal fn RowTotals.new(row: Row) -> RowTotals {
-  var total = 0
-  checkpoints = row.gains.chunks(checkpoint_spacing)
-    .map(gains => { replace(edit total, total + gains.sum(gain => Int(gain))) })
+  claim result.is_of(row)
+
+  var checkpoints = List<Int>(), total = 0, start = 0
+  while start < row.gains.size {
+    invariant start == min(checkpoints.size * checkpoint_spacing, row.gains.size)
+    invariant total == row.gains[..start].sum()
+    invariant every at, earlier in checkpoints {
+      earlier == row.gains[..min(at * checkpoint_spacing, row.gains.size)].sum()
+    }
+
+    checkpoints.push(total)
+    end = min(start + checkpoint_spacing, row.gains.size)
+    total += row.gains[start..end].sum(gain => Int(gain))
+    start = end
+  }
 
   RowTotals { checkpoints, per_cycle: total }
 }
 
 // The row's initial slack, plus the gains of all the jobs before this one.
 internal fn RowTotals.before(self, row: Row, job: Size) -> Int {
+  proved require @is_of(row), row.gains.size > 0
+  claim result
+    == row.initial
+      + job / row.gains.size * row.gains.sum()
+      + row.gains[..job % row.gains.size].sum()
+
   index = job % row.gains.size
   checkpoint = index / checkpoint_spacing
   rest = row.gains[checkpoint * checkpoint_spacing..index].sum(gain => Int(gain))

@@ -93,3 +93,11 @@ internal proof fn Row.repeats(self, above: [Task], task: Task, job: Int) {
   free_time_after_cycles(above, cycle, job / @gains.size, due + task.period)
   free_time_after_cycles(above, cycle, 1, task.deadline)
 }
+
+internal proof fn Row.adds_up(self, above: [Task], task: Task, count: Int) {
+  require @is_of(above, task), 0 <= count <= @gains.size
+  decreases count
+  claim @initial + @gains[..count].sum() == allowance(above, task, count)
+
+  if count > 0 { @adds_up(above, task, count - 1) }
+}

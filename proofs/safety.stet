@@ -4,9 +4,10 @@ import ../levels { Level, are_quiet, are_safe, counter, have_slack, may_run }
 import ../slack_table { SlackTable, allowance, allowance_rises }
 import ../task {
   Task, cycles_repeat, multiple_of_multiple, cycle_meets_its_demand, demand, demand_in_period,
-  free_before, free_time_is_worst_at_first, free_time_repeats, free_time_rises, starts_cycle,
-  task_demand_rises, upper_tasks_are_schedulable,
+  free_before, free_time_is_worst_at_first, free_time_repeats, free_time_below, free_time_rises,
+  starts_cycle, task_demand_rises, upper_tasks_are_schedulable,
 }
+import ../workload { Progress }
 
 // There's time for all that's left of each job's budget before its deadline.
 pub proof fn safe_levels_are_on_time(levels: [Level], slack_table: SlackTable, now: Int) {
@@ -70,6 +71,69 @@ pub proof fn cycle_starts_safely(levels: [Level], slack_table: SlackTable, start
     free_time_is_worst_at_first(slack_table.tasks[..index], start, level.task.deadline)
     quiet_level_has_slack(levels, slack_table, index, start)
   }
+}
+
+pub proof fn allowance_from_totals(slack_table: SlackTable, index: Int, job: Int) {
+  spec tasks = slack_table.tasks
+  spec row = slack_table.rows[index]
+
+  require 0 <= index < tasks.size, job >= 0
+
+  claim allowance(tasks[..index], tasks[index], job)
+    == row.initial
+      + job / row.gains.size * row.gains.sum()
+      + row.gains[..job % row.gains.size].sum()
+
+  upper_tasks_are_schedulable(tasks, index)
+  row.repeats(tasks[..index], tasks[index], job)
+  row.adds_up(tasks[..index], tasks[index], row.gains.size)
+  row.adds_up(tasks[..index], tasks[index], job % row.gains.size)
+}
+
+// A level follows the table, and is at least as far on as it would be in the worst case.
+pub spec fn has_kept_up(level: Level, slack_table: SlackTable, index: Int, now: Int) -> Bool {
+  tasks = slack_table.tasks
+  level.follows(slack_table, index)
+    and level.is_on_track(tasks[..index], now)
+    and level.spent >= free_before(tasks[..index], now) - free_before(tasks[..index + 1], now)
+}
+
+pub proof fn resumed_level_has_kept_up(
+  level: Level,
+  progress: Progress,
+  slack_table: SlackTable,
+  index: Int,
+  now: Int,
+) {
+  spec above = slack_table.tasks[..index]
+
+  require 0 <= index < slack_table.tasks.size, now >= 0, level.follows(slack_table, index)
+  require progress.keeps_up(above, level.task, now)
+  require level.job == progress.job, level.budget_left == level.task.budget - progress.used
+
+  claim has_kept_up(level, slack_table, index, now)
+
+  prove slack_table.tasks[..index + 1] == above + [level.task]
+  free_time_below(above, level.task, max(level.task.jobs_before(now) - 1, 0), now)
+  free_time_is_worst_at_first(above, level.release, level.task.deadline)
+  free_time_rises(above, min(now, level.release), level.release)
+}
+
+// Levels that have kept up have no counter below zero.
+pub proof fn keeping_up_leaves_slack(
+  levels: [Level],
+  slack_table: SlackTable,
+  now: Int,
+  count: Int,
+) {
+  require 0 <= count <= levels.size, levels.size == slack_table.tasks.size, now >= 0
+  require every index in 0..levels.size { has_kept_up(levels[index], slack_table, index, now) }
+  decreases count
+  claim now - levels[..count].sum(level => level.spent)
+    <= free_before(slack_table.tasks[..count], now)
+  claim every index in 0..count { counter(levels, index, now) >= 0 }
+
+  if count > 0 { keeping_up_leaves_slack(levels, slack_table, now, count - 1) }
 }
 
 // A counter can't run out while its level and those above have nothing to do. Time that they leave
