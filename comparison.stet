@@ -2,7 +2,7 @@
 import unicode
 import ./bursts { FinishTimes }
 import ./kernel { Job, Policy }
-import ./simulation { Run, RunError, Tap, check_order }
+import ./simulation { Run, RunError, Tap, arrive_in_order, check_order }
 import ./slack_table { SlackTable }
 
 pub data Comparison { slack_stealing: Run, background: Run }
@@ -13,6 +13,12 @@ pub fn Comparison.new(
   taps: [Tap],
   job_time: pure fn(Job) -> Int,
 ) -> Comparison fails RunError {
+  claim if succeeds {
+    result.slack_stealing.serves(taps) and result.background.serves(taps)
+  }
+
+  claim (fails :out_of_order(_)) == not arrive_in_order(taps)
+
   check_order(taps)
   times = FinishTimes.of(slack_table, Policy.all, taps, job_time) else return Comparison {
     slack_stealing: Run.step_by_step(slack_table, :slack_stealing, taps, job_time),

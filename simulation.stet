@@ -33,6 +33,17 @@ pub spec fn finish_in_order(taps: [Tap], finish_times: [Int]) -> Bool {
   }
 }
 
+// The taps finish in order, and each one's delay is the time that it didn't spend on its own work.
+pub spec fn Run.serves(self, taps: [Tap]) -> Bool {
+  finish_in_order(taps, @finish_times)
+    and @delays.size == taps.size
+    and every at, tap in taps { @delays[at] == @finish_times[at] - tap.arrival - tap.work }
+}
+
+pub spec fn arrive_in_order(taps: [Tap]) -> Bool {
+  every at in 1..taps.size { taps[at - 1].arrival <= taps[at].arrival }
+}
+
 // Runs a new kernel until all the taps have finished. They have to be in order of arrival.
 // `job_time` says how long a job really takes. It's only asked about jobs that are released before
 // the last tap finishes, and not about cycles that have no taps.
@@ -42,6 +53,9 @@ pub fn Run.new(
   taps: [Tap],
   job_time: pure fn(Job) -> Int,
 ) -> Run fails RunError {
+  claim if succeeds { result.serves(taps) }
+  claim (fails :out_of_order(_)) == not arrive_in_order(taps)
+
   check_order(taps)
   times = FinishTimes.of(slack_table, [policy], taps, job_time)
     else return Run.step_by_step(slack_table, policy, taps, job_time)
@@ -52,13 +66,33 @@ pub fn Run.new(
 }
 
 pub fn check_order(taps: [Tap]) fails RunError {
+  claim if arrive_in_order(taps) { succeeds } else { fails :out_of_order(_) }
+
   for index in 1..taps.size {
     if taps[index].arrival < taps[index - 1].arrival { fail :out_of_order(index) }
   }
 }
 
+// Each burst's taps are proved to finish in order, but not that it ends before the next begins. So
+// this checks the order of them all.
 internal fn Run.of(taps: [Tap], take finish_times: List<Int>) -> Run {
-  delays = List.filled_by(taps.size, at => finish_times[at] - taps[at].arrival - taps[at].work)
+  require finish_times.size == taps.size
+  claim result.serves(taps) and result.finish_times == finish_times
+
+  var delays = List.filled(taps.size, 0), previous = 0
+  for at, tap in taps {
+    invariant finish_in_order(taps[..at], finish_times[..at])
+    invariant at == 0 or previous == finish_times[at - 1]
+    invariant every done in 0..at {
+      delays[done] == finish_times[done] - taps[done].arrival - taps[done].work
+    }
+
+    start = finish_times[at] - tap.work
+    if start < max(tap.arrival, previous) { panic("a tap finished out of turn") }
+    delays[at] = start - tap.arrival
+    previous = finish_times[at]
+  }
+
   Run { finish_times, delays }
 }
 
@@ -70,9 +104,25 @@ internal fn Run.step_by_step(
   taps: [Tap],
   job_time: pure fn(Job) -> Int,
 ) -> Run fails RunError {
+  claim if succeeds { result.serves(taps) }
+  claim never fails :out_of_order(_)
+
   var kernel = Kernel(slack_table, policy), run = Run {}
   var job_progress = List.filled(slack_table.tasks.size, 0), tap_progress = 0, stalled_since = 0
   while kernel.taps_finished < taps.size {
+    invariant kernel.taps_arrived <= taps.size and run.serves(taps[..kernel.taps_finished])
+    invariant every at in 0..kernel.taps_arrived { taps[at].arrival <= kernel.now }
+
+    // The oldest tap has had its progress since it arrived, and since the one ahead finished.
+    invariant if kernel.has_waiting_tap() {
+      taps[kernel.taps_finished].arrival + tap_progress <= kernel.now
+    } else {
+      tap_progress == 0
+    }
+
+    invariant if run.finish_times.last() is some(time) { time + tap_progress <= kernel.now }
+    decreases Int.max_value() - kernel.now
+
     if not kernel.has_waiting_tap() {
       stalled_since = taps[kernel.taps_arrived].arrival
       if kernel.skip_to_cycle_of(stalled_since) { job_progress.fill(0) }
@@ -108,6 +158,16 @@ internal fn Run.step_by_step(
 
 // Gives the kernel the taps that arrive now, and returns the time until the next, if there is one.
 fn add_due_taps(edit kernel: Kernel, taps: [Tap]) -> Int? {
+  require kernel.taps_arrived <= taps.size
+  claim old kernel.taps_arrived <= kernel.taps_arrived <= taps.size
+  claim kernel.now == old kernel.now and kernel.taps_finished == old kernel.taps_finished
+  claim every at in old kernel.taps_arrived..kernel.taps_arrived { taps[at].arrival <= kernel.now }
+  claim if taps.get(kernel.taps_arrived) is some(next) {
+    result is some(wait) and wait == next.arrival - kernel.now and wait > 0
+  } else {
+    result is none
+  }
+
   for tap in taps[kernel.taps_arrived..] {
     if tap.arrival > kernel.now { return tap.arrival - kernel.now }
     kernel.add_tap()
