@@ -140,10 +140,10 @@ fn Plan.serve(
 }
 
 // Sets the levels to the state that their jobs have reached.
-fn Plan.resume(self, edit levels: List<Level>, progress: [Progress], now: ProofOnly<Int>) {
+fn Plan.resume(self, edit levels: List<Level>, progress: [Progress], now: ProofOnly<Size>) {
   spec tasks = @slack_table.tasks
 
-  proved require @steals, now >= 0, progress.size == tasks.size
+  proved require @steals, progress.size == tasks.size
   proved require every level, task in tasks { progress[level].keeps_up(tasks[..level], task, now) }
   claim are_safe(levels, @slack_table, now)
 

@@ -4,7 +4,7 @@
 // It's the level's `allowance`, plus what it and the levels above have `spent`, less the time. So a
 // step only changes the level that ran.
 import ./slack_table { Row, RowTotals, SlackTable, allowance }
-import ./task { Task, Ticks, free_before, max_ticks, starts_cycle }
+import ./task { Task, Ticks, free_before, max_ticks, max_time }
 import ./proofs/safety { allowance_at_cycle_start, allowance_from_totals }
 
 // A level's next unfinished job. That job is ready from the time `release`, so there's nothing to
@@ -82,6 +82,8 @@ pub fn Level.resume(
 ) -> Level {
   require index < slack_table.tasks.size
   proved require totals.is_of(slack_table.rows[index])
+  proved require job * slack_table.tasks[index].period <= max_time,
+    used < slack_table.tasks[index].budget
   claim result.follows(slack_table, index)
   claim result.job == job and result.budget_left == result.task.budget - used
 

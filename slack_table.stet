@@ -12,6 +12,8 @@ import ./task {
   max_ticks, starts_cycle,
 }
 
+must not panic
+
 // This keeps the length of a cycle within an Int.
 const largest_limit = 1 << 30
 
@@ -37,7 +39,7 @@ pub Refusal is Shown {
 
 // One level's slack at tick 0, and what it gains as each of its jobs ends. Lower levels don't
 // affect it, so `gains` only covers the cycle of this task and those above it, and then repeats.
-pub data Row { initial: u32, gains: List<u32> }
+pub data Row { initial: u32, gains: List<u32> } where 0 < gains.size <= largest_limit
 
 // The time that the tasks above leave free before a job's deadline, less the budgets of that job
 // and those before it.
@@ -47,8 +49,7 @@ pub spec fn allowance(above: [Task], task: Task, job: Int) -> Int {
 
 // A row covers a whole cycle, and adds up to the allowance of each job in it.
 internal spec fn Row.is_of(self, above: [Task], task: Task) -> Bool {
-  @gains.size > 0
-    and starts_cycle(above, @gains.size * task.period)
+  starts_cycle(above, @gains.size * task.period)
     and @initial == allowance(above, task, 0)
     and every job in 0..@gains.size {
       @gains[job] == allowance(above, task, job + 1) - allowance(above, task, job)
@@ -61,9 +62,11 @@ pub type SlackTable {
   pub readonly rows: List<Row>,
   // The number of ticks after which the releases of all the tasks repeat.
   pub readonly cycle: CycleLength,
+  free_per_cycle: Int,
 } where rows.size == tasks.size
   claim is_schedulable(@tasks)
-  claim starts_cycle(@tasks, @cycle)
+  claim starts_cycle(@tasks, @cycle) and @free_per_cycle == free_before(@tasks, @cycle)
+  claim @rows.sum(row => row.gains.size) <= largest_limit
   claim every level in 0..@tasks.size { @rows[level].is_of(@tasks[..level], @tasks[level]) }
   claim every level, row in @rows { @cycle % (row.gains.size * @tasks[level].period) == 0 }
 
@@ -71,7 +74,9 @@ pub type SlackTable {
 // table, which `max_entries` refuses before any of it is built.
 pub fn SlackTable.new(tasks: [Task], max_entries: EntryLimit = default_max_entries) -> SlackTable
     fails Refusal {
-  claim if succeeds { result.tasks == tasks }
+  claim if succeeds {
+    result.tasks == tasks and result.entry_count() <= max_entries
+  }
 
   // A task is only blamed if it's at fault, and those above it aren't.
   claim if fails :deadline_after_period(level) {
@@ -91,6 +96,7 @@ pub fn SlackTable.new(tasks: [Task], max_entries: EntryLimit = default_max_entri
   for level, task in tasks {
     invariant is_schedulable(tasks[..level]) and 0 <= entry_count <= max_entries
     invariant are_cycles_of(cycles, tasks, level)
+    invariant entry_count == range_list(0, level).sum(at => cycles[at + 1].ticks / tasks[at].period)
     invariant every earlier in cycles { cycles[level].ticks % earlier.ticks == 0 }
 
     if task.deadline > task.period { fail :deadline_after_period(level) }
@@ -109,16 +115,18 @@ pub fn SlackTable.new(tasks: [Task], max_entries: EntryLimit = default_max_entri
     }
   }
 
-  SlackTable { tasks, rows: rows_for(tasks, cycles), cycle: cycles[tasks.size].ticks }
+  rows = rows_for(tasks, cycles)
+  prove every at, row in rows { row.gains.size == cycles[at + 1].ticks / tasks[at].period }
+  prove rows.sum(row => row.gains.size) == entry_count
+  whole = cycles[tasks.size]
+  SlackTable { tasks, rows, cycle: whole.ticks, free_per_cycle: whole.free }
 }
 
 // The number of gains in all the rows. Each takes four bytes.
 pub fn SlackTable.entry_count(self) -> Int { @rows.sum(row => row.gains.size) }
 
 // Whether the budgets fill the whole processor.
-internal fn SlackTable.is_full(self) -> Bool {
-  @tasks.sum(task => @cycle / task.period * task.budget) == @cycle
-}
+internal fn SlackTable.is_full(self) -> Bool { @free_per_cycle == 0 }
 
 // Finds the total of a row up to any job. It keeps the total before every so many of the gains.
 internal type RowTotals { checkpoints: List<Int>, per_cycle: Int }
@@ -139,7 +147,7 @@ internal fn RowTotals.new(row: Row) -> RowTotals {
   var checkpoints = List<Int>(), total = 0, start = 0
   while start < row.gains.size {
     invariant start == min(checkpoints.size * checkpoint_spacing, row.gains.size)
-    invariant total == row.gains[..start].sum()
+    invariant total == row.gains[..start].sum() and 0 <= total <= start * max_ticks
     invariant every at, earlier in checkpoints {
       earlier == row.gains[..min(at * checkpoint_spacing, row.gains.size)].sum()
     }
@@ -154,12 +162,15 @@ internal fn RowTotals.new(row: Row) -> RowTotals {
 }
 
 // The row's initial slack, plus the gains of all the jobs before this one.
+internal spec fn Row.total_before(self, job: Int) -> Int {
+  require job >= 0
+
+  @initial + job / @gains.size * @gains.sum() + @gains[..job % @gains.size].sum()
+}
+
 internal fn RowTotals.before(self, row: Row, job: Size) -> Int {
-  proved require @is_of(row), row.gains.size > 0
-  claim result
-    == row.initial
-      + job / row.gains.size * row.gains.sum()
-      + row.gains[..job % row.gains.size].sum()
+  proved require @is_of(row), row.total_before(job) <= Int.max_value()
+  claim result == row.total_before(job)
 
   index = job % row.gains.size
   checkpoint = index / checkpoint_spacing
@@ -214,6 +225,7 @@ type Reading = u32
 // The readings of the timer for the levels above a task, at the end of each of its periods. After
 // the last they repeat, higher by `per_cycle` each time.
 type Timeline { task: Task, readings: List<Reading>, per_cycle: Reading }
+  where 0 < readings.size <= largest_limit
 
 spec fn reading_at(tasks: [Task], time: Int) -> Int { free_before(tasks, time) % (1 << 32) }
 
@@ -223,7 +235,6 @@ spec fn are_readings(readings: [Reading], tasks: [Task], start: Int, step: Int) 
 
 spec fn Timeline.is_of(self, above: [Task], task: Task) -> Bool {
   @task == task
-    and 0 < @readings.size <= largest_limit
     and is_schedulable(above)
     and task.is_schedulable_below(above)
     and starts_cycle(above, @readings.size * task.period)

@@ -9,6 +9,11 @@ pub const max_ticks = 0xffff_ffff
 // A length of time. The caller chooses how long a tick is.
 pub type Ticks = Int where 1 <= it <= max_ticks
 
+// The clock stops far enough short of the largest Int for each task's next deadline to fit in one.
+pub const max_time = Int.max_value() - 4 * max_ticks
+
+pub type Time = Int where 0 <= it <= max_time
+
 // A task releases a job at tick 0, and then once every period. Each job runs for at most `budget`
 // ticks, and has to finish within `deadline` ticks of its release.
 pub data Task { period: Ticks, budget: Ticks, deadline: Ticks }

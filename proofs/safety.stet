@@ -79,10 +79,7 @@ pub proof fn allowance_from_totals(slack_table: SlackTable, index: Int, job: Int
 
   require 0 <= index < tasks.size, job >= 0
 
-  claim allowance(tasks[..index], tasks[index], job)
-    == row.initial
-      + job / row.gains.size * row.gains.sum()
-      + row.gains[..job % row.gains.size].sum()
+  claim allowance(tasks[..index], tasks[index], job) == row.total_before(job)
 
   upper_tasks_are_schedulable(tasks, index)
   row.repeats(tasks[..index], tasks[index], job)
