@@ -6,13 +6,13 @@
 import parallel
 import ./kernel { Job, Policy }
 import ./levels { Level, Outlook, are_safe, counter, have_slack, survey }
+import ./proofs/resuming { has_kept_up, keeping_up_leaves_slack, resumed_level_has_kept_up }
 import ./proofs/safety {
-  has_kept_up, keeping_up_leaves_slack, resumed_level_has_kept_up, running_is_safe,
-  stealing_is_safe,
+  running_is_safe, safe_counters_fit, safe_levels_are_on_time, stealing_is_safe,
 }
 import ./simulation { Tap, finish_in_order }
 import ./slack_table { RowTotals, SlackTable }
-import ./task { Ticks }
+import ./task { Ticks, Time, max_time }
 import ./workload {
   BadJobTime, Progress, Workload, are_response_times, checked_time, response_times,
 }
@@ -200,7 +200,7 @@ fn Plan.steal_slack(
   proved require are_safe(levels, @slack_table, taps[0].arrival)
   claim if succeeds { finish_in_order(taps, finish_times[..taps.size]) }
 
-  var now: Int = taps[0].arrival
+  var now: Time = taps[0].arrival
   for index, tap in taps {
     invariant are_safe(levels, @slack_table, now)
     invariant finish_in_order(taps[..index], finish_times[..index])
@@ -215,7 +215,7 @@ fn Plan.steal_slack(
 inline fn Plan.serve_tap(
   self,
   edit levels: [Level],
-  edit now: Int,
+  edit now: Time,
   tap: Tap,
   job_time: pure fn(Job) -> Int,
 ) fails BadJobTime {
@@ -251,7 +251,7 @@ inline fn Plan.serve_tap(
       work_left == 0 and now == old now + tap.work
     }
 
-    decreases Int.max_value() - now
+    decreases max_time - now
 
     // There's no more slack until a job ends.
     if @run_job(edit levels, edit now, Int.max_value(), job_time) {
@@ -261,13 +261,14 @@ inline fn Plan.serve_tap(
 }
 
 // Does as much of a tap's work as every counter allows, and returns what's left.
-inline fn Plan.spend_slack(self, levels: [Level], edit now: Int, work: Ticks) -> Size {
+inline fn Plan.spend_slack(self, levels: [Level], edit now: Time, work: Ticks) -> Size {
   proved require are_safe(levels, @slack_table, now)
   claim result <= work and now == old now + work - result
   claim have_slack(levels, old now, work - result) and are_safe(levels, @slack_table, now)
   claim (result == 0) == have_slack(levels, old now, work)
   claim result == 0 or not have_slack(levels, now, 1)
 
+  proof safe_counters_fit(levels, @slack_table, now)
   (least_slack, _) = survey(levels, now)
   ticks = min(least_slack, work)
   proof stealing_is_safe(levels, @slack_table, now, ticks)
@@ -280,7 +281,7 @@ inline fn Plan.spend_slack(self, levels: [Level], edit now: Int, work: Ticks) ->
 inline fn Plan.run_job(
   self,
   edit levels: [Level],
-  edit now: Int,
+  edit now: Time,
   limit: Int,
   job_time: pure fn(Job) -> Int,
 ) -> Bool fails BadJobTime {
@@ -293,6 +294,8 @@ inline fn Plan.run_job(
     }
   }
 
+  proof safe_counters_fit(levels, @slack_table, now)
+  proof safe_levels_are_on_time(levels, @slack_table, now)
   outlook = Outlook.of(levels, 0, now)
   index = outlook.ready_level else panic("the processor was idle during a burst")
   edit level = levels[index]

@@ -1,20 +1,23 @@
 // The simulated kernel. Its caller plays the processor: it asks for a decision, does that work, and
 // says how long it ran. So the kernel never knows in advance how long a job or a tap will take.
 import ./levels {
-  Level, Outlook, are_quiet, are_safe, counter, have_slack, may_run, slack_at, survey,
+  JobNumber, Level, Outlook, are_quiet, are_safe, counter, counters_fit, have_slack, may_run,
+  slack_at, survey,
 }
 import ./proofs/safety {
-  cycle_starts_safely, quiet_time_is_slack, running_is_safe, safe_levels_are_on_time,
-  stealing_is_safe,
+  cycle_starts_safely, quiet_time_is_slack, running_is_safe, safe_counters_fit,
+  safe_levels_are_on_time, stealing_is_safe,
 }
 import ./slack_table { SlackTable }
-import ./task { Ticks, cycles_repeat, max_ticks }
+import ./task { Ticks, Time, max_ticks, max_time }
+
+must not panic
 
 // A waiting tap runs either whenever every level has slack, or only when no job is ready.
 pub type Policy = slack_stealing | background
 
 // Taps are numbered from 0 as they arrive, and each level's jobs from 0 as they're released.
-pub data Job { level: Size, number: Size }
+pub data Job { level: Size, number: JobNumber }
 pub type Work = tap(Size) | job(Job) | idle
 
 // What to run now, and for how long at most. A tap that arrives meanwhile may change it.
@@ -31,14 +34,14 @@ pub type Kernel {
   // The outlook for the levels from `upper_count` on. It's out of date from its `changes_at`.
   lower: Outlook,
   decision: Decision,
-  pub readonly now: Int = 0,
+  pub readonly now: Time = 0,
   // The queue of taps is the numbers from `taps_finished` up to `taps_arrived`, so it never fills.
   pub readonly taps_arrived: Size = 0,
   pub readonly taps_finished: Size = 0,
 }
   claim @taps_finished <= @taps_arrived
-  claim are_safe(@levels, @slack_table, @now)
-  claim @lower.changes_at <= @now or @lower.describes(@levels, upper_count, @now)
+  claim are_safe(@levels, @slack_table, @now) and counters_fit(@levels, @now)
+  claim is_right_or_stale(@lower, @levels, @now)
   claim @decision.keeps_rules(@levels, @now, @policy, @taps_finished, @taps_arrived)
   claim every method { @slack_table == old @slack_table and @policy == old @policy }
 
@@ -62,6 +65,7 @@ pub fn Kernel.new(take slack_table: SlackTable, policy: Policy = :slack_stealing
 
   levels = List.filled_by(slack_table.tasks.size, index => Level(slack_table, index, 0))
   proof cycle_starts_safely(levels, slack_table, 0)
+  proof safe_counters_fit(levels, slack_table, 0)
   var lower = Outlook.stale()
   decision = plan(levels, edit lower, 0, policy, 0, 0)
   Kernel { slack_table, policy, levels, lower, decision }
@@ -79,6 +83,7 @@ pub fn Kernel.has_waiting_tap(self) -> Bool { @taps_finished < @taps_arrived }
 
 // Queues a tap that arrives now, and returns its number.
 pub inline fn Kernel.add_tap(edit self) -> ignorable Size {
+  require @taps_arrived < 1 << 56
   claim result == old @taps_arrived and @taps_arrived == result + 1
   claim @taps_finished == old @taps_finished and @now == old @now and @levels == old @levels
   claim never allocates
@@ -134,7 +139,7 @@ pub fn Kernel.decide(self) -> Decision {
 // Carries out the current decision for some of its ticks. `is_finished` says that they completed
 // the tap or the job. A job also ends when it has used its whole budget, so it can't overrun.
 pub inline fn Kernel.advance(edit self, ticks: Ticks, is_finished: Bool = false) {
-  require ticks <= @decide().ticks
+  require ticks <= @decide().ticks, @now + ticks <= max_time
 
   // A tap leaves the queue exactly when it was running and has finished.
   claim @taps_finished
@@ -157,6 +162,7 @@ pub inline fn Kernel.advance(edit self, ticks: Ticks, is_finished: Bool = false)
   claim never allocates
 
   spec before = @levels
+  proof safe_levels_are_on_time(@levels, @slack_table, @now)
   proof if @decision.work is not :job(_) {
     quiet_time_is_slack(@levels, @slack_table, @now, ticks)
     stealing_is_safe(@levels, @slack_table, @now, ticks)
@@ -173,6 +179,7 @@ pub inline fn Kernel.advance(edit self, ticks: Ticks, is_finished: Bool = false)
     :idle => {}
   }
 
+  proof safe_counters_fit(@levels, @slack_table, @now)
   @decision = plan(@levels, edit @lower, @now, @policy, @taps_finished, @taps_arrived)
 }
 
@@ -195,6 +202,7 @@ internal fn Kernel.skip_to_cycle_of(edit self, time: Size) -> Bool {
   }
 
   proof cycle_starts_safely(@levels, @slack_table, start)
+  proof safe_counters_fit(@levels, @slack_table, start)
   @lower = Outlook.stale()
   @decision = plan(@levels, edit @lower, @now, @policy, @taps_finished, @taps_arrived)
   true
@@ -205,11 +213,15 @@ internal fn Kernel.skip_to_cycle_of(edit self, time: Size) -> Bool {
 inline fn plan(
   levels: [Level],
   edit lower: Outlook,
-  now: Int,
+  now: Time,
   policy: Policy,
   taps_finished: Size,
   taps_arrived: Size,
 ) -> Decision {
+  proved require counters_fit(levels, now), is_right_or_stale(lower, levels, now)
+  claim is_right_or_stale(lower, levels, now)
+  claim result.keeps_rules(levels, now, policy, taps_finished, taps_arrived)
+
   has_tap = taps_finished < taps_arrived
   filler: Work = if has_tap { :tap(taps_finished) } else { :idle }
   if not has_tap or policy is :background {
@@ -221,8 +233,15 @@ inline fn plan(
   Decision.of(outlook, levels, now, filler)
 }
 
+spec fn is_right_or_stale(lower: Outlook, levels: [Level], now: Int) -> Bool {
+  lower.changes_at <= now or lower.describes(levels, upper_count, now)
+}
+
 // The outlook for all the levels. It brings `lower` up to date if it has to look that far.
-inline fn look_ahead(levels: [Level], edit lower: Outlook, now: Int) -> Outlook {
+inline fn look_ahead(levels: [Level], edit lower: Outlook, now: Time) -> Outlook {
+  proved require is_right_or_stale(lower, levels, now)
+  claim is_right_or_stale(lower, levels, now) and result.describes(levels, 0, now)
+
   if levels.size < upper_count { return Outlook.of(levels, 0, now) }
 
   upper = Outlook.of(levels[..upper_count], 0, now)
@@ -233,7 +252,9 @@ inline fn look_ahead(levels: [Level], edit lower: Outlook, now: Int) -> Outlook 
 
 // Runs the most urgent job, or the `filler` if none is ready. With no levels, a decision lasts for
 // as long as the timer can count.
-inline fn Decision.of(outlook: Outlook, levels: [Level], now: Int, filler: Work) -> Decision {
+inline fn Decision.of(outlook: Outlook, levels: [Level], now: Time, filler: Work) -> Decision {
+  proved require outlook.describes(levels, 0, now)
+
   limit = outlook.changes_at - now
   level = outlook.ready_level else return Decision { work: filler, ticks: min(limit, max_ticks) }
   job = Job { level, number: levels[level].job }

@@ -4,14 +4,17 @@
 // It's the level's `allowance`, plus what it and the levels above have `spent`, less the time. So a
 // step only changes the level that ran.
 import ./slack_table { Row, RowTotals, SlackTable, allowance }
-import ./task { Task, Ticks, free_before, max_ticks, max_time }
+import ./task { Task, Ticks, free_before, Time, max_ticks, max_time }
 import ./proofs/safety { allowance_at_cycle_start, allowance_from_totals }
+
+// A task with a short period can release more jobs than a Size could count.
+internal type JobNumber = Int where it >= 0
 
 // A level's next unfinished job. That job is ready from the time `release`, so there's nothing to
 // do when a job is released.
 pub data Level {
   task: Task,
-  job: Size,
+  job: JobNumber,
   release: Int,
   budget_left: Ticks,
   // The budget that the level's jobs have used, or given back by finishing early.
@@ -50,6 +53,11 @@ pub spec fn are_safe(levels: [Level], slack_table: SlackTable, now: Int) -> Bool
     and have_slack(levels, now, 0)
 }
 
+// A level's totals are never far ahead of the clock, so they can't overflow.
+pub spec fn Level.fits(self, now: Int) -> Bool {
+  @job <= @spent <= now + 2 * max_ticks and 0 <= @allowance <= now + 2 * max_ticks
+}
+
 // A level at the start of a cycle. All the earlier jobs are over, and its counter is as at tick 0.
 pub fn Level.new(slack_table: SlackTable, index: Size, start: Size) -> Level {
   require index < slack_table.tasks.size
@@ -60,14 +68,21 @@ pub fn Level.new(slack_table: SlackTable, index: Size, start: Size) -> Level {
   proof allowance_at_cycle_start(slack_table, index, start)
   task = slack_table.tasks[index]
   job = start / task.period
-  all_spent = slack_table.tasks[..=index].sum(other => start / other.period * other.budget)
+  var free: Int = start
+  for at, other in slack_table.tasks[..=index] {
+    invariant free == free_before(slack_table.tasks[..at], start)
+
+    proof allowance_at_cycle_start(slack_table, at, start)
+    free -= start / other.period * other.budget
+  }
+
   Level {
     task,
     job,
     release: start,
     budget_left: task.budget,
     spent: job * task.budget,
-    allowance: slack_table.rows[index].initial + (start - all_spent),
+    allowance: slack_table.rows[index].initial + free,
     table_index: 0,
   }
 }
@@ -107,8 +122,11 @@ pub inline fn Level.run(
   ticks: Ticks,
   is_finished: Bool,
   gains: [u32],
-  now: Int,
+  now: Time,
 ) -> Bool {
+  // No job ends after its deadline.
+  proved require @release <= now <= @release + @task.deadline
+  proved require ticks <= @budget_left, @table_index < gains.size, @fits(now)
   claim result == (is_finished or ticks == old @budget_left)
   claim @comes_from(old self, ticks, result, gains)
 
@@ -117,8 +135,6 @@ pub inline fn Level.run(
     @spent += ticks
     return false
   }
-
-  if now > @release + @task.deadline { panic("an accepted job missed its deadline") }
 
   // The next job has a later deadline, which brings more slack.
   @allowance += gains[@table_index]
@@ -158,11 +174,26 @@ pub spec fn have_slack(levels: [Level], now: Int, ticks: Int) -> Bool {
   every index in 0..levels.size { counter(levels, index, now) >= ticks }
 }
 
-pub fn slack_at(levels: [Level], index: Size, now: Int) -> Size {
+pub spec fn counters_fit(levels: [Level], now: Int) -> Bool {
+  every index, level in levels {
+    level.fits(now) and 0 <= counter(levels, index, now) <= 2 * max_ticks
+  }
+}
+
+pub fn slack_at(levels: [Level], index: Size, now: Time) -> Size {
   require index < levels.size
+  proved require counters_fit(levels, now)
   claim result == counter(levels, index, now)
 
-  levels[index].allowance + levels[..=index].sum(level => level.spent) - now
+  var spent = 0
+  for at in 0..index + 1 {
+    invariant spent == levels[..at].sum(level => level.spent)
+
+    prove 0 <= counter(levels, at, now) <= 2 * max_ticks
+    spent += levels[at].spent
+  }
+
+  levels[index].allowance + spent - now
 }
 
 // The job at `ready_level` is the most urgent one of some levels, and no other takes its place
@@ -171,11 +202,11 @@ pub data Outlook { ready_level: Size? = none, changes_at: Int = Int.max_value() 
 
 // Whether an outlook is right at `now`, for the levels from `first` on.
 pub spec fn Outlook.describes(self, levels: [Level], first: Int, now: Int) -> Bool {
-  until = max(@changes_at, now + 1)
-  level = @ready_level else return are_quiet(levels, first, levels.size, until)
+  if @changes_at <= now { return false }
+  level = @ready_level else return are_quiet(levels, first, levels.size, @changes_at)
   first <= level < levels.size
     and levels[level].release <= now
-    and are_quiet(levels, first, level, until)
+    and are_quiet(levels, first, level, @changes_at)
 }
 
 // None of the levels in `first..end` has a job that's ready before the time `until`.
@@ -195,7 +226,7 @@ pub spec fn may_run(levels: [Level], index: Int, now: Int, ticks: Int) -> Bool {
 pub fn Outlook.stale() -> Outlook { Outlook { changes_at: Int.min_value() } }
 
 // Looks down the levels from `first`, as far as one that's ready.
-pub inline fn Outlook.of(levels: [Level], first: Size, now: Int) -> Outlook {
+pub inline fn Outlook.of(levels: [Level], first: Size, now: Time) -> Outlook {
   claim result.describes(levels, first, now)
 
   var changes_at = Int.max_value()
@@ -208,7 +239,8 @@ pub inline fn Outlook.of(levels: [Level], first: Size, now: Int) -> Outlook {
 }
 
 // Gives the smallest of the counters, or `max_ticks` if they're all larger, and the outlook.
-pub inline fn survey(levels: [Level], now: Int) -> (Size, Outlook) {
+pub inline fn survey(levels: [Level], now: Time) -> (Size, Outlook) {
+  proved require counters_fit(levels, now)
   claim have_slack(levels, now, result.0)
   claim result.0 == max_ticks
     or any index in 0..levels.size { result.0 == counter(levels, index, now) }

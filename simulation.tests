@@ -30,6 +30,11 @@ test "on a full processor, a tap only runs if a job finishes early" {
   expect Run(full, :slack_stealing, [tap(3, 9)], job => [5, 4][job.level]).finish_times == [86]
 }
 
+test "a task that runs in every tick starves a tap, even at the last tick that a tap can name" {
+  full = SlackTable([Task { period: 1, budget: 1, deadline: 1 }])
+  expect Run(full, each(Policy.all), [tap(1 << 56, 1)], _ => 1) fails :starved(0)
+}
+
 test "bad input is refused" {
   slack_table = SlackTable([door])
   expect Run(slack_table, :background, [tap(5, 1), tap(4, 1)], _ => 6) fails :out_of_order(1)

@@ -10,6 +10,7 @@ import ./slack_table
 import ./task
 
 pub type Ticks = task.Ticks
+pub type Time = task.Time
 pub type Task = task.Task
 pub type SlackTable = slack_table.SlackTable
 pub type Row = slack_table.Row

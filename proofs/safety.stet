@@ -1,13 +1,12 @@
 // Why no job is ever late and no counter goes below zero. The levels are safe as a cycle starts,
 // and stay so whether a tap spends their slack, the most urgent job runs or no job is ready.
-import ../levels { Level, are_quiet, are_safe, counter, have_slack, may_run }
+import ../levels { Level, are_quiet, are_safe, counter, counters_fit, have_slack, may_run }
 import ../slack_table { SlackTable, allowance, allowance_rises }
 import ../task {
   Task, cycles_repeat, multiple_of_multiple, cycle_meets_its_demand, demand, demand_in_period,
   free_before, free_time_is_worst_at_first, free_time_repeats, free_time_below, free_time_rises,
-  starts_cycle, task_demand_rises, upper_tasks_are_schedulable,
+  max_ticks, last_free, demand_rises, starts_cycle, task_demand_rises, upper_tasks_are_schedulable,
 }
-import ../workload { Progress }
 
 // There's time for all that's left of each job's budget before its deadline.
 pub proof fn safe_levels_are_on_time(levels: [Level], slack_table: SlackTable, now: Int) {
@@ -24,18 +23,37 @@ pub proof fn safe_levels_are_on_time(levels: [Level], slack_table: SlackTable, n
   }
 }
 
+// No counter is more than the time until its level's deadline, which is within two periods.
+pub proof fn safe_counters_fit(levels: [Level], slack_table: SlackTable, now: Int) {
+  require are_safe(levels, slack_table, now)
+  claim counters_fit(levels, now)
+
+  prove every index, level in levels {
+    level.fits(now) and counter(levels, index, now) <= 2 * max_ticks
+  } by {
+    above = slack_table.tasks[..index]
+    due = level.release + level.task.deadline
+    end = last_free(above, due)
+    prove level.job <= level.task.jobs_before(now)
+    prove due <= now + 2 * max_ticks
+    allowance_from_totals(slack_table, index, level.job)
+    prove level.allowance >= 0
+    free_time_rises(above, min(end, now), now)
+    demand_rises(above, now, end)
+    compare_spent_with_demand(levels, slack_table.tasks, index, now)
+  }
+}
+
 pub proof fn allowance_at_cycle_start(slack_table: SlackTable, index: Int, start: Int) {
   spec tasks = slack_table.tasks
+  spec job = start / tasks[index].period
+  spec free = free_before(tasks[..index + 1], start)
 
   require 0 <= index < tasks.size, start >= 0, start % slack_table.cycle == 0
 
-  claim starts_cycle(tasks, start)
-  claim start / tasks[index].period % slack_table.rows[index].gains.size == 0
-
-  claim allowance(tasks[..index], tasks[index], start / tasks[index].period)
-    == slack_table.rows[index].initial
-      + start
-      - tasks[..=index].sum(task => start / task.period * task.budget)
+  claim job * tasks[index].period == start and job % slack_table.rows[index].gains.size == 0
+  claim free == free_before(tasks[..index], start) - job * tasks[index].budget
+  claim allowance(tasks[..index], tasks[index], job) == slack_table.rows[index].initial + free
 
   row_cycle = slack_table.rows[index].gains.size * tasks[index].period
   multiple_of_multiple(start, slack_table.cycle, row_cycle)
@@ -43,15 +61,8 @@ pub proof fn allowance_at_cycle_start(slack_table: SlackTable, index: Int, start
   cycles_repeat(tasks, slack_table.cycle, start)
   upper_tasks_are_schedulable(tasks, index)
   free_time_repeats(tasks[..index], start, tasks[index].deadline)
-  cycle_meets_its_demand(tasks[..index], start)
-  prove every task in tasks {
-    task.demand_before(start) == start / task.period * task.budget
-  } by {
-    demand_in_period(task, start / task.period, start)
-  }
-
-  prove demand(tasks[..index], start)
-    == tasks[..index].sum(task => start / task.period * task.budget)
+  prove tasks[..index + 1] == tasks[..index] + [tasks[index]]
+  free_time_below(tasks[..index], tasks[index], job, start)
 }
 
 pub proof fn cycle_starts_safely(levels: [Level], slack_table: SlackTable, start: Int) {
@@ -85,52 +96,6 @@ pub proof fn allowance_from_totals(slack_table: SlackTable, index: Int, job: Int
   row.repeats(tasks[..index], tasks[index], job)
   row.adds_up(tasks[..index], tasks[index], row.gains.size)
   row.adds_up(tasks[..index], tasks[index], job % row.gains.size)
-}
-
-// A level follows the table, and is at least as far on as it would be in the worst case.
-pub spec fn has_kept_up(level: Level, slack_table: SlackTable, index: Int, now: Int) -> Bool {
-  tasks = slack_table.tasks
-  level.follows(slack_table, index)
-    and level.is_on_track(tasks[..index], now)
-    and level.spent >= free_before(tasks[..index], now) - free_before(tasks[..index + 1], now)
-}
-
-pub proof fn resumed_level_has_kept_up(
-  level: Level,
-  progress: Progress,
-  slack_table: SlackTable,
-  index: Int,
-  now: Int,
-) {
-  spec above = slack_table.tasks[..index]
-
-  require 0 <= index < slack_table.tasks.size, now >= 0, level.follows(slack_table, index)
-  require progress.keeps_up(above, level.task, now)
-  require level.job == progress.job, level.budget_left == level.task.budget - progress.used
-
-  claim has_kept_up(level, slack_table, index, now)
-
-  prove slack_table.tasks[..index + 1] == above + [level.task]
-  free_time_below(above, level.task, max(level.task.jobs_before(now) - 1, 0), now)
-  free_time_is_worst_at_first(above, level.release, level.task.deadline)
-  free_time_rises(above, min(now, level.release), level.release)
-}
-
-// Levels that have kept up have no counter below zero.
-pub proof fn keeping_up_leaves_slack(
-  levels: [Level],
-  slack_table: SlackTable,
-  now: Int,
-  count: Int,
-) {
-  require 0 <= count <= levels.size, levels.size == slack_table.tasks.size, now >= 0
-  require every index in 0..levels.size { has_kept_up(levels[index], slack_table, index, now) }
-  decreases count
-  claim now - levels[..count].sum(level => level.spent)
-    <= free_before(slack_table.tasks[..count], now)
-  claim every index in 0..count { counter(levels, index, now) >= 0 }
-
-  if count > 0 { keeping_up_leaves_slack(levels, slack_table, now, count - 1) }
 }
 
 // A counter can't run out while its level and those above have nothing to do. Time that they leave
