@@ -5,7 +5,7 @@
 // had never been a tap, and the next burst depends on nothing but their times.
 import parallel
 import ./kernel { Job, Policy }
-import ./levels { Level, Outlook, are_safe, counter, have_slack, survey }
+import ./levels { Level, Outlook, are_safe, counter, have_slack, may_run, survey }
 import ./proofs/resuming { has_kept_up, keeping_up_leaves_slack, resumed_level_has_kept_up }
 import ./proofs/safety {
   running_is_safe, safe_counters_fit, safe_levels_are_on_time, stealing_is_safe,
@@ -14,11 +14,15 @@ import ./simulation { Tap, finish_in_order }
 import ./slack_table { RowTotals, SlackTable }
 import ./task { Ticks, Time, max_time }
 import ./workload {
-  BadJobTime, Progress, Workload, are_response_times, checked_time, response_times,
+  BadJobTime, Progress, Workload, are_response_times, checked_time, clock_ran_out, response_times,
+  time_after,
 }
 
 // When each tap finishes under each policy. Only a policy that was asked for has the true times.
 pub data FinishTimes { slack_stealing: List<Int>, background: List<Int> }
+
+// The number of taps that one core serves at a time.
+type PartSize = Size where it > 0
 
 // Returns none if the taps have to be played step by step: for a set that fills the processor and
 // so may starve them, for one with too long a busy spell, or to find which job's time is bad.
@@ -27,8 +31,12 @@ pub fn FinishTimes.of(
   policies: [Policy],
   taps: [Tap],
   job_time: pure fn(Job) -> Int,
-  part_size: Size = 64,
+  part_size: PartSize = 64,
 ) -> FinishTimes? {
+  claim if result is some(times) {
+    times.slack_stealing.size == taps.size and times.background.size == taps.size
+  }
+
   if slack_table.is_full() { return none }
   steals = policies.has(:slack_stealing)
   plan = Plan {
@@ -69,11 +77,13 @@ type Plan {
 fn Plan.serve_in_parts(
   self,
   taps: [Tap],
-  part_size: Size,
+  part_size: PartSize,
   edit slack_stealing: [Int],
   edit background: [Int],
   job_time: pure fn(Job) -> Int,
 ) fails BadJobTime {
+  require slack_stealing.size == taps.size, background.size == taps.size
+
   parallel.each_index(taps.size.ceil_div(part_size), part => {
     start = part * part_size
     own = taps[start..min(start + part_size, taps.size)]
@@ -116,10 +126,15 @@ fn Plan.serve(
   edit background: [Int],
   job_time: pure fn(Job) -> Int,
 ) -> Size fails BadJobTime {
+  require count <= taps.size, slack_stealing.size == taps.size, background.size == taps.size
+  claim if succeeds { count <= result <= taps.size }
+
   var workload = Workload(@slack_table, @response_times, check_from)
   var levels = List<Level>(), progress = List<Progress>(), first = 0
   while first < count {
-    invariant workload.is_of(@slack_table.tasks)
+    invariant workload.is_of(@slack_table.tasks) and 0 <= first <= taps.size
+    invariant first == taps.size or workload.reached <= taps[first].arrival
+    decreases count - first
 
     rest = taps[first..]
     free = workload.jump_to(rest[0].arrival, job_time)
@@ -170,17 +185,19 @@ fn Plan.serve_in_background(
   edit finish_times: [Int],
   job_time: pure fn(Job) -> Int,
 ) -> Size fails BadJobTime {
-  require taps.size > 0
+  require taps.size > 0, finish_times.size == taps.size
   proved require workload.is_of(@slack_table.tasks), workload.reached == taps[0].arrival
   claim if succeeds { workload.is_of(@slack_table.tasks) }
+  claim if succeeds { 0 < result <= taps.size }
+  claim if succeeds and result < taps.size { workload.reached <= taps[result].arrival }
 
-  var now: Int = taps[0].arrival, wanted = free
+  var now: Time = taps[0].arrival, wanted = free
   for index, tap in taps {
     invariant workload.is_of(@slack_table.tasks) and workload.reached <= now
 
     if index > 0 and tap.arrival >= now { return index }
-    wanted += tap.work
-    now = workload.run_until_free(wanted, now + tap.work, @horizon, job_time)
+    wanted = wanted.checked_add(tap.work) else clock_ran_out()
+    now = workload.run_until_free(wanted, time_after(now, tap.work), @horizon, job_time)
     finish_times[index] = now
   }
 
@@ -237,6 +254,7 @@ inline fn Plan.serve_tap(
   while now < tap.arrival {
     invariant are_safe(levels, @slack_table, now) and now >= old now
     invariant if tap.arrival <= old now { now == old now and levels == old levels }
+    decreases tap.arrival - now
 
     _ = @run_job(edit levels, edit now, tap.arrival, job_time)
   }
@@ -272,7 +290,7 @@ inline fn Plan.spend_slack(self, levels: [Level], edit now: Time, work: Ticks) -
   (least_slack, _) = survey(levels, now)
   ticks = min(least_slack, work)
   proof stealing_is_safe(levels, @slack_table, now, ticks)
-  now += ticks
+  now = time_after(now, ticks)
   work - ticks
 }
 
@@ -285,8 +303,9 @@ inline fn Plan.run_job(
   limit: Int,
   job_time: pure fn(Job) -> Int,
 ) -> Bool fails BadJobTime {
-  proved require are_safe(levels, @slack_table, now)
-  claim if succeeds { old now < now <= limit }
+  proved require are_safe(levels, @slack_table, now), now < limit
+  claim if succeeds { old now < now }
+  claim if succeeds { now <= limit }
   claim if succeeds { are_safe(levels, @slack_table, now) }
   claim if succeeds and not result {
     every index in 0..levels.size {
@@ -294,16 +313,33 @@ inline fn Plan.run_job(
     }
   }
 
-  proof safe_counters_fit(levels, @slack_table, now)
-  proof safe_levels_are_on_time(levels, @slack_table, now)
   outlook = Outlook.of(levels, 0, now)
   index = outlook.ready_level else panic("the processor was idle during a burst")
-  edit level = levels[index]
+  level = levels[index]
   needed = checked_time(Job { level: index, number: level.job }, level.task.budget, job_time)
   work_left = needed - (level.task.budget - level.budget_left)
-  ticks: Ticks = min(work_left, min(outlook.changes_at, limit) - now)
-  now += ticks
-  is_over = level.run(ticks, ticks == work_left, @slack_table.rows[index].gains, now)
-  proof running_is_safe(old levels, @slack_table, old now, index, ticks, is_over, level)
+  ticks = min(work_left, min(outlook.changes_at, limit) - now)
+  if ticks <= 0 { panic("a job that had finished was resumed") }
+  @run_level(edit levels, edit now, index, ticks, ticks == work_left)
+}
+
+// Gives the most urgent level's job some ticks, and returns whether it's over.
+inline fn Plan.run_level(
+  self,
+  edit levels: [Level],
+  edit now: Time,
+  index: Size,
+  ticks: Int,
+  is_finished: Bool,
+) -> Bool {
+  proved require are_safe(levels, @slack_table, now), may_run(levels, index, now, ticks)
+  claim now == old now + ticks
+  claim are_safe(levels, @slack_table, now)
+
+  proof safe_counters_fit(levels, @slack_table, now)
+  proof safe_levels_are_on_time(levels, @slack_table, now)
+  now = time_after(now, ticks)
+  is_over = levels[index].run(ticks, is_finished, @slack_table.rows[index].gains, now)
+  proof running_is_safe(old levels, @slack_table, old now, index, ticks, is_over, levels[index])
   is_over
 }

@@ -73,5 +73,7 @@ pub fn Summary.of(take delays: List<Int>) -> Summary? {
 }
 
 fn percentile(sorted_delays: [Int], percent: Int) -> Int {
+  require sorted_delays.size > 0, 1 <= percent <= 100
+
   sorted_delays[(sorted_delays.size * percent).ceil_div(100) - 1]
 }

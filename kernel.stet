@@ -79,6 +79,8 @@ pub fn Kernel.slack(self, level: Size) -> Size {
   slack_at(@levels, level, @now)
 }
 
+internal spec fn Kernel.level_count(self) -> Int { @levels.size }
+
 pub fn Kernel.has_waiting_tap(self) -> Bool { @taps_finished < @taps_arrived }
 
 // Queues a tap that arrives now, and returns its number.
@@ -187,6 +189,7 @@ pub inline fn Kernel.advance(edit self, ticks: Ticks, is_finished: Bool = false)
 // outlasts its cycle, so every cycle starts in the same state, whatever happened before it.
 internal fn Kernel.skip_to_cycle_of(edit self, time: Size) -> Bool {
   require not @has_waiting_tap()
+  claim @now >= old @now
 
   start = time - time % @slack_table.cycle
   if start <= @now { return false }

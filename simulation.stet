@@ -2,7 +2,8 @@
 import ./bursts { FinishTimes }
 import ./kernel { Job, Kernel, Policy }
 import ./slack_table { SlackTable }
-import ./task { Ticks }
+import ./task { Ticks, max_time }
+import ./workload { clock_ran_out }
 
 // A card tap, which needs `work` ticks of the processor.
 pub data Tap { arrival: Size, work: Ticks }
@@ -87,9 +88,12 @@ internal fn Run.of(taps: [Tap], take finish_times: List<Int>) -> Run {
       delays[done] == finish_times[done] - taps[done].arrival - taps[done].work
     }
 
-    start = finish_times[at] - tap.work
-    if start < max(tap.arrival, previous) { panic("a tap finished out of turn") }
-    delays[at] = start - tap.arrival
+    end = finish_times[at]
+    if end < tap.arrival + tap.work or end - tap.work < previous {
+      panic("a tap finished out of turn")
+    }
+
+    delays[at] = end - tap.arrival - tap.work
     previous = finish_times[at]
   }
 
@@ -108,24 +112,26 @@ internal fn Run.step_by_step(
   claim never fails :out_of_order(_)
 
   var kernel = Kernel(slack_table, policy), run = Run {}
-  var job_progress = List.filled(slack_table.tasks.size, 0), tap_progress = 0, stalled_since = 0
+  var job_left = List.filled(slack_table.tasks.size, u32(0)), tap_left: u32 = 0, stalled_since = 0
   while kernel.taps_finished < taps.size {
+    invariant kernel.level_count() == job_left.size
     invariant kernel.taps_arrived <= taps.size and run.serves(taps[..kernel.taps_finished])
     invariant every at in 0..kernel.taps_arrived { taps[at].arrival <= kernel.now }
+    invariant (run.finish_times.last() else 0) <= kernel.now
 
-    // The oldest tap has had its progress since it arrived, and since the one ahead finished.
-    invariant if kernel.has_waiting_tap() {
-      taps[kernel.taps_finished].arrival + tap_progress <= kernel.now
-    } else {
-      tap_progress == 0
+    // A tap that's partly done began after it arrived, and after the one ahead finished.
+    invariant if tap_left > 0 {
+      kernel.has_waiting_tap()
+        and kernel.now + tap_left - taps[kernel.taps_finished].work
+          >= max(taps[kernel.taps_finished].arrival, run.finish_times.last() else 0)
     }
 
-    invariant if run.finish_times.last() is some(time) { time + tap_progress <= kernel.now }
-    decreases Int.max_value() - kernel.now
+    decreases max_time - kernel.now
 
+    oldest = taps[kernel.taps_finished]
     if not kernel.has_waiting_tap() {
-      stalled_since = taps[kernel.taps_arrived].arrival
-      if kernel.skip_to_cycle_of(stalled_since) { job_progress.fill(0) }
+      stalled_since = oldest.arrival
+      if kernel.skip_to_cycle_of(stalled_since) { job_left.fill(0) }
     }
 
     until_next_tap = add_due_taps(edit kernel, taps)
@@ -136,16 +142,16 @@ internal fn Run.step_by_step(
     decision = kernel.decide()
     limit = min(decision.ticks, until_next_tap else decision.ticks)
     match decision.work {
-      :idle => kernel.advance(limit)
+      :idle => pass_time(edit kernel, limit)
       :job(job) => {
         needed = job_time(job)
-        if needed < 1 or needed > slack_table.tasks[job.level].budget { fail :bad_job_time(job) }
-        _ = execute(edit kernel, edit job_progress[job.level], needed, limit)
+        if not is_within_budget(needed, job, slack_table) { fail :bad_job_time(job) }
+        _ = execute(edit kernel, edit job_left[job.level], needed, limit)
       }
-      :tap(number) => {
-        if execute(edit kernel, edit tap_progress, taps[number].work, limit) {
+      :tap(_) => {
+        if execute(edit kernel, edit tap_left, oldest.work, limit) {
           run.finish_times.push(kernel.now)
-          run.delays.push(kernel.now - taps[number].arrival - taps[number].work)
+          run.delays.push(kernel.now - oldest.arrival - oldest.work)
         }
 
         stalled_since = kernel.now
@@ -156,10 +162,17 @@ internal fn Run.step_by_step(
   run
 }
 
+fn is_within_budget(needed: Int, job: Job, slack_table: SlackTable) -> Bool {
+  proved require job.level < slack_table.tasks.size
+
+  1 <= needed <= slack_table.tasks[job.level].budget
+}
+
 // Gives the kernel the taps that arrive now, and returns the time until the next, if there is one.
 fn add_due_taps(edit kernel: Kernel, taps: [Tap]) -> Int? {
   require kernel.taps_arrived <= taps.size
   claim old kernel.taps_arrived <= kernel.taps_arrived <= taps.size
+  claim kernel.level_count() == (old kernel).level_count()
   claim kernel.now == old kernel.now and kernel.taps_finished == old kernel.taps_finished
   claim every at in old kernel.taps_arrived..kernel.taps_arrived { taps[at].arrival <= kernel.now }
   claim if taps.get(kernel.taps_arrived) is some(next) {
@@ -176,12 +189,28 @@ fn add_due_taps(edit kernel: Kernel, taps: [Tap]) -> Int? {
   none
 }
 
-// Runs the current job or tap for up to `limit` ticks, and returns whether it finished. It has had
-// `progress` of the ticks that it needs.
-fn execute(edit kernel: Kernel, edit progress: Int, needed: Ticks, limit: Ticks) -> Bool {
-  ticks = min(needed - progress, limit)
-  is_finished = progress + ticks == needed
+// Runs the current job or tap for up to `limit` ticks, and returns whether it finished. It has
+// `left` of the ticks that it needs still to go, or 0 if it hasn't begun.
+fn execute(edit kernel: Kernel, edit left: u32, needed: Ticks, limit: Ticks) -> Bool {
+  require limit <= kernel.decide().ticks
+  claim kernel.now > old kernel.now and result == (left == 0)
+  claim kernel.now + left == old kernel.now + if old left == 0 { needed } else { Int(old left) }
+  claim kernel.taps_finished
+    == old kernel.taps_finished + Int(result and (old kernel).decide().work is :tap(_))
+  claim kernel.taps_arrived == old kernel.taps_arrived
+    and kernel.level_count() == (old kernel).level_count()
+
+  if left == 0 { left = u32(needed) }
+  ticks = min(left, limit)
+  left -= u32(ticks)
+  pass_time(edit kernel, ticks, is_finished: left == 0)
+  left == 0
+}
+
+inline fn pass_time(edit kernel: Kernel, ticks: Ticks, is_finished: Bool = false) {
+  require ticks <= kernel.decide().ticks
+  claim kernel.now == old kernel.now + ticks
+
+  if kernel.now + ticks > max_time { clock_ran_out() }
   kernel.advance(ticks, is_finished)
-  progress = if is_finished { 0 } else { progress + ticks }
-  is_finished
 }

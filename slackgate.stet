@@ -9,6 +9,9 @@ import ./simulation
 import ./slack_table
 import ./task
 
+must only panic explicitly
+must terminate
+
 pub type Ticks = task.Ticks
 pub type Time = task.Time
 pub type Task = task.Task

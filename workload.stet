@@ -8,10 +8,12 @@ part proofs/histories
 
 import parallel
 import ./kernel { Job }
-import ./proofs/job_times { JobTimes, are_totals_of }
+import ./levels { JobNumber }
+import ./proofs/job_times { JobTimes, are_totals_of, totals_rise }
 import ./slack_table { CycleLength, SlackTable }
 import ./task {
-  Task, Ticks, cycles_repeat, first_job_comes_first, free_before, free_time_rises, releases_rise,
+  Task, Ticks, Time, max_time, max_ticks, cycles_repeat, demand, demand_is_bounded,
+  upper_tasks_are_schedulable, first_job_comes_first, free_before, free_time_rises, releases_rise,
   starts_cycle,
 }
 
@@ -24,6 +26,13 @@ pub inline fn checked_time(job: Job, budget: Ticks, job_time: pure fn(Job) -> In
   if needed < 1 or needed > budget { fail BadJobTime {} }
   needed
 }
+
+pub inline fn time_after(start: Int, length: Int) -> Time {
+  Time.of(i128(start) + length) else clock_ran_out()
+}
+
+// A Run has to go through billions of jobs to get this far.
+pub fn clock_ran_out() -> never { panic("the clock ran out") }
 
 // A Workload keeps up to 16 bytes for each job that's released in the longest busy spell. A set
 // with more than this many is played step by step instead.
@@ -49,7 +58,7 @@ pub fn response_times(tasks: [Task]) -> List<Size>? {
   }
 
   longest = times.last() else 0
-  if tasks.sum(task => longest / task.period) > max_recent_jobs { return none }
+  if tasks.sum(task => i128(longest / task.period)) > max_recent_jobs { return none }
   times
 }
 
@@ -58,7 +67,7 @@ type History {
   task: Task,
   response_time: Size,
   totals: List<Int>,
-  next_job: Size = 0,
+  next_job: JobNumber = 0,
   // The time that the higher levels left free before the release of one job, the latest that's been
   // needed. Jobs are only ever needed in order, so none is worked out twice.
   measured_job: Int = -1,
@@ -69,6 +78,7 @@ type History {
 
 // The ring has room for all the jobs of the longest busy spell.
 fn History.new(task: Task, response_time: Size, longest_spell: Size) -> History {
+  proved require task.budget <= task.period
   claim result.remembers(0) and result.has_room_for(longest_spell)
 
   ring_size = 1 << (longest_spell / task.period + 1).bit_width()
@@ -82,44 +92,53 @@ fn History.total_before(self, job: Int) -> Int {
   @totals[job & (@totals.size - 1)]
 }
 
-// Records the jobs that are released before `time`, and returns the level's total.
+// Records the jobs that are released before `time`.
 inline fn History.record_until(
   edit self,
   level: Size,
-  time: Int,
+  time: Time,
   job_time: pure fn(Job) -> Int,
   earliest: ProofOnly<Size>,
-) -> Int fails BadJobTime {
+) fails BadJobTime {
   spec first = (old @task).jobs_before(earliest)
 
-  proved require @remembers(first), time >= 0, @next_job <= @task.jobs_before(time)
-  claim if succeeds { @continues(old self, time) and @remembers(first) }
-
-  Task { period, budget, .. } = @task
-  var job = @next_job, total = @total_before(job)
-  spec var all = @all_totals
-  edit totals = @totals[..]
-  while job * period < time {
-    invariant old @next_job <= job <= @task.jobs_before(time)
-      and all.size == job + 1
-      and total == all[job]
-    invariant (old @all_totals).is_prefix_of(all) and are_totals_of(all, @task)
-    invariant is_ring_of(totals, all, first)
-
-    total += checked_time(Job { level, number: job }, budget, job_time)
-    job += 1
-    proof ring_takes_one_more(totals, all, first, total)
-    totals[job & (totals.size - 1)] = total
-    spec all += [total]
+  proved require @remembers(first), @next_job <= @task.jobs_before(time)
+  claim if succeeds {
+    @continues(old self, @task.jobs_before(time)) and @remembers(first)
   }
 
-  (@next_job, @all_totals) = (job, proof_only(all))
-  total
+  while @has_job_before(time) {
+    invariant @continues(old self, @next_job) and @remembers(first)
+    invariant @next_job <= @task.jobs_before(time)
+    decreases Int.max_value() - @next_job
+
+    @record(checked_time(Job { level, number: @next_job }, @task.budget, job_time), earliest)
+  }
+}
+
+inline fn History.has_job_before(self, time: Time) -> Bool {
+  proved require @next_job <= @task.jobs_before(time)
+
+  @next_job * @task.period < time
+}
+
+inline fn History.record(edit self, needed: Ticks, earliest: ProofOnly<Size>) {
+  spec first = (old @task).jobs_before(earliest)
+
+  proved require @remembers(first), needed <= @task.budget, @next_job * @task.period < max_time
+  claim @continues(old self, old @next_job + 1) and @remembers(first)
+
+  proof totals_rise(@all_totals, @task, 0, @next_job)
+  total = @total_before(@next_job) + needed
+  proof ring_takes_one_more(@totals, @all_totals, first, total)
+  @next_job += 1
+  @totals[@next_job & (@totals.size - 1)] = total
+  @all_totals = proof_only(@all_totals + [total])
 }
 
 fn History.skip_until(edit self, time: Size) {
   proved require @remembers(@next_job), @next_job <= @task.jobs_before(time)
-  claim @continues(old self, time) and @remembers(@next_job)
+  claim @continues(old self, @task.jobs_before(time)) and @remembers(@next_job)
 
   job = time.ceil_div(@task.period)
   if job <= @next_job { return }
@@ -135,7 +154,7 @@ pub type Workload {
   cycle: CycleLength,
   longest_spell: Size,
   // Every job that's released before this time has been recorded or passed over.
-  pub readonly reached: Int = 0,
+  pub readonly reached: Time = 0,
   check_from: Size,
   // The jobs so far, and the time before which they no longer matter.
   known: ProofOnly<JobTimes>,
@@ -151,7 +170,7 @@ pub spec fn Workload.is_of(self, tasks: [Task]) -> Bool {
 
 // Every job that could be unfinished has been measured, from as far back as matters.
 pub spec fn Workload.has_just_jumped(self) -> Bool {
-  @earliest == @earliest_spell(@reached) and every history in @histories {
+  @reached <= 1 << 56 and @earliest == @earliest_spell(@reached) and every history in @histories {
     history.reaches_back_to(@earliest) and history.is_measured_at(@earliest, @reached)
   }
 }
@@ -179,8 +198,7 @@ pub fn Workload.new(slack_table: SlackTable, response_times: [Size], check_from:
 // no particular start. Jobs of earlier cycles that haven't been reached yet are never asked about.
 pub fn Workload.jump_to(edit self, time: Size, job_time: pure fn(Job) -> Int) -> Int
     fails BadJobTime {
-  require time >= @reached
-  proved require @is_of(@tasks())
+  proved require @is_of(@tasks()), time >= @reached
   claim if succeeds {
     @is_of((old self).tasks()) and @reached == time and @has_just_jumped()
   }
@@ -195,7 +213,7 @@ pub fn Workload.jump_to(edit self, time: Size, job_time: pure fn(Job) -> Int) ->
 
   proof histories_forget(@histories, @known, @earliest, earliest)
   @earliest = proof_only(earliest)
-  _ = @record_until(time, job_time)
+  @record_until(time, job_time)
   proof @rings_reach_back()
   free_time(edit @histories, time, earliest, @known)
 }
@@ -206,7 +224,7 @@ fn Workload.skip_until(edit self, time: Size) {
 
   for level, edit history in @histories {
     invariant every done in 0..level {
-      @histories[done].continues((old @histories)[done], time)
+      @histories[done].continues((old @histories)[done], @tasks()[done].jobs_before(time))
         and @histories[done].remembers(@histories[done].next_job)
     }
 
@@ -249,7 +267,13 @@ pub fn Workload.list_progress(self, edit progress: List<Progress>) {
     proof @looks_back_far_enough(level)
     job = history.next_job - 1
     is_recent = @reached - job * history.task.period < history.response_time
-    used = free - history.free_at_release
+    proof @known.is_bounded(level, @earliest, @reached)
+    proof @known.is_bounded(level + 1, @earliest, @reached)
+    proof if is_recent {
+      @known.is_bounded(level, @earliest, job * history.task.period)
+    }
+
+    used = if is_recent { free - history.free_at_release } else { 0 }
     proof history.gives_free_time_below(@known, level, @earliest, @reached)
     proof if is_recent {
       @known.beats_worst_case(level, 0, job * history.task.period, @reached)
@@ -270,21 +294,22 @@ pub fn Workload.list_progress(self, edit progress: List<Progress>) {
 pub fn Workload.run_until_free(
   edit self,
   wanted: Int,
-  start: Int,
+  start: Time,
   limit: Int,
   job_time: pure fn(Job) -> Int,
-) -> Int fails BadJobTime {
+) -> Time fails BadJobTime {
   proved require @is_of(@tasks()), start >= @reached
   claim if succeeds {
     @is_of((old self).tasks()) and result >= start and result >= @reached
   }
 
-  var time = start
+  var time: Time = start
   while time <= limit {
     invariant @is_of((old self).tasks()) and time >= start and time >= @reached
 
     proof @earliest_spell_rises(@reached, time)
-    needed = wanted + @record_until(time, job_time)
+    @record_until(time, job_time)
+    needed = time_after(wanted, @total())
     if needed <= time { break }
     time = needed
   }
@@ -292,25 +317,22 @@ pub fn Workload.run_until_free(
   time
 }
 
-// Returns the total time of the jobs that are released before `time`.
-fn Workload.record_until(edit self, time: Int, job_time: pure fn(Job) -> Int) -> Int
-    fails BadJobTime {
+fn Workload.record_until(edit self, time: Time, job_time: pure fn(Job) -> Int) fails BadJobTime {
   proved require @is_consistent(), time >= @reached
   claim if succeeds {
     @follows(old self) and @reached == time and @earliest == old @earliest
   }
 
-  var total = 0
   for level, edit history in @histories {
     invariant every done in 0..level {
-      @histories[done].continues((old @histories)[done], time)
+      @histories[done].continues((old @histories)[done], @tasks()[done].jobs_before(time))
         and @histories[done].remembers(@histories[done].task.jobs_before(@earliest))
     }
 
     invariant every rest in level..@histories.size { @histories[rest] == (old @histories)[rest] }
 
     proof releases_rise(history.task, @reached, time)
-    total += history.record_until(level, time, job_time, @earliest)
+    history.record_until(level, time, job_time, @earliest)
   }
 
   @known = proof_only(JobTimes.new(@tasks(), @histories.map(history => history.all_totals), time))
@@ -319,6 +341,22 @@ fn Workload.record_until(edit self, time: Int, job_time: pure fn(Job) -> Int) ->
   }
 
   @reached = time
+}
+
+// The total time of the jobs that have been recorded.
+inline fn Workload.total(self) -> Int {
+  proved require @is_consistent()
+  claim result == @known.work(@histories.size, @reached)
+
+  var total = 0
+  for level, history in @histories {
+    invariant total == @known.work(level, @reached)
+
+    proof @known.is_bounded(level + 1, 0, @reached)
+    prove history.total_before(history.next_job) == @known.total(level, history.next_job)
+    total += history.total_before(history.next_job)
+  }
+
   total
 }
 
@@ -340,6 +378,7 @@ fn free_time(
   claim terminates
 
   spec count = histories.size
+  proof known.is_bounded(count, earliest, time)
   var most = Int.min_value(), work_below = 0
   for level in reverse 0..histories.size {
     invariant are_ready(histories, known, earliest)
@@ -348,9 +387,11 @@ fn free_time(
     invariant max(most, known.free(level, earliest, time) - work_below)
       >= known.free(count, earliest, time)
     invariant known.free(level, 0, time) - work_below <= known.free(count, 0, time)
+    invariant work_below == known.work(count, time) - known.work(level, time) and work_below >= 0
     invariant most == Int.min_value() or most <= known.free(count, 0, time)
 
     proof histories[level].gives_free_time_below(known, level, earliest, time)
+    proof known.is_bounded(level, earliest, time)
     job = time.ceil_div(histories[level].task.period) - 1
     prove job == known.tasks[level].jobs_before(time) - 1
     release = job * histories[level].task.period
@@ -363,6 +404,7 @@ fn free_time(
       history = histories[level]
       prove known.is_estimate(level, earliest, release, history.free_at_release)
       prove history.total_before(job) == known.total(level, job)
+      proof known.is_bounded(level, earliest, release)
       most = max(most, history.free_at_release - history.total_before(job) - work_below)
     }
 

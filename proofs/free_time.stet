@@ -76,6 +76,37 @@ proof fn task_demand_is_worst_at_first(task: Task, start: Int, length: Int) {
   demand_in_period(task, job_count, start + length)
 }
 
+proof fn demand_is_worst_at_first(tasks: [Task], start: Int, length: Int) {
+  require start >= 0, length >= 0
+  claim demand(tasks, start + length) <= demand(tasks, start) + demand(tasks, length)
+
+  prove every task in tasks {
+    task.demand_before(start + length) <= task.demand_before(start) + task.demand_before(length)
+  } by {
+    task_demand_is_worst_at_first(task, start, length)
+  }
+}
+
+// Demand is never further ahead of the clock than the first busy spell is long.
+pub proof fn demand_is_bounded(tasks: [Task], time: Int) {
+  require is_schedulable(tasks), time >= 0
+  decreases time
+  claim demand(tasks, time) <= time + max_ticks
+
+  if tasks.size > 0 {
+    last = tasks.size - 1
+    end = last_free(tasks[..last], tasks[last].deadline)
+    demand_in_period(tasks[last], 1, end)
+    prove 0 < end and demand(tasks, end) <= end
+    if time <= end {
+      demand_rises(tasks, time, end)
+    } else {
+      demand_is_bounded(tasks, time - end)
+      demand_is_worst_at_first(tasks, time - end, end)
+    }
+  }
+}
+
 // No stretch has less free time than the one that begins at tick 0, where all the tasks release a
 // job together. That's why a task only has to be tested on its first job.
 pub proof fn free_time_is_worst_at_first(tasks: [Task], start: Int, length: Int) {
@@ -84,13 +115,7 @@ pub proof fn free_time_is_worst_at_first(tasks: [Task], start: Int, length: Int)
 
   a = last_free(tasks, start)
   b = last_free(tasks, length)
-  prove every task in tasks {
-    task.demand_before(a + b) <= task.demand_before(a) + task.demand_before(b)
-  } by {
-    task_demand_is_worst_at_first(task, a, b)
-  }
-
-  prove demand(tasks, a + b) <= demand(tasks, a) + demand(tasks, b)
+  demand_is_worst_at_first(tasks, a, b)
   free_time_rises(tasks, a + b, start + length)
 }
 

@@ -11,16 +11,17 @@ spec fn is_ring_of(ring: [Int], all: [Int], first: Int) -> Bool {
 spec fn History.remembers(self, first: Int) -> Bool {
   @totals.size.is_power_of_two()
     and first <= @next_job
+    and @task.budget <= @task.period
     and @all_totals.size == @next_job + 1
     and are_totals_of(@all_totals, @task)
     and is_ring_of(@totals, @all_totals, first)
 }
 
-// A history has only gained jobs, and has all those that are released before `time`.
-spec fn History.continues(self, was: History, time: Int) -> Bool {
+// A history has only gained jobs, up to `next_job`.
+spec fn History.continues(self, was: History, next_job: Int) -> Bool {
   self == History { ..was, totals: @totals, next_job: @next_job, all_totals: @all_totals }
     and @totals.size == was.totals.size
-    and @next_job == @task.jobs_before(time)
+    and @next_job == next_job
     and was.all_totals.is_prefix_of(@all_totals)
 }
 
@@ -127,7 +128,7 @@ proof fn History.keeps_its_measure(
   earliest: Int,
 ) {
   require was.is_of(earlier, level, earliest), known.extends(earlier), earliest >= 0
-  require @continues(was, known.until),
+  require @continues(was, @task.jobs_before(known.until)),
     @all_totals == known.totals[level],
     @remembers(@task.jobs_before(earliest))
   claim @is_of(known, level, earliest)
@@ -158,11 +159,11 @@ proof fn History.gives_free_time_below(
     @reaches_back_to(earliest),
     0 <= earliest <= time <= known.until
 
-  claim @totals[(job + 1) % @totals.size] == after
+  claim @totals[(job + 1) % @totals.size] == after and after >= 0
   claim known.free(level + 1, 0, time) >= known.free(level, 0, time) - after
   claim if is_recent {
     @totals[job % @totals.size] == before
-      and after - before <= @task.budget
+      and 0 <= before <= after <= before + @task.budget
       and known.free(level + 1, 0, time) >= known.free(level, 0, release) - before
       and known.free(level + 1, earliest, time)
         == max(if_finished, known.free(level, earliest, release) - before)
@@ -172,6 +173,7 @@ proof fn History.gives_free_time_below(
 
   releases_rise(@task, earliest, time)
   releases_rise(@task, time, known.until)
+  totals_rise(@all_totals, @task, 0, max(job, 0))
   prove if is_recent { @task.jobs_before(earliest) <= job }
   known.free_time_below(level, earliest, time)
   known.free_time_below(level, 0, time)

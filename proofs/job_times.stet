@@ -1,13 +1,16 @@
 // The time that's free when jobs may take less than their budgets. This is what a Workload works
 // out, said without its rings and shortcuts.
 import ../task {
-  Task, cycle_meets_its_demand, demand, free_before, free_time_is_worst_at_first, free_time_rises,
-  is_schedulable, starts_cycle, upper_tasks_are_schedulable, releases_rise,
+  Task, cycle_meets_its_demand, demand, demand_is_bounded, max_ticks, free_before,
+  free_time_is_worst_at_first, free_time_rises, is_schedulable, starts_cycle,
+  upper_tasks_are_schedulable, releases_rise,
 }
 
-// A task's running totals begin before its first job, and rise by at most a budget for each.
+// A task's running totals begin at 0, and rise by at most a budget for each.
 pub spec fn are_totals_of(totals: [Int], task: Task) -> Bool {
-  every job in 1..totals.size { 0 <= totals[job] - totals[job - 1] <= task.budget }
+  totals.size > 0
+    and totals[0] == 0
+    and every job in 1..totals.size { 0 <= totals[job] - totals[job - 1] <= task.budget }
 }
 
 // Each level's running totals, for all the jobs that are released before the time `until`.
@@ -38,6 +41,8 @@ pub spec fn JobTimes.total(self, level: Int, job: Int) -> Int {
 
 // The work that the levels above `level` release before `time`.
 pub spec fn JobTimes.work(self, level: Int, time: Int) -> Int {
+  claim if time == 0 { result == 0 }
+
   if level <= 0 or level > @tasks.size { return 0 }
   @work(level - 1, time) + @total(level - 1, @tasks[level - 1].jobs_before(time))
 }
@@ -66,7 +71,7 @@ pub proof fn JobTimes.free_time_splits(self, level: Int, earliest: Int, middle: 
   if time > middle { @free_time_splits(level, earliest, middle, time - 1) }
 }
 
-proof fn totals_rise(totals: [Int], task: Task, early: Int, late: Int) {
+pub proof fn totals_rise(totals: [Int], task: Task, early: Int, late: Int) {
   require are_totals_of(totals, task), 0 <= early <= late < totals.size
   decreases late
   claim 0 <= totals[late] - totals[early] <= (late - early) * task.budget
@@ -106,6 +111,19 @@ pub proof fn JobTimes.beats_worst_case(self, level: Int, earliest: Int, from: In
     @beats_worst_case(level, earliest, min(from, time - 1), time - 1)
     @work_is_within_demand(level, time - 1, time)
   }
+}
+
+// Neither the work nor the free time is ever far from the clock.
+pub proof fn JobTimes.is_bounded(self, level: Int, earliest: Int, time: Int) {
+  require 0 <= level <= @tasks.size, 0 <= earliest <= time <= @until
+  decreases time
+  claim 0 <= @work(level, time) <= time + max_ticks
+  claim -max_ticks <= @free(level, earliest, time) and @free(level, 0, time) <= time
+
+  upper_tasks_are_schedulable(@tasks, level)
+  demand_is_bounded(@tasks[..level], time)
+  @work_is_within_demand(level, 0, time)
+  if time > 0 { @is_bounded(level, 0, time - 1) }
 }
 
 // What one more level leaves free. Only its latest job can be unfinished, and only for as long as
