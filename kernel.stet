@@ -9,7 +9,7 @@ import ./proofs/safety {
   safe_levels_are_on_time, stealing_is_safe,
 }
 import ./slack_table { SlackTable }
-import ./task { Ticks, Time, max_ticks, max_time }
+import ./task { Ticks, Time, demand, free_time_rises, max_ticks, max_time }
 
 must not panic
 
@@ -56,6 +56,20 @@ pub proof fn Kernel.is_never_late(self) {
   claim every index in 0..@levels.size { counter(@levels, index, @now) >= 0 }
 
   safe_levels_are_on_time(@levels, @slack_table, @now)
+}
+
+// No counter could be larger. After that much delay, a level's job and the budgets that the levels
+// above still have to run can't be done with a tick to spare, by any `end` up to its deadline.
+pub proof fn Kernel.hides_no_slack(self, index: Size, end: Int) {
+  spec level = @levels[index]
+  spec work_above =
+    demand(@slack_table.tasks[..index], end) - @levels[..index].sum(above => above.spent)
+
+  require index < @levels.size, @now <= end <= level.release + level.task.deadline
+
+  claim @now + @slack(index) + work_above + level.budget_left >= end
+
+  free_time_rises(@slack_table.tasks[..index], end, level.release + level.task.deadline)
 }
 
 pub fn Kernel.new(take slack_table: SlackTable, policy: Policy = :slack_stealing) -> Kernel {
