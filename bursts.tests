@@ -1,5 +1,5 @@
 import random
-import ./model { random_wide_tasks }
+import ./model { random_wide_tasks, tasks_with_periods }
 import ./simulation { Run, RunError }
 import ./task { Task }
 
@@ -35,6 +35,7 @@ fn expect_same_as_played(
 
   stealing = Run.step_by_step(slack_table, :slack_stealing, taps, job_time).finish_times
   background = Run.step_by_step(slack_table, :background, taps, job_time).finish_times
+  expect every at in 0..taps.size { stealing[at] <= background[at] }
   expect both == FinishTimes { slack_stealing: stealing, background }
   expect FinishTimes.of(slack_table, [:slack_stealing], taps, job_time, part_size)?.slack_stealing
     == stealing
@@ -47,6 +48,21 @@ test "bursts end as they do when they're played step by step" (seed: u32) {
   tasks = random_wide_tasks(edit rng)
   taps = random_taps(edit rng, tasks, rng.below(12))
   expect_same_as_played(tasks, taps, rng.between(1, 12), job => random_job_time(tasks, seed, job))
+}
+
+test "so do two taps at any ticks of a small set's cycle, and stealing makes neither later" {
+  first = each(tasks_with_periods([3, 4]))
+  seed = u32(each(0, 2))
+  for second in tasks_with_periods([2, 6]) {
+    if not second.fits_below([first]) { continue }
+    tasks = [first, second]
+    for arrival in 0..12 {
+      for gap in 0..8 {
+        taps = [Tap { arrival, work: 2 }, Tap { arrival: arrival + gap, work: 3 }]
+        expect_same_as_played(tasks, taps, 1, job => random_job_time(tasks, seed, job))
+      }
+    }
+  }
 }
 
 test "so do those at the last tick that a tap can name" {
@@ -149,4 +165,11 @@ test "a busy spell of a billion jobs is played step by step" {
   taps = [Tap { arrival: 0, work: 1 }]
   expect Run(slack_table, :slack_stealing, taps, job => [1, 1 << 29][job.level]).delays == [0]
   expect Run(slack_table, :background, taps, _ => 1).delays == [3]
+}
+
+test "so is one in which several levels have too many jobs between them" {
+  fast = Task { period: 4, budget: 1, deadline: 4 }
+  slow = Task { period: 1 << 20, budget: 100_000, deadline: 1 << 20 }
+  expect response_times([fast, slow]) is not none
+  expect response_times([fast, fast, slow]) is none
 }

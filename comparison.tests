@@ -12,6 +12,44 @@ expect Summary.of([9, 0, 5, 0])
 
 expect Summary.of(List.filled_by(200, index => 200 - index))?.percentile_99 == 198
 
+test "a summary's figures are those that counting the delays gives" (small_delays: List<u8>) {
+  delays = small_delays.map(delay => Int(delay))
+  summary = Summary.of(delays) else {
+    expect delays.is_empty()
+    return
+  }
+
+  for (figure, percent) in [
+    (summary.median, 50),
+    (summary.percentile_99, 99),
+    (summary.worst, 100),
+  ] {
+    expect delays.count(delay => delay < figure) * 100 < delays.size * percent
+    expect delays.count(delay => delay <= figure) * 100 >= delays.size * percent
+  }
+
+  expect summary.mean == F64(delays.sum()) / F64(delays.size)
+  expect summary.undelayed_count == delays.size - delays.count(delay => delay > 0)
+}
+
+test "a comparison that's played step by step keeps the policies apart" {
+  // The budgets fill the processor. The first job gives back two ticks, which a tap can steal at
+  // once.
+  full = SlackTable([door, Task { period: 10, budget: 4, deadline: 10 }])
+  comparison = Comparison(full, [Tap { arrival: 0, work: 2 }], _ => 4)
+  expect comparison.slack_stealing == Run { finish_times: [6], delays: [4] }
+  expect comparison.background == Run { finish_times: [10], delays: [8] }
+}
+
+test "a comparison refuses a bad time that only background service reaches" {
+  taps = [Tap { arrival: 0, work: 2 }]
+  expect Run(SlackTable([door]), :slack_stealing, taps, _ => 7) succeeds
+  expect Comparison(SlackTable([door]), taps, _ => 7) fails :bad_job_time(Job {
+    level: 0,
+    number: 0,
+  })
+}
+
 test "a comparison shows both policies" {
   taps = [Tap { arrival: 0, work: 3 }, Tap { arrival: 0, work: 2 }, Tap { arrival: 48, work: 1 }]
   expect "{Comparison(SlackTable([door]), taps, _ => 6)}" == """

@@ -30,6 +30,14 @@ test "on a full processor, a tap only runs if a job finishes early" {
   expect Run(full, :slack_stealing, [tap(3, 9)], job => [5, 4][job.level]).finish_times == [86]
 }
 
+test "a tap is starved after exactly two cycles with no time" {
+  // The only free tick is 29.
+  full = SlackTable([Task { period: 10, budget: 10, deadline: 10 }])
+  policy = each(Policy.all)
+  expect Run(full, policy, [tap(10, 1)], job => 10 - Int(job.number == 2)).finish_times == [30]
+  expect Run(full, policy, [tap(9, 1)], job => 10 - Int(job.number == 2)) fails :starved(0)
+}
+
 test "a task that runs in every tick starves a tap, even at the last tick that a tap can name" {
   full = SlackTable([Task { period: 1, budget: 1, deadline: 1 }])
   expect Run(full, each(Policy.all), [tap(1 << 56, 1)], _ => 1) fails :starved(0)

@@ -30,6 +30,14 @@ test "a table may have as many entries as the limit, and no more" {
   expect SlackTable(tasks, max_entries: 84) fails :too_large(84)
 }
 
+test "so may a table of any number of levels" (seed: u32) {
+  var rng = random.new(seed)
+  tasks = random_wide_tasks(edit rng)
+  needed = plain_rows(tasks).sum(row => row.gains.size)
+  expect SlackTable(tasks, max_entries: needed).entry_count() == needed
+  expect SlackTable(tasks, max_entries: needed - 1) fails :too_large(_)
+}
+
 test "a cycle that wouldn't fit in an Int is refused" {
   tasks = [periodic((1 << 30) - 5, 1), periodic(max_ticks, 1), periodic(max_ticks - 1, 1)]
   expect SlackTable(tasks, max_entries: 1 << 30) fails :too_large(_)
