@@ -6,7 +6,7 @@
 import parallel
 import ./kernel { Job, Policy }
 import ./levels { Level, Outlook, are_safe, counter, have_slack, may_run, survey }
-import ./proofs/resuming { has_kept_up, keeping_up_leaves_slack, resumed_level_has_kept_up }
+import ./proofs/resuming { keeping_up_leaves_slack, resumed_level_has_kept_up }
 import ./proofs/safety {
   running_is_safe, safe_counters_fit, safe_levels_are_on_time, stealing_is_safe,
 }
@@ -164,9 +164,6 @@ fn Plan.resume(self, edit levels: List<Level>, progress: [Progress], now: ProofO
 
   levels.clear()
   for index in 0..@slack_table.tasks.size {
-    invariant levels.size == index
-    invariant every done in 0..index { has_kept_up(levels[done], @slack_table, done, now) }
-
     Progress { job, used } = progress[index]
     levels.push(Level.resume(@slack_table, index, @row_totals[index], job, used))
     proof resumed_level_has_kept_up(levels[index], progress[index], @slack_table, index, now)
@@ -193,8 +190,6 @@ fn Plan.serve_in_background(
 
   var now: Time = taps[0].arrival, wanted = free
   for index, tap in taps {
-    invariant workload.is_of(@slack_table.tasks) and workload.reached <= now
-
     if index > 0 and tap.arrival >= now { return index }
     wanted = wanted.checked_add(tap.work) else clock_ran_out()
     now = workload.run_until_free(wanted, time_after(now, tap.work), @horizon, job_time)
@@ -219,8 +214,8 @@ fn Plan.steal_slack(
 
   var now: Time = taps[0].arrival
   for index, tap in taps {
+    // No job is late and no counter is below zero, as in a Kernel.
     invariant are_safe(levels, @slack_table, now)
-    invariant finish_in_order(taps[..index], finish_times[..index])
     invariant index == 0 or now == finish_times[index - 1]
 
     @serve_tap(edit levels, edit now, tap, job_time)
@@ -252,7 +247,6 @@ inline fn Plan.serve_tap(
   }
 
   while now < tap.arrival {
-    invariant are_safe(levels, @slack_table, now) and now >= old now
     invariant if tap.arrival <= old now { now == old now and levels == old levels }
     decreases tap.arrival - now
 
@@ -263,7 +257,6 @@ inline fn Plan.serve_tap(
   while work_left > 0 {
     invariant are_safe(levels, @slack_table, now)
       and now + work_left >= max(old now, tap.arrival) + tap.work
-    invariant 0 <= work_left <= tap.work
     invariant work_left == 0 or not have_slack(levels, now, 1)
     invariant if tap.arrival <= old now and have_slack(old levels, old now, tap.work) {
       work_left == 0 and now == old now + tap.work

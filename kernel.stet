@@ -208,15 +208,7 @@ internal fn Kernel.skip_to_cycle_of(edit self, time: Size) -> Bool {
   start = time - time % @slack_table.cycle
   if start <= @now { return false }
   @now = start
-  for index in 0..@levels.size {
-    invariant every done in 0..index {
-      @levels[done].follows(@slack_table, done)
-        and @levels[done].release == start
-        and @levels[done].budget_left == @levels[done].task.budget
-    }
-
-    @levels[index] = Level(@slack_table, index, start)
-  }
+  for index in 0..@levels.size { @levels[index] = Level(@slack_table, index, start) }
 
   proof cycle_starts_safely(@levels, @slack_table, start)
   proof safe_counters_fit(@levels, @slack_table, start)

@@ -3,9 +3,9 @@
 // A level's slack counter isn't stored as one number, since every tick would then change them all.
 // It's the level's `allowance`, plus what it and the levels above have `spent`, less the time. So a
 // step only changes the level that ran.
-import ./slack_table { Row, RowTotals, SlackTable, allowance }
-import ./task { Task, Ticks, free_before, Time, max_ticks, max_time }
 import ./proofs/safety { allowance_at_cycle_start, allowance_from_totals }
+import ./slack_table { RowTotals, SlackTable, allowance }
+import ./task { Task, Ticks, Time, free_before, max_ticks, max_time }
 
 // A task with a short period can release more jobs than a Size could count.
 internal type JobNumber = Int where it >= 0
@@ -189,7 +189,6 @@ pub fn slack_at(levels: [Level], index: Size, now: Time) -> Size {
   for at in 0..index + 1 {
     invariant spent == levels[..at].sum(level => level.spent)
 
-    prove 0 <= counter(levels, at, now) <= 2 * max_ticks
     spent += levels[at].spent
   }
 

@@ -82,12 +82,6 @@ internal fn Run.of(taps: [Tap], take finish_times: List<Int>) -> Run {
 
   var delays = List.filled(taps.size, 0), previous = 0
   for at, tap in taps {
-    invariant finish_in_order(taps[..at], finish_times[..at])
-    invariant at == 0 or previous == finish_times[at - 1]
-    invariant every done in 0..at {
-      delays[done] == finish_times[done] - taps[done].arrival - taps[done].work
-    }
-
     end = finish_times[at]
     if end < tap.arrival + tap.work or end - tap.work < previous {
       panic("a tap finished out of turn")
@@ -114,8 +108,6 @@ internal fn Run.step_by_step(
   var kernel = Kernel(slack_table, policy), run = Run {}
   var job_left = List.filled(slack_table.tasks.size, u32(0)), tap_left: u32 = 0, stalled_since = 0
   while kernel.taps_finished < taps.size {
-    invariant kernel.level_count() == job_left.size
-    invariant kernel.taps_arrived <= taps.size and run.serves(taps[..kernel.taps_finished])
     invariant every at in 0..kernel.taps_arrived { taps[at].arrival <= kernel.now }
     invariant (run.finish_times.last() else 0) <= kernel.now
 

@@ -7,9 +7,8 @@
 part proofs/rows
 
 import ./task {
-  Task, Ticks, cycles_repeat, free_before, free_time_after_cycles, free_time_below, free_time_rises,
-  multiple_of_multiple, free_time_is_worst_at_first, upper_tasks_are_schedulable, is_schedulable,
-  max_ticks, starts_cycle,
+  Task, Ticks, free_before, free_time_after_cycles, free_time_below, free_time_is_worst_at_first,
+  free_time_rises, is_schedulable, max_ticks, multiple_of_multiple, starts_cycle,
 }
 
 must not panic
@@ -147,10 +146,6 @@ internal fn RowTotals.new(row: Row) -> RowTotals {
   var checkpoints = List<Int>(), total = 0, start = 0
   while start < row.gains.size {
     invariant start == min(checkpoints.size * checkpoint_spacing, row.gains.size)
-    invariant total == row.gains[..start].sum() and 0 <= total <= start * max_ticks
-    invariant every at, earlier in checkpoints {
-      earlier == row.gains[..min(at * checkpoint_spacing, row.gains.size)].sum()
-    }
 
     checkpoints.push(total)
     end = min(start + checkpoint_spacing, row.gains.size)
@@ -200,9 +195,7 @@ spec fn are_cycles_of(cycles: [Cycle], tasks: [Task], count: Int) -> Bool {
 fn Cycle.row_size(self, task: Task) -> CycleLength {
   claim result * task.period % @ticks == 0
 
-  divisor = @ticks.gcd(task.period)
-  proof quotient_bound(@ticks / divisor * task.period, @ticks, task.period / divisor)
-  @ticks / divisor
+  @ticks / @ticks.gcd(task.period)
 }
 
 fn Cycle.including(self, task: Task, above: ProofOnly<List<Task>>) -> Cycle {
@@ -258,23 +251,17 @@ fn rows_for(tasks: [Task], cycles: [Cycle]) -> List<Row> {
   var timelines = List<Timeline>()
   for level, task in tasks {
     invariant timelines.size == level and are_timelines_of(timelines, tasks)
-    invariant every index, each in timelines {
-      each.readings.size == cycles[index].row_size(tasks[index])
-    }
 
     above = cycles[level]
     var readings = List.filled(above.row_size(task), Reading(0))
     read_timer(edit readings, timelines, task.period, task.period, proof_only(tasks))
-    proof upper_tasks_are_schedulable(tasks, level)
     proof above.repeats_until(tasks[..level], cycles[level + 1].ticks)
     per_cycle = u32.wrap(cycles[level + 1].ticks / above.ticks * above.free)
     timelines.push(Timeline { task, readings, per_cycle })
-    prove timelines[level].is_of(tasks[..level], task)
   }
 
   var rows = List<Row>()
   while timelines.pop() is some(timeline) {
-    invariant timelines.size + rows.size == tasks.size and are_timelines_of(timelines, tasks)
     invariant every index, each in timelines {
       each.readings.size == cycles[index].row_size(tasks[index])
     }
@@ -342,10 +329,6 @@ fn read_timer(
   claim are_readings(readings, tasks[..above.size], start, step)
 
   readings.parallel_chunks(block_size, (offset, edit block) => {
-    invariant every at in 0..min(offset, readings.size) {
-      readings[at] == reading_at(tasks[..above.size], start + at * step)
-    }
-
     read_block(edit block, above, start + offset * step, step, tasks)
   })
 }
@@ -361,16 +344,12 @@ inline fn read_block(
   proved require are_timelines_of(above, tasks)
   claim are_readings(block, tasks[..above.size], start, step)
 
-  for at, edit reading in block {
-    invariant every done in 0..at { block[done] == reading_at(tasks[..0], start + done * step) }
-
-    reading = u32.wrap(start + at * step)
-  }
+  for at, edit reading in block { reading = u32.wrap(start + at * step) }
 
   for level, timeline in above {
+    // The block has the readings for the levels that have been taken out so far.
     invariant are_readings(block, tasks[..level], start, step)
 
-    prove tasks[..level + 1] == tasks[..level] + [timeline.task]
     timeline.take_out_of(edit block, start, step, proof_only(tasks[..level]))
   }
 }
@@ -400,18 +379,12 @@ fn Timeline.take_out_of(
   var job = start / period, phase = start % period
   var index = (job - 1).floor_mod(size), base = u32.wrap((job - 1).floor_div(size)) *% @per_cycle
   spec var laps = (job - 1).floor_div(size)
-  proof product_wraps(laps, @per_cycle)
-  proof product_wraps(job_step / size, @per_cycle)
   for at, edit reading in block {
     invariant 0 <= phase < period and job >= 0 and job * period + phase == start + at * step
-    invariant 0 <= index < size
-    invariant laps * size + index == job - 1
-    invariant base == u32.wrap(laps * @per_cycle)
-    invariant every done in 0..at {
-      block[done] == reading_at(above + [@task], start + done * step)
-    }
 
-    invariant every rest in at..block.size { block[rest] == reading_at(above, start + rest * step) }
+    // The reading at the job's release is the one at `index`, after `laps` whole cycles.
+    invariant 0 <= index < size and laps * size + index == job - 1
+    invariant base == u32.wrap(laps * @per_cycle)
 
     proof @reading_at_release(above, job, laps, index)
     proof reading_below(above, @task, job, start + at * step, base +% @readings[index], reading)

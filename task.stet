@@ -80,6 +80,7 @@ internal fn Task.response_time(self, above: [Task], limit: Size) -> Size? {
 
   var time = 0
   while time <= limit {
+    // The job can't have finished any earlier.
     invariant time >= 0 and free_before(above, time - 1) < @budget
 
     proof too_little_is_free(above, @budget, time, limit)
@@ -104,10 +105,6 @@ fn Task.work_to_finish(self, above: [Task], time: Size) -> Int? {
   for at, task in above {
     invariant total == @budget + demand(above[..at], time) and total > 0
 
-    proof demand_rises(above[at + 1..], 0, time)
-    prove demand(above, time)
-      == demand(above[..at], time) + task.demand_before(time) + demand(above[at + 1..], time)
-    prove time.ceil_div(task.period) * task.budget == task.demand_before(time)
     total = try total.checked_add(try time.ceil_div(task.period).checked_mul(task.budget))
   }
 

@@ -12,9 +12,8 @@ import ./levels { JobNumber }
 import ./proofs/job_times { JobTimes, are_totals_of, totals_rise }
 import ./slack_table { CycleLength, SlackTable }
 import ./task {
-  Task, Ticks, Time, max_time, max_ticks, cycles_repeat, demand, demand_is_bounded,
-  upper_tasks_are_schedulable, first_job_comes_first, free_before, free_time_rises, releases_rise,
-  starts_cycle,
+  Task, Ticks, Time, cycles_repeat, first_job_comes_first, free_before, free_time_rises, max_time,
+  releases_rise, starts_cycle,
 }
 
 // Some job's time isn't from 1 up to its budget.
@@ -50,9 +49,6 @@ pub fn response_times(tasks: [Task]) -> List<Size>? {
 
   var times = List<Size>(), limit = Int.max_value()
   for level, task in tasks {
-    invariant times.size == level
-    invariant every done in 0..level { tasks[done].responds_in(tasks[..done], times[done]) }
-
     limit = min(limit, task.period * max_recent_jobs)
     times.push(try task.response_time(tasks[..level], limit))
   }
@@ -108,8 +104,6 @@ inline fn History.record_until(
   }
 
   while @has_job_before(time) {
-    invariant @continues(old self, @next_job) and @remembers(first)
-    invariant @next_job <= @task.jobs_before(time)
     decreases Int.max_value() - @next_job
 
     @record(checked_time(Job { level, number: @next_job }, @task.budget, job_time), earliest)
@@ -205,7 +199,6 @@ pub fn Workload.jump_to(edit self, time: Size, job_time: pure fn(Job) -> Int) ->
 
   cycle_start = time - time % @cycle
   earliest = max(cycle_start, time - @longest_spell)
-  proof @earliest_spell_rises(@reached, time)
   if earliest > @reached {
     check_jobs(@histories, max(cycle_start, max(@reached, @check_from)), earliest, job_time)
     @skip_until(earliest)
@@ -307,7 +300,6 @@ pub fn Workload.run_until_free(
   while time <= limit {
     invariant @is_of((old self).tasks()) and time >= start and time >= @reached
 
-    proof @earliest_spell_rises(@reached, time)
     @record_until(time, job_time)
     needed = time_after(wanted, @total())
     if needed <= time { break }

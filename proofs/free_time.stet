@@ -14,10 +14,6 @@ pub proof fn task_demand_rises(task: Task, early: Int, late: Int) {
 pub proof fn demand_rises(tasks: [Task], early: Int, late: Int) {
   require 0 <= early <= late
   claim 0 <= demand(tasks, early) <= demand(tasks, late)
-
-  prove every task in tasks { 0 <= task.demand_before(early) <= task.demand_before(late) } by {
-    task_demand_rises(task, early, late)
-  }
 }
 
 // Free time never falls, and rises no faster than the clock.
@@ -42,7 +38,6 @@ proof fn too_little_is_free(tasks: [Task], wanted: Int, time: Int, end: Int) {
     free_time_rises(tasks, end, time - 1)
   } else if end > 0 {
     too_little_is_free(tasks, wanted, time, end - 1)
-    demand_rises(tasks, time, end)
   }
 }
 
@@ -53,9 +48,6 @@ pub proof fn demand_in_period(task: Task, job_count: Int, time: Int) {
   claim if time > (job_count - 1) * task.period {
     task.demand_before(time) >= job_count * task.budget
   }
-
-  quotient_bound(time + task.period - 1, task.period, job_count)
-  quotient_bound(time + task.period - 1, task.period, job_count + 1)
 }
 
 // The end of the last free tick before `time`, or 0 if there's been none.
@@ -97,7 +89,6 @@ pub proof fn demand_is_bounded(tasks: [Task], time: Int) {
     last = tasks.size - 1
     end = last_free(tasks[..last], tasks[last].deadline)
     demand_in_period(tasks[last], 1, end)
-    prove 0 < end and demand(tasks, end) <= end
     if time <= end {
       demand_rises(tasks, time, end)
     } else {
@@ -116,7 +107,6 @@ pub proof fn free_time_is_worst_at_first(tasks: [Task], start: Int, length: Int)
   a = last_free(tasks, start)
   b = last_free(tasks, length)
   demand_is_worst_at_first(tasks, a, b)
-  free_time_rises(tasks, a + b, start + length)
 }
 
 // What one more task leaves free, at a time in the period of one of its jobs. Its earlier jobs are
@@ -131,7 +121,6 @@ pub proof fn free_time_below(above: [Task], task: Task, job: Int, time: Int) {
   if time > job * task.period {
     free_time_below(above, task, job, time - 1)
     demand_in_period(task, job + 1, time)
-    prove demand(above + [task], time) == demand(above, time) + (job + 1) * task.budget
   } else if job > 0 {
     free_time_below(above, task, job - 1, time)
     free_time_is_worst_at_first(above, (job - 1) * task.period, task.period)
@@ -148,11 +137,8 @@ pub proof fn cycle_meets_its_demand(tasks: [Task], cycle: Int) {
   if tasks.size > 0 {
     above = tasks[..tasks.size - 1]
     task = tasks[tasks.size - 1]
-    upper_tasks_are_schedulable(tasks, tasks.size - 1)
     cycle_meets_its_demand(above, cycle)
     free_time_below(above, task, cycle / task.period, cycle)
-    demand_in_period(task, cycle / task.period, cycle)
-    prove tasks == above + [task]
   }
 }
 
@@ -165,7 +151,6 @@ proof fn task_demand_repeats(task: Task, cycle: Int, time: Int) {
   require cycle >= 0, cycle % task.period == 0, time >= 0
   claim task.demand_before(cycle + time) == task.demand_before(cycle) + task.demand_before(time)
 
-  demand_in_period(task, cycle / task.period, cycle)
   demand_in_period(task, cycle / task.period + (time + task.period - 1) / task.period, cycle + time)
 }
 
@@ -183,26 +168,17 @@ pub proof fn free_time_repeats(tasks: [Task], cycle: Int, time: Int) {
     } by {
       task_demand_repeats(task, cycle, time)
     }
-
-    prove demand(tasks, cycle + time) == demand(tasks, cycle) + demand(tasks, time)
   }
 }
 
 pub proof fn multiple_of_multiple(large: Int, middle: Int, small: Int) {
   require large >= 0, middle > 0, small > 0, large % middle == 0, middle % small == 0
   claim large % small == 0 and large / small % (middle / small) == 0
-
-  quotient_bound(large, small, large / middle * (middle / small))
-  quotient_bound(large / small, middle / small, large / middle)
 }
 
 pub proof fn cycles_repeat(tasks: [Task], cycle: Int, time: Int) {
   require starts_cycle(tasks, cycle), cycle > 0, time >= 0, time % cycle == 0
   claim starts_cycle(tasks, time)
-
-  prove every task in tasks { time % task.period == 0 } by {
-    multiple_of_multiple(time, cycle, task.period)
-  }
 }
 
 pub proof fn free_time_after_cycles(tasks: [Task], cycle: Int, count: Int, time: Int) {
@@ -223,8 +199,5 @@ pub proof fn first_job_comes_first(tasks: [Task], level: Int, lower: Int, time: 
   claim free_before(tasks[..level], time) > tasks[level].budget
 
   end = last_free(tasks[..lower], time)
-  demand_in_period(tasks[level], 1, end)
-  demand_rises(tasks[level + 1..lower], 0, end)
   prove demand(tasks[..lower], end) >= demand(tasks[..level], end) + tasks[level].budget
-  free_time_rises(tasks[..level], end, time)
 }

@@ -83,11 +83,6 @@ spec fn Workload.follows(self, was: Workload) -> Bool {
     and @longest_spell == was.longest_spell
 }
 
-proof fn Workload.earliest_spell_rises(self, early: Int, late: Int) {
-  require 0 <= early <= late
-  claim @earliest_spell(early) <= @earliest_spell(late)
-}
-
 proof fn Workload.rings_reach_back(self) {
   require @is_consistent(), @reached - @earliest <= @longest_spell
   claim are_ready(@histories, @known, @earliest)
@@ -101,10 +96,6 @@ proof fn Workload.rings_reach_back(self) {
 proof fn ring_takes_one_more(ring: [Int], all: [Int], first: Int, total: Int) {
   require is_ring_of(ring, all, first)
   claim is_ring_of(ring.with_item_at(all.size % ring.size, total), all + [total], first)
-
-  prove every job in max(first, all.size + 1 - ring.size)..all.size {
-    job % ring.size != all.size % ring.size
-  }
 }
 
 proof fn histories_forget(histories: [History], known: JobTimes, earliest: Int, later: Int) {
@@ -113,8 +104,6 @@ proof fn histories_forget(histories: [History], known: JobTimes, earliest: Int, 
 
   prove every level, history in histories { history.is_of(known, level, later) } by {
     release = history.measured_job * history.task.period
-    releases_rise(history.task, earliest, later)
-    releases_rise(history.task, later, known.until)
     if release >= later { known.free_time_splits(level, earliest, later, release) }
   }
 }
@@ -134,10 +123,7 @@ proof fn History.keeps_its_measure(
   claim @is_of(known, level, earliest)
 
   release = @measured_job * @task.period
-  if release >= earliest {
-    known.keeps_free_time(earlier, level, earliest, release)
-    known.keeps_free_time(earlier, level, 0, release)
-  }
+  if release >= earliest { known.keeps_free_time(earlier, level, earliest, release) }
 }
 
 // The step from one level's free time to the next, as `free_time` and `list_progress` take it.
@@ -174,7 +160,6 @@ proof fn History.gives_free_time_below(
   releases_rise(@task, earliest, time)
   releases_rise(@task, time, known.until)
   totals_rise(@all_totals, @task, 0, max(job, 0))
-  prove if is_recent { @task.jobs_before(earliest) <= job }
   known.free_time_below(level, earliest, time)
   known.free_time_below(level, 0, time)
   if time - release >= @response_time {

@@ -1,9 +1,8 @@
 // The time that's free when jobs may take less than their budgets. This is what a Workload works
 // out, said without its rings and shortcuts.
 import ../task {
-  Task, cycle_meets_its_demand, demand, demand_is_bounded, max_ticks, free_before,
-  free_time_is_worst_at_first, free_time_rises, is_schedulable, starts_cycle,
-  upper_tasks_are_schedulable, releases_rise,
+  Task, cycle_meets_its_demand, demand, demand_is_bounded, free_before, free_time_is_worst_at_first,
+  free_time_rises, is_schedulable, max_ticks, starts_cycle,
 }
 
 // A task's running totals begin at 0, and rise by at most a budget for each.
@@ -89,7 +88,6 @@ proof fn JobTimes.work_is_within_demand(self, level: Int, early: Int, late: Int)
   if level > 0 {
     lowest = @tasks[level - 1]
     @work_is_within_demand(level - 1, early, late)
-    releases_rise(lowest, early, late)
     totals_rise(@totals[level - 1], lowest, lowest.jobs_before(early), lowest.jobs_before(late))
   }
 }
@@ -120,7 +118,6 @@ pub proof fn JobTimes.is_bounded(self, level: Int, earliest: Int, time: Int) {
   claim 0 <= @work(level, time) <= time + max_ticks
   claim -max_ticks <= @free(level, earliest, time) and @free(level, 0, time) <= time
 
-  upper_tasks_are_schedulable(@tasks, level)
   demand_is_bounded(@tasks[..level], time)
   @work_is_within_demand(level, 0, time)
   if time > 0 { @is_bounded(level, 0, time - 1) }
@@ -147,10 +144,8 @@ pub proof fn JobTimes.free_time_below(self, level: Int, earliest: Int, time: Int
   if release >= earliest { @beats_worst_case(level, earliest, release, time) }
   if time > earliest {
     @free_time_below(level, earliest, time - 1)
-    prove @tasks[level].jobs_before(time - 1) == if time - 1 == release { job } else { job + 1 }
     if time - 1 == release {
       free_time_rises(@tasks[..level], @tasks[level].deadline, @tasks[level].period)
-      prove @free(level + 1, earliest, release) == if_unfinished
     }
   }
 }
@@ -163,13 +158,7 @@ pub proof fn JobTimes.estimate_is_exact(self, level: Int, earliest: Int, time: I
 
   @free_time_splits(level, 0, earliest, time)
   @beats_worst_case(level, 0, earliest, time)
-  if starts_cycle(@tasks, earliest) {
-    upper_tasks_are_schedulable(@tasks, level)
-    cycle_meets_its_demand(@tasks[..level], earliest)
-    @beats_worst_case(level, 0, earliest, earliest)
-    @free_time_splits(level, earliest, earliest, time)
-    @beats_worst_case(level, earliest, earliest, time)
-  }
+  if starts_cycle(@tasks, earliest) { cycle_meets_its_demand(@tasks[..level], earliest) }
 }
 
 pub spec fn JobTimes.extends(self, earlier: JobTimes) -> Bool {
@@ -183,10 +172,7 @@ proof fn JobTimes.keeps_work(self, earlier: JobTimes, level: Int, time: Int) {
   decreases level
   claim @work(level, time) == earlier.work(level, time)
 
-  if level > 0 {
-    @keeps_work(earlier, level - 1, time)
-    releases_rise(@tasks[level - 1], time, earlier.until)
-  }
+  if level > 0 { @keeps_work(earlier, level - 1, time) }
 }
 
 // Later jobs don't change what was free before them.

@@ -6,7 +6,6 @@ proof fn Cycle.repeats_until(self, tasks: [Task], time: Int) {
   claim starts_cycle(tasks, time)
   claim free_before(tasks, time) == time / @ticks * @free
 
-  cycles_repeat(tasks, @ticks, time)
   free_time_after_cycles(tasks, @ticks, time / @ticks, 0)
 }
 
@@ -18,10 +17,6 @@ proof fn Cycle.none_is_free_if_full(self, tasks: [Task], time: Int) {
   free_time_rises(tasks, time, time * @ticks)
 }
 
-proof fn product_wraps(count: Int, reading: Reading) {
-  claim u32.wrap(count) *% reading == u32.wrap(count * reading)
-}
-
 proof fn Timeline.reading_at_release(self, above: [Task], job: Int, laps: Int, index: Int) {
   require @is_of(above, @task)
   require job >= 0, 0 <= index < @readings.size, laps * @readings.size + index == job - 1
@@ -29,8 +24,6 @@ proof fn Timeline.reading_at_release(self, above: [Task], job: Int, laps: Int, i
 
   if laps >= 0 {
     free_time_after_cycles(above, @readings.size * @task.period, laps, (index + 1) * @task.period)
-  } else {
-    prove laps == -1 and index == @readings.size - 1 and job == 0
   }
 }
 
@@ -51,7 +44,6 @@ proof fn reading_below(
 
   free_time_below(above, task, job, time)
   free_time_rises(above, job * task.period, time)
-  prove reading -% at_release == free_before(above, time) - free_before(above, job * task.period)
 }
 
 // Each job's allowance is at least that of the one before, and less than a period more.

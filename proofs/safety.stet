@@ -1,11 +1,11 @@
 // Why no job is ever late and no counter goes below zero. The levels are safe as a cycle starts,
 // and stay so whether a tap spends their slack, the most urgent job runs or no job is ready.
 import ../levels { Level, are_quiet, are_safe, counter, counters_fit, have_slack, may_run }
-import ../slack_table { SlackTable, allowance, allowance_rises }
+import ../slack_table { SlackTable, allowance }
 import ../task {
-  Task, cycles_repeat, multiple_of_multiple, cycle_meets_its_demand, demand, demand_in_period,
-  free_before, free_time_is_worst_at_first, free_time_repeats, free_time_below, free_time_rises,
-  max_ticks, last_free, demand_rises, starts_cycle, task_demand_rises, upper_tasks_are_schedulable,
+  Task, demand, demand_in_period, demand_rises, free_before, free_time_below,
+  free_time_is_worst_at_first, free_time_repeats, free_time_rises, last_free, max_ticks,
+  multiple_of_multiple, task_demand_rises,
 }
 
 // There's time for all that's left of each job's budget before its deadline.
@@ -34,7 +34,6 @@ pub proof fn safe_counters_fit(levels: [Level], slack_table: SlackTable, now: In
     above = slack_table.tasks[..index]
     due = level.release + level.task.deadline
     end = last_free(above, due)
-    prove level.job <= level.task.jobs_before(now)
     prove due <= now + 2 * max_ticks
     allowance_from_totals(slack_table, index, level.job)
     prove level.allowance >= 0
@@ -56,12 +55,8 @@ pub proof fn allowance_at_cycle_start(slack_table: SlackTable, index: Int, start
   claim allowance(tasks[..index], tasks[index], job) == slack_table.rows[index].initial + free
 
   row_cycle = slack_table.rows[index].gains.size * tasks[index].period
-  multiple_of_multiple(start, slack_table.cycle, row_cycle)
   multiple_of_multiple(start, row_cycle, tasks[index].period)
-  cycles_repeat(tasks, slack_table.cycle, start)
-  upper_tasks_are_schedulable(tasks, index)
   free_time_repeats(tasks[..index], start, tasks[index].deadline)
-  prove tasks[..index + 1] == tasks[..index] + [tasks[index]]
   free_time_below(tasks[..index], tasks[index], job, start)
 }
 
@@ -78,7 +73,6 @@ pub proof fn cycle_starts_safely(levels: [Level], slack_table: SlackTable, start
   prove every index, level in levels {
     level.is_on_track(slack_table.tasks[..index], start) and counter(levels, index, start) >= 0
   } by {
-    demand_in_period(level.task, level.job, start)
     free_time_is_worst_at_first(slack_table.tasks[..index], start, level.task.deadline)
     quiet_level_has_slack(levels, slack_table, index, start)
   }
@@ -92,10 +86,8 @@ pub proof fn allowance_from_totals(slack_table: SlackTable, index: Int, job: Int
 
   claim allowance(tasks[..index], tasks[index], job) == row.total_before(job)
 
-  upper_tasks_are_schedulable(tasks, index)
   row.repeats(tasks[..index], tasks[index], job)
   row.adds_up(tasks[..index], tasks[index], row.gains.size)
-  row.adds_up(tasks[..index], tasks[index], job % row.gains.size)
 }
 
 // A counter can't run out while its level and those above have nothing to do. Time that they leave
@@ -109,8 +101,6 @@ proof fn quiet_level_has_slack(levels: [Level], slack_table: SlackTable, index: 
   above = slack_table.tasks[..index]
   prove every at in 0..index {
     levels[at].spent >= slack_table.tasks[at].demand_before(until)
-  } by {
-    demand_in_period(levels[at].task, levels[at].job, until)
   }
 
   compare_spent_with_demand(levels, slack_table.tasks, index, until)
@@ -224,8 +214,6 @@ proof fn demand_includes_job(
 
   if count - 1 > running {
     demand_includes_job(levels, tasks, count - 1, time, running, ticks)
-  } else {
-    compare_spent_with_demand(levels, tasks, running, time)
   }
 }
 
@@ -249,7 +237,6 @@ proof fn running_level_keeps_up(
 
   claim level.follows(slack_table, index) and level.is_on_track(above, now + ticks)
 
-  upper_tasks_are_schedulable(slack_table.tasks, index)
   slack_table.rows[index].repeats(above, was.task, was.job)
   free_time_rises(above, now, now + ticks)
   demand_in_period(was.task, was.job + 1, now + ticks)
