@@ -80,17 +80,43 @@ bench/day.stet is a day at six gates, with 70,000 taps. On four cores it takes a
 With a tap always waiting, bench/main.stet measured about 20 ns a decision with 8 levels, and 100 ns with 64. A table of four million entries took 0.02 s to build, and no memory beyond its own 16 MB.
 
 ## What's proved
-These hold for every call of a Kernel that returns. Runs and Comparisons have their own faster code, which is only tested.
-- Under slack stealing, it chooses a waiting tap whenever every level's counter is above zero.
-- While a job is ready, it never gives a tap more ticks than any level's counter holds.
-- Taps finish in the order that they were added, since only the oldest one ever runs or leaves the queue.
+**A SlackTable**
+- A set is only accepted if each task's deadline is within its period, and the tasks above leave a whole budget free before it. A task that's blamed in a refusal is the first that breaks one of those.
+- Every entry is right, in the first cycle and all later ones, and there are at most `max_entries`.
+
+**A Kernel,** whenever taps arrive and however early jobs finish
+- **No job misses its deadline.** Each task's next job always has time for the rest of its budget before then. A job only ends when the caller says that it has finished, or it has used its budget.
+- **No counter goes below zero,** and none hides any slack. With one more tick of delay, whole budgets wouldn't fit before that level's deadline.
+- **Under slack stealing, a waiting tap runs whenever every counter is above zero,** and for no longer than any of them holds. Otherwise it only runs while no job is ready.
+- **Taps finish in the order that they were added.**
+- A job only runs once it's released, and while no more urgent one is ready. The processor never idles while a job is ready or a tap is waiting.
+
+Neither a SlackTable nor a Kernel can panic, except at the checks of a caller that are listed below.
+
+**A Run or a Comparison** either drives a Kernel, or plays only the bursts of taps. Of a burst under slack stealing, this is proved:
+- No job is late and no counter is below zero, in the state that it starts from or after any step.
+- A job only runs before the oldest unfinished tap has arrived, or while some counter is zero. A tap gets all of its work that every counter allows, and no more.
+- Each tap finishes at least its own work after it arrived, and after the one ahead of it finished. That's also proved of a whole Run that drives a Kernel.
+
+These proofs stop short of saying that a burst starts from the very state that a Kernel would have reached, or that its background times are right. Both are only tested.
+
+Every loop in the package ends, if your `job_time` does, and nothing overflows or reads out of range. The claims are beside the code, and the lemmas are in proofs/, where safety.stet has the main argument.
 
 ## What's checked at run time
-The kernel panics if a counter that it adds up is below zero, if a job ends after its deadline, or if its caller advances further than a decision allows. The first two would be bugs in this package.
+Each of these panics.
+- A Kernel's caller advances further than a decision allows, asks for the slack of a level that doesn't exist, or adds more than 2^56 taps.
+- The clock of a Kernel or a Run would pass its end, which is just short of tick 2^63.
+- The taps of a Run finish out of order. That's checked on every call that plays bursts, since it isn't proved from one burst to the next, or for background service.
+- A burst finds the processor idle, or resumes a job that had finished.
+
+The last two would be bugs in this package. Working out a burst's state also recurses, at most once for each level, and the stack is checked.
 
 ## What's only tested
-- **No job misses its deadline, and each counter is exactly the delay that its level can absorb,** so it's never below zero. The tests compare the kernel with a model that has no table, and finds the slack by trying each delay. They cover every pattern of taps and early finishes for every accepted set of up to three tasks with periods up to 6, and for random sets of up to five.
-- With up to a dozen levels and periods of any length, the kernel makes the same decisions as a plain one that updates every counter at each step.
-- The table's entries are right, and a set is refused as too slow exactly when a job could be late.
-- Runs give the model's finish times, and the same times and failures as playing every decision. Their taps finish in order, and stealing never makes a tap finish later than background service would.
+- **A Run's finish times are the right ones.** They match a model that has no table and finds the slack by trying each delay. Playing only the bursts gives the same times and failures as playing every decision.
+- **Stealing never makes a tap finish later than background service would.**
+- When a Run fails with `starved` or `bad_job_time`, and which jobs it asks `job_time` about.
+- A set is only refused as too large if its table would be.
+- A decision lasts for as long as it could. With up to a dozen levels and periods of any length, the kernel makes the same decisions as a plain one that updates every counter at each step.
 - The summaries' figures are right.
+
+The claims about refusals, entries and hidden slack measure free time by a formula, `free_before` in task.stet. The tests check it against the model, which plays every tick. They cover every pattern of taps and early finishes for every accepted set of up to three tasks with periods up to 6, and for random sets of up to five.
