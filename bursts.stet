@@ -272,7 +272,7 @@ inline fn Plan.serve_tap(
 }
 
 // Does as much of a tap's work as every counter allows, and returns what's left.
-inline fn Plan.spend_slack(self, levels: [Level], edit now: Time, work: Ticks) -> Size {
+fn Plan.spend_slack(self, levels: [Level], edit now: Time, work: Ticks) -> Size {
   proved require are_safe(levels, @slack_table, now)
   claim result <= work and now == old now + work - result
   claim have_slack(levels, old now, work - result) and are_safe(levels, @slack_table, now)
@@ -317,7 +317,7 @@ inline fn Plan.run_job(
 }
 
 // Gives the most urgent level's job some ticks, and returns whether it's over.
-inline fn Plan.run_level(
+fn Plan.run_level(
   self,
   edit levels: [Level],
   edit now: Time,

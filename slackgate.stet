@@ -9,6 +9,8 @@ import ./simulation
 import ./slack_table
 import ./task
 
+// Claims can't prove a guard in code that takes a caller's `job_time`. So a guard that needs them
+// has to be in a helper that doesn't take it, and isn't `inline`. test/caller.sh checks that.
 must only panic explicitly
 must terminate
 

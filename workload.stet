@@ -110,13 +110,13 @@ inline fn History.record_until(
   }
 }
 
-inline fn History.has_job_before(self, time: Time) -> Bool {
+fn History.has_job_before(self, time: Time) -> Bool {
   proved require @next_job <= @task.jobs_before(time)
 
   @next_job * @task.period < time
 }
 
-inline fn History.record(edit self, needed: Ticks, earliest: ProofOnly<Size>) {
+fn History.record(edit self, needed: Ticks, earliest: ProofOnly<Size>) {
   spec first = (old @task).jobs_before(earliest)
 
   proved require @remembers(first), needed <= @task.budget, @next_job * @task.period < max_time
@@ -336,7 +336,7 @@ fn Workload.record_until(edit self, time: Time, job_time: pure fn(Job) -> Int) f
 }
 
 // The total time of the jobs that have been recorded.
-inline fn Workload.total(self) -> Int {
+fn Workload.total(self) -> Int {
   proved require @is_consistent()
   claim result == @known.work(@histories.size, @reached)
 
