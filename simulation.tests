@@ -43,6 +43,23 @@ test "a task that runs in every tick starves a tap, even at the last tick that a
   expect Run(full, each(Policy.all), [tap(1 << 56, 1)], _ => 1) fails :starved(0)
 }
 
+test "a recording of the jobs' times only has to last until the last tap finishes" {
+  tasks = [
+    Task { period: 8, budget: 1, deadline: 8 },
+    Task { period: 12, budget: 4, deadline: 12 },
+    Task { period: 9, budget: 1, deadline: 9 },
+    Task { period: 12, budget: 1, deadline: 12 },
+  ]
+
+  // The 65th tap goes to another core. Without the one before it, it would finish 3 ticks later.
+  start = 63 * 72
+  taps = List.filled_by(63, cycle => tap(cycle * 72, 1)) + [tap(start + 3, 3), tap(start + 9, 4)]
+  end = start + 16
+  recording = tasks.map(task => List.filled(end.ceil_div(task.period), task.budget))
+  run = Run(SlackTable(tasks), :slack_stealing, taps, job => recording[job.level][job.number])
+  expect run.finish_times.last() == end
+}
+
 test "bad input is refused" {
   slack_table = SlackTable([door])
   expect Run(slack_table, :background, [tap(5, 1), tap(4, 1)], _ => 6) fails :out_of_order(1)
