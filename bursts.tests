@@ -82,6 +82,35 @@ test "so do those that begin far along a long row" {
   expect_same_as_played(tasks, taps, 16, job => random_job_time(tasks, seed, job))
 }
 
+// Whether a job is released before the last tap finishes, in a cycle that has a tap.
+fn is_in_run(job: Job, slack_table: SlackTable, taps: [Tap], ends: [Int]) -> Bool {
+  release = job.number * slack_table.tasks[job.level].period
+  cycle = slack_table.cycle
+  release < ends[ends.size - 1] and any at in 0..taps.size {
+    taps[at].arrival / cycle <= release / cycle <= (ends[at] - 1) / cycle
+  }
+}
+
+// Checks a Run's questions, and those that it would ask with parts of any other size.
+fn expect_no_stray_questions(slack_table: SlackTable, policy: Policy, taps: [Tap], seed: u32) {
+  tasks = slack_table.tasks
+  ends = Run(slack_table, policy, taps, job => random_job_time(tasks, seed, job)).finish_times
+  again = Run(slack_table, policy, taps, job => {
+    if not is_in_run(job, slack_table, taps, ends) { panic("a Run asked about a stray job") }
+    random_job_time(tasks, seed, job)
+  })
+
+  expect again.finish_times == ends
+  for part_size in 1..taps.size {
+    times = FinishTimes.of(slack_table, [policy], taps, job => {
+      if not is_in_run(job, slack_table, taps, ends) { panic("a part asked about a stray job") }
+      random_job_time(tasks, seed, job)
+    }, part_size)
+
+    expect ends == if policy is :background { times?.background } else { times?.slack_stealing }
+  }
+}
+
 test "nothing is asked about a cycle with no tap, or after the last tap" (
   seed: u32,
   policy: Policy,
@@ -91,19 +120,26 @@ test "nothing is asked about a cycle with no tap, or after the last tap" (
   slack_table = SlackTable(tasks)
   if slack_table.is_full() { return }
   taps = random_taps(edit rng, tasks, rng.between(1, 6))
-  ends = Run(slack_table, policy, taps, job => random_job_time(tasks, seed, job)).finish_times
-  cycle = slack_table.cycle
-  again = Run(slack_table, policy, taps, job => {
-    release = job.number * tasks[job.level].period
-    is_needed = release < ends[ends.size - 1] and any at in 0..taps.size {
-      taps[at].arrival / cycle <= release / cycle <= (ends[at] - 1) / cycle
+  expect_no_stray_questions(slack_table, policy, taps, seed)
+}
+
+// Such sets are too rare to be drawn at random. These periods and budgets came from a search.
+test "nor in the sets where a tap can finish sooner because another came first" {
+  tasks = each(
+    [(8, 1), (12, 4), (9, 1), (12, 1)],
+    [(9, 1), (13, 4), (10, 1), (13, 2)],
+    [(17, 3), (4, 1), (11, 1), (15, 1)],
+    [(7, 2), (14, 5), (12, 1), (16, 1)],
+  ).map(((period, budget)) => Task { period, budget, deadline: period })
+
+  slack_table = SlackTable(tasks)
+  policy = each(Policy.all)
+  first = Tap { arrival: each(0..8), work: each(1..=3) }
+  for arrival in first.arrival..12 {
+    for work in 1..=7 {
+      expect_no_stray_questions(slack_table, policy, [first, Tap { arrival, work }], 0)
     }
-
-    if not is_needed { panic("a job that isn't in the run was asked about") }
-    random_job_time(tasks, seed, job)
-  })
-
-  expect again.finish_times == ends
+  }
 }
 
 // The finish times, or the reason why there are none.
