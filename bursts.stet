@@ -95,28 +95,53 @@ fn Plan.serve_in_parts(
       edit slack_stealing.chunk_up_to(part, part_size),
       edit background.chunk_up_to(part, part_size),
       job_time,
+      is_guess: true,
     )
   })
 
   var correct_count = 0
   for start in part_size..taps.size by part_size {
-    if start <= correct_count { continue }
-    var first = start
-    while first > 0 and taps[first].arrival < background[first - 1] { first -= 1 }
-    if first == start { continue }
-    correct_count = first + @serve(
-      taps[first..],
-      1,
-      taps[first].arrival,
-      edit slack_stealing[first..],
-      edit background[first..],
-      job_time,
-    )
+    if start > correct_count and taps[start].arrival < background[start - 1] {
+      correct_count = @serve_burst_of(start, taps, edit slack_stealing, edit background, job_time)
+    }
   }
+
+  // The parts steal no slack for a burst that outlasts the horizon, which only the last one can.
+  if correct_count < taps.size and background[taps.size - 1] > @horizon {
+    _ = @serve_burst_of(taps.size - 1, taps, edit slack_stealing, edit background, job_time)
+  }
+}
+
+// Serves the whole burst that holds the tap at `index`, and returns the index after its last tap.
+// The background times before `index` have to be right already.
+fn Plan.serve_burst_of(
+  self,
+  index: Size,
+  taps: [Tap],
+  edit slack_stealing: [Int],
+  edit background: [Int],
+  job_time: pure fn(Job) -> Int,
+) -> Size fails BadJobTime {
+  require index < taps.size, slack_stealing.size == taps.size, background.size == taps.size
+
+  var first = index
+  while first > 0 and taps[first].arrival < background[first - 1] { first -= 1 }
+  first + @serve(
+    taps[first..],
+    1,
+    taps[first].arrival,
+    edit slack_stealing[first..],
+    edit background[first..],
+    job_time,
+  )
 }
 
 // Serves whole bursts until at least `count` taps have finished, and returns how many have. The
 // jobs that are released before the time `check_from` are someone else's to check.
+//
+// `is_guess` says that the first tap may really be in the middle of a burst. A tap that steals
+// sooner can finish later, so a guess could ask about jobs after the real run has ended. It steals
+// nothing for a burst that outlasts the horizon.
 fn Plan.serve(
   self,
   taps: [Tap],
@@ -125,6 +150,7 @@ fn Plan.serve(
   edit slack_stealing: [Int],
   edit background: [Int],
   job_time: pure fn(Job) -> Int,
+  is_guess: Bool = false,
 ) -> Size fails BadJobTime {
   require count <= taps.size, slack_stealing.size == taps.size, background.size == taps.size
   claim if succeeds { count <= result <= taps.size }
@@ -144,7 +170,7 @@ fn Plan.serve(
     }
 
     size = @serve_in_background(edit workload, free, rest, edit background[first..], job_time)
-    if @steals {
+    if @steals and not (is_guess and background[first + size - 1] > @horizon) {
       @steal_slack(edit levels, rest[..size], edit slack_stealing[first..], job_time)
     }
 
