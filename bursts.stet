@@ -304,6 +304,7 @@ fn Plan.spend_slack(self, levels: [Level], edit now: Time, work: Ticks) -> Size 
   claim have_slack(levels, old now, work - result) and are_safe(levels, @slack_table, now)
   claim (result == 0) == have_slack(levels, old now, work)
   claim result == 0 or not have_slack(levels, now, 1)
+  claim never panics
 
   proof safe_counters_fit(levels, @slack_table, now)
   (least_slack, _) = survey(levels, now)
@@ -354,6 +355,7 @@ fn Plan.run_level(
   proved require are_safe(levels, @slack_table, now), may_run(levels, index, now, ticks)
   claim now == old now + ticks
   claim are_safe(levels, @slack_table, now)
+  claim never panics
 
   proof safe_counters_fit(levels, @slack_table, now)
   proof safe_levels_are_on_time(levels, @slack_table, now)

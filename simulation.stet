@@ -202,6 +202,7 @@ fn execute(edit kernel: Kernel, edit left: u32, needed: Ticks, limit: Ticks) -> 
 inline fn pass_time(edit kernel: Kernel, ticks: Ticks, is_finished: Bool = false) {
   require ticks <= kernel.decide().ticks
   claim kernel.now == old kernel.now + ticks
+  claim never panics
 
   if kernel.now + ticks > max_time { clock_ran_out() }
   kernel.advance(ticks, is_finished)

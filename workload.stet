@@ -27,6 +27,8 @@ pub inline fn checked_time(job: Job, budget: Ticks, job_time: pure fn(Job) -> In
 }
 
 pub inline fn time_after(start: Int, length: Int) -> Time {
+  claim never panics
+
   Time.of(i128(start) + length) else clock_ran_out()
 }
 
