@@ -6,7 +6,6 @@ SPEC.md is silent on these, so each has the answer that the package gives today.
 - **Who sets the priorities?** The caller does, by the order of the list. The package doesn't look for an order that would work.
 - **Does a tap's delay include its own work?** No. A tap that's served at once, without a break, has a delay of 0.
 - **Must a Run refuse a bad time for a job that can't affect any tap?** Yes, if the job is in a tap's cycle and runs before that tap finishes. Those checks are most of a Comparison's time when the cycle is long.
-- **What happens when the clock runs out?** A Kernel or a Run panics if it would pass tick 2^63 - 2^34 + 3, which takes billions of decisions. A RunError for it would add a case to every caller's `match`.
 
 ## Rules that must always hold
 1. Serving taps never makes a periodic job in an accepted set miss its deadline.
@@ -19,6 +18,7 @@ SPEC.md is silent on these, so each has the answer that the package gives today.
 
 ## Other rules
 - A period, a budget, a deadline and a tap's work are each from 1 to 2^32 - 1 ticks, and so is a decision.
+- The clock ends at tick 2^63 - 2^34 + 3. A Run that would pass it fails with `clock_ran_out`, and names the first tap that hasn't finished.
 - A job that finishes exactly at its deadline is on time.
 - A job ends when it has used its budget, even if the caller doesn't say that it's finished.
 - Taps that arrive in the same tick are served in the order that they're listed or added.

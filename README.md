@@ -28,7 +28,7 @@ background      10.0      10   10     10       0 of 2
 | Call | What it gives | When it fails |
 |-|-|-|
 | `SlackTable(tasks)` | An accepted set, with its slack table | A deadline could be missed or is longer than its period, or the table needs more than `max_entries` (4,194,304 unless you pass another) |
-| `Run(slack_table, policy, taps, job_time)` | The taps' `finish_times` and `delays`, under `:slack_stealing` or `:background` | The taps aren't in order of arrival, a job's time isn't from 1 up to its budget, or the tasks leave no time for a tap |
+| `Run(slack_table, policy, taps, job_time)` | The taps' `finish_times` and `delays`, under `:slack_stealing` or `:background` | The taps aren't in order of arrival, a job's time isn't from 1 up to its budget, the tasks leave no time for a tap, or a tap wouldn't finish before the clock's end |
 | `Comparison(slack_table, taps, job_time)` | Two Runs, `slack_stealing` and `background`, which print as above | Either Run fails |
 | `Summary.of(run.delays)` | One row's figures, or none if there were no taps | Never |
 
@@ -66,7 +66,7 @@ This is Lehoczky and Ramos-Thuel's slack stealing, with a table of differences. 
 
 A counter is kept in parts, so that a step only changes the level that ran. `advance`, and an `add_tap` that starts a queue, make at most one pass over the levels, which adds up the counters only if a tap could spend them. `slack` adds up one counter, and `decide` takes constant time. None of them allocates. A Kernel owns its table, so it gets a copy if you use the table afterward.
 
-A Run works out the schedule at each burst of taps from the recent jobs' times, and plays only the burst. It still checks the time of every job in a cycle up to that cycle's last tap, so with a long cycle nearly all of its time goes to your `job_time`. That function is called in no set order, on all cores. It's only asked about jobs that are released before the last tap finishes, and never about a cycle that has no taps. A Comparison shares those checks between its two Runs. A Run plays every decision instead, on one core, if the budgets fill the whole processor, if a busy spell can hold more than 65,536 jobs, or to find which job's time is bad.
+A Run works out the schedule at each burst of taps from the recent jobs' times, and plays only the burst. It still checks the time of every job in a cycle up to that cycle's last tap, so with a long cycle nearly all of its time goes to your `job_time`. That function is called in no set order, on all cores. It's only asked about jobs that are released before the last tap finishes, and never about a cycle that has no taps. A Comparison shares those checks between its two Runs. A Run plays every decision instead, on one core, if the budgets fill the whole processor, if a busy spell can hold more than 65,536 jobs, or to find why it fails.
 
 ## Speed
 bench/day.stet is a day at six gates, with 70,000 taps. On four cores it takes about 3.5 s and 15 MB, and on one, 8 s.
@@ -105,7 +105,7 @@ Every loop in the package ends, if your `job_time` does, and nothing overflows o
 ## What's checked at run time
 Each of these panics.
 - A Kernel's caller advances further than a decision allows, asks for the slack of a level that doesn't exist, or adds more than 2^56 taps.
-- The clock of a Kernel or a Run would pass its end, which is just short of tick 2^63.
+- A Kernel's caller advances it past the clock's end, which is just short of tick 2^63.
 - The taps of a Run finish out of order. That's checked on every call that plays bursts, since it isn't proved from one burst to the next, or for background service.
 - A burst finds the processor idle, or resumes a job that had finished.
 
@@ -114,7 +114,7 @@ The last two would be bugs in this package. Working out a burst's state also rec
 ## What's only tested
 - **A Run's finish times are the right ones.** They match a model that has no table and finds the slack by trying each delay. Playing only the bursts gives the same times and failures as playing every decision.
 - **Stealing never makes a tap finish later than background service would.**
-- When a Run fails with `starved` or `bad_job_time`, and which jobs it asks `job_time` about.
+- When a Run fails with `starved`, `clock_ran_out` or `bad_job_time`, and which jobs it asks `job_time` about.
 - A set is only refused as too large if its table would be.
 - A decision lasts for as long as it could. With up to a dozen levels and periods of any length, the kernel makes the same decisions as a plain one that updates every counter at each step.
 - The summaries' figures are right.

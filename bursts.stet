@@ -14,8 +14,7 @@ import ./simulation { Tap, finish_in_order }
 import ./slack_table { RowTotals, SlackTable }
 import ./task { Ticks, Time, max_time }
 import ./workload {
-  BadJobTime, Progress, Workload, are_response_times, checked_time, clock_ran_out, response_times,
-  time_after,
+  Obstacle, Progress, Workload, are_response_times, checked_time, response_times, time_after,
 }
 
 // When each tap finishes under each policy. Only a policy that was asked for has the true times.
@@ -25,7 +24,7 @@ pub data FinishTimes { slack_stealing: List<Int>, background: List<Int> }
 type PartSize = Size where it > 0
 
 // Returns none if the taps have to be played step by step: for a set that fills the processor and
-// so may starve them, for one with too long a busy spell, or to find which job's time is bad.
+// so may starve them, for one with too long a busy spell, or to find what has gone wrong.
 pub fn FinishTimes.of(
   slack_table: SlackTable,
   policies: [Policy],
@@ -81,7 +80,7 @@ fn Plan.serve_in_parts(
   edit slack_stealing: [Int],
   edit background: [Int],
   job_time: pure fn(Job) -> Int,
-) fails BadJobTime {
+) fails Obstacle {
   require slack_stealing.size == taps.size, background.size == taps.size
 
   parallel.each_index(taps.size.ceil_div(part_size), part => {
@@ -121,7 +120,7 @@ fn Plan.serve_burst_of(
   edit slack_stealing: [Int],
   edit background: [Int],
   job_time: pure fn(Job) -> Int,
-) -> Size fails BadJobTime {
+) -> Size fails Obstacle {
   require index < taps.size, slack_stealing.size == taps.size, background.size == taps.size
 
   var first = index
@@ -151,7 +150,7 @@ fn Plan.serve(
   edit background: [Int],
   job_time: pure fn(Job) -> Int,
   is_guess: Bool = false,
-) -> Size fails BadJobTime {
+) -> Size fails Obstacle {
   require count <= taps.size, slack_stealing.size == taps.size, background.size == taps.size
   claim if succeeds { count <= result <= taps.size }
 
@@ -207,7 +206,7 @@ fn Plan.serve_in_background(
   taps: [Tap],
   edit finish_times: [Int],
   job_time: pure fn(Job) -> Int,
-) -> Size fails BadJobTime {
+) -> Size fails Obstacle {
   require taps.size > 0, finish_times.size == taps.size
   proved require workload.is_of(@slack_table.tasks), workload.reached == taps[0].arrival
   claim if succeeds { workload.is_of(@slack_table.tasks) }
@@ -217,7 +216,7 @@ fn Plan.serve_in_background(
   var now: Time = taps[0].arrival, wanted = free
   for index, tap in taps {
     if index > 0 and tap.arrival >= now { return index }
-    wanted = wanted.checked_add(tap.work) else clock_ran_out()
+    wanted = wanted.checked_add(tap.work) else fail Obstacle {}
     now = workload.run_until_free(wanted, time_after(now, tap.work), @horizon, job_time)
     finish_times[index] = now
   }
@@ -233,7 +232,7 @@ fn Plan.steal_slack(
   taps: [Tap],
   edit finish_times: [Int],
   job_time: pure fn(Job) -> Int,
-) fails BadJobTime {
+) fails Obstacle {
   require taps.size > 0, finish_times.size >= taps.size
   proved require are_safe(levels, @slack_table, taps[0].arrival)
   claim if succeeds { finish_in_order(taps, finish_times[..taps.size]) }
@@ -256,7 +255,7 @@ inline fn Plan.serve_tap(
   edit now: Time,
   tap: Tap,
   job_time: pure fn(Job) -> Int,
-) fails BadJobTime {
+) fails Obstacle {
   proved require are_safe(levels, @slack_table, now)
   claim if succeeds {
     are_safe(levels, @slack_table, now) and now >= max(old now, tap.arrival) + tap.work
@@ -269,7 +268,7 @@ inline fn Plan.serve_tap(
 
   // A waiting tap isn't delayed at all if every level has the slack for it.
   claim if tap.arrival <= old now and have_slack(old levels, old now, tap.work) {
-    succeeds and now == old now + tap.work
+    if succeeds { now == old now + tap.work } else { old now + tap.work > max_time }
   }
 
   while now < tap.arrival {
@@ -298,12 +297,16 @@ inline fn Plan.serve_tap(
 }
 
 // Does as much of a tap's work as every counter allows, and returns what's left.
-fn Plan.spend_slack(self, levels: [Level], edit now: Time, work: Ticks) -> Size {
+fn Plan.spend_slack(self, levels: [Level], edit now: Time, work: Ticks) -> Size fails Obstacle {
   proved require are_safe(levels, @slack_table, now)
-  claim result <= work and now == old now + work - result
-  claim have_slack(levels, old now, work - result) and are_safe(levels, @slack_table, now)
-  claim (result == 0) == have_slack(levels, old now, work)
-  claim result == 0 or not have_slack(levels, now, 1)
+  claim if succeeds { result <= work and now == old now + work - result }
+  claim if succeeds {
+    have_slack(levels, old now, work - result) and are_safe(levels, @slack_table, now)
+  }
+
+  claim if succeeds { (result == 0) == have_slack(levels, old now, work) }
+  claim if succeeds { result == 0 or not have_slack(levels, now, 1) }
+  claim if fails { old now + work > max_time }
   claim never panics
 
   proof safe_counters_fit(levels, @slack_table, now)
@@ -322,7 +325,7 @@ inline fn Plan.run_job(
   edit now: Time,
   limit: Int,
   job_time: pure fn(Job) -> Int,
-) -> Bool fails BadJobTime {
+) -> Bool fails Obstacle {
   proved require are_safe(levels, @slack_table, now), now < limit
   claim if succeeds { old now < now }
   claim if succeeds { now <= limit }
@@ -351,9 +354,9 @@ fn Plan.run_level(
   index: Size,
   ticks: Int,
   is_finished: Bool,
-) -> Bool {
+) -> Bool fails Obstacle {
   proved require are_safe(levels, @slack_table, now), may_run(levels, index, now, ticks)
-  claim now == old now + ticks
+  claim if succeeds { now == old now + ticks } else { old now + ticks > max_time }
   claim are_safe(levels, @slack_table, now)
   claim never panics
 

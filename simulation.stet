@@ -3,19 +3,19 @@ import ./bursts { FinishTimes }
 import ./kernel { Job, Kernel, Policy }
 import ./slack_table { SlackTable }
 import ./task { Ticks, max_time }
-import ./workload { clock_ran_out }
 
 // A card tap, which needs `work` ticks of the processor.
 pub data Tap { arrival: Size, work: Ticks }
 
-// The first two cases hold the index of the tap at fault.
-pub type RunError = out_of_order(Size) | starved(Size) | bad_job_time(Job)
+// The first three cases hold the index of the tap at fault.
+pub type RunError = out_of_order(Size) | starved(Size) | clock_ran_out(Size) | bad_job_time(Job)
 
 pub RunError is Shown {
   fn text(self) -> LogLine {
     match self {
       :out_of_order(index) => "tap {index} arrives before the one that's listed ahead of it"
       :starved(index) => "the tasks left no time for tap {index} in two whole cycles"
+      :clock_ran_out(index) => "tap {index} wouldn't finish before the clock runs out"
       :bad_job_time(job) =>
         "job {job.number} of task {job.level} has to take from 1 tick up to its budget"
     }
@@ -183,12 +183,24 @@ fn add_due_taps(edit kernel: Kernel, taps: [Tap]) -> Int? {
 
 // Runs the current job or tap for up to `limit` ticks, and returns whether it finished. It has
 // `left` of the ticks that it needs still to go, or 0 if it hasn't begun.
-fn execute(edit kernel: Kernel, edit left: u32, needed: Ticks, limit: Ticks) -> Bool {
+fn execute(edit kernel: Kernel, edit left: u32, needed: Ticks, limit: Ticks) -> Bool
+    fails RunError {
   require limit <= kernel.decide().ticks
-  claim kernel.now > old kernel.now and result == (left == 0)
-  claim kernel.now + left == old kernel.now + if old left == 0 { needed } else { Int(old left) }
-  claim kernel.taps_finished
-    == old kernel.taps_finished + Int(result and (old kernel).decide().work is :tap(_))
+  claim if succeeds {
+    kernel.now > old kernel.now and result == (left == 0)
+  } else {
+    fails :clock_ran_out(_)
+  }
+
+  claim if succeeds {
+    kernel.now + left == old kernel.now + if old left == 0 { needed } else { Int(old left) }
+  }
+
+  claim if succeeds {
+    kernel.taps_finished
+      == old kernel.taps_finished + Int(result and (old kernel).decide().work is :tap(_))
+  }
+
   claim kernel.taps_arrived == old kernel.taps_arrived
     and kernel.level_count() == (old kernel).level_count()
 
@@ -199,11 +211,16 @@ fn execute(edit kernel: Kernel, edit left: u32, needed: Ticks, limit: Ticks) -> 
   left == 0
 }
 
-inline fn pass_time(edit kernel: Kernel, ticks: Ticks, is_finished: Bool = false) {
+inline fn pass_time(edit kernel: Kernel, ticks: Ticks, is_finished: Bool = false) fails RunError {
   require ticks <= kernel.decide().ticks
-  claim kernel.now == old kernel.now + ticks
+  claim if old kernel.now + ticks > max_time {
+    fails :clock_ran_out(_)
+  } else {
+    succeeds and kernel.now == old kernel.now + ticks
+  }
+
   claim never panics
 
-  if kernel.now + ticks > max_time { clock_ran_out() }
+  if kernel.now + ticks > max_time { fail :clock_ran_out(kernel.taps_finished) }
   kernel.advance(ticks, is_finished)
 }

@@ -16,24 +16,23 @@ import ./task {
   releases_rise, starts_cycle,
 }
 
-// Some job's time isn't from 1 up to its budget.
-pub data BadJobTime {}
+// Some job's time isn't from 1 up to its budget, or the clock would pass its end. Playing the run
+// step by step finds which comes first.
+pub data Obstacle {}
 
 pub inline fn checked_time(job: Job, budget: Ticks, job_time: pure fn(Job) -> Int) -> Ticks
-    fails BadJobTime {
+    fails Obstacle {
   needed = job_time(job)
-  if needed < 1 or needed > budget { fail BadJobTime {} }
+  if needed < 1 or needed > budget { fail Obstacle {} }
   needed
 }
 
-pub inline fn time_after(start: Int, length: Int) -> Time {
+pub inline fn time_after(start: Int, length: Int) -> Time fails Obstacle {
+  claim fails == not (0 <= start + length <= max_time)
   claim never panics
 
-  Time.of(i128(start) + length) else clock_ran_out()
+  Time.of(i128(start) + length) else fail Obstacle {}
 }
-
-// A Run has to go through billions of jobs to get this far.
-pub fn clock_ran_out() -> never { panic("the clock ran out") }
 
 // A Workload keeps up to 16 bytes for each job that's released in the longest busy spell. A set
 // with more than this many is played step by step instead.
@@ -97,7 +96,7 @@ inline fn History.record_until(
   time: Time,
   job_time: pure fn(Job) -> Int,
   earliest: ProofOnly<Size>,
-) fails BadJobTime {
+) fails Obstacle {
   spec first = (old @task).jobs_before(earliest)
 
   proved require @remembers(first), @next_job <= @task.jobs_before(time)
@@ -193,7 +192,7 @@ pub fn Workload.new(slack_table: SlackTable, response_times: [Size], check_from:
 // Moves on to `time`, and returns the time that the jobs leave free before it. That's counted from
 // no particular start. Jobs of earlier cycles that haven't been reached yet are never asked about.
 pub fn Workload.jump_to(edit self, time: Size, job_time: pure fn(Job) -> Int) -> Int
-    fails BadJobTime {
+    fails Obstacle {
   proved require @is_of(@tasks()), time >= @reached
   claim if succeeds {
     @is_of((old self).tasks()) and @reached == time and @has_just_jumped()
@@ -292,7 +291,7 @@ pub fn Workload.run_until_free(
   start: Time,
   limit: Int,
   job_time: pure fn(Job) -> Int,
-) -> Time fails BadJobTime {
+) -> Time fails Obstacle {
   proved require @is_of(@tasks()), start >= @reached
   claim if succeeds {
     @is_of((old self).tasks()) and result >= start and result >= @reached
@@ -311,7 +310,7 @@ pub fn Workload.run_until_free(
   time
 }
 
-fn Workload.record_until(edit self, time: Time, job_time: pure fn(Job) -> Int) fails BadJobTime {
+fn Workload.record_until(edit self, time: Time, job_time: pure fn(Job) -> Int) fails Obstacle {
   proved require @is_consistent(), time >= @reached
   claim if succeeds {
     @follows(old self) and @reached == time and @earliest == old @earliest
@@ -415,7 +414,7 @@ fn free_time(
 // Checks the times of the jobs that are released from `start` up to `end`. They can't affect a tap,
 // but a Run refuses a bad time anywhere in a cycle, up to its last tap.
 fn check_jobs(histories: [History], start: Size, end: Size, job_time: pure fn(Job) -> Int)
-    fails BadJobTime {
+    fails Obstacle {
   shortest = histories.min_by(history => history.task.period)?.task.period else return
   length = shortest * periods_per_slice
   if end - start <= length { return check_slice(histories, start, end, job_time) }
@@ -430,7 +429,7 @@ fn check_jobs(histories: [History], start: Size, end: Size, job_time: pure fn(Jo
 const periods_per_slice = 1 << 16
 
 fn check_slice(histories: [History], start: Size, end: Size, job_time: pure fn(Job) -> Int)
-    fails BadJobTime {
+    fails Obstacle {
   for level, history in histories {
     Task { period, budget, .. } = history.task
     for number in start.ceil_div(period)..end.ceil_div(period) {
