@@ -89,6 +89,7 @@ With a tap always waiting, bench/main.stet measured about 20 ns a decision with 
 - **No counter goes below zero,** and none hides any slack. With one more tick of delay, whole budgets wouldn't fit before that level's deadline.
 - **Under slack stealing, a waiting tap runs whenever every counter is above zero,** and for no longer than any of them holds. Otherwise it only runs while no job is ready.
 - **Taps finish in the order that they were added.**
+- **Each decision takes at most one pass over the levels,** and allocates nothing.
 - A job only runs once it's released, and while no more urgent one is ready. The processor never idles while a job is ready or a tap is waiting.
 
 Neither a SlackTable nor a Kernel can panic, except at the checks of a caller that are listed below.
