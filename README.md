@@ -99,6 +99,8 @@ Neither a SlackTable nor a Kernel can panic, except at the checks of a caller th
 - A job only runs before the oldest unfinished tap has arrived, or while some counter is zero. A tap gets all of its work that every counter allows, and no more.
 - Each tap finishes at least its own work after it arrived, and after the one ahead of it finished. That's also proved of a whole Run that drives a Kernel.
 
+A Run or a Comparison fails with `out_of_order` exactly if its taps are, and `bad_job_time` only blames a job whose time is out of range.
+
 These proofs stop short of saying that a burst starts from the very state that a Kernel would have reached, or that its background times are right. Both are only tested.
 
 Every loop in the package ends, if your `job_time` does, and nothing overflows or reads out of range. The claims are beside the code, and the lemmas are in proofs/, where safety.stet has the main argument.
@@ -115,7 +117,7 @@ The last two would be bugs in this package. Working out a burst's state also rec
 ## What's only tested
 - **A Run's finish times are the right ones.** They match a model that has no table and finds the slack by trying each delay. Playing only the bursts gives the same times and failures as playing every decision.
 - **Stealing never makes a tap finish later than background service would.**
-- When a Run fails with `starved`, `clock_ran_out` or `bad_job_time`, and which jobs it asks `job_time` about.
+- When a Run fails with `starved` or `clock_ran_out`, that it finds every bad job time that it should, and which jobs it asks `job_time` about.
 - A set is only refused as too large if its table would be.
 - A decision lasts for as long as it could. With up to a dozen levels and periods of any length, the kernel makes the same decisions as a plain one that updates every counter at each step.
 - The summaries' figures are right.

@@ -18,6 +18,10 @@ pub fn Comparison.new(
   }
 
   claim (fails :out_of_order(_)) == not arrive_in_order(taps)
+  claim if fails :bad_job_time(job) {
+    job.level < slack_table.tasks.size
+      and not (1 <= job_time(job) <= slack_table.tasks[job.level].budget)
+  }
 
   check_order(taps)
   times = FinishTimes.of(slack_table, Policy.all, taps, job_time) else return Comparison {

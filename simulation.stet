@@ -56,6 +56,10 @@ pub fn Run.new(
 ) -> Run fails RunError {
   claim if succeeds { result.serves(taps) }
   claim (fails :out_of_order(_)) == not arrive_in_order(taps)
+  claim if fails :bad_job_time(job) {
+    job.level < slack_table.tasks.size
+      and not (1 <= job_time(job) <= slack_table.tasks[job.level].budget)
+  }
 
   check_order(taps)
   times = FinishTimes.of(slack_table, [policy], taps, job_time)
@@ -104,6 +108,10 @@ internal fn Run.step_by_step(
 ) -> Run fails RunError {
   claim if succeeds { result.serves(taps) }
   claim never fails :out_of_order(_)
+  claim if fails :bad_job_time(job) {
+    job.level < slack_table.tasks.size
+      and not (1 <= job_time(job) <= slack_table.tasks[job.level].budget)
+  }
 
   var kernel = Kernel(slack_table, policy), run = Run {}
   var job_left = List.filled(slack_table.tasks.size, u32(0)), tap_left: u32 = 0, stalled_since = 0
