@@ -33,7 +33,7 @@ background      10.0      10   10     10       0 of 2
 | `Summary.of(run.delays)` | One row's figures, or none if there were no taps | Never |
 
 ## Driving the kernel yourself
-You play the processor. `decide` says what to run and for how long at most, and `advance` reports how long it ran. When a tap arrives, advance to that time, add the tap and ask again.
+You play the processor. `decide` says what to run and for how long at most, and `advance` reports how long it ran. When a tap arrives, advance to that time unless it's already `now`, add the tap and ask again.
 ```stet
 import gates/slackgate { Kernel, SlackTable, Task }
 
@@ -79,6 +79,8 @@ bench/day.stet is a day at six gates, with 70,000 taps. On four cores it takes a
 
 With a tap always waiting, bench/main.stet measured about 20 ns a decision with 8 levels, and 100 ns with 64. A table of four million entries took 0.02 s to build, and no memory beyond its own 16 MB.
 
+Some extreme sets are slow. If the tasks above leave almost no time free, `SlackTable` and `Task.fits_below` can take 20 s over a task with a deadline near 2^32 ticks. A Run takes about a minute to fail with `starved` if a cycle has a billion jobs, and half that to fail with `clock_ran_out`, which slow/clock.stet checks.
+
 ## What's proved
 **A SlackTable**
 - A set is only accepted if each task's deadline is within its period, and the tasks above leave a whole budget free before it. A task that's blamed in a refusal is the first that breaks one of those.
@@ -101,12 +103,13 @@ Neither a SlackTable nor a Kernel can panic, except at the checks of a caller th
 
 A Run or a Comparison fails with `out_of_order` exactly if its taps are, and `bad_job_time` only blames a job whose time is out of range.
 
-These proofs stop short of saying that a burst starts from the very state that a Kernel would have reached, or that its background times are right. Both are only tested.
+Stet proves a Run's claims for the `job_time` functions that this folder passes, and a caller's `stet prove` proves any that it relies on. These proofs stop short of saying that a burst starts from the very state that a Kernel would have reached, or that its background times are right. Both are only tested.
 
 Every loop in the package ends, if your `job_time` does, and nothing overflows or reads out of range. The claims are beside the code, and the lemmas are in proofs/, where safety.stet has the main argument.
 
 ## What's checked at run time
 Each of these panics.
+- A number is outside its type's range, such as 0 ticks for `advance`, a budget or a tap's work. `Ticks.of(n)` tests one first.
 - A Kernel's caller advances further than a decision allows, asks for the slack of a level that doesn't exist, or adds more than 2^56 taps.
 - A Kernel's caller advances it past the clock's end, which is just short of tick 2^63.
 - The taps of a Run finish out of order. That's checked on every call that plays bursts, since it isn't proved from one burst to the next, or for background service.

@@ -1,5 +1,5 @@
 // Runs taps through a table that's close to the default limit, on a processor that's 99% loaded.
-// The kernel panics if a job is ever late or a counter goes below zero.
+// It checks the rows' totals, and that stealing makes no tap later.
 import slackgate { Comparison, SlackTable, Tap, Task }
 
 const tasks = [
