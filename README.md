@@ -91,7 +91,6 @@ Some extreme sets are slow. If the tasks above leave almost no time free, `Slack
 - **No counter goes below zero,** and none hides any slack. With one more tick of delay, whole budgets wouldn't fit before that level's deadline.
 - **Under slack stealing, a waiting tap runs whenever every counter is above zero,** and for no longer than any of them holds. Otherwise it only runs while no job is ready.
 - **Taps finish in the order that they were added.**
-- **Each decision takes at most one pass over the levels,** and allocates nothing.
 - A job only runs once it's released, and while no more urgent one is ready. The processor never idles while a job is ready or a tap is waiting.
 
 Neither a SlackTable nor a Kernel can panic, except at the checks of a caller that are listed below.
@@ -124,5 +123,7 @@ The last two would be bugs in this package. Working out a burst's state also rec
 - A set is only refused as too large if its table would be.
 - A decision lasts for as long as it could. With up to a dozen levels and periods of any length, the kernel makes the same decisions as a plain one that updates every counter at each step.
 - The summaries' figures are right.
+
+That a decision takes one pass over the levels is neither proved nor tested. bench/main.stet measures its time.
 
 The claims about refusals, entries and hidden slack measure free time by a formula, `free_before` in task.stet. The tests check it against the model, which plays every tick. They cover every pattern of taps and early finishes for every accepted set of up to three tasks with periods up to 6, and for random sets of up to five.

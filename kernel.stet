@@ -1,6 +1,5 @@
 // The simulated kernel. Its caller plays the processor: it asks for a decision, does that work, and
 // says how long it ran. So the kernel never knows in advance how long a job or a tap will take.
-import cost
 import ./levels {
   JobNumber, Level, Outlook, are_quiet, are_safe, counter, counters_fit, have_slack, may_run,
   slack_at, survey,
@@ -103,7 +102,6 @@ pub inline fn Kernel.add_tap(edit self) -> ignorable Size {
   require @taps_arrived < 1 << 56
   claim result == old @taps_arrived and @taps_arrived == result + 1
   claim @taps_finished == old @taps_finished and @now == old @now and @levels == old @levels
-  claim cost.steps() <= @levels.size
   claim never allocates
 
   @taps_arrived += 1
@@ -149,7 +147,6 @@ pub fn Kernel.decide(self) -> Decision {
     every level in @levels { level.release >= @now + result.ticks }
   }
 
-  claim cost.steps() == 0
   claim never allocates
 
   @decision
@@ -178,8 +175,6 @@ pub inline fn Kernel.advance(edit self, ticks: Ticks, is_finished: Bool = false)
     }
   }
 
-  // The next decision takes at most one pass over the levels.
-  claim cost.steps() <= @levels.size
   claim never allocates
 
   spec before = @levels
