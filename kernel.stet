@@ -4,6 +4,7 @@ import ./levels {
   JobNumber, Level, Outlook, are_quiet, are_safe, counter, counters_fit, have_slack, may_run,
   slack_at, survey,
 }
+import ./offers { Offer, Offers }
 import ./proofs/safety {
   cycle_starts_safely, quiet_time_is_slack, running_is_safe, safe_counters_fit,
   safe_levels_are_on_time, stealing_is_safe,
@@ -23,6 +24,9 @@ pub type Work = tap(Size) | job(Job) | idle
 // What to run now, and for how long at most. A tap that arrives meanwhile may change it.
 pub data Decision { work: Work, ticks: Ticks }
 
+// What a tap is told when it joins the queue.
+pub data Admission { number: Size }
+
 // Most jobs belong to the first few levels, which usually have the shortest periods. So what the
 // rest have to say is remembered from one decision to the next.
 const upper_count = 4
@@ -38,6 +42,7 @@ pub type Kernel {
   // The queue of taps is the numbers from `taps_finished` up to `taps_arrived`, so it never fills.
   pub readonly taps_arrived: Size = 0,
   pub readonly taps_finished: Size = 0,
+  offers: Offers,
 }
   claim @taps_finished <= @taps_arrived
   claim are_safe(@levels, @slack_table, @now) and counters_fit(@levels, @now)
@@ -81,8 +86,9 @@ pub fn Kernel.new(take slack_table: SlackTable, policy: Policy = :slack_stealing
   proof cycle_starts_safely(levels, slack_table, 0)
   proof safe_counters_fit(levels, slack_table, 0)
   var lower = Outlook.stale()
-  decision = plan(levels, edit lower, 0, policy, 0, 0)
-  Kernel { slack_table, policy, levels, lower, decision }
+  offers = Offers()
+  decision = plan(levels, edit lower, 0, policy, 0, 0, offers)
+  Kernel { slack_table, policy, levels, lower, decision, offers }
 }
 
 // How long a level could be held up from now on, and still meet all its deadlines.
@@ -97,7 +103,7 @@ internal spec fn Kernel.level_count(self) -> Int { @levels.size }
 
 pub fn Kernel.has_waiting_tap(self) -> Bool { @taps_finished < @taps_arrived }
 
-// Queues a tap that arrives now, and returns its number.
+// Queues a tap of unstated work that arrives now, and returns its number.
 pub inline fn Kernel.add_tap(edit self) -> ignorable Size {
   require @taps_arrived < 1 << 56
   claim result == old @taps_arrived and @taps_arrived == result + 1
@@ -106,10 +112,18 @@ pub inline fn Kernel.add_tap(edit self) -> ignorable Size {
 
   @taps_arrived += 1
   if @taps_arrived == @taps_finished + 1 {
-    @decision = plan(@levels, edit @lower, @now, @policy, @taps_finished, @taps_arrived)
+    @decision = plan(@levels, edit @lower, @now, @policy, @taps_finished, @taps_arrived, @offers)
   }
 
   @taps_arrived - 1
+}
+
+// Queues a tap that arrives now, and needs at most `work` ticks.
+pub fn Kernel.offer_tap(edit self, work: Ticks) -> Admission {
+  require @taps_arrived < 1 << 56
+
+  @offers.push(Offer { number: @taps_arrived, work_left: work })
+  Admission { number: @add_tap() }
 }
 
 // This takes constant time, since the pass over the levels is made as the clock moves.
@@ -153,13 +167,15 @@ pub fn Kernel.decide(self) -> Decision {
 }
 
 // Carries out the current decision for some of its ticks. `is_finished` says that they completed
-// the tap or the job. A job also ends when it has used its whole budget, so it can't overrun.
+// the tap or the job. A job also ends when it has used its whole budget, and an offered tap when it
+// has had all its work, so neither can overrun.
 pub inline fn Kernel.advance(edit self, ticks: Ticks, is_finished: Bool = false) {
   require ticks <= @decide().ticks, @now + ticks <= max_time
 
-  // A tap leaves the queue exactly when it was running and has finished.
-  claim @taps_finished
-    == old @taps_finished + Int(is_finished and (old self).decide().work is :tap(_))
+  // A tap leaves the queue exactly when it was running, and has finished or had all its work.
+  spec is_done = is_finished or (old @offers).work_left(old @taps_finished) == ticks
+
+  claim @taps_finished == old @taps_finished + Int(is_done and (old self).decide().work is :tap(_))
   claim @taps_arrived == old @taps_arrived and @now == old @now + ticks
 
   // Only the job that ran uses any budget. It ends exactly when it has finished or has none left.
@@ -191,12 +207,12 @@ pub inline fn Kernel.advance(edit self, ticks: Ticks, is_finished: Bool = false)
       proof running_is_safe(before, @slack_table, old @now, level, ticks, is_over, @levels[level])
       if is_over and level >= upper_count { @lower = Outlook.stale() }
     }
-    :tap(_) => if is_finished { @taps_finished += 1 }
+    :tap(number) => if @offers.serve(number, ticks, is_finished) { @taps_finished += 1 }
     :idle => {}
   }
 
   proof safe_counters_fit(@levels, @slack_table, @now)
-  @decision = plan(@levels, edit @lower, @now, @policy, @taps_finished, @taps_arrived)
+  @decision = plan(@levels, edit @lower, @now, @policy, @taps_finished, @taps_arrived, @offers)
 }
 
 // Jumps to the start of the cycle that holds `time`, or returns false if that isn't ahead. No job
@@ -213,7 +229,7 @@ internal fn Kernel.skip_to_cycle_of(edit self, time: Size) -> Bool {
   proof cycle_starts_safely(@levels, @slack_table, start)
   proof safe_counters_fit(@levels, @slack_table, start)
   @lower = Outlook.stale()
-  @decision = plan(@levels, edit @lower, @now, @policy, @taps_finished, @taps_arrived)
+  @decision = plan(@levels, edit @lower, @now, @policy, @taps_finished, @taps_arrived, @offers)
   true
 }
 
@@ -226,6 +242,7 @@ inline fn plan(
   policy: Policy,
   taps_finished: Size,
   taps_arrived: Size,
+  offers: Offers,
 ) -> Decision {
   proved require counters_fit(levels, now), is_right_or_stale(lower, levels, now)
   claim is_right_or_stale(lower, levels, now)
@@ -234,12 +251,12 @@ inline fn plan(
   has_tap = taps_finished < taps_arrived
   filler: Work = if has_tap { :tap(taps_finished) } else { :idle }
   if not has_tap or policy is :background {
-    return Decision.of(look_ahead(levels, edit lower, now), levels, now, filler)
+    return Decision.of(look_ahead(levels, edit lower, now), levels, now, filler, offers)
   }
 
   (least_slack, outlook) = survey(levels, now)
-  if least_slack > 0 { return Decision { work: filler, ticks: least_slack } }
-  Decision.of(outlook, levels, now, filler)
+  if least_slack > 0 { return Decision.fill(filler, least_slack, offers) }
+  Decision.of(outlook, levels, now, filler, offers)
 }
 
 spec fn is_right_or_stale(lower: Outlook, levels: [Level], now: Int) -> Bool {
@@ -261,13 +278,28 @@ inline fn look_ahead(levels: [Level], edit lower: Outlook, now: Time) -> Outlook
 
 // Runs the most urgent job, or the `filler` if none is ready. With no levels, a decision lasts for
 // as long as the timer can count.
-inline fn Decision.of(outlook: Outlook, levels: [Level], now: Time, filler: Work) -> Decision {
+inline fn Decision.of(
+  outlook: Outlook,
+  levels: [Level],
+  now: Time,
+  filler: Work,
+  offers: Offers,
+) -> Decision {
   proved require outlook.describes(levels, 0, now)
 
   limit = outlook.changes_at - now
-  level = outlook.ready_level else return Decision { work: filler, ticks: min(limit, max_ticks) }
+  level = outlook.ready_level else return Decision.fill(filler, min(limit, max_ticks), offers)
   job = Job { level, number: levels[level].job }
   Decision { work: :job(job), ticks: min(limit, levels[level].budget_left) }
+}
+
+// Spends ticks that no job needs. An offered tap gets no more of them than its work.
+inline fn Decision.fill(work: Work, ticks: Ticks, offers: Offers) -> Decision {
+  if work is :tap(number) and offers.work_left(number) is some(left) {
+    return Decision { work, ticks: min(ticks, left) }
+  }
+
+  Decision { work, ticks }
 }
 
 // What `decide` claims, which the kernel has to keep true of the decision that it has prepared.

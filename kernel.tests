@@ -56,6 +56,24 @@ test "a level may have more slack than one decision can spend" {
   expect kernel.decide() == Decision { work: :tap(0), ticks: max_ticks - 2 }
 }
 
+test "an offered tap ends when it has had its work, or sooner if it finishes" {
+  var kernel = Kernel(SlackTable([]), each(Policy.all))
+  expect kernel.offer_tap(5) == Admission { number: 0 }
+  expect kernel.add_tap() == 1
+  expect kernel.offer_tap(7) == Admission { number: 2 }
+  kernel.advance(2)
+  expect kernel.decide() == Decision { work: :tap(0), ticks: 3 }
+  kernel.advance(3)
+
+  // The tap between them never said how much it needs.
+  kernel.advance(7)
+  expect kernel.decide() == Decision { work: :tap(1), ticks: max_ticks }
+  kernel.advance(1, is_finished: true)
+  expect kernel.decide() == Decision { work: :tap(2), ticks: 7 }
+  kernel.advance(1, is_finished: true)
+  expect not kernel.has_waiting_tap()
+}
+
 // What the spec says should run, given the number of the oldest tap that's waiting.
 fn expected_work(plain: Model, policy: Policy, oldest_tap: Size?) -> Work {
   if oldest_tap is some(number) and plain.lets_tap_run(policy) { return :tap(number) }
@@ -107,6 +125,7 @@ test "the kernel agrees with the model in every tick of a random run" (seed: u32
 test "it makes the plain kernel's decisions, with many levels and long periods" (
   seed: u32,
   policy: Policy,
+  has_offers: Bool,
 ) {
   var rng = random.new(seed)
   slack_table = SlackTable(random_wide_tasks(edit rng))
@@ -114,7 +133,14 @@ test "it makes the plain kernel's decisions, with many levels and long periods" 
   var kernel = Kernel(slack_table, policy), plain = PlainKernel(slack_table, policy)
   for _ in 0..500 {
     while rng.chance(tap_chance) {
-      expect kernel.add_tap() == plain.taps_arrived
+      if has_offers and rng.chance(0.7) {
+        work = rng.between(1, slack_table.tasks[0].period)
+        expect kernel.offer_tap(work) == Admission { number: plain.taps_arrived }
+        plain.work_left[plain.taps_arrived] = work
+      } else {
+        expect kernel.add_tap() == plain.taps_arrived
+      }
+
       plain.taps_arrived += 1
     }
 

@@ -12,6 +12,8 @@ pub data PlainKernel {
   now: Int = 0,
   taps_arrived: Size = 0,
   taps_finished: Size = 0,
+  // By each offered tap's number.
+  work_left: Map<Size, Int> = Map(),
 }
 
 pub fn PlainKernel.new(take slack_table: SlackTable, policy: Policy) -> PlainKernel {
@@ -39,9 +41,11 @@ pub fn PlainKernel.decide(self) -> Decision {
   }
 
   if has_tap and @policy is :slack_stealing and least_slack > 0 {
-    return Decision { work: :tap(@taps_finished), ticks: least_slack }
+    work = :tap(@taps_finished)
+    ticks = least_slack
   }
 
+  if work is :tap(number) and @work_left.get(number) is some(left) { ticks = min(ticks, left) }
   Decision { work, ticks }
 }
 
@@ -66,7 +70,10 @@ pub fn PlainKernel.advance(edit self, ticks: Ticks, is_finished: Bool) {
         level.budget_left = unused
       }
     }
-    :tap(_) => if is_finished { @taps_finished += 1 }
+    :tap(number) => {
+      if edit @work_left.get(number) is some(left) { left -= ticks }
+      if is_finished or @work_left.get(number) == 0 { @taps_finished += 1 }
+    }
     :idle => {}
   }
 

@@ -24,6 +24,7 @@ pub type Refusal = slack_table.Refusal
 
 pub type Kernel = kernel.Kernel
 pub type Policy = kernel.Policy
+pub type Admission = kernel.Admission
 pub type Decision = kernel.Decision
 pub type Work = kernel.Work
 pub type Job = kernel.Job
