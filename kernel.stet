@@ -5,6 +5,7 @@ import ./levels {
   slack_at, survey,
 }
 import ./offers { Offer, Offers }
+import ./promises { background_promise }
 import ./proofs/safety {
   cycle_starts_safely, quiet_time_is_slack, running_is_safe, safe_counters_fit,
   safe_levels_are_on_time, stealing_is_safe,
@@ -24,8 +25,8 @@ pub type Work = tap(Size) | job(Job) | idle
 // What to run now, and for how long at most. A tap that arrives meanwhile may change it.
 pub data Decision { work: Work, ticks: Ticks }
 
-// What a tap is told when it joins the queue.
-pub data Admission { number: Size }
+// What a tap is told when it joins the queue. A tap with a limit will have finished by its promise.
+pub data Admission { number: Size, promise: Time? = none }
 
 // Most jobs belong to the first few levels, which usually have the shortest periods. So what the
 // rest have to say is remembered from one decision to the next.
@@ -118,12 +119,26 @@ pub inline fn Kernel.add_tap(edit self) -> ignorable Size {
   @taps_arrived - 1
 }
 
-// Queues a tap that arrives now, and needs at most `work` ticks.
-pub fn Kernel.offer_tap(edit self, work: Ticks) -> Admission {
+// Queues a tap that arrives now, and needs at most `work` ticks. If it can't be promised to finish
+// within its `limit`, it's turned away instead: this returns none, and changes nothing.
+pub fn Kernel.offer_tap(edit self, work: Ticks, limit: Ticks? = none) -> Admission? {
   require @taps_arrived < 1 << 56
 
+  promise: Time? = if limit is some(ticks) { try @promise(work, ticks) } else { none }
   @offers.push(Offer { number: @taps_arrived, work_left: work })
-  Admission { number: @add_tap() }
+  Admission { number: @add_tap(), promise }
+}
+
+// The limit only ends the search early, and never changes a promise that meets it.
+fn Kernel.promise(self, work: Ticks, limit: Ticks) -> Time? {
+  has_unstated_work = @offers.waiting.size < @taps_arrived - @taps_finished
+  if has_unstated_work or @offers.total_work + work > limit { return none }
+
+  all_work = Int(@offers.total_work) + work
+  latest = min(@now + limit, max_time)
+
+  // Stealing never makes a tap later, so this holds under either policy.
+  background_promise(@levels, @slack_table, @now, all_work, latest)
 }
 
 // This takes constant time, since the pass over the levels is made as the clock moves.

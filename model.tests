@@ -67,6 +67,26 @@ pub fn Model.lets_tap_run(self, policy: Policy) -> Bool {
   }
 }
 
+// When each of the next `work` ticks of taps would end, if every job took its whole budget. The
+// list stops short if the taps get nothing in two cycles.
+pub fn Model.whole_budget_times(take self, policy: Policy, work: Int) -> List<Int> {
+  var cycle = 1, times = List<Int>(), waiting_since = @now
+  for task in @tasks { cycle = cycle / cycle.gcd(task.period) * task.period }
+
+  while times.size < work and @now < waiting_since + 2 * cycle {
+    if @lets_tap_run(policy) {
+      @now += 1
+      times.push(@now)
+      waiting_since = @now
+    } else {
+      level = @ready_level() else panic("a tap was held up by no job")
+      @run_job(level, @tasks[level].budget)
+    }
+  }
+
+  times
+}
+
 // Up to five tasks that meet their deadlines, in no particular order. They repeat within 120 ticks.
 pub fn random_tasks(edit rng: random.Rng) -> List<Task> {
   periods = [2, 3, 4, 5, 6, 8, 10, 12, 15, 20, 24]

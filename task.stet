@@ -78,32 +78,31 @@ internal fn Task.response_time(self, above: [Task], limit: Size) -> Size? {
   claim (result is not none) == (free_before(above, limit) >= @budget)
   claim if result is some(time) { @responds_in(above, time) and time <= limit }
 
-  var time = 0
-  while time <= limit {
-    // The job can't have finished any earlier.
-    invariant time >= 0 and free_before(above, time - 1) < @budget
+  try time_to_free(above, @budget, 0, limit)
+}
 
-    proof too_little_is_free(above, @budget, time, limit)
-    proof too_little_is_free(above, @budget, time, @budget + demand(above, time) - 1)
-    proof free_time_rises(above, time, limit)
-    needed = try @work_to_finish(above, time)
+// The first time from `start` on at which the clock is `wanted` ticks ahead of the tasks' demand,
+// or none if that's after `limit`.
+internal fn time_to_free(tasks: [Task], wanted: Int, start: Time, limit: Time) -> Time? {
+  var time: Int = start
+  while time <= limit {
+    needed = try wanted.checked_add(try total_demand(tasks, time))
     if needed <= time { return time }
     time = needed
   }
 
-  proof free_time_rises(above, limit, time - 1)
   none
 }
 
-// One job's budget and the demand from above it, or none if that's too much for an Int.
-fn Task.work_to_finish(self, above: [Task], time: Size) -> Int? {
-  spec exact = @budget + demand(above, time)
+// The budgets of the jobs that are released before `time`, or none if that's too much for an Int.
+internal fn total_demand(tasks: [Task], time: Time) -> Int? {
+  spec exact = demand(tasks, time)
 
   claim if result is some(work) { work == exact } else { exact > Int.max_value() }
 
-  var total: Int = @budget
-  for at, task in above {
-    invariant total == @budget + demand(above[..at], time) and total > 0
+  var total = 0
+  for at, task in tasks {
+    invariant total == demand(tasks[..at], time) and total >= 0
 
     total = try total.checked_add(try time.ceil_div(task.period).checked_mul(task.budget))
   }
