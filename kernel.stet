@@ -5,7 +5,7 @@ import ./levels {
   slack_at, survey,
 }
 import ./offers { Offer, Offers }
-import ./promises { background_promise }
+import ./promises { background_promise, stealing_promise }
 import ./proofs/safety {
   cycle_starts_safely, quiet_time_is_slack, running_is_safe, safe_counters_fit,
   safe_levels_are_on_time, stealing_is_safe,
@@ -136,9 +136,10 @@ fn Kernel.promise(self, work: Ticks, limit: Ticks) -> Time? {
 
   all_work = Int(@offers.total_work) + work
   latest = min(@now + limit, max_time)
-
-  // Stealing never makes a tap later, so this holds under either policy.
-  background_promise(@levels, @slack_table, @now, all_work, latest)
+  match @policy {
+    :slack_stealing => stealing_promise(@levels, @slack_table, @now, all_work, latest)
+    :background => background_promise(@levels, @slack_table, @now, all_work, latest)
+  }
 }
 
 // This takes constant time, since the pass over the levels is made as the clock moves.

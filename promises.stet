@@ -2,7 +2,7 @@
 // finish. It uses only the levels' state and the slack table.
 import ./levels { JobNumber, Level }
 import ./slack_table { SlackTable }
-import ./task { Time, Ticks, time_to_free, total_demand }
+import ./task { Task, Time, Ticks, time_to_free, total_demand }
 
 must not panic
 
@@ -25,6 +25,38 @@ pub fn background_promise(
   }
 
   time_to_free(slack_table.tasks, wanted, start, latest)
+}
+
+// The same under slack stealing, where it may be later than with whole budgets.
+//
+// The taps only wait for a blocker, and for the jobs above it that are released before the last
+// tick that it could use. So this adds up the budgets of those jobs, from the lowest level up. The
+// work of the lower levels counts as delay for each level, even for a job that would be over first
+// with whole budgets, since an early finish can change their order.
+pub fn stealing_promise(
+  levels: [Level],
+  slack_table: SlackTable,
+  now: Time,
+  work: Ticks,
+  latest: Time,
+) -> Time? {
+  // `wanted` is the allowance that a level needs so as not to block. Its jobs that are released
+  // before the horizon may run ahead of the taps.
+  var wanted = now + work - levels.sum(level => level.spent), horizon: Time = 0
+  for index, level in reverse levels {
+    Task { period, budget, .. } = level.task
+    if level.allowance < wanted {
+      blocker = try last_blocker(level, slack_table, index, wanted, latest)
+      free = blocker.allowance + (blocker.job + 1) * budget
+      end = try time_to_free(slack_table.tasks[..index], free, blocker.job * period, latest)
+      horizon = max(horizon, end)
+    }
+
+    wanted += max(level.spent, horizon.ceil_div(period) * budget)
+    if wanted > latest { return none }
+  }
+
+  if wanted <= latest { wanted } else { none }
 }
 
 // A job that allows too little delay for the taps, so that it has to end before they do.
