@@ -33,7 +33,7 @@ pub data Admission { number: Size, promise: Time? = none }
 const upper_count = 4
 
 pub type Kernel {
-  slack_table: SlackTable,
+  internal readonly slack_table: SlackTable,
   policy: Policy,
   levels: List<Level>,
   // The outlook for the levels from `upper_count` on. It's out of date from its `changes_at`.
