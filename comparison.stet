@@ -2,12 +2,12 @@
 import unicode
 import ./bursts { FinishTimes }
 import ./kernel { Job, Policy }
-import ./simulation { Run, RunError, Tap, arrive_in_order, check_order }
+import ./simulation { Run, RunError, Tap, arrive_in_order, check_order, have_limits }
 import ./slack_table { SlackTable }
 
 pub data Comparison { slack_stealing: Run, background: Run }
 
-// Makes a Run with each policy. A job takes the same time in both.
+// Makes a Run with each policy. A job takes the same time in both, but each admits taps for itself.
 pub fn Comparison.new(
   slack_table: SlackTable,
   taps: [Tap],
@@ -24,6 +24,13 @@ pub fn Comparison.new(
   }
 
   check_order(taps)
+  if have_limits(taps) {
+    return Comparison {
+      slack_stealing: Run(slack_table, :slack_stealing, taps, job_time),
+      background: Run(slack_table, :background, taps, job_time),
+    }
+  }
+
   times = FinishTimes.of(slack_table, Policy.all, taps, job_time) else return Comparison {
     slack_stealing: Run.step_by_step(slack_table, :slack_stealing, taps, job_time),
     background: Run.step_by_step(slack_table, :background, taps, job_time),

@@ -10,6 +10,8 @@ type ListedTap { index: Size, tap: Tap }
 pub type Player {
   pub readonly kernel: Kernel,
   pub readonly run: Run = Run {},
+  // A Run only lists its admissions if some tap has a limit.
+  has_limits: Bool,
   waiting: Deque<ListedTap> = Deque(),
   offered_count: Size = 0,
   // What each level's job still needs, or 0 if it hasn't begun.
@@ -18,9 +20,9 @@ pub type Player {
   stalled_since: Time = 0,
 }
 
-pub fn Player.new(take kernel: Kernel) -> Player {
+pub fn Player.new(take kernel: Kernel, has_limits: Bool) -> Player {
   job_left = List.filled(kernel.slack_table.tasks.size, u32(0))
-  Player { kernel, job_left }
+  Player { kernel, has_limits, job_left }
 }
 
 pub fn Player.into_run(take self) -> Run { take @run }
@@ -28,8 +30,9 @@ pub fn Player.into_run(take self) -> Run { take @run }
 // Offers the kernel a tap that arrives now.
 pub fn Player.offer(edit self, tap: Tap) {
   if not @kernel.has_waiting_tap() { @stalled_since = @kernel.now }
-  _ = @kernel.offer_tap(tap.work)
-  @waiting.push_back(ListedTap { index: @offered_count, tap })
+  admission = @kernel.offer_tap(tap.work, tap.limit)
+  if admission is not none { @waiting.push_back(ListedTap { index: @offered_count, tap }) }
+  if @has_limits { @run.admissions.push(admission) }
   @offered_count += 1
 }
 

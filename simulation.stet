@@ -1,12 +1,23 @@
 // Plays a list of taps through the kernel, and records when each one finishes.
 import ./bursts { FinishTimes }
-import ./kernel { Job, Kernel, Policy }
+import ./kernel { Admission, Job, Kernel, Policy }
 import ./player { Player }
 import ./slack_table { SlackTable }
 import ./task { Ticks }
 
-// A card tap, which needs `work` ticks of the processor.
-pub data Tap { arrival: Size, work: Ticks }
+// A card tap, which needs `work` ticks of the processor. If it has a limit, it's turned away unless
+// it can be promised to finish within that many ticks of its arrival.
+pub data Tap { arrival: Size, work: Ticks, limit: Ticks? = none }
+
+// Taps and Runs that have no limits print without mentioning them.
+pub Tap is Shown {
+  fn text(self) -> LogLine {
+    limit = @limit else return "Tap \{ arrival: {@arrival}, work: {@work} }"
+    "Tap \{ arrival: {@arrival}, work: {@work}, limit: {limit} }"
+  }
+}
+
+pub fn have_limits(taps: [Tap]) -> Bool { taps.any(tap => tap.limit is not none) }
 
 // The first three cases hold the index of the tap at fault.
 pub type RunError = out_of_order(Size) | starved(Size) | clock_ran_out(Size) | bad_job_time(Job)
@@ -23,9 +34,30 @@ pub RunError is Shown {
   }
 }
 
-// The results for each tap, in the order that they arrived. A tap's delay is the time that it spent
-// waiting, so it leaves out the tap's own work.
-pub data Run { finish_times: List<Int> = [], delays: List<Int> = [] }
+// The results for each admitted tap, in the order that they arrived. A tap's delay is the time that
+// it spent waiting, so it leaves out the tap's own work.
+pub data Run {
+  finish_times: List<Int> = [],
+  delays: List<Int> = [],
+  // What `admission` gives for each listed tap. It's empty if no tap has a limit.
+  admissions: List<Admission?> = [],
+}
+
+// What the tap at `index` in the caller's list was told, or none if it was turned away. Its number
+// is its place in `finish_times` and `delays`.
+pub fn Run.admission(self, index: Size) -> Admission? {
+  require index < max(@admissions.size, @finish_times.size)
+
+  if index < @admissions.size { @admissions[index] } else { Admission { number: index } }
+}
+
+pub Run is Shown {
+  fn text(self) -> LogLine {
+    times: LogLine = "finish_times: {@finish_times}, delays: {@delays}"
+    if @admissions.is_empty() { return "Run \{ {times} }" }
+    "Run \{ {times}, admissions: {@admissions} }"
+  }
+}
 
 // Each tap gets all of its work, after it has arrived and the one ahead of it has finished.
 pub spec fn finish_in_order(taps: [Tap], finish_times: [Int]) -> Bool {
@@ -48,7 +80,8 @@ pub spec fn arrive_in_order(taps: [Tap]) -> Bool {
 
 // Runs a new kernel until all the taps have finished. They have to be in order of arrival.
 // `job_time` says how long a job really takes. It's only asked about jobs that are released before
-// the last tap finishes, and not about cycles that have no taps.
+// the last tap finishes, and not about cycles that have no taps. For that, a tap that's turned away
+// counts as finishing on arrival.
 pub fn Run.new(
   slack_table: SlackTable,
   policy: Policy,
@@ -63,6 +96,8 @@ pub fn Run.new(
   }
 
   check_order(taps)
+  if have_limits(taps) { return Run.step_by_step(slack_table, policy, taps, job_time) }
+
   times = FinishTimes.of(slack_table, [policy], taps, job_time)
     else return Run.step_by_step(slack_table, policy, taps, job_time)
   match policy {
@@ -114,7 +149,7 @@ internal fn Run.step_by_step(
       and not (1 <= job_time(job) <= slack_table.tasks[job.level].budget)
   }
 
-  var player = Player(Kernel(slack_table, policy))
+  var player = Player(Kernel(slack_table, policy), have_limits(taps))
   for tap in taps {
     player.play_until(tap.arrival, job_time)
     player.offer(tap)

@@ -129,3 +129,139 @@ test "runs agree with the model, and stealing never makes a tap later" (seed: u3
 
   for index in 0..taps.size { expect 0 <= runs[0].delays[index] <= runs[1].delays[index] }
 }
+
+fn limited(arrival: Size, work: Ticks, limit: Ticks) -> Tap { Tap { arrival, work, limit } }
+
+fn promised(number: Size, promise: Size) -> Admission? { Admission { number, promise } }
+
+test "a tap is admitted exactly if its promise meets its limit" {
+  slack_table = SlackTable([door])
+  expect Run(slack_table, :slack_stealing, [limited(0, 4, 4)], _ => 6)
+    == Run { finish_times: [4], delays: [0], admissions: [promised(0, 4)] }
+  expect Run(slack_table, :background, [limited(0, 4, 4)], _ => 6) == Run { admissions: [none] }
+  expect Run(slack_table, :background, [limited(0, 4, 10)], _ => 6)
+    == Run { finish_times: [10], delays: [6], admissions: [promised(0, 10)] }
+}
+
+test "the times cover the admitted taps, and each policy admits its own" {
+  taps = [limited(0, 5, 10), limited(0, 5, 11), limited(1, 3, 13), limited(2, 1, 18), tap(2, 1)]
+  expect Run(SlackTable([door]), :slack_stealing, taps, _ => 6) == Run {
+    finish_times: [11, 14, 21],
+    delays: [6, 10, 18],
+    admissions: [none, promised(0, 11), promised(1, 14), none, Admission { number: 2 }],
+  }
+
+  background = Run(SlackTable([door]), :background, taps, _ => 6)
+  expect background.finish_times == [9, 10, 17]
+  expect List.filled_by(5, index => background.admission(index))
+    == [none, none, promised(0, 9), promised(1, 10), Admission { number: 2 }]
+}
+
+test "a promise counts time that's given back at the very tick of arrival, and none after" {
+  slack_table = SlackTable([door])
+  expect Run(slack_table, :slack_stealing, [limited(2, 12, 12)], _ => 2)
+    == Run { finish_times: [14], delays: [0], admissions: [promised(0, 14)] }
+  expect Run(slack_table, :slack_stealing, [limited(2, 12, 22)], _ => 3)
+    == Run { finish_times: [18], delays: [4], admissions: [promised(0, 24)] }
+  expect Run(slack_table, :slack_stealing, [limited(2, 12, 21)], _ => 3).admission(0) is none
+}
+
+test "a full processor promises only the time that it has been given back" {
+  full = SlackTable([Task { period: 10, budget: 10, deadline: 10 }])
+  policy = each(Policy.all)
+  patient = limited(5, 1, 4_294_967_295)
+  expect Run(full, policy, [patient], _ => 10) == Run { admissions: [none] }
+  expect Run(full, policy, [patient, tap(6, 1)], _ => 10) fails :starved(1)
+  expect Run(full, policy, [limited(7, 4, 100), limited(7, 3, 3)], _ => 7)
+    == Run { finish_times: [10], delays: [0], admissions: [none, promised(0, 10)] }
+}
+
+test "a tap that's turned away doesn't save another from starving" {
+  full = SlackTable([Task { period: 10, budget: 10, deadline: 10 }])
+  taps = [tap(9, 1), limited(15, 1, 100)]
+  expect Run(full, each(Policy.all), taps, job => 10 - Int(job.number == 2)) fails :starved(0)
+}
+
+test "a tap is turned away if an early finish could make it late" {
+  slack_table = SlackTable([(20, 5), (15, 3), (20, 3)].map(((period, budget)) => {
+    Task { period, budget, deadline: period }
+  }))
+
+  (third, end) = each((3, 28), (1, 31))
+  times = [5, 3, third]
+  expect Run(slack_table, :slack_stealing, [tap(0, 14)], job => times[job.level]).finish_times
+    == [end]
+  expect Run(slack_table, :slack_stealing, [limited(0, 14, 30)], job => times[job.level])
+    == Run { admissions: [none] }
+
+  taps = [limited(0, 14, 39)]
+  stealing = Run(slack_table, :slack_stealing, taps, job => times[job.level])
+  expect stealing.finish_times == [end] and stealing.admission(0)?.promise is some(31..=39)
+  expect Run(slack_table, :background, taps, job => times[job.level]).admission(0)
+    == promised(0, 39)
+}
+
+test "the jobs of a turned-away tap's cycle are checked up to its arrival" {
+  (policy, bad) = (each(Policy.all), Job { level: 0, number: 2 })
+  expect Run(
+    SlackTable([door]),
+    policy,
+    [limited(each(20, 30), 2, 1)],
+    job => Int(job != bad),
+  ) succeeds
+  expect Run(
+    SlackTable([door]),
+    policy,
+    [limited(21, 2, 1)],
+    job => Int(job != bad),
+  ) fails :bad_job_time(_)
+}
+
+test "without limits, every tap is admitted with no promise, and nothing prints them" {
+  run = Run(SlackTable([door]), :slack_stealing, [tap(0, 3), tap(0, 2)], _ => 6)
+  expect run.admission(1) == Admission { number: 1 }
+  expect "{run}" == `Run { finish_times: [3, 11], delays: [0, 9] }`
+  expect "{[tap(0, 3)]}" == `[Tap { arrival: 0, work: 3 }]`
+}
+
+expect "{limited(0, 3, 9)}" == `Tap { arrival: 0, work: 3, limit: 9 }`
+expect "{Run { admissions: [none] }}" == `Run { finish_times: [], delays: [], admissions: [none] }`
+
+test "admitted taps keep their promises, and finish as if the others had never come" (
+  seed: u32,
+  policy: Policy,
+) {
+  var rng = random.new(seed)
+  tasks = random_tasks(edit rng)
+  taps = random_taps(edit rng).map(plain => {
+    if rng.chance(0.8) { Tap { ..plain, limit: rng.between(1, 40) } } else { plain }
+  })
+
+  run = Run(SlackTable(tasks), policy, taps, job => random_job_time(tasks, seed, job)) catch e {
+    expect e is :starved(index) and taps[index].limit is none and SlackTable(tasks).is_full()
+    return
+  }
+
+  var admitted = List<Tap>(), admissions = List<Admission>()
+  for index, listed in taps {
+    admission = run.admission(index) else {
+      expect listed.limit is not none
+      continue
+    }
+
+    expect admission.number == admitted.size
+      and (admission.promise is none) == (listed.limit is none)
+    if admission.promise is some(promise) and listed.limit is some(limit) {
+      expect run.finish_times[admission.number] <= promise <= listed.arrival + limit
+    }
+
+    admitted.push(listed)
+    admissions.push(admission)
+  }
+
+  expect run.finish_times == plain_finish_times(tasks, policy, admitted, seed)
+  again = Run(SlackTable(tasks), policy, admitted, job => random_job_time(tasks, seed, job))
+  for number, end in plain_finish_times(tasks, :background, admitted, seed) {
+    expect run.finish_times[number] <= end and again.admission(number) == admissions[number]
+  }
+}
