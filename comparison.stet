@@ -42,21 +42,32 @@ pub fn Comparison.new(
   }
 }
 
-// A table with a row for each policy.
+// A table with a row for each policy. Its figures cover the admitted taps, and if any tap has a
+// limit, a last column counts the rest.
 pub Comparison is Shown {
   fn text(self) -> Text {
+    var titles: List<Text> = ["Delay in ticks", "mean", "median", "99%", "worst", "not delayed"]
+    if not @slack_stealing.admissions.is_empty() { titles.push("turned away") }
     rows: List<List<Text>> = [
-      ["Delay in ticks", "mean", "median", "99%", "worst", "not delayed"],
+      titles,
       table_row("slack stealing", @slack_stealing),
       table_row("background", @background),
     ]
 
-    unicode.format_table(rows, [:left, :right, :right, :right, :right, :right]).trim_end()
+    unicode.format_table(rows, [:left, :right, :right, :right, :right, :right, :right]).trim_end()
   }
 }
 
 fn table_row(title: Str, run: Run) -> List<Text> {
-  summary = Summary.of(run.delays) else return [title, "no taps"]
+  if run.admissions.is_empty() { return delay_cells(title, run) else [title, "no taps"] }
+
+  var row = delay_cells(title, run) else [title, "-", "-", "-", "-", "-"]
+  row.push("{run.admissions.count(admission => admission is none)} of {run.admissions.size}")
+  row
+}
+
+fn delay_cells(title: Str, run: Run) -> List<Text>? {
+  summary = try Summary.of(run.delays)
   [
     title,
     summary.mean.to_fixed(1),

@@ -62,3 +62,30 @@ test "a comparison shows both policies" {
 test "a comparison of no taps says so" {
   expect "{Comparison(SlackTable([door]), [], _ => 6)}".count("no taps") == 2
 }
+
+test "with limits, each policy admits for itself, and a last column counts those turned away" {
+  slack_table = SlackTable([
+    Task { period: 5, budget: 2, deadline: 5 },
+    Task { period: 15, budget: 6, deadline: 15 },
+  ])
+  taps = [Tap { arrival: 1, work: 3, limit: 15 }, Tap { arrival: 16, work: 4, limit: 15 }]
+  comparison = Comparison(slack_table, taps, job => [2, 5][job.level])
+  Comparison { slack_stealing, background } = comparison
+  expect slack_stealing.admission(0)?.promise == 4 and slack_stealing.admission(1)?.promise == 31
+  expect slack_stealing.finish_times == [4, 30]
+  expect background.admission(0)?.promise == 15 and background.admission(1) is none
+  expect background.finish_times == [14]
+  expect "{comparison}" == """
+    Delay in ticks  mean  median  99%  worst  not delayed  turned away
+    slack stealing   5.0       0   10     10       1 of 2       0 of 2
+    background      10.0      10   10     10       0 of 1       1 of 2
+    """
+}
+
+test "a policy that admits no tap has no figures" {
+  expect "{Comparison(SlackTable([door]), [Tap { arrival: 0, work: 4, limit: 4 }], _ => 6)}" == """
+    Delay in ticks  mean  median  99%  worst  not delayed  turned away
+    slack stealing   0.0       0    0      0       1 of 1       0 of 1
+    background         -       -    -      -            -       1 of 1
+    """
+}
