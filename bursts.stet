@@ -66,10 +66,12 @@ type Plan {
   horizon: Int,
 }
   claim are_response_times(@response_times, @slack_table.tasks)
-  claim if @steals {
-    @row_totals.size == @slack_table.rows.size
-      and every level, totals in @row_totals { totals.is_of(@slack_table.rows[level]) }
-  }
+  claim if @steals { are_row_totals(@row_totals, @slack_table) }
+
+pub spec fn are_row_totals(row_totals: [RowTotals], slack_table: SlackTable) -> Bool {
+  row_totals.size == slack_table.rows.size
+    and every level, totals in row_totals { totals.is_of(slack_table.rows[level]) }
+}
 
 // Fills in the taps' finish times, on all cores. Each part of the list is served as if a burst
 // began with it. A burst that turns out to span several parts is then served again, whole.
@@ -165,7 +167,7 @@ fn Plan.serve(
     free = workload.jump_to(rest[0].arrival, job_time)
     if @steals {
       workload.list_progress(edit progress)
-      @resume(edit levels, progress, proof_only(workload.reached))
+      resume(edit levels, @slack_table, @row_totals, progress, proof_only(workload.reached))
     }
 
     size = @serve_in_background(edit workload, free, rest, edit background[first..], job_time)
@@ -180,21 +182,27 @@ fn Plan.serve(
 }
 
 // Sets the levels to the state that their jobs have reached.
-fn Plan.resume(self, edit levels: List<Level>, progress: [Progress], now: ProofOnly<Size>) {
-  spec tasks = @slack_table.tasks
+pub fn resume(
+  edit levels: List<Level>,
+  slack_table: SlackTable,
+  row_totals: [RowTotals],
+  progress: [Progress],
+  now: ProofOnly<Size>,
+) {
+  spec tasks = slack_table.tasks
 
-  proved require @steals, progress.size == tasks.size
+  proved require are_row_totals(row_totals, slack_table), progress.size == tasks.size
   proved require every level, task in tasks { progress[level].keeps_up(tasks[..level], task, now) }
-  claim are_safe(levels, @slack_table, now)
+  claim are_safe(levels, slack_table, now)
 
   levels.clear()
-  for index in 0..@slack_table.tasks.size {
+  for index in 0..slack_table.tasks.size {
     Progress { job, used } = progress[index]
-    levels.push(Level.resume(@slack_table, index, @row_totals[index], job, used))
-    proof resumed_level_has_kept_up(levels[index], progress[index], @slack_table, index, now)
+    levels.push(Level.resume(slack_table, index, row_totals[index], job, used))
+    proof resumed_level_has_kept_up(levels[index], progress[index], slack_table, index, now)
   }
 
-  proof keeping_up_leaves_slack(levels, @slack_table, now, levels.size)
+  proof keeping_up_leaves_slack(levels, slack_table, now, levels.size)
 }
 
 // Serves the burst that the taps begin with, and returns its size. The jobs have left `free` ticks

@@ -1,7 +1,8 @@
 import random
+import ./limited_bursts { play_bursts }
 import ./model { random_wide_tasks, tasks_with_periods }
 import ./simulation { Run, RunError }
-import ./task { Task }
+import ./task { Task, max_ticks }
 
 // Taps of every length, in bursts, in quiet stretches of the same cycle and in later cycles. Some
 // arrive just as a job is released.
@@ -208,4 +209,68 @@ test "so is one in which several levels have too many jobs between them" {
   slow = Task { period: 1 << 20, budget: 100_000, deadline: 1 << 20 }
   expect response_times([fast, slow]) is not none
   expect response_times([fast, fast, slow]) is none
+}
+
+// Gives most of the taps a limit, and always the first. Many of them will be turned away.
+fn with_limits(edit rng: random.Rng, taps: [Tap]) -> List<Tap> {
+  List.filled_by(taps.size, at => {
+    limit = min(rng.between(1, taps[at].work * [2, 5, 50][rng.below(3)]), max_ticks)
+    if at == 0 or rng.chance(0.8) { Tap { ..taps[at], limit } } else { taps[at] }
+  })
+}
+
+test "with limits, bursts give the same Run as every decision does, and ask nothing stray" (
+  seed: u32,
+  policy: Policy,
+) {
+  var rng = random.new(seed)
+  tasks = random_wide_tasks(edit rng)
+  slack_table = SlackTable(tasks)
+  if slack_table.is_full() { return }
+  plain_taps = random_taps(edit rng, tasks, rng.between(1, 20))
+  taps = with_limits(edit rng, plain_taps)
+  played = Run.step_by_step(slack_table, policy, taps, job => random_job_time(tasks, seed, job))
+
+  // When each tap and all those before it are over.
+  var end = 0
+  ends = List.filled_by(taps.size, at => {
+    end = max(
+      end,
+      played.admission(at).map(told => played.finish_times[told.number]) else taps[at].arrival,
+    )
+    end
+  })
+
+  expect played == play_bursts(slack_table, policy, taps, job => {
+    if not is_in_run(job, slack_table, taps, ends) { panic("a Run asked about a stray job") }
+    random_job_time(tasks, seed, job)
+  })
+}
+
+fn time_unless_bad(tasks: [Task], seed: u32, bad: Job, job: Job) -> Int {
+  if job == bad { 0 } else { random_job_time(tasks, seed, job) }
+}
+
+test "with limits, bursts miss no bad job that playing step by step would reach" (
+  seed: u32,
+  policy: Policy,
+) {
+  var rng = random.new(seed)
+  tasks = random_wide_tasks(edit rng)
+  slack_table = SlackTable(tasks)
+  plain_taps = random_taps(edit rng, tasks, rng.between(1, 8))
+  taps = with_limits(edit rng, plain_taps)
+  for level, task in tasks {
+    near = taps[rng.below(taps.size)].arrival / task.period
+    bad = Job { level, number: max(0, near + rng.between(-rng.below(8), 1)) }
+    _ = Run.step_by_step(
+      slack_table,
+      policy,
+      taps,
+      job => time_unless_bad(tasks, seed, bad, job),
+    ) catch _ {
+      expect play_bursts(slack_table, policy, taps, job => time_unless_bad(tasks, seed, bad, job))
+        is none
+    }
+  }
 }

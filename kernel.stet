@@ -231,14 +231,14 @@ pub inline fn Kernel.advance(edit self, ticks: Ticks, is_finished: Bool = false)
   @decision = plan(@levels, edit @lower, @now, @policy, @taps_finished, @taps_arrived, @offers)
 }
 
-// Jumps to the start of the cycle that holds `time`, or returns false if that isn't ahead. No job
-// outlasts its cycle, so every cycle starts in the same state, whatever happened before it.
-internal fn Kernel.skip_to_cycle_of(edit self, time: Size) -> Bool {
+// Jumps to the start of the cycle that holds `time`, if that's ahead. No job outlasts its cycle, so
+// every cycle starts in the same state, whatever happened before it.
+internal fn Kernel.skip_to_cycle_of(edit self, time: Size) {
   require not @has_waiting_tap()
   claim @now >= old @now
 
   start = time - time % @slack_table.cycle
-  if start <= @now { return false }
+  if start <= @now { return }
   @now = start
   for index in 0..@levels.size { @levels[index] = Level(@slack_table, index, start) }
 
@@ -246,7 +246,27 @@ internal fn Kernel.skip_to_cycle_of(edit self, time: Size) -> Bool {
   proof safe_counters_fit(@levels, @slack_table, start)
   @lower = Outlook.stale()
   @decision = plan(@levels, edit @lower, @now, @policy, @taps_finished, @taps_arrived, @offers)
-  true
+}
+
+// Jumps to a later time, for which the levels' state has been worked out.
+internal fn Kernel.jump_to(edit self, time: Size, take levels: List<Level>) {
+  proved require not @has_waiting_tap(), are_safe(levels, @slack_table, time)
+
+  proof safe_counters_fit(levels, @slack_table, time)
+  (@now, @levels, @lower) = (time, levels, Outlook.stale())
+  @decision = plan(@levels, edit @lower, @now, @policy, @taps_finished, @taps_arrived, @offers)
+}
+
+// Whether the jobs are sure to be where they would be if there had never been a tap.
+internal fn Kernel.has_caught_up(self) -> Bool {
+  @policy is :background or @levels.all(level => level.release >= @now)
+}
+
+// The ticks that a level's next unfinished job has had.
+internal fn Kernel.time_used(self, level: Size) -> Int {
+  require level < @levels.size
+
+  @levels[level].task.budget - @levels[level].budget_left
 }
 
 // Prepares the next decision, in one pass over the levels. The counters only matter if a tap could

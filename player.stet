@@ -1,6 +1,7 @@
 // Plays the processor for a Run. It offers a kernel each of the taps, and records what becomes of
 // them.
 import ./kernel { Job, Kernel }
+import ./levels { Level }
 import ./simulation { Run, RunError, Tap }
 import ./task { Ticks, Time, max_time }
 
@@ -14,16 +15,11 @@ pub type Player {
   has_limits: Bool,
   waiting: Deque<ListedTap> = Deque(),
   offered_count: Size = 0,
-  // What each level's job still needs, or 0 if it hasn't begun.
-  job_left: List<u32>,
   // When the oldest tap that's waiting last had any time, or else when it became the oldest.
   stalled_since: Time = 0,
 }
 
-pub fn Player.new(take kernel: Kernel, has_limits: Bool) -> Player {
-  job_left = List.filled(kernel.slack_table.tasks.size, u32(0))
-  Player { kernel, has_limits, job_left }
-}
+pub fn Player.new(take kernel: Kernel, has_limits: Bool) -> Player { Player { kernel, has_limits } }
 
 pub fn Player.into_run(take self) -> Run { take @run }
 
@@ -53,7 +49,7 @@ pub fn Player.serve_taps(edit self, end: Int, job_time: pure fn(Job) -> Int) fai
 // Plays until `time`, but skips the cycles before it that have no taps.
 pub fn Player.play_until(edit self, time: Size, job_time: pure fn(Job) -> Int) fails RunError {
   @serve_taps(time, job_time)
-  if @kernel.now < time { @skip_to_cycle_of(time) }
+  if @kernel.now < time { @kernel.skip_to_cycle_of(time) }
   while @kernel.now < time {
     decreases time - @kernel.now
 
@@ -61,8 +57,19 @@ pub fn Player.play_until(edit self, time: Size, job_time: pure fn(Job) -> Int) f
   }
 }
 
-fn Player.skip_to_cycle_of(edit self, time: Size) {
-  if @kernel.skip_to_cycle_of(time) { @job_left.fill(0) }
+// Plays until `time`, or until the taps so far can make no difference to the state at that time.
+pub fn Player.finish_burst(edit self, time: Size, job_time: pure fn(Job) -> Int) fails RunError {
+  @serve_taps(time, job_time)
+  cycle_start = time - time % @kernel.slack_table.cycle
+  while cycle_start < @kernel.now < time and not @kernel.has_caught_up() {
+    decreases time - @kernel.now
+
+    @step(time, job_time)
+  }
+}
+
+pub fn Player.jump_to(edit self, time: Size, take levels: List<Level>) {
+  @kernel.jump_to(time, levels)
 }
 
 // Carries out one decision, or as much of it as comes before `end`.
@@ -75,9 +82,9 @@ inline fn Player.step(edit self, end: Int, job_time: pure fn(Job) -> Int) fails 
 
 fn Player.run_job(edit self, job: Job, needed: Int, end: Int) fails RunError {
   if needed < 1 or needed > @kernel.slack_table.tasks[job.level].budget { fail :bad_job_time(job) }
-  left = if @job_left[job.level] == 0 { needed } else { Int(@job_left[job.level]) }
+  left = needed - @kernel.time_used(job.level)
+  if left <= 0 { panic("a job that had finished was resumed") }
   ticks = @next_ticks(min(left, end - @kernel.now))
-  @job_left[job.level] = u32(left - ticks)
   @kernel.advance(ticks, is_finished: ticks == left)
 }
 

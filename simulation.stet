@@ -1,6 +1,7 @@
 // Plays a list of taps through the kernel, and records when each one finishes.
 import ./bursts { FinishTimes }
 import ./kernel { Admission, Job, Kernel, Policy }
+import ./limited_bursts { play_bursts }
 import ./player { Player }
 import ./slack_table { SlackTable }
 import ./task { Ticks }
@@ -96,7 +97,10 @@ pub fn Run.new(
   }
 
   check_order(taps)
-  if have_limits(taps) { return Run.step_by_step(slack_table, policy, taps, job_time) }
+  if have_limits(taps) {
+    return play_bursts(slack_table, policy, taps, job_time)
+      else Run.step_by_step(slack_table, policy, taps, job_time)
+  }
 
   times = FinishTimes.of(slack_table, [policy], taps, job_time)
     else return Run.step_by_step(slack_table, policy, taps, job_time)
