@@ -21,7 +21,7 @@ import ./workload {
 pub data FinishTimes { slack_stealing: List<Int>, background: List<Int> }
 
 // The number of taps that one core serves at a time.
-type PartSize = Size where it > 0
+pub type PartSize = Size where it > 0
 
 // Returns none if the taps have to be played step by step: for a set that fills the processor and
 // so may starve them, for one with too long a busy spell, or to find what has gone wrong.

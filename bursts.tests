@@ -1,4 +1,5 @@
 import random
+import ./comparison { Comparison }
 import ./limited_bursts { play_bursts }
 import ./model { random_wide_tasks, tasks_with_periods }
 import ./simulation { Run, RunError }
@@ -241,19 +242,38 @@ test "with limits, bursts give the same Run as every decision does, and ask noth
     end
   })
 
-  expect played == play_bursts(slack_table, policy, taps, job => {
-    if not is_in_run(job, slack_table, taps, ends) { panic("a Run asked about a stray job") }
-    random_job_time(tasks, seed, job)
-  })
+  expect played == play_bursts(
+    slack_table,
+    policy,
+    taps,
+    job => {
+      if not is_in_run(job, slack_table, taps, ends) { panic("a Run asked about a stray job") }
+      random_job_time(tasks, seed, job)
+    },
+    checks_every_job: rng.chance(0.7),
+    part_size: rng.between(1, 4),
+  )
 }
 
-fn time_unless_bad(tasks: [Task], seed: u32, bad: Job, job: Job) -> Int {
-  if job == bad { 0 } else { random_job_time(tasks, seed, job) }
+fn expect_same_refusals(slack_table: SlackTable, taps: [Tap], job_time: pure fn(Job) -> Int) {
+  var refusals = List<RunError>()
+  for policy in Policy.all {
+    _ = Run.step_by_step(slack_table, policy, taps, job_time) catch e {
+      refusals.push(e)
+      expect play_bursts(slack_table, policy, taps, job_time, part_size: 1) is none
+    }
+  }
+
+  _ = Comparison(slack_table, taps, job_time) catch e {
+    expect e == refusals.first()
+    return
+  }
+
+  expect refusals.is_empty()
 }
 
-test "with limits, bursts miss no bad job that playing step by step would reach" (
+test "with limits, neither the parts nor a Comparison miss a bad job that a Kernel would reach" (
   seed: u32,
-  policy: Policy,
 ) {
   var rng = random.new(seed)
   tasks = random_wide_tasks(edit rng)
@@ -263,14 +283,15 @@ test "with limits, bursts miss no bad job that playing step by step would reach"
   for level, task in tasks {
     near = taps[rng.below(taps.size)].arrival / task.period
     bad = Job { level, number: max(0, near + rng.between(-rng.below(8), 1)) }
-    _ = Run.step_by_step(
-      slack_table,
-      policy,
-      taps,
-      job => time_unless_bad(tasks, seed, bad, job),
-    ) catch _ {
-      expect play_bursts(slack_table, policy, taps, job => time_unless_bad(tasks, seed, bad, job))
-        is none
-    }
+    expect_same_refusals(slack_table, taps, job => {
+      if job == bad { 0 } else { random_job_time(tasks, seed, job) }
+    })
   }
+}
+
+test "nor one that only runs under background service, because stealing admits a longer tap" {
+  tasks = [Task { period: 100, budget: 2, deadline: 100 }]
+  taps = [Tap { arrival: 0, work: 50, limit: 50 }, Tap { arrival: 40, work: 2, limit: 1 }]
+  expect Run(SlackTable(tasks), :slack_stealing, taps, _ => 0) succeeds
+  expect Comparison(SlackTable(tasks), taps, _ => 0) fails :bad_job_time(_)
 }

@@ -33,7 +33,8 @@ pub data Admission { number: Size, promise: Time? = none }
 const upper_count = 4
 
 pub type Kernel {
-  internal readonly slack_table: SlackTable,
+  // Copies of a kernel share the table, so that each core can have a kernel of its own.
+  internal readonly slack_table: Frozen<SlackTable>,
   policy: Policy,
   levels: List<Level>,
   // The outlook for the levels from `upper_count` on. It's out of date from its `changes_at`.
@@ -89,7 +90,7 @@ pub fn Kernel.new(take slack_table: SlackTable, policy: Policy = :slack_stealing
   var lower = Outlook.stale()
   offers = Offers()
   decision = plan(levels, edit lower, 0, policy, 0, 0, offers)
-  Kernel { slack_table, policy, levels, lower, decision, offers }
+  Kernel { slack_table: Frozen.of(slack_table), policy, levels, lower, decision, offers }
 }
 
 // How long a level could be held up from now on, and still meet all its deadlines.

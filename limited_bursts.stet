@@ -3,8 +3,9 @@
 // Which taps make up a burst depends on which are admitted, so it can't be worked out beforehand as
 // in bursts.stet. Instead a Kernel plays each burst until the jobs have caught up, and then jumps
 // to the next arrival.
-import ./bursts { are_row_totals, resume }
-import ./kernel { Job, Kernel, Policy }
+import parallel
+import ./bursts { PartSize, are_row_totals, resume }
+import ./kernel { Admission, Job, Kernel, Policy }
 import ./levels { Level }
 import ./player { Player }
 import ./simulation { Run, RunError, Tap }
@@ -12,12 +13,14 @@ import ./slack_table { RowTotals, SlackTable }
 import ./workload { Obstacle, Progress, Workload, are_response_times, response_times }
 
 // Returns none if the taps have to be played step by step, for the reasons that `FinishTimes.of`
-// has.
+// has. Without `checks_every_job`, a job that can't affect a tap may not be asked about.
 pub fn play_bursts(
   slack_table: SlackTable,
   policy: Policy,
   taps: [Tap],
   job_time: pure fn(Job) -> Int,
+  checks_every_job: Bool = true,
+  part_size: PartSize = 64,
 ) -> Run? {
   if slack_table.is_full() { return none }
   start = Start {
@@ -26,7 +29,49 @@ pub fn play_bursts(
     kernel: Kernel(slack_table, policy),
   }
 
-  start.play(taps, 0, job_time) catch _ { return none }
+  runs = parallel.map(cut_into_parts(slack_table, taps, part_size), part => {
+    check_from = if checks_every_job { part.check_from } else { taps[part.end - 1].arrival }
+    start.play(taps[part.first..part.end], check_from, job_time)
+  }) catch _ {
+    return none
+  }
+
+  var whole = Run {}
+  for run in runs { whole.append(run) }
+  whole
+}
+
+// The taps in `first..end`, which one core plays. Earlier parts check the jobs that are released
+// before the time `check_from`.
+type Part { first: Size, end: Size, check_from: Size }
+
+// Cuts the list only before taps that are sure to begin a burst. A part that began with a guess
+// could admit a tap that's really turned away, and so ask about a cycle that has no taps.
+//
+// Any stretch has its share of a cycle's free time, less at most one budget of each task. So a
+// burst is over once that covers the work of all its taps, whichever of them were admitted.
+fn cut_into_parts(slack_table: SlackTable, taps: [Tap], part_size: PartSize) -> List<Part> {
+  budgets = slack_table.tasks.sum(task => i128(task.budget))
+  var parts = List<Part>(), first = 0, check_from = 0, burst_start = 0, backlog: i128 = 0
+  for index in 1..taps.size {
+    previous = taps[index - 1]
+    backlog = max(backlog, 0)
+      + previous.work
+      - slack_table.free_share(taps[index].arrival - previous.arrival)
+    if backlog + budgets > 0 { continue }
+
+    if index - first >= part_size {
+      parts.push(Part { first, end: index, check_from })
+
+      // That part can end before the jobs of its last burst have all run.
+      (first, check_from) = (index, burst_start)
+    }
+
+    burst_start = taps[index].arrival
+  }
+
+  if first < taps.size { parts.push(Part { first, end: taps.size, check_from }) }
+  parts
 }
 
 // A new kernel, and what it takes to jump it forward.

@@ -138,6 +138,17 @@ internal fn Run.of(taps: [Tap], take finish_times: List<Int>) -> Run {
   Run { finish_times, delays }
 }
 
+// Adds the results of some later taps with limits, which were numbered from 0.
+internal fn Run.append(edit self, later: Run) {
+  count = @finish_times.size
+  @admissions.append(later.admissions.map(admission => {
+    admission.map(told => Admission { ..told, number: count + told.number })
+  }))
+
+  @finish_times.extend(later.finish_times)
+  @delays.extend(later.delays)
+}
+
 // Plays every decision of the cycles that have taps. This is slow, but it works for any set, and
 // finds the first thing that goes wrong.
 internal fn Run.step_by_step(

@@ -127,6 +127,11 @@ pub fn SlackTable.entry_count(self) -> Int { @rows.sum(row => row.gains.size) }
 // Whether the budgets fill the whole processor.
 internal fn SlackTable.is_full(self) -> Bool { @free_per_cycle == 0 }
 
+// The time that the budgets leave free in a stretch of this length, on average and rounded down.
+internal fn SlackTable.free_share(self, length: Size) -> Size {
+  Size(i128(length) * @free_per_cycle / @cycle)
+}
+
 // Finds the total of a row up to any job. It keeps the total before every so many of the gains.
 internal type RowTotals { checkpoints: List<Int>, per_cycle: Int }
 

@@ -1,7 +1,7 @@
 // A Comparison shares its work among the cores, which `stet test` never does. This checks one
 // against a kernel that's driven through every decision, for a gate with a dozen tasks.
 import random
-import slackgate { Comparison, Job, Kernel, Policy, SlackTable, Tap, Task, Ticks }
+import slackgate { Comparison, Job, Kernel, Policy, Run, SlackTable, Tap, Task, Ticks }
 
 const periods: List<Ticks> = [
   500, 1_200, 3_300, 7_000, 13_000, 17_000, 45_000, 60_000, 110_000, 250_000, 650_000, 950_000,
@@ -56,6 +56,49 @@ fn driven_finish_times(slack_table: SlackTable, policy: Policy, taps: [Tap]) -> 
   finish_times
 }
 
+// The same, for taps that are offered with their work and any limit.
+fn driven_run(slack_table: SlackTable, policy: Policy, taps: [Tap]) -> Run {
+  var kernel = Kernel(slack_table, policy), run = Run {}, admitted = List<Tap>()
+  var job_progress = List.filled(tasks.size, 0)
+  while run.admissions.size < taps.size or kernel.has_waiting_tap() {
+    next = taps.get(run.admissions.size)
+    if next is some(tap) and tap.arrival == kernel.now {
+      admission = kernel.offer_tap(tap.work, tap.limit)
+      run.admissions.push(admission)
+      if admission is not none { admitted.push(tap) }
+      continue
+    }
+
+    decision = kernel.decide()
+    limit = min(decision.ticks, (next?.arrival else Int.max_value()) - kernel.now)
+    if decision.work is :job(job) {
+      _ = execute(edit kernel, edit job_progress[job.level], job_time(job), limit)
+    } else {
+      kernel.advance(limit)
+    }
+
+    if decision.work is :tap(number) and kernel.taps_finished > number {
+      run.finish_times.push(kernel.now)
+      run.delays.push(kernel.now - admitted[number].arrival - admitted[number].work)
+    }
+  }
+
+  run
+}
+
+fn check_limits(slack_table: SlackTable, take taps: List<Tap>) {
+  for index, edit tap in taps {
+    if index % 10 != 0 { tap.limit = [50_000, 200_000][index % 2] }
+  }
+
+  driven = Comparison {
+    slack_stealing: driven_run(slack_table, :slack_stealing, taps),
+    background: driven_run(slack_table, :background, taps),
+  }
+
+  if Comparison(slack_table, taps, job_time) != driven { panic("limits gave the wrong results") }
+}
+
 fn execute(edit kernel: Kernel, edit progress: Int, needed: Int, limit: Int) -> Bool {
   ticks = min(needed - progress, limit)
   progress = (progress + ticks) % needed
@@ -75,4 +118,6 @@ fn main() {
   if comparison.background.finish_times != driven_finish_times(slack_table, :background, taps) {
     panic("background service gave the wrong times")
   }
+
+  check_limits(slack_table, taps)
 }
