@@ -28,9 +28,9 @@ background      10.0      10   10     10       0 of 2
 | Call | What it gives | When it fails |
 |-|-|-|
 | `SlackTable(tasks)` | An accepted set, with its slack table | A deadline could be missed or is longer than its period, or the table needs more than `max_entries` (4,194,304 unless you pass another) |
-| `Run(slack_table, policy, taps, job_time)` | The taps' `finish_times` and `delays`, under `:slack_stealing` or `:background` | The taps aren't in order of arrival, a job's time isn't from 1 up to its budget, the tasks leave no time for a tap, or a tap wouldn't finish before the clock's end |
+| `Run(slack_table, policy, taps, job_time)` | The admitted taps' `finish_times` and `delays`, and each listed tap's `admission(index)`, under `:slack_stealing` or `:background` | The taps aren't in order of arrival, a job's time isn't from 1 up to its budget, the tasks leave no time for a tap, or a tap wouldn't finish before the clock's end |
 | `Comparison(slack_table, taps, job_time)` | Two Runs, `slack_stealing` and `background`, which print as above | Either Run fails |
-| `Summary.of(run.delays)` | One row's figures, or none if there were no taps | Never |
+| `Summary.of(run.delays)` | One row's figures, or none if no tap was admitted | Never |
 
 ## Driving the kernel yourself
 You play the processor. `decide` says what to run and for how long at most, and `advance` reports how long it ran. When a tap arrives, advance to that time unless it's already `now`, add the tap and ask again.
@@ -49,7 +49,43 @@ fn main() {
 Decision { work: tap(0), ticks: 4 }
 Decision { work: job(Job { level: 0, number: 0 }), ticks: 6 }, with a slack of 1
 ```
-demo/main.stet uses both ways, to draw a schedule and to simulate a rush hour. Build it with `stet build demo/main.stet -o tmp/demo`, and `tmp/demo` prints:
+
+## Time limits
+A tap may have a `limit`, from 1 to 2^32 - 1 ticks. On arrival it gets a promise, which is a tick by which it will have finished. It's admitted if that's at most its arrival plus its limit. Otherwise, or if nothing can be promised, it's turned away, which isn't a failure and changes nothing. A tap with no limit is always admitted, and gets no promise.
+```stet
+import gates/slackgate { Kernel, Run, SlackTable, Tap, Task }
+
+fn main() {
+  slack_table = SlackTable([Task { period: 10, budget: 6, deadline: 10 }])
+  taps = [Tap { arrival: 0, work: 5, limit: 10 }, Tap { arrival: 0, work: 5, limit: 11 }]
+  run = Run(slack_table, :slack_stealing, taps, _ => 6)
+  Console.print("{[run.admission(0), run.admission(1)]}, finishing at {run.finish_times}")
+
+  var kernel = Kernel(slack_table)
+  admission = kernel.offer_tap(2, limit: 2) else return Console.print("Turned away")
+  Console.print("{admission}, then {kernel.decide()}")
+}
+```
+```text
+[none, some(Admission { number: 0, promise: some(11) })], finishing at [11]
+Admission { number: 0, promise: some(2) }, then Decision { work: tap(0), ticks: 2 }
+```
+- **`kernel.offer_tap(work, limit)`** gives the tap's number and any promise, or none if it's turned away. The limit is optional. `work` is the most that the tap needs, so it may finish sooner, and it ends by itself once it has had that much. While a tap from `add_tap` is unfinished, every tap with a limit is turned away.
+- **`run.admission(index)`** gives the same for a tap in your list. Its number is its place in `finish_times` and `delays`. A failure names a tap by its place in your list.
+- **In a Comparison,** each policy admits for itself. If any tap has a limit, the table gains the column "turned away", and its other figures cover the admitted taps.
+
+### How a promise is found
+A tap's *whole-budget time* is when it would finish if every unfinished job took its whole budget, and it and the taps ahead took all their work. Background service promises exactly that. It's the first time by which the clock has room for that work and the budgets of all the jobs released so far.
+
+Under slack stealing, a job that finishes early can delay a tap. So the promise is the arrival, plus the taps' work, plus the unused budget of every job that could run first. Those jobs are found a level at a time, from the lowest up:
+1. A level's delay is the taps' work, plus the budgets that were counted for the levels below it.
+2. A job *blocks* if its slack is less than that delay. The level's counter and its row of the table give the last job that does.
+3. That job is over by the end of the last tick that the levels above leave free before its deadline. Every job that's released before then, at its level or above, is counted.
+
+That's exactly the whole-budget time if every counter covers the taps' work, or if each deadline is its period and each period is a multiple of those above. Elsewhere it may be later, but never later than background service would promise. The limit only ends the search early. Nothing can be promised past the clock's end, or on a fully budgeted processor beyond the time that jobs have already given back.
+
+## The demo
+demo/main.stet draws a schedule, simulates a rush hour and gives taps limits. Build it with `stet build demo/main.stet -o tmp/demo`, and `tmp/demo` prints:
 ```text
 A tap (T) arrives at tick 1, among sensor (s) and door (d) jobs.
 slack stealing  sTTTsTssddssdddssdddssdd.ss...
@@ -59,14 +95,26 @@ A rush hour, in microseconds, from a table of 7 entries.
 Delay in ticks     mean  median    99%  worst  not delayed
 slack stealing    710.3     385   2237   2493  922 of 3600
 background      19028.1    8798  75201  87512   19 of 3600
+
+The same, with a limit of 10 ms on each tap.
+Delay in ticks    mean  median   99%  worst  not delayed   turned away
+slack stealing   710.3     385  2237   2493  922 of 3600     0 of 3600
+background      2182.5    1823  6769   7572   19 of 1107  2493 of 3600
+
+Three slow cards arrive at tick 0, each with a limit of 200 ms.
+20000 ticks of work: promised by tick 65200
+15000 ticks of work: turned away
+5000 ticks of work: promised by tick 97200
 ```
 
 ## How it works
 This is Lehoczky and Ramos-Thuel's slack stealing, with a table of differences. Each level has a counter of the delay that it can absorb. The counter falls while the processor serves a tap, runs a lower level or idles. It rises by the unused budget when a job at that level or above finishes early, and by the table's next entry when one of the level's own jobs ends. An entry is four bytes, and a level's row only covers the cycle of that task and those above it, so a period that's a multiple of all those above needs just one.
 
-A counter is kept in parts, so that a step only changes the level that ran. `advance`, and an `add_tap` that starts a queue, make at most one pass over the levels, which adds up the counters only if a tap could spend them. `slack` adds up one counter, and `decide` takes constant time. None of them allocates. A Kernel owns its table, so it gets a copy if you use the table afterward.
+A counter is kept in parts, so that a step only changes the level that ran. `advance`, and an `add_tap` that starts a queue, make at most one pass over the levels, which adds up the counters only if a tap could spend them. `slack` adds up one counter, and `decide` takes constant time. None of them allocates. `offer_tap` may, since it stores the tap's work, and with a limit it searches as described above. A Kernel owns its table, so it gets a copy if you use the table afterward. Copies of a Kernel share one.
 
 A Run works out the schedule at each burst of taps from the recent jobs' times, and plays only the burst. It still checks the time of every job in a cycle up to that cycle's last tap, so with a long cycle nearly all of its time goes to your `job_time`. That function is called in no set order, on all cores. It's only asked about jobs that are released before the last tap finishes, and never about a cycle that has no taps. A Comparison shares those checks between its two Runs. A Run plays every decision instead, on one core, if the budgets fill the whole processor, if a busy spell can hold more than 65,536 jobs, or to find why it fails.
+
+If any tap has a limit, a Run drives a Kernel through each burst instead, and jumps it from one to the next. For which jobs are asked about and checked, a tap that's turned away counts as finishing on arrival.
 
 ## Speed
 bench/day.stet is a day at six gates, with 70,000 taps. On four cores it takes about 3.5 s and 15 MB, and on one, 8 s.
@@ -76,6 +124,8 @@ bench/day.stet is a day at six gates, with 70,000 taps. On four cores it takes a
 | Six tables, of up to 2.4 million entries | 0.06 s | The two large ones |
 | Six Comparisons | 1.7 s | Calling `job_time` for about a billion jobs |
 | Six hours of driving the kernel | 1.7 s | 123 million decisions, at 14 ns each with the caller's own work |
+
+bench/limits.stet gives every tap of that day a limit of 50 ms, and then 200 ms. The six Comparisons take about 1.2 times as long as without, and none over twice as long. With 50 ms, slack stealing turns away 75 taps (0.1%) whose whole-budget time meets their limit, and with 200 ms, none.
 
 With a tap always waiting, bench/main.stet measured about 20 ns a decision with 8 levels, and 100 ns with 64. A table of four million entries took 0.02 s to build, and no memory beyond its own 16 MB.
 

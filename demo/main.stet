@@ -1,5 +1,5 @@
 // A program that uses the package. It drives a kernel by hand to draw a small schedule, and then
-// compares the two policies over a rush hour at a ticket gate.
+// compares the two policies over a rush hour at a ticket gate, with and without time limits.
 import random
 import slackgate { Comparison, Job, Kernel, Policy, SlackTable, Tap, Task }
 
@@ -39,6 +39,18 @@ fn timeline(policy: Policy) -> Text {
   line
 }
 
+// Offers a kernel three cards at once, each of which has to be answered within 200 ms.
+fn offer_cards() {
+  var kernel = Kernel(SlackTable(gate_tasks))
+  for work in [20_000, 15_000, 5_000] {
+    if kernel.offer_tap(work, limit: 200_000)?.promise is some(promise) {
+      Console.print("{work} ticks of work: promised by tick {promise}")
+    } else {
+      Console.print("{work} ticks of work: turned away")
+    }
+  }
+}
+
 // About one passenger a second, each of whose cards takes 1 to 6 ms to answer.
 fn rush_hour() -> List<Tap> {
   var rng = random.new(1), taps = List<Tap>(), arrival = 0
@@ -67,4 +79,11 @@ fn main() {
     "\nA rush hour, in microseconds, from a table of {slack_table.entry_count()} entries."
   )
   Console.print("{Comparison(slack_table, rush_hour(), job_time)}")
+
+  Console.print("\nThe same, with a limit of 10 ms on each tap.")
+  hurried = rush_hour().map(tap => Tap { ..tap, limit: 10_000 })
+  Console.print("{Comparison(slack_table, hurried, job_time)}")
+
+  Console.print("\nThree slow cards arrive at tick 0, each with a limit of 200 ms.")
+  offer_cards()
 }
