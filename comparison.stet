@@ -15,7 +15,7 @@ pub fn Comparison.new(
   job_time: pure fn(Job) -> Int,
 ) -> Comparison fails RunError {
   claim if succeeds {
-    result.slack_stealing.serves(taps) and result.background.serves(taps)
+    result.slack_stealing.answers(taps) and result.background.answers(taps)
   }
 
   claim (fails :out_of_order(_)) == not arrive_in_order(taps)
@@ -37,6 +37,11 @@ fn Comparison.of_bursts(
   taps: [Tap],
   job_time: pure fn(Job) -> Int,
 ) -> Comparison? {
+  proved require arrive_in_order(taps)
+  claim if result is some(runs) {
+    runs.slack_stealing.answers(taps) and runs.background.answers(taps)
+  }
+
   if have_limits(taps) {
     // No job runs sooner than under background service, so that Run's checks do for both.
     return Comparison {

@@ -4,8 +4,13 @@ import ./levels {
   JobNumber, Level, Outlook, are_quiet, are_safe, counter, counters_fit, have_slack, may_run,
   slack_at, survey,
 }
-import ./offers { Offer, Offers }
-import ./promises { background_promise, stealing_promise }
+import ./offers { Offer, Offers, after_serving }
+import ./promises { background_promise, has_room, stealing_promise }
+import ./proofs/queue {
+  are_assured, are_queued, assured_offers_are_on_time, joining_keeps_promises,
+  running_keeps_promises, serving_keeps_promises,
+}
+import ./proofs/quotas { is_assured, room_takes_time }
 import ./proofs/safety {
   cycle_starts_safely, quiet_time_is_slack, running_is_safe, safe_counters_fit,
   safe_levels_are_on_time, stealing_is_safe,
@@ -50,6 +55,9 @@ pub type Kernel {
   claim are_safe(@levels, @slack_table, @now) and counters_fit(@levels, @now)
   claim is_right_or_stale(@lower, @levels, @now)
   claim @decision.keeps_rules(@levels, @now, @policy, @taps_finished, @taps_arrived)
+  claim @decision.is_within(@offers)
+  claim are_queued(@offers.waiting.items(), @taps_finished, @taps_arrived)
+  claim are_assured(@offers.waiting.items(), @levels, @slack_table.tasks, @policy, @now)
   claim every method { @slack_table == old @slack_table and @policy == old @policy }
 
 // Whatever its caller does, a kernel leaves each task's next job enough time before its deadline
@@ -63,6 +71,19 @@ pub proof fn Kernel.is_never_late(self) {
   claim every index in 0..@levels.size { counter(@levels, index, @now) >= 0 }
 
   safe_levels_are_on_time(@levels, @slack_table, @now)
+}
+
+// The offered taps that haven't finished, oldest first.
+internal spec fn Kernel.waiting_offers(self) -> [Offer] { @offers.waiting.items() }
+
+// Whatever its caller does, a kernel leaves each tap enough time before its promise for the rest of
+// its work.
+pub proof fn Kernel.keeps_promises(self) {
+  claim every offer in @waiting_offers() {
+    if offer.promise is some(promise) { @now + offer.work_left <= promise }
+  }
+
+  assured_offers_are_on_time(@waiting_offers(), @levels, @slack_table.tasks, @policy, @now)
 }
 
 // No counter could be larger. After that much delay, a level's job and the budgets that the levels
@@ -81,7 +102,7 @@ pub proof fn Kernel.hides_no_slack(self, index: Size, end: Int) {
 
 pub fn Kernel.new(take slack_table: SlackTable, policy: Policy = :slack_stealing) -> Kernel {
   claim result.slack_table == slack_table and result.policy == policy
-  claim result.now == 0 and result.taps_arrived == 0
+  claim result.now == 0 and result.taps_arrived == 0 and result.waiting_offers().is_empty()
   claim every level in result.levels { level.job == 0 and level.budget_left == level.task.budget }
 
   levels = List.filled_by(slack_table.tasks.size, index => Level(slack_table, index, 0))
@@ -101,8 +122,6 @@ pub fn Kernel.slack(self, level: Size) -> Size {
   slack_at(@levels, level, @now)
 }
 
-internal spec fn Kernel.level_count(self) -> Int { @levels.size }
-
 pub fn Kernel.has_waiting_tap(self) -> Bool { @taps_finished < @taps_arrived }
 
 // Queues a tap of unstated work that arrives now, and returns its number.
@@ -110,6 +129,7 @@ pub inline fn Kernel.add_tap(edit self) -> ignorable Size {
   require @taps_arrived < 1 << 56
   claim result == old @taps_arrived and @taps_arrived == result + 1
   claim @taps_finished == old @taps_finished and @now == old @now and @levels == old @levels
+  claim @waiting_offers() == (old self).waiting_offers()
   claim never allocates
 
   @taps_arrived += 1
@@ -125,13 +145,64 @@ pub inline fn Kernel.add_tap(edit self) -> ignorable Size {
 pub fn Kernel.offer_tap(edit self, work: Ticks, limit: Ticks? = none) -> Admission? {
   require @taps_arrived < 1 << 56
 
+  claim if result is some(Admission { number, promise }) {
+    number == old @taps_arrived
+      and @taps_arrived == number + 1
+      and @waiting_offers()
+        == (old self).waiting_offers() + [Offer { number, work_left: work, promise }]
+      and (promise is none) == (limit is none)
+  } else {
+    limit is not none and identical(self, old self)
+  }
+
+  claim if limit is some(ticks) { (old self).is_fair(result?.promise, work, ticks) }
+  claim @taps_finished == old @taps_finished and @now == old @now and @levels == old @levels
+
   promise: Time? = if limit is some(ticks) { try @promise(work, ticks) } else { none }
-  @offers.push(Offer { number: @taps_arrived, work_left: work })
-  Admission { number: @add_tap(), promise }
+  offer = Offer { number: @taps_arrived, work_left: work, promise }
+  proof joining_keeps_promises(@waiting_offers(), offer, @levels, @slack_table.tasks, @policy, @now)
+  @offers.push(offer)
+  @taps_arrived += 1
+  if offer.number == @taps_finished {
+    @decision = plan(@levels, edit @lower, @now, @policy, @taps_finished, @taps_arrived, @offers)
+  }
+
+  Admission { number: offer.number, promise }
+}
+
+// Whether a tap that's offered now may be given this promise, or be turned away if it's none.
+internal spec fn Kernel.is_fair(self, promise: Time?, work: Int, limit: Int) -> Bool {
+  if @waiting_offers().size < @taps_arrived - @taps_finished { return promise is none }
+
+  // With the slack for all the work, no job will run first.
+  all_work = @waiting_offers().sum(offer => offer.work_left) + work
+  latest = min(@now + limit, max_time)
+  is_covered = @policy is :slack_stealing and have_slack(@levels, @now, all_work)
+  if is_covered and @now + all_work <= latest {
+    return promise is some(end) and end == @now + all_work
+  }
+
+  // Otherwise background service couldn't have finished it any sooner, with whole budgets.
+  if promise is some(end) {
+    if end < @now or end > latest { return false }
+    if @policy is :background and not has_room(@levels, @slack_table.tasks, @now, all_work, end) {
+      return false
+    }
+  }
+
+  every end in @now..(promise else latest + 1) {
+    not has_room(@levels, @slack_table.tasks, @now, all_work, end)
+  }
 }
 
 // The limit only ends the search early, and never changes a promise that meets it.
 fn Kernel.promise(self, work: Ticks, limit: Ticks) -> Time? {
+  claim @is_fair(result, work, limit)
+  claim if result is some(promise) {
+    is_assured(@levels, @slack_table.tasks, @policy, @now + @offers.total_work + work, promise)
+  }
+
+  proof room_takes_time(@levels, @slack_table, @now, @offers.total_work + work)
   has_unstated_work = @offers.waiting.size < @taps_arrived - @taps_finished
   if has_unstated_work or @offers.total_work + work > limit { return none }
 
@@ -156,6 +227,11 @@ pub fn Kernel.decide(self) -> Decision {
   // A tap never holds up a ready job with slack that a level doesn't have.
   claim if result.work is :tap(_) and (any level in @levels { level.release <= @now }) {
     every index in 0..@levels.size { result.ticks <= counter(@levels, index, @now) }
+  }
+
+  // No decision gives an offered tap more than its work.
+  claim if result.work is :tap(number) {
+    every offer in @waiting_offers() { offer.number != number or result.ticks <= offer.work_left }
   }
 
   // Only the oldest tap that's waiting ever runs.
@@ -195,6 +271,20 @@ pub inline fn Kernel.advance(edit self, ticks: Ticks, is_finished: Bool = false)
   claim @taps_finished == old @taps_finished + Int(is_done and (old self).decide().work is :tap(_))
   claim @taps_arrived == old @taps_arrived and @now == old @now + ticks
 
+  // Only the tap that ran has less work left, and no tap waits or ends after its promise.
+  spec offers = (old self).waiting_offers()
+
+  claim @waiting_offers()
+    == if (old self).decide().work is :tap(number) {
+      after_serving(offers, number, ticks, is_done)
+    } else {
+      offers
+    }
+
+  claim every offer in offers {
+    if offer.promise is some(promise) { @now <= promise }
+  }
+
   // Only the job that ran uses any budget. It ends exactly when it has finished or has none left.
   claim every index, was in old @levels {
     level = @levels[index]
@@ -217,11 +307,29 @@ pub inline fn Kernel.advance(edit self, ticks: Ticks, is_finished: Bool = false)
     stealing_is_safe(@levels, @slack_table, @now, ticks)
   }
 
+  proof assured_offers_are_on_time(offers, @levels, @slack_table.tasks, @policy, @now)
+  proof if @decision.work is :tap(number) {
+    serving_keeps_promises(
+      offers, @levels, @slack_table.tasks, @policy, @now, number, @taps_arrived, ticks, is_done,
+    )
+  }
+
   @now += ticks
   match @decision.work {
     :job(Job { level, .. }) => {
       is_over = @levels[level].run(ticks, is_finished, @slack_table.rows[level].gains, @now)
       proof running_is_safe(before, @slack_table, old @now, level, ticks, is_over, @levels[level])
+      proof running_keeps_promises(
+        offers,
+        before,
+        @slack_table,
+        @policy,
+        old @now,
+        level,
+        ticks,
+        @levels[level],
+      )
+      proof assured_offers_are_on_time(offers, @levels, @slack_table.tasks, @policy, @now)
       if is_over and level >= upper_count { @lower = Outlook.stale() }
     }
     :tap(number) => if @offers.serve(number, ticks, is_finished) { @taps_finished += 1 }
@@ -235,8 +343,8 @@ pub inline fn Kernel.advance(edit self, ticks: Ticks, is_finished: Bool = false)
 // Jumps to the start of the cycle that holds `time`, if that's ahead. No job outlasts its cycle, so
 // every cycle starts in the same state, whatever happened before it.
 internal fn Kernel.skip_to_cycle_of(edit self, time: Size) {
-  require not @has_waiting_tap()
-  claim @now >= old @now
+  proved require not @has_waiting_tap()
+  claim old @now <= @now <= max(old @now, time)
 
   start = time - time % @slack_table.cycle
   if start <= @now { return }
@@ -252,6 +360,7 @@ internal fn Kernel.skip_to_cycle_of(edit self, time: Size) {
 // Jumps to a later time, for which the levels' state has been worked out.
 internal fn Kernel.jump_to(edit self, time: Size, take levels: List<Level>) {
   proved require not @has_waiting_tap(), are_safe(levels, @slack_table, time)
+  claim @now == time
 
   proof safe_counters_fit(levels, @slack_table, time)
   (@now, @levels, @lower) = (time, levels, Outlook.stale())
@@ -264,7 +373,7 @@ internal fn Kernel.has_caught_up(self) -> Bool {
 }
 
 // The ticks that a level's next unfinished job has had.
-internal fn Kernel.time_used(self, level: Size) -> Int {
+internal fn Kernel.time_used(self, level: Size) -> Size {
   require level < @levels.size
 
   @levels[level].task.budget - @levels[level].budget_left
@@ -284,6 +393,7 @@ inline fn plan(
   proved require counters_fit(levels, now), is_right_or_stale(lower, levels, now)
   claim is_right_or_stale(lower, levels, now)
   claim result.keeps_rules(levels, now, policy, taps_finished, taps_arrived)
+  claim result.is_within(offers)
 
   has_tap = taps_finished < taps_arrived
   filler: Work = if has_tap { :tap(taps_finished) } else { :idle }
@@ -337,6 +447,14 @@ inline fn Decision.fill(work: Work, ticks: Ticks, offers: Offers) -> Decision {
   }
 
   Decision { work, ticks }
+}
+
+spec fn Decision.is_within(self, offers: Offers) -> Bool {
+  if @work is :tap(number) and offers.work_left(number) is some(left) {
+    @ticks <= left
+  } else {
+    true
+  }
 }
 
 // What `decide` claims, which the kernel has to keep true of the decision that it has prepared.

@@ -5,11 +5,12 @@
 // to the next arrival.
 import parallel
 import ./bursts { PartSize, are_row_totals, resume }
-import ./kernel { Admission, Job, Kernel, Policy }
+import ./kernel { Job, Kernel, Policy }
 import ./levels { Level }
 import ./player { Player }
-import ./simulation { Run, RunError, Tap }
+import ./simulation { Run, RunError, Tap, arrive_in_order }
 import ./slack_table { RowTotals, SlackTable }
+import ./task { max_ticks }
 import ./workload { Obstacle, Progress, Workload, are_response_times, response_times }
 
 // Returns none if the taps have to be played step by step, for the reasons that `FinishTimes.of`
@@ -22,6 +23,9 @@ pub fn play_bursts(
   checks_every_job: Bool = true,
   part_size: PartSize = 64,
 ) -> Run? {
+  proved require arrive_in_order(taps)
+  claim if result is some(run) { run.answers(taps) }
+
   if slack_table.is_full() { return none }
   start = Start {
     response_times: try response_times(slack_table.tasks),
@@ -29,21 +33,38 @@ pub fn play_bursts(
     kernel: Kernel(slack_table, policy),
   }
 
-  runs = parallel.map(cut_into_parts(slack_table, taps, part_size), part => {
-    check_from = if checks_every_job { part.check_from } else { taps[part.end - 1].arrival }
-    start.play(taps[part.first..part.end], check_from, job_time)
-  }) catch _ {
-    return none
+  parts = cut_into_parts(slack_table, taps, part_size)
+  last_arrival = taps.last()?.arrival else 0
+  runs = parallel.map(parts, part => {
+    check_from = if checks_every_job { part.check_from } else { last_arrival }
+    some(start.play(part.taps, check_from, job_time)) catch _ { none }
+  })
+
+  join(parts, runs)
+}
+
+fn join(parts: [Part], runs: [Run?]) -> Run? {
+  proved require runs.size == parts.size
+  proved require every at, part in parts {
+    if runs[at] is some(run) { run.lists(part.taps) }
   }
 
+  claim if result is some(run) { run.lists(parts.flat_map(part => part.taps)) }
+
   var whole = Run {}
-  for run in runs { whole.append(run) }
+  for at, part in parts {
+    invariant whole.lists(parts[..at].flat_map(done => done.taps))
+
+    whole.append(proof_only(parts[..at].flat_map(done => done.taps)), try runs[at], part.taps)
+  }
+
   whole
 }
 
-// The taps in `first..end`, which one core plays. Earlier parts check the jobs that are released
-// before the time `check_from`.
-type Part { first: Size, end: Size, check_from: Size }
+// The taps that one core plays. Earlier parts check the jobs that are released before the time
+// `check_from`.
+type Part { taps: [Tap], check_from: Size }
+  claim arrive_in_order(@taps)
 
 // Cuts the list only before taps that are sure to begin a burst. A part that began with a guess
 // could admit a tap that's really turned away, and so ask about a cycle that has no taps.
@@ -51,9 +72,15 @@ type Part { first: Size, end: Size, check_from: Size }
 // Any stretch has its share of a cycle's free time, less at most one budget of each task. So a
 // burst is over once that covers the work of all its taps, whichever of them were admitted.
 fn cut_into_parts(slack_table: SlackTable, taps: [Tap], part_size: PartSize) -> List<Part> {
+  proved require arrive_in_order(taps)
+  claim result.flat_map(part => part.taps) == taps
+
   budgets = slack_table.tasks.sum(task => i128(task.budget))
   var parts = List<Part>(), first = 0, check_from = 0, burst_start = 0, backlog: i128 = 0
   for index in 1..taps.size {
+    invariant 0 <= first < index and parts.flat_map(part => part.taps) == taps[..first]
+    invariant -(1 << 56) <= backlog <= index * max_ticks
+
     previous = taps[index - 1]
     backlog = max(backlog, 0)
       + previous.work
@@ -61,7 +88,7 @@ fn cut_into_parts(slack_table: SlackTable, taps: [Tap], part_size: PartSize) -> 
     if backlog + budgets > 0 { continue }
 
     if index - first >= part_size {
-      parts.push(Part { first, end: index, check_from })
+      parts.push(Part { taps: taps[first..index], check_from })
 
       // That part can end before the jobs of its last burst have all run.
       (first, check_from) = (index, burst_start)
@@ -70,22 +97,31 @@ fn cut_into_parts(slack_table: SlackTable, taps: [Tap], part_size: PartSize) -> 
     burst_start = taps[index].arrival
   }
 
-  if first < taps.size { parts.push(Part { first, end: taps.size, check_from }) }
+  if first < taps.size { parts.push(Part { taps: taps[first..], check_from }) }
   parts
 }
 
 // A new kernel, and what it takes to jump it forward.
 type Start { response_times: List<Size>, row_totals: List<RowTotals>, kernel: Kernel }
   claim are_response_times(@response_times, @kernel.slack_table.tasks)
+  claim @kernel.now == 0 and @kernel.taps_arrived == 0
   claim are_row_totals(@row_totals, @kernel.slack_table)
 
 // Plays some taps, the first of which begins a burst. The jobs that are released before the time
 // `check_from` are someone else's to check.
 fn Start.play(self, taps: [Tap], check_from: Size, job_time: pure fn(Job) -> Int) -> Run
     fails Obstacle | RunError {
+  proved require arrive_in_order(taps)
+  claim if succeeds { result.lists(taps) }
+
   var player = Player(@kernel, has_limits: true), progress = List<Progress>()
   var workload = Workload(@kernel.slack_table, @response_times, check_from)
-  for tap in taps {
+  for at, tap in taps {
+    invariant player.offered == taps[..at] and player.has_limits
+    invariant player.kernel.slack_table == @kernel.slack_table
+    invariant player.kernel.now == if at == 0 { 0 } else { taps[at - 1].arrival }
+    invariant workload.is_of(@kernel.slack_table.tasks) and workload.reached <= player.kernel.now
+
     player.finish_burst(tap.arrival, job_time)
     if player.kernel.now < tap.arrival {
       _ = workload.jump_to(tap.arrival, job_time)

@@ -1,20 +1,24 @@
 // The waiting taps whose work was stated. Taps that were added without it can be among them in the
 // kernel's queue, and aren't stored anywhere.
-import ./task { Ticks }
+import ./task { Ticks, Time, max_ticks }
 
 must not panic
 
-pub data Offer { number: Size, work_left: Ticks }
+pub data Offer { number: Size, work_left: Ticks, promise: Time? }
 
 pub type Offers {
   // The oldest comes first.
   pub readonly waiting: Deque<Offer> = Deque(),
   pub readonly total_work: i128 = 0,
 }
+  claim @total_work == @waiting.items().sum(offer => offer.work_left)
+  claim 0 <= @total_work <= @waiting.size * max_ticks
 
 pub fn Offers.new() -> Offers { Offers {} }
 
 pub fn Offers.push(edit self, take offer: Offer) {
+  claim @waiting.items() == (old @waiting).items() + [offer]
+
   @total_work += offer.work_left
   @waiting.push_back(offer)
 }
@@ -27,6 +31,10 @@ pub inline fn Offers.work_left(self, oldest: Size) -> Ticks? {
 
 // Gives the kernel's oldest tap some ticks, and returns whether it's over.
 pub inline fn Offers.serve(edit self, oldest: Size, ticks: Ticks, is_finished: Bool) -> Bool {
+  proved require ticks <= (@work_left(oldest) else ticks)
+  claim result == (is_finished or (old self).work_left(oldest) == ticks)
+  claim @waiting.items() == after_serving((old @waiting).items(), oldest, ticks, result)
+
   work_left = @work_left(oldest) else return is_finished
   if is_finished or ticks == work_left {
     @total_work -= work_left
@@ -37,4 +45,10 @@ pub inline fn Offers.serve(edit self, oldest: Size, ticks: Ticks, is_finished: B
   @total_work -= ticks
   @waiting[0].work_left -= ticks
   false
+}
+
+pub spec fn after_serving(offers: [Offer], oldest: Int, ticks: Ticks, is_over: Bool) -> [Offer] {
+  if offers.is_empty() or offers[0].number != oldest { return offers }
+  if is_over or ticks >= offers[0].work_left { return offers[1..] }
+  offers.with_item_at(0, Offer { ..offers[0], work_left: offers[0].work_left - ticks })
 }

@@ -3,6 +3,7 @@ import ./bursts { FinishTimes }
 import ./kernel { Admission, Job, Kernel, Policy }
 import ./limited_bursts { play_bursts }
 import ./player { Player }
+import ./proofs/runs { are_joined, runs_join }
 import ./slack_table { SlackTable }
 import ./task { Ticks }
 
@@ -75,6 +76,56 @@ pub spec fn Run.serves(self, taps: [Tap]) -> Bool {
     and every at, tap in taps { @delays[at] == @finish_times[at] - tap.arrival - tap.work }
 }
 
+// The taps that weren't turned away. With no admissions, that's all of them.
+pub spec fn admitted(taps: [Tap], admissions: [Admission?]) -> [Tap] {
+  claim if admissions.size == taps.size { result.size == admitted_count(admissions) }
+  claim every tap in result { taps.has(tap) }
+
+  if taps.is_empty() or admissions.size != taps.size { return taps }
+  last = taps.size - 1
+  earlier = admitted(taps[..last], admissions[..last])
+  if admissions[last] is none { earlier } else { earlier + [taps[last]] }
+}
+
+pub spec fn admitted_count(admissions: [Admission?]) -> Int {
+  admissions.count(admission => admission is not none)
+}
+
+// Only a tap with a limit is turned away or gets a promise, and a promise meets its limit.
+internal spec fn Tap.may_be_told(self, admission: Admission?, number: Int) -> Bool {
+  told = admission else return @limit is not none
+  limit = @limit else return told.number == number and told.promise is none
+  told.number == number and told.promise is some(promise) and promise <= @arrival + limit
+}
+
+pub spec fn are_admissions_of(admissions: [Admission?], taps: [Tap]) -> Bool {
+  opaque
+  if admissions.is_empty() {
+    return every tap in taps { tap.limit is none }
+  }
+
+  admissions.size == taps.size and every at in 0..taps.size {
+    taps[at].may_be_told(admissions[at], admitted_count(admissions[..at]))
+  }
+}
+
+// Each tap is told something, and those that are admitted are served, each by any promise.
+pub spec fn Run.answers(self, taps: [Tap]) -> Bool {
+  opaque
+  are_admissions_of(@admissions, taps)
+    and @serves(admitted(taps, @admissions))
+    and every admission in @admissions {
+      if admission is some(told) and told.promise is some(promise) {
+        told.number < @finish_times.size and @finish_times[told.number] <= promise
+      }
+    }
+}
+
+// The same, with an admission for every tap, as each part of a Run with limits has.
+internal spec fn Run.lists(self, taps: [Tap]) -> Bool {
+  @answers(taps) and @admissions.size == taps.size
+}
+
 pub spec fn arrive_in_order(taps: [Tap]) -> Bool {
   every at in 1..taps.size { taps[at - 1].arrival <= taps[at].arrival }
 }
@@ -89,7 +140,7 @@ pub fn Run.new(
   taps: [Tap],
   job_time: pure fn(Job) -> Int,
 ) -> Run fails RunError {
-  claim if succeeds { result.serves(taps) }
+  claim if succeeds { result.answers(taps) }
   claim (fails :out_of_order(_)) == not arrive_in_order(taps)
   claim if fails :bad_job_time(job) {
     job.level < slack_table.tasks.size
@@ -123,6 +174,7 @@ pub fn check_order(taps: [Tap]) fails RunError {
 internal fn Run.of(taps: [Tap], take finish_times: List<Int>) -> Run {
   require finish_times.size == taps.size
   claim result.serves(taps) and result.finish_times == finish_times
+  claim result.admissions.is_empty()
 
   var delays = List.filled(taps.size, 0), previous = 0
   for at, tap in taps {
@@ -138,15 +190,30 @@ internal fn Run.of(taps: [Tap], take finish_times: List<Int>) -> Run {
   Run { finish_times, delays }
 }
 
-// Adds the results of some later taps with limits, which were numbered from 0.
-internal fn Run.append(edit self, later: Run) {
+// Adds the results of some later taps with limits, which were numbered from 0. That they arrive
+// after the earlier ones have finished isn't proved, so this checks it.
+internal fn Run.append(
+  edit self,
+  earlier_taps: ProofOnly<List<Tap>>,
+  later: Run,
+  later_taps: [Tap],
+) {
+  proved require @lists(earlier_taps), later.lists(later_taps)
+  claim @lists(earlier_taps + later_taps)
+
+  end = @finish_times.last() else 0
+  if later_taps.any(tap => tap.arrival < end) { panic("a tap finished out of turn") }
+
   count = @finish_times.size
-  @admissions.append(later.admissions.map(admission => {
-    admission.map(told => Admission { ..told, number: count + told.number })
-  }))
+  for at, admission in later.admissions {
+    invariant are_joined(old @admissions, later.admissions[..at], count, @admissions)
+
+    @admissions.push(admission.map(told => Admission { ..told, number: count + told.number }))
+  }
 
   @finish_times.extend(later.finish_times)
   @delays.extend(later.delays)
+  proof runs_join(old self, earlier_taps, later, later_taps, self)
 }
 
 // Plays every decision of the cycles that have taps. This is slow, but it works for any set, and
@@ -157,7 +224,8 @@ internal fn Run.step_by_step(
   taps: [Tap],
   job_time: pure fn(Job) -> Int,
 ) -> Run fails RunError {
-  claim if succeeds { result.serves(taps) }
+  proved require arrive_in_order(taps)
+  claim if succeeds { result.answers(taps) }
   claim never fails :out_of_order(_)
   claim if fails :bad_job_time(job) {
     job.level < slack_table.tasks.size
@@ -165,7 +233,11 @@ internal fn Run.step_by_step(
   }
 
   var player = Player(Kernel(slack_table, policy), have_limits(taps))
-  for tap in taps {
+  for at, tap in taps {
+    invariant player.offered == taps[..at] and player.has_limits == have_limits(taps)
+    invariant player.kernel.slack_table.value == slack_table
+    invariant player.kernel.now == if at == 0 { 0 } else { taps[at - 1].arrival }
+
     player.play_until(tap.arrival, job_time)
     player.offer(tap)
   }

@@ -84,8 +84,19 @@ internal fn Task.response_time(self, above: [Task], limit: Size) -> Size? {
 // The first time from `start` on at which the clock is `wanted` ticks ahead of the tasks' demand,
 // or none if that's after `limit`.
 internal fn time_to_free(tasks: [Task], wanted: Int, start: Time, limit: Time) -> Time? {
+  proved require wanted >= -4 * max_ticks
+  claim if result is some(end) { start <= end <= limit and wanted + demand(tasks, end) <= end }
+  claim every time in start..(result else limit + 1) { wanted + demand(tasks, time) > time }
+
   var time: Int = start
   while time <= limit {
+    invariant time >= start and every early in start..time { wanted + demand(tasks, early) > early }
+    decreases limit - time
+
+    prove every late in time..=Int.max_value() { demand(tasks, time) <= demand(tasks, late) } by {
+      demand_rises(tasks, time, late)
+    }
+
     needed = try wanted.checked_add(try total_demand(tasks, time))
     if needed <= time { return time }
     time = needed

@@ -28,19 +28,6 @@ pub proof fn free_time_rises(tasks: [Task], early: Int, late: Int) {
   }
 }
 
-// If `wanted` ticks weren't free before `time`, they aren't until the demand so far is met too.
-proof fn too_little_is_free(tasks: [Task], wanted: Int, time: Int, end: Int) {
-  require time >= 0, free_before(tasks, time - 1) < wanted
-  decreases end
-  claim if end < wanted + demand(tasks, time) { free_before(tasks, end) < wanted }
-
-  if end < time {
-    free_time_rises(tasks, end, time - 1)
-  } else if end > 0 {
-    too_little_is_free(tasks, wanted, time, end - 1)
-  }
-}
-
 // A task's demand is the same from just after one release until the next.
 pub proof fn demand_in_period(task: Task, job_count: Int, time: Int) {
   require time >= 0, job_count >= 0

@@ -92,7 +92,12 @@ pub proof fn allowance_from_totals(slack_table: SlackTable, index: Int, job: Int
 
 // A counter can't run out while its level and those above have nothing to do. Time that they leave
 // free then is free in the worst case too, and so is a whole budget after the next release.
-proof fn quiet_level_has_slack(levels: [Level], slack_table: SlackTable, index: Int, until: Int) {
+pub proof fn quiet_level_has_slack(
+  levels: [Level],
+  slack_table: SlackTable,
+  index: Int,
+  until: Int,
+) {
   require 0 <= index < levels.size, levels.size == slack_table.tasks.size, until >= 0
   require every at in 0..levels.size { levels[at].follows(slack_table, at) }
   require are_quiet(levels, 0, index + 1, until)
@@ -108,7 +113,7 @@ proof fn quiet_level_has_slack(levels: [Level], slack_table: SlackTable, index: 
   free_time_is_worst_at_first(above, levels[index].release, levels[index].task.deadline)
 }
 
-proof fn compare_spent_with_demand(levels: [Level], tasks: [Task], count: Int, time: Int) {
+pub proof fn compare_spent_with_demand(levels: [Level], tasks: [Task], count: Int, time: Int) {
   spec spent = levels[..count].sum(level => level.spent)
 
   require 0 <= count <= levels.size, levels.size == tasks.size

@@ -40,7 +40,7 @@ fn check_gate(index: Size, limit: Ticks) -> Int {
     drive_until(edit kernel, edit job_left, tasks, tap.arrival)
     admission = kernel.offer_tap(tap.work, limit)
     if admission != run.admission(at) { panic("a Run and a Kernel told a tap different things") }
-    if admission is none and fits_with_whole_budgets(kernel, tap.work, limit) { count += 1 }
+    if admission is none and fits_with_whole_budgets(copy kernel, tap.work, limit) { count += 1 }
   }
 
   if count * 100 > taps.size {
