@@ -136,7 +136,7 @@ pub fn Player.play_until(edit self, time: Size, job_time: pure fn(Job) -> Int) f
   claim if fails :bad_job_time(job) { @is_bad_time(job, job_time(job)) }
 
   @serve_taps(time, job_time)
-  if @kernel.now < time { @skip_to_cycle_of(time) }
+  @skip_cycles_before(time)
   while @kernel.now < time {
     invariant @follows(old self, time)
     decreases time - @kernel.now
@@ -145,11 +145,10 @@ pub fn Player.play_until(edit self, time: Size, job_time: pure fn(Job) -> Int) f
   }
 }
 
-fn Player.skip_to_cycle_of(edit self, time: Size) {
-  proved require not @kernel.has_waiting_tap()
+fn Player.skip_cycles_before(edit self, time: Size) {
   claim @follows(old self, time)
 
-  @kernel.skip_to_cycle_of(time)
+  if not @kernel.has_waiting_tap() { @kernel.skip_to_cycle_of(time) }
 }
 
 // Plays until `time`, or until the taps so far can make no difference to the state at that time.
