@@ -10,7 +10,6 @@ import ./levels { Level }
 import ./player { Player }
 import ./simulation { Run, RunError, Tap, arrive_in_order }
 import ./slack_table { RowTotals, SlackTable }
-import ./task { max_ticks }
 import ./workload { Obstacle, Progress, Workload, are_response_times, response_times }
 
 // Returns none if the taps have to be played step by step, for the reasons that `FinishTimes.of`
@@ -43,6 +42,7 @@ pub fn play_bursts(
   join(parts, runs)
 }
 
+// Puts the parts' Runs together, or returns none if any of them failed.
 fn join(parts: [Part], runs: [Run?]) -> Run? {
   proved require runs.size == parts.size
   proved require every at, part in parts {
@@ -53,8 +53,6 @@ fn join(parts: [Part], runs: [Run?]) -> Run? {
 
   var whole = Run {}
   for at, part in parts {
-    invariant whole.lists(parts[..at].flat_map(done => done.taps))
-
     whole.append(proof_only(parts[..at].flat_map(done => done.taps)), try runs[at], part.taps)
   }
 
@@ -79,7 +77,6 @@ fn cut_into_parts(slack_table: SlackTable, taps: [Tap], part_size: PartSize) -> 
   var parts = List<Part>(), first = 0, check_from = 0, burst_start = 0, backlog: i128 = 0
   for index in 1..taps.size {
     invariant 0 <= first < index and parts.flat_map(part => part.taps) == taps[..first]
-    invariant -(1 << 56) <= backlog <= index * max_ticks
 
     previous = taps[index - 1]
     backlog = max(backlog, 0)
@@ -118,7 +115,6 @@ fn Start.play(self, taps: [Tap], check_from: Size, job_time: pure fn(Job) -> Int
   var workload = Workload(@kernel.slack_table, @response_times, check_from)
   for at, tap in taps {
     invariant player.offered == taps[..at] and player.has_limits
-    invariant player.kernel.slack_table == @kernel.slack_table
     invariant player.kernel.now == if at == 0 { 0 } else { taps[at - 1].arrival }
     invariant workload.is_of(@kernel.slack_table.tasks) and workload.reached <= player.kernel.now
 

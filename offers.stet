@@ -47,6 +47,7 @@ pub inline fn Offers.serve(edit self, oldest: Size, ticks: Ticks, is_finished: B
   false
 }
 
+// What `serve` does to the offers.
 pub spec fn after_serving(offers: [Offer], oldest: Int, ticks: Ticks, is_over: Bool) -> [Offer] {
   if offers.is_empty() or offers[0].number != oldest { return offers }
   if is_over or ticks >= offers[0].work_left { return offers[1..] }

@@ -116,7 +116,6 @@ pub fn Player.serve_taps(edit self, end: Int, job_time: pure fn(Job) -> Int) fai
   claim if fails :bad_job_time(job) { @is_bad_time(job, job_time(job)) }
 
   while @kernel.has_waiting_tap() and @kernel.now < end {
-    invariant @follows(old self, end)
     decreases max_time - @kernel.now
 
     // Tasks that fill the processor could otherwise keep this loop going forever.
@@ -138,7 +137,6 @@ pub fn Player.play_until(edit self, time: Size, job_time: pure fn(Job) -> Int) f
   @serve_taps(time, job_time)
   @skip_cycles_before(time)
   while @kernel.now < time {
-    invariant @follows(old self, time)
     decreases time - @kernel.now
 
     @step(time, job_time)
@@ -159,8 +157,6 @@ pub fn Player.finish_burst(edit self, time: Size, job_time: pure fn(Job) -> Int)
   @serve_taps(time, job_time)
   cycle_start = time - time % @kernel.slack_table.cycle
   while cycle_start < @kernel.now < time and not @kernel.has_caught_up() {
-    invariant @kernel.now >= time or not @kernel.has_waiting_tap()
-    invariant @follows(old self, time)
     decreases time - @kernel.now
 
     @step(time, job_time)

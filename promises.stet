@@ -10,8 +10,7 @@ import ./proofs/quotas {
 }
 import ./slack_table { SlackTable, allowance }
 import ./task {
-  Task, Time, Ticks, demand, demand_is_bounded, upper_tasks_are_schedulable, free_before,
-  free_time_is_worst_at_first, free_time_rises, last_free, max_ticks, max_time, time_to_free,
+  Task, Ticks, Time, demand, demand_is_bounded, free_time_rises, max_ticks, max_time, time_to_free,
   total_demand,
 }
 
@@ -185,7 +184,6 @@ fn last_blocker(
 
   gains = slack_table.rows[index].gains
   cycle = gains.size * level.task.period
-  proof upper_tasks_are_schedulable(slack_table.tasks, index + 1)
   proof demand_is_bounded(slack_table.tasks[..index + 1], cycle)
   gain_per_cycle = cycle - try total_demand(slack_table.tasks[..=index], cycle)
   proof allowance_after_laps(slack_table, index, level.job, latest)

@@ -3,7 +3,7 @@ import ./bursts { FinishTimes }
 import ./kernel { Admission, Job, Kernel, Policy }
 import ./limited_bursts { play_bursts }
 import ./player { Player }
-import ./proofs/runs { are_joined, runs_join }
+import ./proofs/runs { runs_join }
 import ./slack_table { SlackTable }
 import ./task { Ticks }
 
@@ -205,9 +205,7 @@ internal fn Run.append(
   if later_taps.any(tap => tap.arrival < end) { panic("a tap finished out of turn") }
 
   count = @finish_times.size
-  for at, admission in later.admissions {
-    invariant are_joined(old @admissions, later.admissions[..at], count, @admissions)
-
+  for admission in later.admissions {
     @admissions.push(admission.map(told => Admission { ..told, number: count + told.number }))
   }
 
@@ -235,7 +233,6 @@ internal fn Run.step_by_step(
   var player = Player(Kernel(slack_table, policy), have_limits(taps))
   for at, tap in taps {
     invariant player.offered == taps[..at] and player.has_limits == have_limits(taps)
-    invariant player.kernel.slack_table.value == slack_table
     invariant player.kernel.now == if at == 0 { 0 } else { taps[at - 1].arrival }
 
     player.play_until(tap.arrival, job_time)

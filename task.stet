@@ -93,10 +93,6 @@ internal fn time_to_free(tasks: [Task], wanted: Int, start: Time, limit: Time) -
     invariant time >= start and every early in start..time { wanted + demand(tasks, early) > early }
     decreases limit - time
 
-    prove every late in time..=Int.max_value() { demand(tasks, time) <= demand(tasks, late) } by {
-      demand_rises(tasks, time, late)
-    }
-
     needed = try wanted.checked_add(try total_demand(tasks, time))
     if needed <= time { return time }
     time = needed

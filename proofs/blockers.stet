@@ -2,8 +2,8 @@
 import ../levels { Level, are_safe, counter }
 import ../slack_table { SlackTable, allowance }
 import ../task {
-  Task, cycle_meets_its_demand, demand, free_before, free_time_below, free_time_is_worst_at_first,
-  free_time_rises, max_ticks, upper_tasks_are_schedulable, free_time_after_cycles, last_free,
+  Task, cycle_meets_its_demand, demand, free_before, free_time_after_cycles, free_time_below,
+  free_time_is_worst_at_first, free_time_rises, last_free, max_ticks,
 }
 import ./safety { safe_counters_fit }
 
@@ -22,7 +22,6 @@ pub proof fn allowance_rises(above: [Task], task: Task, early: Int, late: Int) {
   claim allowance(above, task, early) <= allowance(above, task, late)
 
   allowance_is_free_time(above, task, early)
-  allowance_is_free_time(above, task, late)
   free_time_rises(
     above + [task],
     early * task.period + task.deadline,
@@ -41,7 +40,6 @@ pub proof fn allowance_limits_lead(slack_table: SlackTable, index: Int, job: Int
     time - demand(tasks[..index + 1], time) <= allowance(tasks[..index], tasks[index], job)
   }
 
-  prove tasks[..index + 1] == tasks[..index] + [tasks[index]]
   allowance_is_free_time(tasks[..index], tasks[index], job)
   prove every time in 0..=due {
     time - demand(tasks[..index + 1], time) <= free_before(tasks[..index + 1], due)
@@ -68,10 +66,8 @@ pub proof fn allowance_after_laps(slack_table: SlackTable, index: Int, job: Int,
     == allowance(above, task, job) + laps * lap_gain(slack_table, index)
 
   cycle = size * task.period
-  upper_tasks_are_schedulable(slack_table.tasks, index)
   cycle_meets_its_demand(above, cycle)
   prove task.demand_before(cycle) == size * task.budget
-  prove lap_gain(slack_table, index) == free_before(above, cycle) - size * task.budget
   free_time_below(above, task, size, cycle)
   free_time_after_cycles(above, cycle, laps, job * task.period + task.deadline)
 }

@@ -69,12 +69,6 @@ pub proof fn joining_keeps_promises(
   require if last.promise is some(promise) { is_assured(levels, tasks, policy, soonest, promise) }
 
   claim are_assured(offers + [last], levels, tasks, policy, now)
-
-  prove every at in 0..offers.size {
-    work_through(offers + [last], at) == work_through(offers, at)
-  }
-
-  prove now + work_through(offers + [last], offers.size) == soonest
 }
 
 pub proof fn serving_keeps_promises(
@@ -109,7 +103,6 @@ pub proof fn serving_keeps_promises(
       prove work_through(after, at) == work_through(offers, was) - offers[0].work_left
     } else {
       prove after[1..at + 1] == offers[1..at + 1]
-      prove work_through(after, at) == work_through(offers, was) - ticks
     }
 
     sooner = now + ticks + work_through(after, at)

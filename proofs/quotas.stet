@@ -6,8 +6,7 @@ import ../levels { Level, are_safe, counter, have_slack, may_run }
 import ../promises { has_room }
 import ../slack_table { SlackTable, allowance }
 import ../task {
-  Task, demand, task_demand_rises, demand_rises, demand_in_period, free_before, free_time_rises,
-  max_time,
+  Task, demand, demand_rises, free_before, free_time_rises, max_time, task_demand_rises,
 }
 import ./blockers { allowance_rises }
 import ./safety { compare_spent_with_demand, quiet_level_has_slack }
@@ -72,18 +71,6 @@ pub spec fn leave_room(
     and soonest + quotas.sum(quota => quota.spent) - levels.sum(level => level.spent) <= promise
 }
 
-pub proof fn quotas_assure(
-  quotas: [Quota],
-  levels: [Level],
-  tasks: [Task],
-  policy: Policy,
-  soonest: Int,
-  promise: Int,
-) {
-  require leave_room(quotas, levels, tasks, policy, soonest, promise)
-  claim is_assured(levels, tasks, policy, soonest, promise)
-}
-
 // There's always time for a tap's work, and it stays assured if it runs or one ahead ends early.
 pub proof fn serving_keeps_promise(
   levels: [Level],
@@ -95,15 +82,6 @@ pub proof fn serving_keeps_promise(
 ) {
   require is_assured(levels, tasks, policy, soonest, promise), sooner <= soonest
   claim soonest <= promise and is_assured(levels, tasks, policy, sooner, promise)
-
-  prove every quotas: List<Quota> {
-    if leave_room(quotas, levels, tasks, policy, soonest, promise) {
-      soonest <= promise and is_assured(levels, tasks, policy, sooner, promise)
-    }
-  } by {
-    quotas_hold_spending(quotas, levels, levels.size)
-    quotas_assure(quotas, levels, tasks, policy, sooner, promise)
-  }
 }
 
 // The first `count` levels have no more of their quotas left than all the levels do.
@@ -141,19 +119,19 @@ proof fn running_job_has_quota(
     (level, quota, above) = (levels[index], quotas[index], slack_table.tasks[..index])
     if index < running { quiet_level_has_slack(levels, slack_table, index, now + 1) }
     quotas_hold_spending(quotas, levels, index + 1)
-    prove level.allowance < allowance(above, level.task, quota.safe_job)
     if quota.safe_job <= level.job {
       allowance_rises(above, level.task, quota.safe_job, level.job)
     }
 
+    // The job blocks, since a safe one would have left the counter above zero.
     prove level.job < quota.safe_job
+
     last_deadline = (quota.safe_job - 1) * level.task.period + level.task.deadline
     free_time_rises(above, level.release + level.task.deadline, last_deadline)
     free_time_rises(above, min(quota.horizon, now), now)
   }
 
   prove now < quotas[running].horizon
-  demand_in_period(levels[running].task, levels[running].job + 1, quotas[running].horizon)
 }
 
 // The most urgent job can run while the tap has to wait, and end at any time within its budget.
@@ -187,7 +165,6 @@ pub proof fn running_keeps_promise(
     }
   } by {
     running_job_has_quota(quotas, levels, slack_table, policy, now, running, soonest, promise)
-    quotas_assure(quotas, after, tasks, policy, soonest + ticks, promise)
   }
 }
 
@@ -211,9 +188,6 @@ pub proof fn room_assures(
   prove every index in 0..levels.size { quotas[index].covers(levels[index]) } by {
     task_demand_rises(tasks[index], now, promise)
   }
-
-  prove quotas.sum(quota => quota.spent) == demand(tasks, promise)
-  quotas_assure(quotas, levels, tasks, :background, now + work, promise)
 }
 
 // Slack stealing's quotas have been chosen for the levels from `first` on. They leave the level
@@ -260,8 +234,6 @@ pub proof fn one_more_quota(
   require next.horizon >= horizon
 
   claim are_lower_quotas(after, levels, tasks, index, soonest, wanted + next.spent, next.horizon)
-
-  prove every at in index..levels.size { after[at + 1..] == quotas[at + 1..] }
 }
 
 pub proof fn lower_quotas_assure(
@@ -274,8 +246,6 @@ pub proof fn lower_quotas_assure(
 ) {
   require are_lower_quotas(quotas, levels, tasks, 0, soonest, promise, horizon)
   claim is_assured(levels, tasks, :slack_stealing, soonest, promise)
-
-  quotas_assure(quotas, levels, tasks, :slack_stealing, soonest, promise)
 }
 
 // A quota is no more than background service would allow the level, by any later time.
@@ -296,7 +266,6 @@ pub proof fn quota_is_within_demand(
   } by {
     task_demand_rises(tasks[index], now, end)
     task_demand_rises(tasks[index], horizon, end)
-    demand_rises(tasks[..index], 0, end)
   }
 }
 

@@ -38,8 +38,6 @@ proof fn admitted_taps_join(
 
   if size > 0 {
     admitted_taps_join(earlier, earlier_taps, later, later_taps, whole, size - 1)
-    prove (earlier_taps + later_taps[..size])[..earlier.size + size - 1]
-      == earlier_taps + later_taps[..size - 1]
   }
 }
 
@@ -65,16 +63,10 @@ pub proof fn runs_join(
   prove every at in 0..taps.size {
     taps[at].may_be_told(whole.admissions[at], admitted_count(whole.admissions[..at]))
   } by {
-    if at < earlier_taps.size {
-      prove whole.admissions[..at] == earlier.admissions[..at]
-    } else {
+    if at >= earlier_taps.size {
       size = at - earlier_taps.size
       admitted_taps_join(
         earlier.admissions, earlier_taps, later.admissions, later_taps, whole.admissions, size,
-      )
-      prove later_taps[size].may_be_told(
-        later.admissions[size],
-        admitted_count(later.admissions[..size]),
       )
     }
   }
@@ -107,6 +99,4 @@ pub proof fn one_more_admission(
 
   claim are_admissions_of(after, taps + [tap])
   claim admitted(taps + [tap], after) == if admission is none { earlier } else { earlier + [tap] }
-
-  prove every at in 0..=admissions.size { after[..at] == admissions[..at] }
 }
