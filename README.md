@@ -129,7 +129,7 @@ bench/limits.stet gives every tap of that day a limit of 50 ms, and then 200 ms.
 
 With a tap always waiting, bench/main.stet measured about 20 ns a decision with 8 levels, and 100 ns with 64. A table of four million entries took 0.02 s to build, and no memory beyond its own 16 MB.
 
-Some extreme sets are slow. If the tasks above leave almost no time free, `SlackTable` and `Task.fits_below` can take 20 s over a task with a deadline near 2^32 ticks. A Run takes about a minute to fail with `starved` if a cycle has a billion jobs, and half that to fail with `clock_ran_out`, which slow/clock.stet checks.
+Some extreme sets are slow. If the tasks above leave almost no time free, `SlackTable` and `Task.fits_below` can take 20 s over a task with a deadline near 2^32 ticks. A Run takes about a minute to fail with `starved` if a cycle has a billion jobs, and half that to fail with `clock_ran_out`, which slow/clock.stet checks. A promise usually takes a few microseconds. One that spans millions of jobs can take a few milliseconds, and 0.3 s was measured below tasks that leave one tick free in three million.
 
 ## What's proved
 **A SlackTable**
@@ -140,40 +140,50 @@ Some extreme sets are slow. If the tasks above leave almost no time free, `Slack
 - **No job misses its deadline.** Each task's next job always has time for the rest of its budget before then. A job only ends when the caller says that it has finished, or it has used its budget.
 - **No counter goes below zero,** and none hides any slack. With one more tick of delay, whole budgets wouldn't fit before that level's deadline.
 - **Under slack stealing, a waiting tap runs whenever every counter is above zero,** and for no longer than any of them holds. Otherwise it only runs while no job is ready.
-- **Taps finish in the order that they were added.**
+- **Taps finish in the order that they were added or admitted.**
+- **An admitted tap finishes by its promise,** however early it and the taps ahead finish, and that promise meets its limit.
+- **A tap that's turned away leaves the kernel exactly as it was.** Only a tap with a limit is turned away, and it always is behind a tap of unstated work.
+- Otherwise background service promises the first time by which there's room for the waiting work and every budget released so far, and only turns the tap away if that's past its limit or the clock's end. Slack stealing promises no later, and admits every tap that background service would from the same state. If every counter covers the waiting work, it promises no delay beyond that work.
+- No decision gives an offered tap more than its work, and it ends exactly when it has had that much or the caller says that it has finished.
 - A job only runs once it's released, and while no more urgent one is ready. The processor never idles while a job is ready or a tap is waiting.
 
 Neither a SlackTable nor a Kernel can panic, except at the checks of a caller that are listed below.
 
-**A Run or a Comparison** either drives a Kernel, or plays only the bursts of taps. Of a burst under slack stealing, this is proved:
+**A Run or a Comparison** either drives a Kernel, as it always does if a tap has a limit, or works out only the bursts of taps. Of such a burst under slack stealing, this is proved:
 - No job is late and no counter is below zero, in the state that it starts from or after any step.
 - A job only runs before the oldest unfinished tap has arrived, or while some counter is zero. A tap gets all of its work that every counter allows, and no more.
-- Each tap finishes at least its own work after it arrived, and after the one ahead of it finished. That's also proved of a whole Run that drives a Kernel.
+- Each tap finishes at least its own work after it arrived, and after the one ahead of it finished. That's also proved of the admitted taps of a Run that drives a Kernel.
+
+**In any Run, an admitted tap finishes by its promise,** which meets its limit. Only taps with limits are turned away or promised anything, and the finish times and delays are those of the admitted taps, in order.
 
 A Run or a Comparison fails with `out_of_order` exactly if its taps are, and `bad_job_time` only blames a job whose time is out of range.
 
 Stet proves a Run's claims for the `job_time` functions that this folder passes, and a caller's `stet prove` proves any that it relies on. These proofs stop short of saying that a burst starts from the very state that a Kernel would have reached, or that its background times are right. Both are only tested.
 
-Every loop in the package ends, if your `job_time` does, and nothing overflows or reads out of range. The claims are beside the code, and the lemmas are in proofs/, where safety.stet has the main argument.
+Every loop in the package ends, if your `job_time` does, and nothing overflows or reads out of range. The claims are beside the code, and the lemmas are in proofs/, where safety.stet has the main argument, and quotas.stet the one for promises.
 
 ## What's checked at run time
 Each of these panics.
-- A number is outside its type's range, such as 0 ticks for `advance`, a budget or a tap's work. `Ticks.of(n)` tests one first.
-- A Kernel's caller advances further than a decision allows, asks for the slack of a level that doesn't exist, or adds more than 2^56 taps.
+- A number is outside its type's range, such as 0 ticks for `advance`, a budget, or a tap's work or limit. `Ticks.of(n)` tests one first.
+- A Kernel's caller advances further than a decision allows, asks for the slack of a level that doesn't exist, or adds or offers more than 2^56 taps.
+- A caller asks a Run for the admission of a tap that wasn't in its list.
 - A Kernel's caller advances it past the clock's end, which is just short of tick 2^63.
-- The taps of a Run finish out of order. That's checked on every call that plays bursts, since it isn't proved from one burst to the next, or for background service.
-- A burst finds the processor idle, or resumes a job that had finished.
+- The taps of a Run finish out of order. That's checked on every call that plays bursts, since it isn't proved from one burst to the next, or for background service. With limits, it's only unproved between the parts of the list that go to different cores.
+- A burst finds the processor idle, or a Run resumes a job that had finished.
 
 The last two would be bugs in this package. Working out a burst's state also recurses, at most once for each level, and the stack is checked.
 
 ## What's only tested
 - **A Run's finish times are the right ones.** They match a model that has no table and finds the slack by trying each delay. Playing only the bursts gives the same times and failures as playing every decision.
-- **Stealing never makes a tap finish later than background service would.**
-- When a Run fails with `starved` or `clock_ran_out`, that it finds every bad job time that it should, and which jobs it asks `job_time` about.
+- **Stealing never makes a tap finish later than background service of the same admitted taps would.**
+- Promises match the whole-budget times of a model that plays every tick, under background service, and under slack stealing with periods that divide each other. Slack stealing's promise doesn't depend on the limit.
+- A Run with limits admits, promises and finishes as a driven Kernel does, and gives the same results without the taps that it turned away.
+- In the benchmark's day, at most 1% of each gate's taps are turned away although their whole-budget time meets their limit. test/day_with_limits.stet checks that.
+- When a Run fails with `starved` or `clock_ran_out` and which tap it names, that it finds every bad job time that it should, and which jobs it asks `job_time` about.
 - A set is only refused as too large if its table would be.
 - A decision lasts for as long as it could. With up to a dozen levels and periods of any length, the kernel makes the same decisions as a plain one that updates every counter at each step.
 - The summaries' figures are right.
 
-That a decision takes one pass over the levels is neither proved nor tested. bench/main.stet measures its time.
+That a decision takes one pass over the levels is neither proved nor tested. bench/main.stet measures its time, and bench/limits.stet what limits cost.
 
 The claims about refusals, entries and hidden slack measure free time by a formula, `free_before` in task.stet. The tests check it against the model, which plays every tick. They cover every pattern of taps and early finishes for every accepted set of up to three tasks with periods up to 6, and for random sets of up to five.
