@@ -1,7 +1,7 @@
 # Notes
 
 ## Open questions
-- **Must a caller's pattern that names every field of a Tap or a Run still build?** Each type gains a field with a default, so code that makes, reads, compares or prints one is unchanged. But Stet makes a pattern such as `Tap { arrival, work } = tap` add `..`. No caller in this folder has one. The alternative is a second Tap, Run and Comparison, just for limits.
+- **May more work for one tap break a promise to a tap behind it?** The ticket that added requests grants one without looking at the rest of the queue, which would break rule 8. With its cases' task, offer work 2 with no limit, and then work 1 with limit 3: one more tick for the first tap would finish the second at 4, though it was promised 3. So such a request is refused, even for a tap with no limit. The alternative is to move the later promise, which its passenger has already been told.
 
 ## Rules that must always hold
 1. Serving taps never makes a periodic job in an accepted set miss its deadline.
@@ -9,10 +9,12 @@
 3. Admitted taps finish in the order that they arrived.
 4. No slack counter ever goes below zero.
 5. No slack is hidden: a level's counter is all the delay that it can absorb, including the time that jobs gave back by finishing early.
-6. No tap finishes later than it would have under background service of the same admitted taps.
+6. No tap finishes later than it would have under background service of the same admitted taps, with the same work.
 7. A set is only refused as too slow if one of its jobs really could miss a deadline.
-8. An admitted tap finishes by its promise, however early jobs and taps finish, and whatever arrives later.
+8. An admitted tap finishes by its promise, however early jobs and taps finish, and whatever arrives later or is granted to another tap. Only its own granted request replaces its promise.
 9. A tap that's turned away changes nothing for any other tap or job.
+10. An offered tap never gets more than its stated work plus what it was granted.
+11. A refused request for more work changes nothing.
 
 ## Other rules
 - Every task releases its first job at tick 0, and a set with a deadline later than its period is refused.
@@ -20,13 +22,17 @@
 - A tap's delay leaves out its own work. A tap that's served at once, without a break, has a delay of 0.
 - A Run refuses a bad time for any job that's in a tap's cycle and runs before that tap finishes, even if it can't affect a tap, and however long those checks take. A tap that's turned away counts as finishing on arrival.
 - If the budgets fill the whole processor, a Run fails with `starved` once a waiting tap has had no time for two cycles, even if a later job would have finished early. The caller can't change that.
-- A period, a budget, a deadline, a tap's work and its limit are each from 1 to 2^32 - 1 ticks, and so is a decision.
-- The clock ends at tick 2^63 - 2^34 + 3. A Run that would pass it fails with `clock_ran_out`, and names the first tap that hasn't finished. No later tick can be promised, so a tap that would need one is turned away.
+- A period, a budget, a deadline, a tap's work, its limit and a request for more work are each from 1 to 2^32 - 1 ticks, and so is a decision.
+- The clock ends at tick 2^63 - 2^34 + 3. A Run that would pass it fails with `clock_ran_out`, and names the first tap that hasn't finished. No later tick can be promised, so a tap that would need one is turned away, and a request that would is refused.
 - A tap with a limit is admitted exactly if its promise is at most its arrival plus its limit. The promise doesn't depend on the limit, and is never later than background service would promise from the same state.
 - The promise is the tap's whole-budget time under background service, if every counter covers all the waiting work, or if each deadline is its period and each period is a multiple of those above.
 - A tap with no limit is always admitted, and gets no promise. While a tap of unstated work is unfinished, every tap with a limit is turned away.
+- Only the oldest unfinished tap can get more work, running or paused, and only if it was offered with its work. A request for any other number is refused, even a negative one, and so is one that would leave the tap more than 2^32 - 1 ticks to go.
+- A tap with a limit is only granted more if a tap that arrived now at an empty queue, with its remaining work plus the amount, would be promised at most its original arrival plus its limit. That promise replaces its old one, even if it's earlier. A tap with no limit still gets none.
+- A request is also refused if a tap behind has a promise, and working that out again with the added work gives a later tick than it was told, or none. Where slack stealing's promises aren't exact, that can refuse a request that would have done no harm. Any other request is granted.
+- A granted tap keeps its number and its place, and may ask again or finish early. The next decision and later offers allow for its added work.
 - A job that finishes exactly at its deadline is on time.
-- A job ends when it has used its budget, and an offered tap when it has had its work, even if the caller doesn't say that it's finished.
+- A job ends when it has used its budget, and an offered tap when it has had its work and all that it was granted, even if the caller doesn't say that it's finished.
 - Taps that arrive in the same tick are admitted and served in the order that they're listed, added or offered.
 - A tap that runs out of slack is paused, and keeps its place in the queue.
 - A tap takes whatever slack there is at once, even in the rare case where waiting would finish it sooner. So a tap can finish earlier because another came before it.
