@@ -146,10 +146,11 @@ pub fn Kernel.offer_tap(edit self, work: Ticks, limit: Ticks? = none) -> Admissi
   require @taps_arrived < 1 << 56
 
   claim if result is some(Admission { number, promise }) {
+    latest = min(@now + (limit else max_time), max_time)
     number == old @taps_arrived
       and @taps_arrived == number + 1
       and @waiting_offers()
-        == (old self).waiting_offers() + [Offer { number, work_left: work, promise }]
+        == (old self).waiting_offers() + [Offer { number, work_left: work, promise, latest }]
       and (promise is none) == (limit is none)
   } else {
     limit is not none and identical(self, old self)
@@ -158,8 +159,14 @@ pub fn Kernel.offer_tap(edit self, work: Ticks, limit: Ticks? = none) -> Admissi
   claim if limit is some(ticks) { (old self).is_fair(result?.promise, work, ticks) }
   claim @taps_finished == old @taps_finished and @now == old @now and @levels == old @levels
 
-  promise: Time? = if limit is some(ticks) { try @promise(work, ticks) } else { none }
-  offer = Offer { number: @taps_arrived, work_left: work, promise }
+  var offer = Offer { number: @taps_arrived, work_left: work, promise: none, latest: max_time }
+  if limit is some(ticks) {
+    has_unstated_work = @offers.waiting.size < @taps_arrived - @taps_finished
+    if has_unstated_work { return none }
+    offer.latest = min(@now + ticks, max_time)
+    offer.promise = try @promise(@offers.total_work + work, offer.latest)
+  }
+
   proof joining_keeps_promises(@waiting_offers(), offer, @levels, @slack_table.tasks, @policy, @now)
   @offers.push(offer)
   @taps_arrived += 1
@@ -167,16 +174,21 @@ pub fn Kernel.offer_tap(edit self, work: Ticks, limit: Ticks? = none) -> Admissi
     @decision = plan(@levels, edit @lower, @now, @policy, @taps_finished, @taps_arrived, @offers)
   }
 
-  Admission { number: offer.number, promise }
+  Admission { number: offer.number, promise: offer.promise }
 }
 
 // Whether a tap that's offered now may be given this promise, or be turned away if it's none.
 internal spec fn Kernel.is_fair(self, promise: Time?, work: Int, limit: Int) -> Bool {
   if @waiting_offers().size < @taps_arrived - @taps_finished { return promise is none }
 
-  // With the slack for all the work, no job will run first.
   all_work = @waiting_offers().sum(offer => offer.work_left) + work
-  latest = min(@now + limit, max_time)
+  @is_fair_promise(promise, all_work, min(@now + limit, max_time))
+}
+
+// Whether this may be the promise for the next `all_work` ticks of taps, which have to be done by
+// `latest`.
+spec fn Kernel.is_fair_promise(self, promise: Time?, all_work: Int, latest: Int) -> Bool {
+  // With the slack for all the work, no job will run first.
   is_covered = @policy is :slack_stealing and have_slack(@levels, @now, all_work)
   if is_covered and @now + all_work <= latest {
     return promise is some(end) and end == @now + all_work
@@ -195,22 +207,21 @@ internal spec fn Kernel.is_fair(self, promise: Time?, work: Int, limit: Int) -> 
   }
 }
 
-// The limit only ends the search early, and never changes a promise that meets it.
-fn Kernel.promise(self, work: Ticks, limit: Ticks) -> Time? {
-  claim @is_fair(result, work, limit)
+// A tick by which the taps will have had `all_work` more ticks, or none if it's after `latest`.
+// That only ends the search early, and never changes a promise that meets it.
+fn Kernel.promise(self, all_work: i128, latest: Time) -> Time? {
+  proved require all_work >= 1, latest <= @now + max_ticks
+  claim @is_fair_promise(result, all_work, latest)
   claim if result is some(promise) {
-    is_assured(@levels, @slack_table.tasks, @policy, @now + @offers.total_work + work, promise)
+    is_assured(@levels, @slack_table.tasks, @policy, @now + all_work, promise)
   }
 
-  proof room_takes_time(@levels, @slack_table, @now, @offers.total_work + work)
-  has_unstated_work = @offers.waiting.size < @taps_arrived - @taps_finished
-  if has_unstated_work or @offers.total_work + work > limit { return none }
+  proof room_takes_time(@levels, @slack_table, @now, all_work)
+  if all_work > latest - @now { return none }
 
-  all_work = Int(@offers.total_work) + work
-  latest = min(@now + limit, max_time)
   match @policy {
-    :slack_stealing => stealing_promise(@levels, @slack_table, @now, all_work, latest)
-    :background => background_promise(@levels, @slack_table, @now, all_work, latest)
+    :slack_stealing => stealing_promise(@levels, @slack_table, @now, Int(all_work), latest)
+    :background => background_promise(@levels, @slack_table, @now, Int(all_work), latest)
   }
 }
 

@@ -4,7 +4,8 @@ import ./task { Ticks, Time, max_ticks }
 
 must not panic
 
-pub data Offer { number: Size, work_left: Ticks, promise: Time? }
+// A tap can't be promised a tick after `latest`, which is when its limit or the clock runs out.
+pub data Offer { number: Size, work_left: Ticks, promise: Time?, latest: Time }
 
 pub type Offers {
   // The oldest comes first.
