@@ -30,7 +30,8 @@ pub type Work = tap(Size) | job(Job) | idle
 // What to run now, and for how long at most. A tap that arrives meanwhile may change it.
 pub data Decision { work: Work, ticks: Ticks }
 
-// What a tap is told when it joins the queue. A tap with a limit will have finished by its promise.
+// What a tap is told when it joins the queue, or is granted more work. A tap with a limit will have
+// finished by its promise.
 pub data Admission { number: Size, promise: Time? = none }
 
 // Most jobs belong to the first few levels, which usually have the shortest periods. So what the
@@ -205,6 +206,35 @@ spec fn Kernel.is_fair_promise(self, promise: Time?, all_work: Int, latest: Int)
   every end in @now..(promise else latest + 1) {
     not has_room(@levels, @slack_table.tasks, @now, all_work, end)
   }
+}
+
+// Asks for `work` more ticks for the oldest tap, and returns its number and any new promise. It has
+// to have been offered with its work, still meet its limit, and break no promise to a tap behind
+// it. Otherwise the request is refused: this returns none, and changes nothing.
+pub fn Kernel.extend_tap(edit self, number: Int, work: Ticks) -> Admission? {
+  oldest = try @offers.waiting.first()
+  if number != @taps_finished or number != oldest.number { return none }
+  work_left = try Ticks.of(oldest.work_left + work)
+  var admission = Admission { number }
+  if oldest.promise is not none { admission.promise = try @promise(work_left, oldest.latest) }
+  if not @can_delay_others(work) { return none }
+
+  @offers.extend(work, admission.promise)
+  @decision = plan(@levels, edit @lower, @now, @policy, @taps_finished, @taps_arrived, @offers)
+  admission
+}
+
+// Whether every tap behind the oldest could still be given its promise, with more work ahead of it.
+fn Kernel.can_delay_others(self, work: Ticks) -> Bool {
+  var all_work = i128(work)
+  for at, offer in @offers.waiting {
+    all_work += offer.work_left
+    if at > 0 and offer.promise is some(promise) and @promise(all_work, promise) is none {
+      return false
+    }
+  }
+
+  true
 }
 
 // A tick by which the taps will have had `all_work` more ticks, or none if it's after `latest`.

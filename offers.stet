@@ -30,6 +30,22 @@ pub inline fn Offers.work_left(self, oldest: Size) -> Ticks? {
   if offer.number == oldest { offer.work_left } else { none }
 }
 
+// Adds to the oldest offer's work, and replaces its promise.
+pub fn Offers.extend(edit self, work: Ticks, promise: Time?) {
+  proved require @waiting.size > 0, @waiting[0].work_left + work <= max_ticks
+  claim @waiting.items() == after_granting((old @waiting).items(), work, promise)
+
+  @total_work += work
+  @waiting[0].work_left += work
+  @waiting[0].promise = promise
+}
+
+// What `extend` does to the offers.
+pub spec fn after_granting(offers: [Offer], work: Ticks, promise: Time?) -> [Offer] {
+  if offers.is_empty() or offers[0].work_left + work > max_ticks { return offers }
+  offers.with_item_at(0, Offer { ..offers[0], work_left: offers[0].work_left + work, promise })
+}
+
 // Gives the kernel's oldest tap some ticks, and returns whether it's over.
 pub inline fn Offers.serve(edit self, oldest: Size, ticks: Ticks, is_finished: Bool) -> Bool {
   proved require ticks <= (@work_left(oldest) else ticks)
