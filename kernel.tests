@@ -126,6 +126,7 @@ test "it makes the plain kernel's decisions, with many levels and long periods" 
   seed: u32,
   policy: Policy,
   has_offers: Bool,
+  has_requests: Bool,
 ) {
   var rng = random.new(seed)
   slack_table = SlackTable(random_wide_tasks(edit rng))
@@ -142,6 +143,12 @@ test "it makes the plain kernel's decisions, with many levels and long periods" 
       }
 
       plain.taps_arrived += 1
+    }
+
+    while has_requests and rng.chance(0.2) {
+      number = max(plain.taps_finished + rng.between(-1, 1), 0)
+      work = rng.between(1, if rng.chance(0.9) { slack_table.tasks[0].period } else { max_ticks })
+      expect (kernel.extend_tap(number, work) is not none) == plain.extend_tap(number, work)
     }
 
     decision = kernel.decide()

@@ -49,6 +49,14 @@ pub fn PlainKernel.decide(self) -> Decision {
   Decision { work, ticks }
 }
 
+// Returns whether a request for more work is granted, while no tap has a limit.
+pub fn PlainKernel.extend_tap(edit self, number: Size, work: Ticks) -> Bool {
+  edit left = @work_left.get(number) else return false
+  if number != @taps_finished or left + work > max_ticks { return false }
+  left += work
+  true
+}
+
 // The levels above the job that ran lose the ticks. The others had set aside its whole budget, so
 // they lose nothing, and gain the part that it didn't need.
 pub fn PlainKernel.advance(edit self, ticks: Ticks, is_finished: Bool) {
