@@ -4,13 +4,14 @@ import ./levels {
   JobNumber, Level, Outlook, are_quiet, are_safe, counter, counters_fit, have_slack, may_run,
   slack_at, survey,
 }
-import ./offers { Offer, Offers, after_serving }
+import ./offers { Offer, Offers, after_granting, after_serving }
 import ./promises { background_promise, has_room, stealing_promise }
 import ./proofs/queue {
   are_assured, are_queued, assured_offers_are_on_time, joining_keeps_promises,
-  running_keeps_promises, serving_keeps_promises,
+  running_keeps_promises, serving_keeps_promises, are_within_limits, can_wait_longer,
+  granting_keeps_promises, work_through,
 }
-import ./proofs/quotas { is_assured, room_takes_time }
+import ./proofs/quotas { is_assured, later_promise_is_assured, room_takes_time }
 import ./proofs/safety {
   cycle_starts_safely, quiet_time_is_slack, running_is_safe, safe_counters_fit,
   safe_levels_are_on_time, stealing_is_safe,
@@ -59,6 +60,7 @@ pub type Kernel {
   claim @decision.is_within(@offers)
   claim are_queued(@offers.waiting.items(), @taps_finished, @taps_arrived)
   claim are_assured(@offers.waiting.items(), @levels, @slack_table.tasks, @policy, @now)
+  claim are_within_limits(@offers.waiting.items(), @now)
   claim every method { @slack_table == old @slack_table and @policy == old @policy }
 
 // Whatever its caller does, a kernel leaves each task's next job enough time before its deadline
@@ -212,6 +214,23 @@ spec fn Kernel.is_fair_promise(self, promise: Time?, all_work: Int, latest: Int)
 // to have been offered with its work, still meet its limit, and break no promise to a tap behind
 // it. Otherwise the request is refused: this returns none, and changes nothing.
 pub fn Kernel.extend_tap(edit self, number: Int, work: Ticks) -> Admission? {
+  spec offers = (old self).waiting_offers()
+
+  // A grant only changes the oldest tap, so every other keeps the promise that it was told.
+  claim if result is some(Admission { number: granted, promise }) {
+    granted == number
+      and (old self).can_take_more(number, work)
+      and @waiting_offers() == after_granting(offers, work, promise)
+      and (promise is none) == (offers[0].promise is none)
+      and (promise is none
+        or (old self).is_fair_promise(promise, offers[0].work_left + work, offers[0].latest))
+  } else {
+    identical(self, old self) and (not @can_take_more(number, work) or @may_be_late_with(work))
+  }
+
+  claim @taps_arrived == old @taps_arrived and @taps_finished == old @taps_finished
+  claim @now == old @now and @levels == old @levels
+
   oldest = try @offers.waiting.first()
   if number != @taps_finished or number != oldest.number { return none }
   work_left = try Ticks.of(oldest.work_left + work)
@@ -219,18 +238,59 @@ pub fn Kernel.extend_tap(edit self, number: Int, work: Ticks) -> Admission? {
   if oldest.promise is not none { admission.promise = try @promise(work_left, oldest.latest) }
   if not @can_delay_others(work) { return none }
 
+  proof granting_keeps_promises(
+    offers, @levels, @slack_table.tasks, @policy, @now, number, @taps_arrived, work,
+    admission.promise,
+  )
   @offers.extend(work, admission.promise)
   @decision = plan(@levels, edit @lower, @now, @policy, @taps_finished, @taps_arrived, @offers)
   admission
 }
 
+// Whether this is the oldest unfinished tap, its work was stated, and the sum isn't too large.
+spec fn Kernel.can_take_more(self, number: Int, work: Int) -> Bool {
+  oldest = @waiting_offers().first() else return false
+  number == @taps_finished and number == oldest.number and oldest.work_left + work <= max_ticks
+}
+
+// Whether that much more work could take the oldest tap past its limit, or another past its
+// promise.
+spec fn Kernel.may_be_late_with(self, work: Int) -> Bool {
+  any at, offer in @waiting_offers() {
+    latest = if at == 0 { offer.latest } else { offer.promise else 0 }
+    offer.promise is not none
+      and @is_fair_promise(none, work_through(@waiting_offers(), at) + work, latest)
+  }
+}
+
 // Whether every tap behind the oldest could still be given its promise, with more work ahead of it.
 fn Kernel.can_delay_others(self, work: Ticks) -> Bool {
+  spec offers = @waiting_offers()
+
+  claim if result {
+    can_wait_longer(offers, offers.size, @levels, @slack_table.tasks, @policy, @now + work)
+  } else {
+    @may_be_late_with(work)
+  }
+
   var all_work = i128(work)
   for at, offer in @offers.waiting {
+    invariant all_work == work + offers[..at].sum(ahead => ahead.work_left)
+    invariant work <= all_work <= work + at * max_ticks
+    invariant can_wait_longer(offers, at, @levels, @slack_table.tasks, @policy, @now + work)
+
     all_work += offer.work_left
-    if at > 0 and offer.promise is some(promise) and @promise(all_work, promise) is none {
-      return false
+    prove all_work == work + work_through(offers, at)
+    if at > 0 and offer.promise is some(promise) {
+      end = @promise(all_work, promise) else return false
+      proof later_promise_is_assured(
+        @levels,
+        @slack_table.tasks,
+        @policy,
+        @now + all_work,
+        end,
+        promise,
+      )
     }
   }
 

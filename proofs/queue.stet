@@ -1,9 +1,10 @@
-// Why every promise in a kernel's queue stays assured, as taps join it and the clock moves.
+// Why every promise in a kernel's queue stays assured, as taps join it or get more work, and the
+// clock moves.
 import ../kernel { Policy }
 import ../levels { Level, are_safe, have_slack, may_run }
-import ../offers { Offer, after_serving }
+import ../offers { Offer, after_granting, after_serving }
 import ../slack_table { SlackTable }
-import ../task { Task, Ticks }
+import ../task { Task, Ticks, Time, max_ticks }
 import ./quotas { is_assured, running_keeps_promise, serving_keeps_promise }
 
 // The offers are some of the taps in `first..end`, in order. Only offers are ahead of a promise.
@@ -13,6 +14,14 @@ pub spec fn are_queued(offers: [Offer], first: Int, end: Int) -> Bool {
     first + at <= offer.number <= end - (offers.size - at)
       and (offer.promise is none or offer.number == first + at)
       and every ahead in 0..at { offers[ahead].number - ahead <= offer.number - at }
+  }
+}
+
+// Each promise meets its tap's limit, which began no later than now.
+pub spec fn are_within_limits(offers: [Offer], now: Int) -> Bool {
+  opaque
+  every offer in offers {
+    if offer.promise is some(promise) { promise <= offer.latest <= now + max_ticks }
   }
 }
 
@@ -69,6 +78,51 @@ pub proof fn joining_keeps_promises(
   require if last.promise is some(promise) { is_assured(levels, tasks, policy, soonest, promise) }
 
   claim are_assured(offers + [last], levels, tasks, policy, now)
+}
+
+// The offers in `1..count` would be assured even if the queue's work only began at `start`.
+pub spec fn can_wait_longer(
+  offers: [Offer],
+  count: Int,
+  levels: [Level],
+  tasks: [Task],
+  policy: Policy,
+  start: Int,
+) -> Bool {
+  every at in 1..min(count, offers.size) {
+    if offers[at].promise is some(promise) {
+      is_assured(levels, tasks, policy, start + work_through(offers, at), promise)
+    }
+  }
+}
+
+pub proof fn granting_keeps_promises(
+  offers: [Offer],
+  levels: [Level],
+  tasks: [Task],
+  policy: Policy,
+  now: Int,
+  first: Int,
+  end: Int,
+  work: Ticks,
+  promise: Time?,
+) {
+  spec after = after_granting(offers, work, promise)
+
+  require offers.size > 0, offers[0].number == first, offers[0].work_left + work <= max_ticks
+  require are_queued(offers, first, end)
+  require can_wait_longer(offers, offers.size, levels, tasks, policy, now + work)
+  require if promise is some(time) {
+    is_assured(levels, tasks, policy, now + offers[0].work_left + work, time)
+  }
+
+  claim are_queued(after, first, end) and are_assured(after, levels, tasks, policy, now)
+
+  prove every at in 0..after.size {
+    work_through(after, at) == work_through(offers, at) + work
+  } by {
+    prove after[1..at + 1] == offers[1..at + 1]
+  }
 }
 
 pub proof fn serving_keeps_promises(

@@ -32,15 +32,15 @@ pub spec fn are_quotas(
   levels: [Level],
   tasks: [Task],
   policy: Policy,
-  promise: Int,
+  end: Int,
 ) -> Bool {
   quotas.size == levels.size
     and tasks.size == levels.size
     and (every index in 0..levels.size { quotas[index].covers(levels[index]) })
     and match policy {
-      :background => every index in 0..levels.size { quotas[index].horizon >= promise }
+      :background => every index in 0..levels.size { quotas[index].horizon >= end }
       :slack_stealing => every index in 0..levels.size {
-        wanted = promise - quotas[..index + 1].sum(quota => quota.spent)
+        wanted = end - quotas[..index + 1].sum(quota => quota.spent)
         quotas[index].covers_blockers(levels[index], tasks[..index], wanted)
           and every above in 0..index { quotas[above].horizon >= quotas[index].horizon }
       }
@@ -67,8 +67,8 @@ pub spec fn leave_room(
   soonest: Int,
   promise: Int,
 ) -> Bool {
-  are_quotas(quotas, levels, tasks, policy, promise)
-    and soonest + quotas.sum(quota => quota.spent) - levels.sum(level => level.spent) <= promise
+  end = soonest + quotas.sum(quota => quota.spent) - levels.sum(level => level.spent)
+  are_quotas(quotas, levels, tasks, policy, end) and end <= promise
 }
 
 // There's always time for a tap's work, and it stays assured if it runs or one ahead ends early.
@@ -82,6 +82,18 @@ pub proof fn serving_keeps_promise(
 ) {
   require is_assured(levels, tasks, policy, soonest, promise), sooner <= soonest
   claim soonest <= promise and is_assured(levels, tasks, policy, sooner, promise)
+}
+
+pub proof fn later_promise_is_assured(
+  levels: [Level],
+  tasks: [Task],
+  policy: Policy,
+  soonest: Int,
+  promise: Int,
+  later: Int,
+) {
+  require is_assured(levels, tasks, policy, soonest, promise), promise <= later
+  claim is_assured(levels, tasks, policy, soonest, later)
 }
 
 // The first `count` levels have no more of their quotas left than all the levels do.
