@@ -275,8 +275,7 @@ fn Kernel.can_delay_others(self, work: Ticks) -> Bool {
 
   var all_work = i128(work)
   for at, offer in @offers.waiting {
-    invariant all_work == work + offers[..at].sum(ahead => ahead.work_left)
-    invariant work <= all_work <= work + at * max_ticks
+    // The taps so far keep their promises, as if the added work came before all of theirs.
     invariant can_wait_longer(offers, at, @levels, @slack_table.tasks, @policy, @now + work)
 
     all_work += offer.work_left

@@ -118,11 +118,7 @@ pub proof fn granting_keeps_promises(
 
   claim are_queued(after, first, end) and are_assured(after, levels, tasks, policy, now)
 
-  prove every at in 0..after.size {
-    work_through(after, at) == work_through(offers, at) + work
-  } by {
-    prove after[1..at + 1] == offers[1..at + 1]
-  }
+  prove every at in 0..after.size { work_through(after, at) == work_through(offers, at) + work }
 }
 
 pub proof fn serving_keeps_promises(
