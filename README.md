@@ -70,7 +70,7 @@ fn main() {
 [none, some(Admission { number: 0, promise: some(11) })], finishing at [11]
 Admission { number: 0, promise: some(2) }, then Decision { work: tap(0), ticks: 2 }
 ```
-- **`kernel.offer_tap(work, limit)`** gives the tap's number and any promise, or none if it's turned away. The limit is optional. `work` is the most that the tap needs, so it may finish sooner, and it ends by itself once it has had that much. While a tap from `add_tap` is unfinished, every tap with a limit is turned away.
+- **`kernel.offer_tap(work, limit)`** gives the tap's number and any promise, or none if it's turned away. The limit is optional. `work` is the most that the tap needs, so it may finish sooner, and it ends by itself once it has had that much, unless it's granted more. While a tap from `add_tap` is unfinished, every tap with a limit is turned away.
 - **`run.admission(index)`** gives the same for a tap in your list. Its number is its place in `finish_times` and `delays`. A failure names a tap by its place in your list.
 - **In a Comparison,** each policy admits for itself. If any tap has a limit, the table gains the column "turned away", and its other figures cover the admitted taps.
 
@@ -83,6 +83,36 @@ Under slack stealing, a job that finishes early can delay a tap. So the promise 
 3. That job is over by the end of the last tick that the levels above leave free before its deadline. Every job that's released before then, at its level or above, is counted.
 
 That's exactly the whole-budget time if every counter covers the taps' work, or if each deadline is its period and each period is a multiple of those above. Elsewhere it may be later, but never later than background service would promise. The limit only ends the search early. Nothing can be promised past the clock's end, or on a fully budgeted processor beyond the time that jobs have already given back.
+
+## Asking for more work
+If a card has to be read again, its tap can ask for more work and keep its place. `kernel.extend_tap(number, work)` asks for 1 to 2^32 - 1 more ticks. It gives the tap's number and any new promise, or none if it's refused, which isn't a failure and changes nothing.
+```stet
+import gates/slackgate { Kernel, SlackTable, Task }
+
+fn main() {
+  var kernel = Kernel(SlackTable([Task { period: 10, budget: 6, deadline: 10 }]))
+  tap = kernel.offer_tap(2, limit: 4) else return Console.print("Turned away")
+  kernel.advance(1)
+  for work in [2, 1] {
+    if kernel.extend_tap(tap.number, work) is some(admission) {
+      Console.print("{work} more: {admission}, then {kernel.decide()}")
+    } else {
+      Console.print("{work} more: refused")
+    }
+  }
+}
+```
+```text
+2 more: Admission { number: 0, promise: some(4) }, then Decision { work: tap(0), ticks: 3 }
+1 more: refused
+```
+Under either policy, a request is granted if all of these hold:
+- **It's for the oldest unfinished tap,** running or paused, which was offered with its work. A tap ends as soon as it has had its work, so ask before you advance through its last tick.
+- **The tap would have at most 2^32 - 1 ticks to go.**
+- **It still meets any limit.** Its promise is worked out again, as for a tap that arrives now at an empty queue with its remaining work plus the amount. That has to be at most its original arrival plus its limit, and replaces the old promise. A tap with no limit still has none.
+- **Every tap behind it keeps its promise.** Each of those is worked out again with the added work, and can't be later than the tap was told, whatever its limit. So there's usually only room if a job or a tap has finished early since that promise was made. Where slack stealing's promises aren't exact, this can refuse a request that would have done no harm.
+
+A granted tap may ask again or finish early. Call `decide` again, since the decision allows for the added work, as later offers do.
 
 ## The demo
 demo/main.stet draws a schedule, simulates a rush hour and gives taps limits. Build it with `stet build demo/main.stet -o tmp/demo`, and `tmp/demo` prints:
@@ -110,7 +140,7 @@ Three slow cards arrive at tick 0, each with a limit of 200 ms.
 ## How it works
 This is Lehoczky and Ramos-Thuel's slack stealing, with a table of differences. Each level has a counter of the delay that it can absorb. The counter falls while the processor serves a tap, runs a lower level or idles. It rises by the unused budget when a job at that level or above finishes early, and by the table's next entry when one of the level's own jobs ends. An entry is four bytes, and a level's row only covers the cycle of that task and those above it, so a period that's a multiple of all those above needs just one.
 
-A counter is kept in parts, so that a step only changes the level that ran. `advance`, and an `add_tap` that starts a queue, make at most one pass over the levels, which adds up the counters only if a tap could spend them. `slack` adds up one counter, and `decide` takes constant time. None of them allocates. `offer_tap` may, since it stores the tap's work, and with a limit it searches as described above. A Kernel owns its table, so it gets a copy if you use the table afterward. Copies of a Kernel share one.
+A counter is kept in parts, so that a step only changes the level that ran. `advance`, and an `add_tap` that starts a queue, make at most one pass over the levels, which adds up the counters only if a tap could spend them. `slack` adds up one counter, and `decide` takes constant time. None of them allocates. `offer_tap` may, since it stores the tap's work, and with a limit it searches as described above. `extend_tap` goes through the waiting offers, and searches once for each that has a promise. A Kernel owns its table, so it gets a copy if you use the table afterward. Copies of a Kernel share one.
 
 A Run works out the schedule at each burst of taps from the recent jobs' times, and plays only the burst. It still checks the time of every job in a cycle up to that cycle's last tap, so with a long cycle nearly all of its time goes to your `job_time`. That function is called in no set order, on all cores. It's only asked about jobs that are released before the last tap finishes, and never about a cycle that has no taps. A Comparison shares those checks between its two Runs. A Run plays every decision instead, on one core, if the budgets fill the whole processor, if a busy spell can hold more than 65,536 jobs, or to find why it fails.
 
@@ -129,7 +159,7 @@ bench/limits.stet gives every tap of that day a limit of 50 ms, and then 200 ms.
 
 With a tap always waiting, bench/main.stet measured about 20 ns a decision with 8 levels, and 100 ns with 64. A table of four million entries took 0.02 s to build, and no memory beyond its own 16 MB.
 
-Some extreme sets are slow. If the tasks above leave almost no time free, `SlackTable` and `Task.fits_below` can take 20 s over a task with a deadline near 2^32 ticks. A Run takes about a minute to fail with `starved` if a cycle has a billion jobs, and half that to fail with `clock_ran_out`, which slow/clock.stet checks. A promise usually takes a few microseconds. One that spans millions of jobs can take a few milliseconds, and 0.3 s was measured below tasks that leave one tick free in three million.
+Some extreme sets are slow. If the tasks above leave almost no time free, `SlackTable` and `Task.fits_below` can take 20 s over a task with a deadline near 2^32 ticks. A Run takes about a minute to fail with `starved` if a cycle has a billion jobs, and half that to fail with `clock_ran_out`, which slow/clock.stet checks. A promise usually takes a few microseconds. One that spans millions of jobs can take a few milliseconds, and 0.3 s was measured below tasks that leave one tick free in three million. A granted request costs one promise for each promised tap in the queue, which came to 0.1 s for a million of them with three levels.
 
 ## What's proved
 **A SlackTable**
@@ -141,10 +171,12 @@ Some extreme sets are slow. If the tasks above leave almost no time free, `Slack
 - **No counter goes below zero,** and none hides any slack. With one more tick of delay, whole budgets wouldn't fit before that level's deadline.
 - **Under slack stealing, a waiting tap runs whenever every counter is above zero,** and for no longer than any of them holds. Otherwise it only runs while no job is ready.
 - **Taps finish in the order that they were added or admitted.**
-- **An admitted tap finishes by its promise,** however early it and the taps ahead finish, and that promise meets its limit.
+- **An admitted tap finishes by its promise,** however early it and the taps ahead finish and whatever they're granted, and that promise meets its limit. Only its own granted request replaces its promise.
 - **A tap that's turned away leaves the kernel exactly as it was.** Only a tap with a limit is turned away, and it always is behind a tap of unstated work.
 - Otherwise background service promises the first time by which there's room for the waiting work and every budget released so far, and only turns the tap away if that's past its limit or the clock's end. Slack stealing promises no later, and admits every tap that background service would from the same state. If every counter covers the waiting work, it promises no delay beyond that work.
-- No decision gives an offered tap more than its work, and it ends exactly when it has had that much or the caller says that it has finished.
+- **An offered tap never gets more than its stated work plus what it was granted,** and it ends exactly when it has had that much or the caller says that it has finished.
+- **A refused request leaves the kernel exactly as it was.** A granted one is for the oldest unfinished tap, adds just the amount to its stated work, and changes no other tap or job. Its new promise follows the rules above for a tap at an empty queue, within its original limit.
+- If that tap's work was stated, its request is only refused for leaving too many ticks to go, or for lack of time. That means that background service, from the same state, would have no room for the work by the tap's limit or the clock's end, or by the promise of a tap behind. Under slack stealing, it also means that the work can't be done by then on the counters alone.
 - A job only runs once it's released, and while no more urgent one is ready. The processor never idles while a job is ready or a tap is waiting.
 
 Neither a SlackTable nor a Kernel can panic, except at the checks of a caller that are listed below.
@@ -164,7 +196,7 @@ Every loop in the package ends, if your `job_time` does, and nothing overflows o
 
 ## What's checked at run time
 Each of these panics.
-- A number is outside its type's range, such as 0 ticks for `advance`, a budget, or a tap's work or limit. `Ticks.of(n)` tests one first.
+- A number is outside its type's range, such as 0 ticks for `advance`, a budget, a tap's work or limit, or a request for more. `Ticks.of(n)` tests one first.
 - A Kernel's caller advances further than a decision allows, asks for the slack of a level that doesn't exist, or adds or offers more than 2^56 taps.
 - A caller asks a Run for the admission of a tap that wasn't in its list.
 - A Kernel's caller advances it past the clock's end, which is just short of tick 2^63.
@@ -177,6 +209,7 @@ The last two would be bugs in this package. Working out a burst's state also rec
 - **A Run's finish times are the right ones.** They match a model that has no table and finds the slack by trying each delay. Playing only the bursts gives the same times and failures as playing every decision.
 - **Stealing never makes a tap finish later than background service of the same admitted taps would.**
 - Promises match the whole-budget times of a model that plays every tick, under background service, and under slack stealing with periods that divide each other. Slack stealing's promise doesn't depend on the limit.
+- A granted tap's promise is the very one that a new tap with that work would get. Under background service, and under slack stealing with periods that divide each other, a request is refused for lack of time exactly if whole budgets would then make a tap late.
 - A Run with limits admits, promises and finishes as a driven Kernel does, and gives the same results without the taps that it turned away.
 - In the benchmark's day, at most 1% of each gate's taps are turned away although their whole-budget time meets their limit. test/day_with_limits.stet checks that.
 - When a Run fails with `starved` or `clock_ran_out` and which tap it names, that it finds every bad job time that it should, and which jobs it asks `job_time` about.
