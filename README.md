@@ -171,32 +171,43 @@ Some extreme sets are slow. If the tasks above leave almost no time free, `Slack
 - **No counter goes below zero,** and none hides any slack. With one more tick of delay, whole budgets wouldn't fit before that level's deadline.
 - **Under slack stealing, a waiting tap runs whenever every counter is above zero,** and for no longer than any of them holds. Otherwise it only runs while no job is ready.
 - **Taps finish in the order that they were added or admitted.**
-- **An admitted tap finishes by its promise,** however early it and the taps ahead finish and whatever they're granted, and that promise meets its limit. Only its own granted request replaces its promise.
-- **A tap that's turned away leaves the kernel exactly as it was.** Only a tap with a limit is turned away, and it always is behind a tap of unstated work.
-- Otherwise background service promises the first time by which there's room for the waiting work and every budget released so far, and only turns the tap away if that's past its limit or the clock's end. Slack stealing promises no later, and admits every tap that background service would from the same state. If every counter covers the waiting work, it promises no delay beyond that work.
-- **An offered tap never gets more than its stated work plus what it was granted,** and it ends exactly when it has had that much or the caller says that it has finished.
-- **A refused request leaves the kernel exactly as it was.** A granted one is for the oldest unfinished tap, adds just the amount to its stated work, and changes no other tap or job. Its new promise follows the rules above for a tap at an empty queue, within its original limit.
-- If that tap's work was stated, its request is only refused for leaving too many ticks to go, or for lack of time. That means that background service, from the same state, would have no room for the work by the tap's limit or the clock's end, or by the promise of a tap behind. Under slack stealing, it also means that the work can't be done by then on the counters alone.
 - A job only runs once it's released, and while no more urgent one is ready. The processor never idles while a job is ready or a tap is waiting.
+
+**A Kernel's promises**
+- **A tap that's given a promise finishes by then,** however early it and the taps ahead finish and whatever they're granted. The promise meets its limit, and only its own granted request replaces it.
+- **A tap that's turned away leaves the kernel exactly as it was.** A tap with no limit is never turned away. While a tap of unstated work is unfinished, every tap with a limit is.
+- When all the waiting work is stated, background service promises the first tick with room for that work and every budget released by then. It only turns the tap away if that's past its limit or the clock's end.
+- From the same state, slack stealing admits every tap that background service would, and promises no later. If every counter covers the waiting work, it promises no delay beyond that work.
+
+**A Kernel's requests for more work**
+- **An offered tap never gets more than its stated work plus what it was granted,** and it ends exactly when it has had that much or the caller says that it has finished.
+- **A refused request leaves the kernel exactly as it was.**
+- A granted request is for the oldest unfinished tap, adds just the amount to its stated work, and changes no other tap or job. Any new promise follows the rules above for a tap at an empty queue, within its original limit.
+- If the oldest tap's work was stated, its request is only refused for leaving too many ticks to go, or for lack of time. It isn't refused for lack of time if background service could still meet its limit and every promise behind it. Slack stealing also counts a tap as on time if every counter covers the work up to its own, and that work alone ends in time.
+
+It isn't proved that a tap would really have been late when slack stealing turns it away or refuses a request. Its promises can be cautious, as "How a promise is found" explains.
 
 Neither a SlackTable nor a Kernel can panic, except at the checks of a caller that are listed below.
 
-**A Run or a Comparison** either drives a Kernel, as it always does if a tap has a limit, or works out only the bursts of taps. Of such a burst under slack stealing, this is proved:
-- No job is late and no counter is below zero, in the state that it starts from or after any step.
-- A job only runs before the oldest unfinished tap has arrived, or while some counter is zero. A tap gets all of its work that every counter allows, and no more.
-- Each tap finishes at least its own work after it arrived, and after the one ahead of it finished. That's also proved of the admitted taps of a Run that drives a Kernel.
+**A Run or a Comparison**
+- **No tap's finish time is after its promise,** which meets its limit. Only taps with limits are turned away or promised anything.
+- Each admitted tap has one finish time, and its delay is that time less its arrival and its work.
+- It fails with `out_of_order` exactly if its taps aren't in order of arrival, and `bad_job_time` only blames a job whose time is out of range.
 
-**In any Run, an admitted tap finishes by its promise,** which meets its limit. Only taps with limits are turned away or promised anything, and the finish times and delays are those of the admitted taps, in order.
+A Run usually skips from one burst of taps to the next. Within a burst, under slack stealing:
+- No job is late and no counter is below zero.
+- A job only runs ahead of a waiting tap while some counter is zero. A tap gets all of its work that every counter allows, and no more.
+- Each tap finishes at least its own work after it arrived, and after the one ahead of it finished. Over a whole Run, with limits or without, that order is checked on every call and not proved.
 
-A Run or a Comparison fails with `out_of_order` exactly if its taps are, and `bad_job_time` only blames a job whose time is out of range.
+**It isn't proved that a Run gives the same answers as a Kernel that's driven through every decision.** The state that a burst starts from is proved safe, but only tested to be the right one. So a Run's exact finish times and promises, and which taps it turns away, are only tested, under either policy.
 
-Stet proves a Run's claims for the `job_time` functions that this folder passes, and a caller's `stet prove` proves any that it relies on. These proofs stop short of saying that a burst starts from the very state that a Kernel would have reached, or that its background times are right. Both are only tested.
+Stet proves a Run's claims for the `job_time` functions that this folder passes, and a caller's `stet prove` proves any that it relies on.
 
 Every loop in the package ends, if your `job_time` does, and nothing overflows or reads out of range. The claims are beside the code, and the lemmas are in proofs/, where safety.stet has the main argument, and quotas.stet the one for promises.
 
 ## What's checked at run time
 Each of these panics.
-- A number is outside its type's range, such as 0 ticks for `advance`, a budget, a tap's work or limit, or a request for more. `Ticks.of(n)` tests one first.
+- A number is outside its type's range, such as 0 ticks for `advance`, a budget, a tap's work or limit, or a request for more. `Ticks.of(n)` tests one first. A Tap's `arrival` is from 0 to 2^56.
 - A Kernel's caller advances further than a decision allows, asks for the slack of a level that doesn't exist, or adds or offers more than 2^56 taps.
 - A caller asks a Run for the admission of a tap that wasn't in its list.
 - A Kernel's caller advances it past the clock's end, which is just short of tick 2^63.
