@@ -18,3 +18,22 @@ Each of these was seen, and follows from a documented rule or a public type.
 4. **A Run's tap can't arrive after tick 2^56,** though the clock runs to nearly 2^63. Arrivals in nanoseconds since 1970 panic as the Tap is made. README.md didn't give that limit.
 
 I also saw three documented costs. A full processor fails with `starved` though its third job would have left time. Adding an hourly task to the second gate makes its day's Comparison take 0.6 s with a budget of 10 s, and 7 s with one of 20 s. A bad job time at the end of the fifth gate's day takes 10 s to report.
+
+## 2027-01-08, at 8631703
+**No bug found.** This looked where the review above didn't.
+
+### What I tried
+Everything ran from separate programs that added the package.
+- `stet release` of three of README.md's examples, and of a caller whose `job_time` reads the tasks, a recording or a Map, or has a loop that isn't proved to end. Each was released and ran.
+- 13,500 sets of up to 115 tasks, with 6.9 million taps in lists of up to 3,000, in a release build. They had short deadlines, priorities out of the order of their periods, and budgets raised to the most that's accepted. About 800 had a busy spell of over 65,536 jobs. With limits and without, both Runs and the Comparison matched a driven Kernel. Leaving out the taps that stealing turned away changed no finish time, and stealing never finished a tap later than background service.
+- The same sets with every length multiplied up to the 32-bit limit, and the taps moved by whole cycles to just before tick 2^56. Every finish time and promise scaled and moved exactly.
+- The benchmark's six gates compared at once on threads, and one compared again after `job_time` had panicked. The answers were the same.
+- A table of 200 million entries, 10,000 levels, job times at both ends of an Int, and printing a Run of 100,000 taps. 3,000 summaries of delays up to 2^62 matched a count.
+
+### For the owner to decide
+Each of these was seen. The first two follow from rules in NOTES.md that the owner has confirmed, so I don't call them bugs.
+1. **One tap can take minutes, if its arrival is a time since 1970.** To the benchmark's fifth gate, add a last task with a period and deadline of 60,000,000 (once a minute) and a budget of 1,000. A Run of one tap of work 5,000 at tick 1,799,366,400,000,000, which is this review's date in microseconds, took 289 s on four cores. At tick 28,800,000,000, which is 8:00 counted from midnight, it took 0.2 s. The cycle is 674 days, and a Run checks all 185 billion of its jobs before the tap. README.md could tell callers to count from the start of their own day.
+2. **Slack stealing can fail with `starved` where background service succeeds,** which sits badly with rule 6 in NOTES.md. Take two tasks of period 10, budget 5 and deadline 10, and one tap of work 2 at tick 0. Job 0 of the first task and job 2 of the second take 4 ticks, and the rest take 5. The background Run finishes the tap at 30, and so does a driven Kernel that steals. The stealing Run fails, and so the Comparison does too. Stealing gives the tap its first tick sooner, at 4, which makes the wait for its second longer than two cycles. This needs budgets that fill the whole processor.
+3. **Three ordinary rates can be too many for the default table.** Tasks at 1 kHz, 60 Hz and 30 Hz, with periods of 1,000, 16,667 and 33,333 and a tenth of the processor each, are refused as `too_large`. With 33,334 for the last, they need 1,501 entries. Neither the refusal nor README.md suggests rounding a period.
+
+Building a table also slows with the square of its levels, to about 1 s for 10,000 and 26 s for 50,000. No gate would have so many.
