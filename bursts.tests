@@ -2,6 +2,7 @@ import random
 import ./comparison { Comparison }
 import ./limited_bursts { play_bursts }
 import ./model { random_wide_tasks, tasks_with_periods }
+import ./plain_run { PlainRun }
 import ./simulation { Run, RunError }
 import ./task { Task, max_ticks }
 
@@ -294,4 +295,109 @@ test "nor one that only runs under background service, because stealing admits a
   taps = [Tap { arrival: 0, work: 50, limit: 50 }, Tap { arrival: 40, work: 2, limit: 1 }]
   expect Run(SlackTable(tasks), :slack_stealing, taps, _ => 0) succeeds
   expect Comparison(SlackTable(tasks), taps, _ => 0) fails :bad_job_time(_)
+}
+
+// Some taps, with limits or without, in a set that leaves them time.
+fn random_traffic(edit rng: random.Rng) -> (SlackTable, List<Tap>) {
+  var slack_table = SlackTable(random_wide_tasks(edit rng))
+  while slack_table.is_full() { slack_table = SlackTable(random_wide_tasks(edit rng)) }
+  taps = random_taps(edit rng, slack_table.tasks, rng.between(1, 6))
+  (slack_table, if rng.chance(0.5) { with_limits(edit rng, taps) } else { taps })
+}
+
+// A job that's released shortly before one of the taps, or just after.
+fn random_job_near(edit rng: random.Rng, tasks: [Task], taps: [Tap]) -> Job {
+  level = rng.below(tasks.size)
+  near = taps[rng.below(taps.size)].arrival / tasks[level].period
+  Job { level, number: max(0, near + rng.between(-rng.below(12), 1)) }
+}
+
+// Whether a job is released within the longest period before a tap arrives, while it waits, or
+// within two such periods after it ends. However long the cycle is, the rest is quiet time.
+fn is_near_a_tap(job: Job, tasks: [Task], taps: [Tap], run: Run) -> Bool {
+  longest = tasks.map(task => task.period).max() else 0
+  any at, tap in taps {
+    end = run.admission(at).map(told => run.finish_times[told.number]) else tap.arrival
+    tap.arrival - longest <= job.number * tasks[job.level].period < end + 2 * longest
+  }
+}
+
+// Every job that's played or measured is asked about, so this limits a Run's time too.
+test "nothing is asked about the quiet time, whether a Run succeeds or fails" (
+  seed: u32,
+  policy: Policy,
+  has_bad_job: Bool,
+) {
+  var rng = random.new(seed)
+  (slack_table, taps) = random_traffic(edit rng)
+  tasks = slack_table.tasks
+  bad = random_job_near(edit rng, tasks, taps)
+  runs = Policy.all.map(each_policy => {
+    PlainRun(slack_table, each_policy, taps, job => random_job_time(tasks, seed, job)).run
+  })
+
+  expect_good_or_refused(slack_table, policy, taps, job => {
+    if not runs.any(run => is_near_a_tap(job, tasks, taps, run)) {
+      panic("a Run asked about the quiet time")
+    }
+
+    if has_bad_job and job == bad { 0 } else { random_job_time(tasks, seed, job) }
+  })
+}
+
+// Makes a Run in each of the ways that there are.
+fn expect_good_or_refused(
+  slack_table: SlackTable,
+  policy: Policy,
+  taps: [Tap],
+  job_time: pure fn(Job) -> Int,
+) {
+  _ = Run(slack_table, policy, taps, job_time) catch e { expect e is :bad_job_time(_) }
+  _ = Comparison(slack_table, taps, job_time) catch e { expect e is :bad_job_time(_) }
+  _ = Run.step_by_step(slack_table, policy, taps, job_time) catch e { expect e is :bad_job_time(_) }
+}
+
+// `plain` has what becomes of the taps for several good times of the bad job.
+fn expect_no_answer_from(bad: Job, plain: [PlainRun], play: fn() -> Run fails RunError) {
+  run = play() catch e {
+    expect e == :bad_job_time(bad) and plain.all(good => good.jobs_run.has(bad))
+    return
+  }
+
+  for good in plain { expect run == good.run and not good.jobs_waited_for.has(bad) }
+}
+
+test "no answer rests on a bad job time, and no tap waits for a job that has one" (seed: u32) {
+  var rng = random.new(seed)
+  (slack_table, taps) = random_traffic(edit rng)
+  bad = random_job_near(edit rng, slack_table.tasks, taps)
+  budget = slack_table.tasks[bad.level].budget
+  bad_time = if rng.chance(0.5) { 0 } else { budget + 1 }
+  for policy in Policy.all {
+    plain = [1, budget].map(good_time => PlainRun(slack_table, policy, taps, job => {
+      if job == bad { good_time } else { random_job_time(slack_table.tasks, seed, job) }
+    }))
+
+    expect_each_way(bad, plain, slack_table, policy, taps, job => {
+      if job == bad { bad_time } else { random_job_time(slack_table.tasks, seed, job) }
+    })
+  }
+}
+
+fn expect_each_way(
+  bad: Job,
+  plain: [PlainRun],
+  slack_table: SlackTable,
+  policy: Policy,
+  taps: [Tap],
+  job_time: pure fn(Job) -> Int,
+) {
+  expect_no_answer_from(bad, plain, () => Run(slack_table, policy, taps, job_time))
+  expect_no_answer_from(bad, plain, () => Run.step_by_step(slack_table, policy, taps, job_time))
+
+  // A Comparison's failure may be the other policy's, but it mustn't miss this one's.
+  both = Comparison(slack_table, taps, job_time) catch _ { return }
+  expect_no_answer_from(bad, plain, () => {
+    if policy is :background { both.background } else { both.slack_stealing }
+  })
 }
