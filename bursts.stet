@@ -13,9 +13,7 @@ import ./proofs/safety {
 import ./simulation { Tap, finish_in_order }
 import ./slack_table { RowTotals, SlackTable }
 import ./task { Ticks, Time, max_time }
-import ./workload {
-  Obstacle, Progress, Workload, are_response_times, checked_time, response_times, time_after,
-}
+import ./workload { Obstacle, Progress, Workload, checked_time, fits_in_workload, time_after }
 
 // When each tap finishes under each policy. Only a policy that was asked for has the true times.
 pub data FinishTimes { slack_stealing: List<Int>, background: List<Int> }
@@ -36,11 +34,10 @@ pub fn FinishTimes.of(
     times.slack_stealing.size == taps.size and times.background.size == taps.size
   }
 
-  if slack_table.is_full() { return none }
+  if slack_table.is_full() or not fits_in_workload(slack_table) { return none }
   steals = policies.has(:slack_stealing)
   plan = Plan {
     slack_table,
-    response_times: try response_times(slack_table.tasks),
     steals,
     row_totals: if steals { slack_table.rows.map(row => RowTotals(row)) } else { [] },
     horizon: if policies.has(:background) { Int.max_value() } else { taps.last()?.arrival else 0 },
@@ -57,7 +54,6 @@ pub fn FinishTimes.of(
 // What all the bursts of a run share.
 type Plan {
   slack_table: read SlackTable,
-  response_times: List<Size>,
   // Whether slack stealing is wanted. If it isn't, there are no `row_totals`.
   steals: Bool,
   row_totals: List<RowTotals>,
@@ -65,7 +61,6 @@ type Plan {
   // that's the last arrival, so that `job_time` isn't asked about jobs after the run has ended.
   horizon: Int,
 }
-  claim are_response_times(@response_times, @slack_table.tasks)
   claim if @steals { are_row_totals(@row_totals, @slack_table) }
 
 pub spec fn are_row_totals(row_totals: [RowTotals], slack_table: SlackTable) -> Bool {
@@ -156,7 +151,7 @@ fn Plan.serve(
   require count <= taps.size, slack_stealing.size == taps.size, background.size == taps.size
   claim if succeeds { count <= result <= taps.size }
 
-  var workload = Workload(@slack_table, @response_times, check_from)
+  var workload = Workload(@slack_table, check_from)
   var levels = List<Level>(), progress = List<Progress>(), first = 0
   while first < count {
     invariant workload.is_of(@slack_table.tasks) and 0 <= first <= taps.size

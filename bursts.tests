@@ -200,7 +200,7 @@ test "a busy spell of a billion jobs is played step by step" {
     Task { period: 2, budget: 1, deadline: 2 },
     Task { period: 1 << 31, budget: 1 << 29, deadline: 1 << 31 },
   ])
-  expect response_times(slack_table.tasks) is none
+  expect not fits_in_workload(slack_table)
   taps = [Tap { arrival: 0, work: 1 }]
   expect Run(slack_table, :slack_stealing, taps, job => [1, 1 << 29][job.level]).delays == [0]
   expect Run(slack_table, :background, taps, _ => 1).delays == [3]
@@ -209,8 +209,8 @@ test "a busy spell of a billion jobs is played step by step" {
 test "so is one in which several levels have too many jobs between them" {
   fast = Task { period: 4, budget: 1, deadline: 4 }
   slow = Task { period: 1 << 20, budget: 100_000, deadline: 1 << 20 }
-  expect response_times([fast, slow]) is not none
-  expect response_times([fast, fast, slow]) is none
+  expect fits_in_workload(SlackTable([fast, slow]))
+  expect not fits_in_workload(SlackTable([fast, fast, slow]))
 }
 
 // Gives most of the taps a limit, and always the first. Many of them will be turned away.

@@ -10,7 +10,7 @@ import ./levels { Level }
 import ./player { Player }
 import ./simulation { Run, RunError, Tap, arrive_in_order }
 import ./slack_table { RowTotals, SlackTable }
-import ./workload { Obstacle, Progress, Workload, are_response_times, response_times }
+import ./workload { Obstacle, Progress, Workload, fits_in_workload }
 
 // Returns none if the taps have to be played step by step, for the reasons that `FinishTimes.of`
 // has. Without `checks_every_job`, a job that can't affect a tap may not be asked about.
@@ -25,9 +25,8 @@ pub fn play_bursts(
   proved require arrive_in_order(taps)
   claim if result is some(run) { run.answers(taps) }
 
-  if slack_table.is_full() { return none }
+  if slack_table.is_full() or not fits_in_workload(slack_table) { return none }
   start = Start {
-    response_times: try response_times(slack_table.tasks),
     row_totals: slack_table.rows.map(row => RowTotals(row)),
     kernel: Kernel(slack_table, policy),
   }
@@ -99,8 +98,7 @@ fn cut_into_parts(slack_table: SlackTable, taps: [Tap], part_size: PartSize) -> 
 }
 
 // A new kernel, and what it takes to jump it forward.
-type Start { response_times: List<Size>, row_totals: List<RowTotals>, kernel: Kernel }
-  claim are_response_times(@response_times, @kernel.slack_table.tasks)
+type Start { row_totals: List<RowTotals>, kernel: Kernel }
   claim @kernel.now == 0 and @kernel.taps_arrived == 0
   claim are_row_totals(@row_totals, @kernel.slack_table)
 
@@ -112,7 +110,7 @@ fn Start.play(self, taps: [Tap], check_from: Size, job_time: pure fn(Job) -> Int
   claim if succeeds { result.lists(taps) }
 
   var player = Player(@kernel, has_limits: true), progress = List<Progress>()
-  var workload = Workload(@kernel.slack_table, @response_times, check_from)
+  var workload = Workload(@kernel.slack_table, check_from)
   for at, tap in taps {
     invariant player.offered == taps[..at] and player.has_limits
     invariant player.kernel.now == if at == 0 { 0 } else { taps[at - 1].arrival }

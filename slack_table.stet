@@ -7,8 +7,9 @@
 part proofs/rows
 
 import ./task {
-  Task, Ticks, free_before, free_time_after_cycles, free_time_below, free_time_is_worst_at_first,
-  free_time_rises, is_schedulable, max_ticks, multiple_of_multiple, starts_cycle,
+  Task, Ticks, are_response_times, free_before, free_time_after_cycles, free_time_below,
+  free_time_is_worst_at_first, free_time_rises, is_schedulable, max_ticks, multiple_of_multiple,
+  starts_cycle,
 }
 
 must not panic
@@ -62,8 +63,10 @@ pub type SlackTable {
   // The number of ticks after which the releases of all the tasks repeat.
   pub readonly cycle: CycleLength,
   free_per_cycle: Int,
-} where rows.size == tasks.size
-  claim is_schedulable(@tasks)
+  // Each level's longest time from a release to the job's end, when there are no taps.
+  internal readonly response_times: List<Size>,
+} where rows.size == tasks.size and response_times.size == tasks.size
+  claim is_schedulable(@tasks) and are_response_times(@response_times, @tasks)
   claim starts_cycle(@tasks, @cycle) and @free_per_cycle == free_before(@tasks, @cycle)
   claim @rows.sum(row => row.gains.size) <= largest_limit
   claim every level in 0..@tasks.size { @rows[level].is_of(@tasks[..level], @tasks[level]) }
@@ -92,18 +95,23 @@ pub fn SlackTable.new(tasks: [Task], max_entries: EntryLimit = default_max_entri
 
   // `cycles[level]` is the cycle of the tasks above that level.
   var cycles: List<Cycle> = [Cycle { ticks: 1, free: 1 }], entry_count = 0
+  var response_times = List<Size>()
   for level, task in tasks {
     invariant is_schedulable(tasks[..level]) and 0 <= entry_count <= max_entries
     invariant are_cycles_of(cycles, tasks, level)
+    invariant are_response_times(response_times, tasks[..level])
     invariant entry_count == range_list(0, level).sum(at => cycles[at + 1].ticks / tasks[at].period)
     invariant every earlier in cycles { cycles[level].ticks % earlier.ticks == 0 }
 
     if task.deadline > task.period { fail :deadline_after_period(level) }
 
-    // With no time free, `fits_below` would creep all the way to the deadline to say no.
+    // With no time free, `response_time` would creep all the way to the deadline to say no.
     cycle = cycles[level]
     proof cycle.none_is_free_if_full(tasks[..level], task.deadline)
-    if cycle.free == 0 or not task.fits_below(tasks[..level]) { fail :misses_deadline(level) }
+    if cycle.free == 0 { fail :misses_deadline(level) }
+    response_time =
+      task.response_time(tasks[..level], task.deadline) else fail :misses_deadline(level)
+    response_times.push(response_time)
 
     entry_count += cycle.row_size(task)
     if entry_count > max_entries { fail :too_large(max_entries) }
@@ -118,7 +126,7 @@ pub fn SlackTable.new(tasks: [Task], max_entries: EntryLimit = default_max_entri
   prove every at, row in rows { row.gains.size == cycles[at + 1].ticks / tasks[at].period }
   prove rows.sum(row => row.gains.size) == entry_count
   whole = cycles[tasks.size]
-  SlackTable { tasks, rows, cycle: whole.ticks, free_per_cycle: whole.free }
+  SlackTable { tasks, rows, cycle: whole.ticks, free_per_cycle: whole.free, response_times }
 }
 
 // The number of gains in all the rows. Each takes four bytes.
@@ -126,6 +134,9 @@ pub fn SlackTable.entry_count(self) -> Int { @rows.sum(row => row.gains.size) }
 
 // Whether the budgets fill the whole processor.
 internal fn SlackTable.is_full(self) -> Bool { @free_per_cycle == 0 }
+
+// The longest that the jobs can keep the processor busy without once catching up.
+internal fn SlackTable.longest_spell(self) -> Size { @response_times.last() else 0 }
 
 // The time that the budgets leave free in a stretch of this length, on average and rounded down.
 internal fn SlackTable.free_share(self, length: Size) -> Size {

@@ -71,6 +71,11 @@ pub spec fn Task.responds_in(self, above: [Task], time: Int) -> Bool {
   free_before(above, time - 1) < @budget <= free_before(above, time)
 }
 
+pub spec fn are_response_times(times: [Int], tasks: [Task]) -> Bool {
+  times.size == tasks.size
+    and every level in 0..tasks.size { tasks[level].responds_in(tasks[..level], times[level]) }
+}
+
 // The longest that a job can take from its release to its end when there are no taps, or none if
 // that's more than `limit`. The first job takes that long, since it's released together with all of
 // those above, which is the worst case.

@@ -38,25 +38,8 @@ pub inline fn time_after(start: Int, length: Int) -> Time fails Obstacle {
 // with more than this many is played step by step instead.
 const max_recent_jobs = 1 << 16
 
-pub spec fn are_response_times(times: [Int], tasks: [Task]) -> Bool {
-  times.size == tasks.size
-    and every level in 0..tasks.size { tasks[level].responds_in(tasks[..level], times[level]) }
-}
-
-// Each level's longest time from a release to the job's end. The last is the longest busy spell.
-// Returns none if that holds too many jobs for a Workload.
-pub fn response_times(tasks: [Task]) -> List<Size>? {
-  claim if result is some(times) { are_response_times(times, tasks) }
-
-  var times = List<Size>(), limit = Int.max_value()
-  for level, task in tasks {
-    limit = min(limit, task.period * max_recent_jobs)
-    times.push(try task.response_time(tasks[..level], limit))
-  }
-
-  longest = times.last() else 0
-  if tasks.sum(task => i128(longest / task.period)) > max_recent_jobs { return none }
-  times
+pub fn fits_in_workload(slack_table: SlackTable) -> Bool {
+  slack_table.tasks.sum(task => i128(slack_table.longest_spell() / task.period)) <= max_recent_jobs
 }
 
 // One level's recent jobs. `totals` is a ring, which has the time that they take up to each job.
@@ -171,13 +154,12 @@ pub spec fn Workload.has_just_jumped(self) -> Bool {
 }
 
 // Jobs that are released before `check_from` are only asked about if they could affect an answer.
-pub fn Workload.new(slack_table: SlackTable, response_times: [Size], check_from: Size) -> Workload {
-  proved require are_response_times(response_times, slack_table.tasks)
+pub fn Workload.new(slack_table: SlackTable, check_from: Size) -> Workload {
   claim result.is_of(slack_table.tasks) and result.reached == 0
 
-  longest_spell = response_times.last() else 0
-  histories = List.filled_by(response_times.size, level => {
-    History(slack_table.tasks[level], response_times[level], longest_spell)
+  longest_spell = slack_table.longest_spell()
+  histories = List.filled_by(slack_table.tasks.size, level => {
+    History(slack_table.tasks[level], slack_table.response_times[level], longest_spell)
   })
 
   Workload {
