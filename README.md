@@ -28,7 +28,7 @@ background      10.0      10   10     10       0 of 2
 | Call | What it gives | When it fails |
 |-|-|-|
 | `SlackTable(tasks)` | An accepted set, with its slack table | A deadline could be missed or is longer than its period, or the table needs more than `max_entries` (4,194,304 unless you pass another) |
-| `Run(slack_table, policy, taps, job_time)` | The admitted taps' `finish_times` and `delays`, and each listed tap's `admission(index)`, under `:slack_stealing` or `:background` | The taps aren't in order of arrival, a job's time isn't from 1 up to its budget, the tasks leave no time for a tap, or a tap wouldn't finish before the clock's end |
+| `Run(slack_table, policy, taps, job_time)` | The admitted taps' `finish_times` and `delays`, and each listed tap's `admission(index)`, under `:slack_stealing` or `:background` | The taps aren't in order of arrival, a job that's checked doesn't take from 1 tick up to its budget, the tasks leave no time for a tap, or a tap wouldn't finish before the clock's end |
 | `Comparison(slack_table, taps, job_time)` | Two Runs, `slack_stealing` and `background`, which print as above | Either Run fails |
 | `Summary.of(run.delays)` | One row's figures, or none if no tap was admitted | Never |
 
@@ -142,24 +142,26 @@ This is Lehoczky and Ramos-Thuel's slack stealing, with a table of differences. 
 
 A counter is kept in parts, so that a step only changes the level that ran. `advance`, and an `add_tap` that starts a queue, make at most one pass over the levels, which adds up the counters only if a tap could spend them. `slack` adds up one counter, and `decide` takes constant time. None of them allocates. `offer_tap` may, since it stores the tap's work, and with a limit it searches as described above. `extend_tap` goes through the waiting offers, and searches once for each that has a promise. A Kernel owns its table, so it gets a copy if you use the table afterward. Copies of a Kernel share one.
 
-A Run works out the schedule at each burst of taps from the recent jobs' times, and plays only the burst. It still checks the time of every job in a cycle up to that cycle's last tap, so with a long cycle nearly all of its time goes to your `job_time`. That function is called in no set order, on all cores. It's only asked about jobs that are released before the last tap finishes, and never about a cycle that has no taps. A Comparison shares those checks between its two Runs. A Run plays every decision instead, on one core, if the budgets fill the whole processor, if a busy spell can hold more than 65,536 jobs, or to find why it fails.
+A Run works out the schedule at each burst of taps from the recent jobs' times, and plays only the burst. It looks back no further than the set's longest *busy spell*, which is the longest that the lowest task's job can take from its release to its end. So its time doesn't grow with the quiet time before or between the taps, and arrivals can be in microseconds since 1970. A Run plays those recent jobs one decision at a time instead, on one core, if the budgets fill the whole processor, if a busy spell can hold more than 65,536 jobs, or to find why it fails.
 
-If any tap has a limit, a Run drives a Kernel through each burst instead, and jumps it from one to the next. For which jobs are asked about and checked, a tap that's turned away counts as finishing on arrival.
+A bad job time is refused if its job runs while a tap is waiting, or could change any tap's answer. Any other job may go unchecked. The same input always gives the same answer or the same failure, on any number of cores. Your `job_time` is called in no set order, on all cores. It's only asked about jobs that are released before the last tap finishes, and never about a cycle that has no taps.
+
+If any tap has a limit, a Run drives a Kernel through each burst instead, and jumps it from one to the next. For which jobs are asked about, a tap that's turned away counts as finishing on arrival.
 
 ## Speed
-bench/day.stet is a day at six gates, with 70,000 taps. On four cores it takes about 3.5 s and 15 MB, and on one, 8 s.
+bench/day.stet is a day at six gates, with 70,000 taps. On four cores it takes about 2.8 s and 16 MB, and on one, 3.8 s.
 
 | Part | Time | What it's mostly spent on |
 |-|-|-|
 | Six tables, of up to 2.4 million entries | 0.06 s | The two large ones |
-| Six Comparisons | 1.7 s | Calling `job_time` for about a billion jobs |
-| Six hours of driving the kernel | 1.7 s | 123 million decisions, at 14 ns each with the caller's own work |
+| Six Comparisons | 0.26 s | The jobs of one busy spell before each tap |
+| Six hours of driving the kernel | 2.4 s | 123 million decisions, at 20 ns each with the caller's own work |
 
-bench/limits.stet gives every tap of that day a limit of 50 ms, and then 200 ms. The six Comparisons take about 1.2 times as long as without, and none over twice as long. With 50 ms, slack stealing turns away 75 taps (0.1%) whose whole-budget time meets their limit, and with 200 ms, none.
+bench/limits.stet gives every tap of that day a limit of 50 ms, and then 200 ms. The six Comparisons take about twice as long as without, and none over three times as long. With 50 ms, slack stealing turns away 75 taps (0.1%) whose whole-budget time meets their limit, and with 200 ms, none.
 
 With a tap always waiting, bench/main.stet measured about 20 ns a decision with 8 levels, and 100 ns with 64. A table of four million entries took 0.02 s to build, and no memory beyond its own 16 MB.
 
-Some extreme sets are slow. If the tasks above leave almost no time free, `SlackTable` and `Task.fits_below` can take 20 s over a task with a deadline near 2^32 ticks. A Run takes about a minute to fail with `starved` if a cycle has a billion jobs, and half that to fail with `clock_ran_out`, which slow/clock.stet checks. A promise usually takes a few microseconds. One that spans millions of jobs can take a few milliseconds, and 0.3 s was measured below tasks that leave one tick free in three million. A granted request costs one promise for each promised tap in the queue, which came to 0.1 s for a million of them with three levels.
+Some extreme sets are slow. If the tasks above leave almost no time free, `SlackTable` and `Task.fits_below` can take 20 s over a task with a deadline near 2^32 ticks. A tap that could arrive during a busy spell costs a Run up to about 40 ns for each job of that spell so far, and a spell can hold billions. A Run takes about a minute to fail with `starved` if a cycle has a billion jobs, and half that to fail with `clock_ran_out`, which slow/clock.stet checks. A promise usually takes a few microseconds. One that spans millions of jobs can take a few milliseconds, and 0.3 s was measured below tasks that leave one tick free in three million. A granted request costs one promise for each promised tap in the queue, which came to 0.1 s for a million of them with three levels.
 
 ## What's proved
 **A SlackTable**
@@ -217,13 +219,14 @@ Each of these panics.
 The last two would be bugs in this package. Working out a burst's state also recurses, at most once for each level, and the stack is checked.
 
 ## What's only tested
-- **A Run's finish times are the right ones.** They match a model that has no table and finds the slack by trying each delay. Playing only the bursts gives the same times and failures as playing every decision.
+- **A Run's finish times are the right ones.** They match a model that has no table and finds the slack by trying each delay. Skipping the quiet time gives the same times as playing every decision.
 - **Stealing never makes a tap finish later than background service of the same admitted taps would.**
 - Promises match the whole-budget times of a model that plays every tick, under background service, and under slack stealing with periods that divide each other. Slack stealing's promise doesn't depend on the limit.
 - A granted tap's promise is the very one that a new tap with that work would get. Under background service, and under slack stealing with periods that divide each other, a request is refused for lack of time exactly if whole budgets would then make a tap late.
 - A Run with limits admits, promises and finishes as a driven Kernel does, and gives the same results without the taps that it turned away.
 - In the benchmark's day, at most 1% of each gate's taps are turned away although their whole-budget time meets their limit. test/day_with_limits.stet checks that.
-- When a Run fails with `starved` or `clock_ran_out` and which tap it names, that it finds every bad job time that it should, and which jobs it asks `job_time` about.
+- When a Run fails with `starved` or `clock_ran_out` and which tap it names, and which jobs it asks `job_time` about. None of those is more than the longest period before a tap, or twice that after one.
+- **No tap's answer rests on a bad job time,** and no tap waits for a job that has one.
 - A set is only refused as too large if its table would be.
 - A decision lasts for as long as it could. With up to a dozen levels and periods of any length, the kernel makes the same decisions as a plain one that updates every counter at each step.
 - The summaries' figures are right.

@@ -83,11 +83,9 @@ fn Plan.serve_in_parts(
   parallel.each_index(taps.size.ceil_div(part_size), part => {
     start = part * part_size
     own = taps[start..min(start + part_size, taps.size)]
-    check_from = if start == 0 { 0 } else { taps[start - 1].arrival }
     _ = @serve(
       own,
       own.size,
-      check_from,
       edit slack_stealing.chunk_up_to(part, part_size),
       edit background.chunk_up_to(part, part_size),
       job_time,
@@ -122,18 +120,10 @@ fn Plan.serve_burst_of(
 
   var first = index
   while first > 0 and taps[first].arrival < background[first - 1] { first -= 1 }
-  first + @serve(
-    taps[first..],
-    1,
-    taps[first].arrival,
-    edit slack_stealing[first..],
-    edit background[first..],
-    job_time,
-  )
+  first + @serve(taps[first..], 1, edit slack_stealing[first..], edit background[first..], job_time)
 }
 
-// Serves whole bursts until at least `count` taps have finished, and returns how many have. The
-// jobs that are released before the time `check_from` are someone else's to check.
+// Serves whole bursts until at least `count` taps have finished, and returns how many have.
 //
 // `is_guess` says that the first tap may really be in the middle of a burst. A tap that steals
 // sooner can finish later, so a guess could ask about jobs after the real run has ended. It steals
@@ -142,7 +132,6 @@ fn Plan.serve(
   self,
   taps: [Tap],
   count: Size,
-  check_from: Size,
   edit slack_stealing: [Int],
   edit background: [Int],
   job_time: pure fn(Job) -> Int,
@@ -151,7 +140,7 @@ fn Plan.serve(
   require count <= taps.size, slack_stealing.size == taps.size, background.size == taps.size
   claim if succeeds { count <= result <= taps.size }
 
-  var workload = Workload(@slack_table, check_from)
+  var workload = Workload(@slack_table)
   var levels = List<Level>(), progress = List<Progress>(), first = 0
   while first < count {
     invariant workload.is_of(@slack_table.tasks) and 0 <= first <= taps.size

@@ -38,6 +38,8 @@ fn expect_same_as_played(
 
   stealing = Run.step_by_step(slack_table, :slack_stealing, taps, job_time).finish_times
   background = Run.step_by_step(slack_table, :background, taps, job_time).finish_times
+  expect stealing == PlainRun(slack_table, :slack_stealing, taps, job_time).run.finish_times
+  expect background == PlainRun(slack_table, :background, taps, job_time).run.finish_times
   expect every at in 0..taps.size { stealing[at] <= background[at] }
   expect both == FinishTimes { slack_stealing: stealing, background }
   expect FinishTimes.of(slack_table, [:slack_stealing], taps, job_time, part_size)?.slack_stealing
@@ -174,7 +176,22 @@ test "one bad job is refused exactly if playing step by step would reach it" (
     }))
 }
 
-test "a bad job is found wherever the list is cut into parts" {
+// Whether a tap waits for a job, or could get another answer if its time were different.
+fn matters(
+  suspect: Job,
+  slack_table: SlackTable,
+  policy: Policy,
+  taps: [Tap],
+  job_time: pure fn(Job) -> Int,
+) -> Bool {
+  plain = [1, slack_table.tasks[suspect.level].budget].map(time => {
+    PlainRun(slack_table, policy, taps, job => if job == suspect { time } else { job_time(job) })
+  })
+
+  plain[0].run != plain[1].run or plain.any(good => good.jobs_waited_for.has(suspect))
+}
+
+test "a bad job that matters is found wherever the list is cut into parts" {
   slack_table = SlackTable([
     Task { period: 7, budget: 2, deadline: 7 },
     Task { period: 31, budget: 9, deadline: 31 },
@@ -182,17 +199,9 @@ test "a bad job is found wherever the list is cut into parts" {
   taps = [30, 31, 90, 150, 210].map(arrival => Tap { arrival, work: 2 })
   bad = Job { level: 0, number: each(0..31) }
   part_size = each(1, 2, 3)
-  expect FinishTimes.of(slack_table, Policy.all, taps, job => Int(job != bad), part_size) is none
-}
-
-test "a bad job is found in any slice of a long quiet stretch" {
-  slack_table = SlackTable([
-    Task { period: 2, budget: 1, deadline: 2 },
-    Task { period: 1_000_001, budget: 1, deadline: 1_000_001 },
-  ])
-  taps = [Tap { arrival: 300_000, work: 1 }]
-  bad = Job { level: 0, number: each(0, 65_535, 65_536, 131_072, 149_998) }
-  expect FinishTimes.of(slack_table, Policy.all, taps, job => Int(job != bad)) is none
+  if Policy.all.any(policy => matters(bad, slack_table, policy, taps, _ => 1)) {
+    expect FinishTimes.of(slack_table, Policy.all, taps, job => Int(job != bad), part_size) is none
+  }
 }
 
 test "a busy spell of a billion jobs is played step by step" {
@@ -231,7 +240,7 @@ test "with limits, bursts give the same Run as every decision does, and ask noth
   if slack_table.is_full() { return }
   plain_taps = random_taps(edit rng, tasks, rng.between(1, 20))
   taps = with_limits(edit rng, plain_taps)
-  played = Run.step_by_step(slack_table, policy, taps, job => random_job_time(tasks, seed, job))
+  played = PlainRun(slack_table, policy, taps, job => random_job_time(tasks, seed, job)).run
 
   // When each tap and all those before it are over.
   var end = 0
@@ -243,24 +252,27 @@ test "with limits, bursts give the same Run as every decision does, and ask noth
     end
   })
 
-  expect played == play_bursts(
-    slack_table,
-    policy,
-    taps,
-    job => {
-      if not is_in_run(job, slack_table, taps, ends) { panic("a Run asked about a stray job") }
-      random_job_time(tasks, seed, job)
-    },
-    checks_every_job: rng.chance(0.7),
-    part_size: rng.between(1, 4),
-  )
+  expect played == Run.step_by_step(slack_table, policy, taps, job => {
+    if not is_in_run(job, slack_table, taps, ends) { panic("a step asked about a stray job") }
+    random_job_time(tasks, seed, job)
+  })
+
+  expect played == play_bursts(slack_table, policy, taps, job => {
+    if not is_in_run(job, slack_table, taps, ends) { panic("a Run asked about a stray job") }
+    random_job_time(tasks, seed, job)
+  }, part_size: rng.between(1, 4))
 }
 
-fn expect_same_refusals(slack_table: SlackTable, taps: [Tap], job_time: pure fn(Job) -> Int) {
+fn expect_same_refusals(
+  bad: Job,
+  slack_table: SlackTable,
+  taps: [Tap],
+  job_time: pure fn(Job) -> Int,
+) {
   var refusals = List<RunError>()
   for policy in Policy.all {
-    _ = Run.step_by_step(slack_table, policy, taps, job_time) catch e {
-      refusals.push(e)
+    _ = Run(slack_table, policy, taps, job_time) catch e { refusals.push(e) }
+    if not slack_table.is_full() and matters(bad, slack_table, policy, taps, job_time) {
       expect play_bursts(slack_table, policy, taps, job_time, part_size: 1) is none
     }
   }
@@ -273,7 +285,7 @@ fn expect_same_refusals(slack_table: SlackTable, taps: [Tap], job_time: pure fn(
   expect refusals.is_empty()
 }
 
-test "with limits, neither the parts nor a Comparison miss a bad job that a Kernel would reach" (
+test "with limits, the parts miss no bad job that matters, and a Comparison fails as its Runs do" (
   seed: u32,
 ) {
   var rng = random.new(seed)
@@ -284,15 +296,15 @@ test "with limits, neither the parts nor a Comparison miss a bad job that a Kern
   for level, task in tasks {
     near = taps[rng.below(taps.size)].arrival / task.period
     bad = Job { level, number: max(0, near + rng.between(-rng.below(8), 1)) }
-    expect_same_refusals(slack_table, taps, job => {
+    expect_same_refusals(bad, slack_table, taps, job => {
       if job == bad { 0 } else { random_job_time(tasks, seed, job) }
     })
   }
 }
 
-test "nor one that only runs under background service, because stealing admits a longer tap" {
+test "so it refuses one that only runs in the background, because stealing admits a longer tap" {
   tasks = [Task { period: 100, budget: 2, deadline: 100 }]
-  taps = [Tap { arrival: 0, work: 50, limit: 50 }, Tap { arrival: 40, work: 2, limit: 1 }]
+  taps = [Tap { arrival: 0, work: 50, limit: 50 }, Tap { arrival: 1, work: 2, limit: 2 }]
   expect Run(SlackTable(tasks), :slack_stealing, taps, _ => 0) succeeds
   expect Comparison(SlackTable(tasks), taps, _ => 0) fails :bad_job_time(_)
 }

@@ -2,7 +2,6 @@
 import unicode
 import ./bursts { FinishTimes }
 import ./kernel { Job, Policy }
-import ./limited_bursts { play_bursts }
 import ./simulation { Run, RunError, Tap, arrive_in_order, check_order, have_limits }
 import ./slack_table { SlackTable }
 
@@ -25,38 +24,20 @@ pub fn Comparison.new(
   }
 
   check_order(taps)
-  Comparison.of_bursts(slack_table, taps, job_time) else Comparison {
-    slack_stealing: Run.step_by_step(slack_table, :slack_stealing, taps, job_time),
-    background: Run.step_by_step(slack_table, :background, taps, job_time),
-  }
-}
 
-// Returns none if the taps have to be played step by step.
-fn Comparison.of_bursts(
-  slack_table: SlackTable,
-  taps: [Tap],
-  job_time: pure fn(Job) -> Int,
-) -> Comparison? {
-  proved require arrive_in_order(taps)
-  claim if result is some(runs) {
-    runs.slack_stealing.answers(taps) and runs.background.answers(taps)
-  }
-
+  // With limits, the policies can have different bursts, so their Runs have nothing to share.
   if have_limits(taps) {
-    // No job runs sooner than under background service, so that Run's checks do for both.
     return Comparison {
-      background: try play_bursts(slack_table, :background, taps, job_time),
-      slack_stealing: try play_bursts(
-        slack_table,
-        :slack_stealing,
-        taps,
-        job_time,
-        checks_every_job: false,
-      ),
+      slack_stealing: Run(slack_table, :slack_stealing, taps, job_time),
+      background: Run(slack_table, :background, taps, job_time),
     }
   }
 
-  times = try FinishTimes.of(slack_table, Policy.all, taps, job_time)
+  times = FinishTimes.of(slack_table, Policy.all, taps, job_time) else return Comparison {
+    slack_stealing: Run.step_by_step(slack_table, :slack_stealing, taps, job_time),
+    background: Run.step_by_step(slack_table, :background, taps, job_time),
+  }
+
   Comparison {
     slack_stealing: Run.of(taps, take times.slack_stealing),
     background: Run.of(taps, take times.background),

@@ -472,6 +472,13 @@ internal fn Kernel.has_caught_up(self) -> Bool {
   @policy is :background or @levels.all(level => level.release >= @now)
 }
 
+// Whether they're sure to be there by `time`, if no tap runs meanwhile. No job is left over when a
+// cycle starts, or when the lowest level's job ends.
+internal fn Kernel.catches_up_by(self, time: Size) -> Bool {
+  lowest = @levels.last() else return true
+  @now <= time - time % @slack_table.cycle or lowest.release <= time - lowest.task.deadline
+}
+
 // The ticks that a level's next unfinished job has had.
 internal fn Kernel.time_used(self, level: Size) -> Size {
   require level < @levels.size

@@ -13,13 +13,12 @@ import ./slack_table { RowTotals, SlackTable }
 import ./workload { Obstacle, Progress, Workload, fits_in_workload }
 
 // Returns none if the taps have to be played step by step, for the reasons that `FinishTimes.of`
-// has. Without `checks_every_job`, a job that can't affect a tap may not be asked about.
+// has.
 pub fn play_bursts(
   slack_table: SlackTable,
   policy: Policy,
   taps: [Tap],
   job_time: pure fn(Job) -> Int,
-  checks_every_job: Bool = true,
   part_size: PartSize = 64,
 ) -> Run? {
   proved require arrive_in_order(taps)
@@ -32,12 +31,7 @@ pub fn play_bursts(
   }
 
   parts = cut_into_parts(slack_table, taps, part_size)
-  last_arrival = taps.last()?.arrival else 0
-  runs = parallel.map(parts, part => {
-    check_from = if checks_every_job { part.check_from } else { last_arrival }
-    some(start.play(part.taps, check_from, job_time)) catch _ { none }
-  })
-
+  runs = parallel.map(parts, part => some(start.play(part.taps, job_time)) catch _ { none })
   join(parts, runs)
 }
 
@@ -58,9 +52,8 @@ fn join(parts: [Part], runs: [Run?]) -> Run? {
   whole
 }
 
-// The taps that one core plays. Earlier parts check the jobs that are released before the time
-// `check_from`.
-type Part { taps: [Tap], check_from: Size }
+// The taps that one core plays.
+type Part { taps: [Tap] }
   claim arrive_in_order(@taps)
 
 // Cuts the list only before taps that are sure to begin a burst. A part that began with a guess
@@ -73,7 +66,7 @@ fn cut_into_parts(slack_table: SlackTable, taps: [Tap], part_size: PartSize) -> 
   claim result.flat_map(part => part.taps) == taps
 
   budgets = slack_table.tasks.sum(task => i128(task.budget))
-  var parts = List<Part>(), first = 0, check_from = 0, burst_start = 0, backlog: i128 = 0
+  var parts = List<Part>(), first = 0, backlog: i128 = 0
   for index in 1..taps.size {
     invariant 0 <= first < index and parts.flat_map(part => part.taps) == taps[..first]
 
@@ -81,19 +74,13 @@ fn cut_into_parts(slack_table: SlackTable, taps: [Tap], part_size: PartSize) -> 
     backlog = max(backlog, 0)
       + previous.work
       - slack_table.free_share(taps[index].arrival - previous.arrival)
-    if backlog + budgets > 0 { continue }
-
-    if index - first >= part_size {
-      parts.push(Part { taps: taps[first..index], check_from })
-
-      // That part can end before the jobs of its last burst have all run.
-      (first, check_from) = (index, burst_start)
+    if backlog + budgets <= 0 and index - first >= part_size {
+      parts.push(Part { taps: taps[first..index] })
+      first = index
     }
-
-    burst_start = taps[index].arrival
   }
 
-  if first < taps.size { parts.push(Part { taps: taps[first..], check_from }) }
+  if first < taps.size { parts.push(Part { taps: taps[first..] }) }
   parts
 }
 
@@ -102,15 +89,13 @@ type Start { row_totals: List<RowTotals>, kernel: Kernel }
   claim @kernel.now == 0 and @kernel.taps_arrived == 0
   claim are_row_totals(@row_totals, @kernel.slack_table)
 
-// Plays some taps, the first of which begins a burst. The jobs that are released before the time
-// `check_from` are someone else's to check.
-fn Start.play(self, taps: [Tap], check_from: Size, job_time: pure fn(Job) -> Int) -> Run
-    fails Obstacle | RunError {
+// Plays some taps, the first of which begins a burst.
+fn Start.play(self, taps: [Tap], job_time: pure fn(Job) -> Int) -> Run fails Obstacle | RunError {
   proved require arrive_in_order(taps)
   claim if succeeds { result.lists(taps) }
 
   var player = Player(@kernel, has_limits: true), progress = List<Progress>()
-  var workload = Workload(@kernel.slack_table, check_from)
+  var workload = Workload(@kernel.slack_table)
   for at, tap in taps {
     invariant player.offered == taps[..at] and player.has_limits
     invariant player.kernel.now == if at == 0 { 0 } else { taps[at - 1].arrival }

@@ -70,3 +70,19 @@ test "a bad time is refused at once beside a late tap, and goes unchecked an hou
     nearby_budget(gate, taps, job)
   }) fails :bad_job_time(Job { level: 0, number: 3_598_732_800_000 })
 }
+
+test "a busy spell of a billion jobs is only played if a tap could be in it" {
+  tasks = [
+    Task { period: 3, budget: 1, deadline: 3 },
+    Task { period: 1 << 31, budget: 1 << 29, deadline: 1 << 31 },
+  ]
+
+  // The first tap holds up the long job, which is over well before the second arrives.
+  taps = [Tap { arrival: 0, work: 2 }, Tap { arrival: 3 << 30, work: 2 }]
+  run = Run(SlackTable(tasks), :slack_stealing, taps, job => {
+    if job.level > 0 or job.number != 1 << 30 { panic("a Run went through the quiet time") }
+    1
+  })
+
+  expect run.delays == [0, 0]
+}

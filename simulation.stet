@@ -133,7 +133,8 @@ pub spec fn arrive_in_order(taps: [Tap]) -> Bool {
 // Runs a new kernel until all the taps have finished. They have to be in order of arrival.
 // `job_time` says how long a job really takes. It's only asked about jobs that are released before
 // the last tap finishes, and not about cycles that have no taps. For that, a tap that's turned away
-// counts as finishing on arrival.
+// counts as finishing on arrival. A bad time is refused if its job runs while a tap is waiting, or
+// could change a tap's answer. Any other job may go unchecked.
 pub fn Run.new(
   slack_table: SlackTable,
   policy: Policy,
@@ -214,8 +215,8 @@ internal fn Run.append(
   proof runs_join(old self, earlier_taps, later, later_taps, self)
 }
 
-// Plays every decision of the cycles that have taps. This is slow, but it works for any set, and
-// finds the first thing that goes wrong.
+// Plays every decision that could make a difference to a tap. This is slow, but it works for any
+// set, and stops at the first thing that goes wrong.
 internal fn Run.step_by_step(
   slack_table: SlackTable,
   policy: Policy,

@@ -201,7 +201,7 @@ test "a tap is turned away if an early finish could make it late" {
     == promised(0, 39)
 }
 
-test "the jobs of a turned-away tap's cycle are checked up to its arrival" {
+test "a job that could change a turned-away tap's answer is checked" {
   (policy, bad) = (each(Policy.all), Job { level: 0, number: 2 })
   expect Run(
     SlackTable([door]),

@@ -6,7 +6,6 @@
 // start of their current busy spell, so only recent jobs have to be remembered.
 part proofs/histories
 
-import parallel
 import ./kernel { Job }
 import ./levels { JobNumber }
 import ./proofs/job_times { JobTimes, are_totals_of, totals_rise }
@@ -126,14 +125,13 @@ fn History.skip_until(edit self, time: Size) {
   @next_job = job
 }
 
-// Moves forward through a run, and checks every job's time on the way.
+// Moves forward through a run, and checks the time of every job that it records.
 pub type Workload {
   histories: List<History>,
   cycle: CycleLength,
   longest_spell: Size,
   // Every job that's released before this time has been recorded or passed over.
   pub readonly reached: Time = 0,
-  check_from: Size,
   // The jobs so far, and the time before which they no longer matter.
   known: ProofOnly<JobTimes>,
   earliest: ProofOnly<Size> = proof_only(0),
@@ -153,8 +151,7 @@ pub spec fn Workload.has_just_jumped(self) -> Bool {
   }
 }
 
-// Jobs that are released before `check_from` are only asked about if they could affect an answer.
-pub fn Workload.new(slack_table: SlackTable, check_from: Size) -> Workload {
+pub fn Workload.new(slack_table: SlackTable) -> Workload {
   claim result.is_of(slack_table.tasks) and result.reached == 0
 
   longest_spell = slack_table.longest_spell()
@@ -166,13 +163,12 @@ pub fn Workload.new(slack_table: SlackTable, check_from: Size) -> Workload {
     histories,
     cycle: slack_table.cycle,
     longest_spell,
-    check_from,
     known: proof_only(JobTimes.new(slack_table.tasks, slack_table.tasks.map(_ => [0][..]), 0)),
   }
 }
 
 // Moves on to `time`, and returns the time that the jobs leave free before it. That's counted from
-// no particular start. Jobs of earlier cycles that haven't been reached yet are never asked about.
+// no particular start. It only asks about the jobs of one busy spell, in the same cycle.
 pub fn Workload.jump_to(edit self, time: Size, job_time: pure fn(Job) -> Int) -> Int
     fails Obstacle {
   proved require @is_of(@tasks()), time >= @reached
@@ -180,12 +176,8 @@ pub fn Workload.jump_to(edit self, time: Size, job_time: pure fn(Job) -> Int) ->
     @is_of((old self).tasks()) and @reached == time and @has_just_jumped()
   }
 
-  cycle_start = time - time % @cycle
-  earliest = max(cycle_start, time - @longest_spell)
-  if earliest > @reached {
-    check_jobs(@histories, max(cycle_start, max(@reached, @check_from)), earliest, job_time)
-    @skip_until(earliest)
-  }
+  earliest = max(time - time % @cycle, time - @longest_spell)
+  if earliest > @reached { @skip_until(earliest) }
 
   proof histories_forget(@histories, @known, @earliest, earliest)
   @earliest = proof_only(earliest)
@@ -391,31 +383,4 @@ fn free_time(
   }
 
   max(most, time - work_below)
-}
-
-// Checks the times of the jobs that are released from `start` up to `end`. They can't affect a tap,
-// but a Run refuses a bad time anywhere in a cycle, up to its last tap.
-fn check_jobs(histories: [History], start: Size, end: Size, job_time: pure fn(Job) -> Int)
-    fails Obstacle {
-  shortest = histories.min_by(history => history.task.period)?.task.period else return
-  length = shortest * periods_per_slice
-  if end - start <= length { return check_slice(histories, start, end, job_time) }
-
-  parallel.each_index((end - start).ceil_div(length), slice => {
-    from = start + slice * length
-    check_slice(histories, from, min(from + length, end), job_time)
-  })
-}
-
-// A long quiet stretch is shared among the cores, in slices of this many of the shortest period.
-const periods_per_slice = 1 << 16
-
-fn check_slice(histories: [History], start: Size, end: Size, job_time: pure fn(Job) -> Int)
-    fails Obstacle {
-  for level, history in histories {
-    Task { period, budget, .. } = history.task
-    for number in start.ceil_div(period)..end.ceil_div(period) {
-      _ = checked_time(Job { level, number }, budget, job_time)
-    }
-  }
 }
