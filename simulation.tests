@@ -1,4 +1,5 @@
 import random
+import ./comparison { Comparison }
 import ./model { Model, random_tasks }
 import ./task { Task }
 
@@ -30,12 +31,29 @@ test "on a full processor, a tap only runs if a job finishes early" {
   expect Run(full, :slack_stealing, [tap(3, 9)], job => [5, 4][job.level]).finish_times == [86]
 }
 
-test "a tap is starved after exactly two cycles with no time" {
-  // The only free tick is 29.
+test "a tap is starved after exactly two whole cycles with no time, counted from tick 0" {
+  // The only free tick is 29, and then 39.
   full = SlackTable([Task { period: 10, budget: 10, deadline: 10 }])
   policy = each(Policy.all)
   expect Run(full, policy, [tap(10, 1)], job => 10 - Int(job.number == 2)).finish_times == [30]
-  expect Run(full, policy, [tap(9, 1)], job => 10 - Int(job.number == 2)) fails :starved(0)
+  expect Run(full, policy, [tap(9, 1)], job => 10 - Int(job.number == 2)).finish_times == [30]
+  expect Run(full, policy, [tap(11, 1)], job => 10 - Int(job.number == 3)).finish_times == [40]
+  expect Run(full, policy, [tap(10, 1)], job => 10 - Int(job.number == 3)) fails :starved(0)
+}
+
+test "stealing a tick sooner doesn't starve a tap that background service finishes" {
+  half = Task { period: 10, budget: 5, deadline: 10 }
+  full = SlackTable([half, half])
+  first = Job { level: 0, number: 0 }
+  comparison = Comparison(full, [tap(0, 2)], job => {
+    5 - Int(job == first or job == Job { level: 1, number: 2 })
+  })
+
+  expect comparison.slack_stealing.finish_times == [30]
+  expect comparison.background.finish_times == [30]
+  expect Run(full, each(Policy.all), [tap(0, 2)], job => {
+    5 - Int(job == first or job == Job { level: 1, number: 3 })
+  }) fails :starved(0)
 }
 
 test "a task that runs in every tick starves a tap, even at the last tick that a tap can name" {
@@ -179,7 +197,7 @@ test "a full processor promises only the time that it has been given back" {
 test "a tap that's turned away doesn't save another from starving" {
   full = SlackTable([Task { period: 10, budget: 10, deadline: 10 }])
   taps = [tap(9, 1), limited(15, 1, 100)]
-  expect Run(full, each(Policy.all), taps, job => 10 - Int(job.number == 2)) fails :starved(0)
+  expect Run(full, each(Policy.all), taps, job => 10 - Int(job.number == 3)) fails :starved(0)
 }
 
 test "a tap is turned away if an early finish could make it late" {
