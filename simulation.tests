@@ -108,10 +108,21 @@ fn random_job_time(tasks: [Task], seed: u32, job: Job) -> Int {
 }
 
 // Goes through every tick, and skips nothing.
-fn plain_finish_times(tasks: [Task], policy: Policy, taps: [Tap], seed: u32) -> List<Int> {
+fn played_finish_times(
+  tasks: [Task],
+  policy: Policy,
+  taps: [Tap],
+  job_time: pure fn(Job) -> Int,
+) -> List<Int> fails RunError {
   var plain = Model(tasks), finish_times = List<Int>(), served = 0
+
+  // The cycles in a row in which a tap has waited throughout, and none has had any time.
+  var stalled_cycles = 0, is_stalled = true
   while taps.get(finish_times.size) is some(oldest) {
+    if stalled_cycles == 2 { fail :starved(finish_times.size) }
+    if oldest.arrival > plain.now { is_stalled = false }
     if oldest.arrival <= plain.now and plain.lets_tap_run(policy) {
+      is_stalled = false
       plain.now += 1
       served += 1
       if served == oldest.work {
@@ -119,13 +130,74 @@ fn plain_finish_times(tasks: [Task], policy: Policy, taps: [Tap], seed: u32) -> 
         served = 0
       }
     } else if plain.ready_level() is some(level) {
-      plain.run_job(level, random_job_time(tasks, seed, Job { level, number: plain.ended[level] }))
+      plain.run_job(level, job_time(Job { level, number: plain.ended[level] }))
     } else {
       plain.now += 1
+    }
+
+    if tasks.all(task => plain.now % task.period == 0) {
+      stalled_cycles = if is_stalled { stalled_cycles + 1 } else { 0 }
+      is_stalled = true
     }
   }
 
   finish_times
+}
+
+fn plain_finish_times(tasks: [Task], policy: Policy, taps: [Tap], seed: u32) -> List<Int> {
+  played_finish_times(tasks, policy, taps, job => random_job_time(tasks, seed, job))
+}
+
+// Tasks whose budgets fill the whole processor, in a cycle of 12 ticks.
+fn random_full_tasks(edit rng: random.Rng) -> List<Task> {
+  var tasks = List<Task>()
+  for _ in 0..rng.between(1, 3) {
+    period = [2, 3, 4, 6, 12][rng.below(5)]
+    deadline = rng.between(1, period)
+    task = Task { period, budget: rng.between(1, deadline.ceil_div(2)), deadline }
+    if task.fits_below(tasks) { tasks.push(task) }
+  }
+
+  free = 12 - tasks.sum(task => 12 / task.period * task.budget)
+  if free > 0 { tasks.push(Task { period: 12, budget: free, deadline: 12 }) }
+  tasks
+}
+
+// The finish times, or the reason why there are none.
+fn outcome(finish_times: fn() -> List<Int> fails RunError) -> Text {
+  "{finish_times()}" catch e { "{e}" }
+}
+
+fn expect_same_starving(tasks: [Task], taps: [Tap], job_time: pure fn(Job) -> Int) {
+  slack_table = SlackTable(tasks)
+  var failures = List<RunError>()
+  for policy in Policy.all {
+    _ = Run(slack_table, policy, taps, job_time) catch e { failures.push(e) }
+  }
+
+  expect failures.is_empty() or failures == [failures[0], failures[0]]
+
+  for policy in Policy.all {
+    expect outcome(() => Run(slack_table, policy, taps, job_time).finish_times)
+      == outcome(() => played_finish_times(tasks, policy, taps, job_time))
+  }
+}
+
+test "both policies starve the same tap or none, just when the model does" (seed: u32) {
+  var rng = random.new(seed)
+  tasks = random_full_tasks(edit rng)
+  var arrival = 0
+  taps = List.filled_by(rng.between(1, 4), _ => {
+    arrival += rng.below(30)
+    tap(arrival, rng.between(1, 3))
+  })
+
+  // Few jobs finish early, so that a tap often waits for about two cycles.
+  early_chance = rng.float() / 2.0
+  expect_same_starving(tasks, taps, job => {
+    var dice = random.stream(seed, job.number * tasks.size + job.level)
+    max(1, tasks[job.level].budget - Int(dice.chance(early_chance)))
+  })
 }
 
 test "runs agree with the model, and stealing never makes a tap later" (seed: u32) {
