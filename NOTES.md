@@ -16,13 +16,13 @@
 10. An offered tap never gets more than its stated work plus what it was granted.
 11. A refused request for more work changes nothing.
 12. A tap's answer never rests on a bad job time.
+13. For the same admitted taps and good job times, slack stealing starves one exactly if background service does, and names the same tap.
 
 ## Other rules
 - Every task releases its first job at tick 0, and a set with a deadline later than its period is refused.
 - The caller sets the priorities, by the order of the list. The package doesn't look for an order that would work.
 - A tap's delay leaves out its own work. A tap that's served at once, without a break, has a delay of 0.
 - A Run refuses a bad time if its job runs while a tap is waiting, or if another time within its budget could change a tap's answer. It may also refuse one for another job that runs near a tap, so of several bad jobs it needn't name the earliest.
-- If the budgets fill the whole processor, a Run fails with `starved` once a waiting tap has had no time for two cycles, even if a later job would have finished early. The caller can't change that.
 - A period, a budget, a deadline, a tap's work, its limit and a request for more work are each from 1 to 2^32 - 1 ticks, and so is a decision.
 - The clock ends at tick 2^63 - 2^34 + 3. A Run that would pass it fails with `clock_ran_out`, and names the first tap that hasn't finished. No later tick can be promised, so a tap that would need one is turned away, and a request that would is refused.
 - A tap with a limit is admitted exactly if its promise is at most its arrival plus its limit. The promise doesn't depend on the limit, and is never later than background service would promise from the same state.

@@ -28,9 +28,11 @@ background      10.0      10   10     10       0 of 2
 | Call | What it gives | When it fails |
 |-|-|-|
 | `SlackTable(tasks)` | An accepted set, with its slack table | A deadline could be missed or is longer than its period, or the table needs more than `max_entries` (4,194,304 unless you pass another) |
-| `Run(slack_table, policy, taps, job_time)` | The admitted taps' `finish_times` and `delays`, and each listed tap's `admission(index)`, under `:slack_stealing` or `:background` | The taps aren't in order of arrival, a job that's checked doesn't take from 1 tick up to its budget, the tasks leave no time for a tap, or a tap wouldn't finish before the clock's end |
+| `Run(slack_table, policy, taps, job_time)` | The admitted taps' `finish_times` and `delays`, and each listed tap's `admission(index)`, under `:slack_stealing` or `:background` | The taps aren't in order of arrival, a job that's checked doesn't take from 1 tick up to its budget, a tap is starved, or a tap wouldn't finish before the clock's end |
 | `Comparison(slack_table, taps, job_time)` | Two Runs, `slack_stealing` and `background`, which print as above | Either Run fails |
 | `Summary.of(run.delays)` | One row's figures, or none if no tap was admitted | Never |
+
+If the budgets fill the whole processor, taps only get the time that jobs give back. Under either policy, a Run fails with `starved` once two whole cycles in a row have passed with a tap waiting throughout, and no tap getting any time, even if a later job would have finished early. It names the oldest unfinished tap. A cycle is the `slack_table.cycle` ticks after which the releases repeat, and cycles are counted from tick 0. You can't change this limit.
 
 ## Driving the kernel yourself
 You play the processor. `decide` says what to run and for how long at most, and `advance` reports how long it ran. When a tap arrives, advance to that time unless it's already `now`, add the tap and ask again.
@@ -161,7 +163,7 @@ bench/limits.stet gives every tap of that day a limit of 50 ms, and then 200 ms.
 
 With a tap always waiting, bench/main.stet measured about 20 ns a decision with 8 levels, and 100 ns with 64. A table of four million entries took 0.02 s to build, and no memory beyond its own 16 MB.
 
-Some extreme sets are slow. If the tasks above leave almost no time free, `SlackTable` and `Task.fits_below` can take 20 s over a task with a deadline near 2^32 ticks. A tap that could arrive during a busy spell costs a Run up to about 40 ns for each job of that spell so far, and a spell can hold billions. A Run takes about a minute to fail with `starved` if a cycle has a billion jobs, and half that to fail with `clock_ran_out`, which slow/clock.stet checks. A promise usually takes a few microseconds. One that spans millions of jobs can take a few milliseconds, and 0.3 s was measured below tasks that leave one tick free in three million. A granted request costs one promise for each promised tap in the queue, which came to 0.1 s for a million of them with three levels.
+Some extreme sets are slow. If the tasks above leave almost no time free, `SlackTable` and `Task.fits_below` can take 20 s over a task with a deadline near 2^32 ticks. A tap that could arrive during a busy spell costs a Run up to about 40 ns for each job of that spell so far, and a spell can hold billions. A Run takes a minute or two to fail with `starved` if a cycle has a billion jobs, and half a minute to fail with `clock_ran_out`, which slow/clock.stet checks. A promise usually takes a few microseconds. One that spans millions of jobs can take a few milliseconds, and 0.3 s was measured below tasks that leave one tick free in three million. A granted request costs one promise for each promised tap in the queue, which came to 0.1 s for a million of them with three levels.
 
 ## What's proved
 **A SlackTable**
@@ -221,6 +223,7 @@ The last two would be bugs in this package. Working out a burst's state also rec
 ## What's only tested
 - **A Run's finish times are the right ones.** They match a model that has no table and finds the slack by trying each delay. Skipping the quiet time gives the same times as playing every decision.
 - **Stealing never makes a tap finish later than background service of the same admitted taps would.**
+- **For the same admitted taps and good job times, both policies starve the same tap or none.**
 - Promises match the whole-budget times of a model that plays every tick, under background service, and under slack stealing with periods that divide each other. Slack stealing's promise doesn't depend on the limit.
 - A granted tap's promise is the very one that a new tap with that work would get. Under background service, and under slack stealing with periods that divide each other, a request is refused for lack of time exactly if whole budgets would then make a tap late.
 - A Run with limits admits, promises and finishes as a driven Kernel does, and gives the same results without the taps that it turned away.

@@ -125,12 +125,19 @@ pub fn Player.serve_taps(edit self, end: Int, job_time: pure fn(Job) -> Int) fai
     decreases max_time - @kernel.now
 
     // Tasks that fill the processor could otherwise keep this loop going forever.
-    if @kernel.now - @stalled_since >= 2 * @kernel.slack_table.cycle {
-      fail :starved(@first_unfinished())
-    }
-
+    if @is_starved() { fail :starved(@first_unfinished()) }
     @step(end, job_time)
   }
+}
+
+// Whether two whole cycles have passed since the taps stalled. They're counted from tick 0, because
+// both policies give the taps the same time in each of those, though at different ticks.
+inline fn Player.is_starved(self) -> Bool {
+  cycle = @kernel.slack_table.cycle
+  stalled_for = @kernel.now - @stalled_since
+
+  // The first test only saves a division at each step.
+  stalled_for >= 2 * cycle and stalled_for - @kernel.now % cycle >= 2 * cycle
 }
 
 // Plays until `time`, but skips the jobs that can make no difference to the state at that time.
