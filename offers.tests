@@ -134,3 +134,15 @@ test "a request is granted if every promise behind has room for it" {
   expect kernel.extend_tap(1, 2) == Admission { number: 1, promise: 4 }
   expect finish_times(kernel) == [4, 11]
 }
+
+test "a million taps with no promises can each ask for more" {
+  var kernel = gate()
+  for _ in 0..1_000_000 { _ = kernel.offer_tap(1) }
+
+  for number in 0..1_000_000 {
+    expect kernel.extend_tap(number, 1) == Admission { number }
+    while kernel.taps_finished == number { kernel.advance(kernel.decide().ticks) }
+  }
+
+  expect kernel.now == 4_999_994
+}
