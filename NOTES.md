@@ -1,8 +1,5 @@
 # Notes
 
-## Open questions
-- **May more work for one tap break a promise to a tap behind it?** The ticket that added requests grants one without looking at the rest of the queue, which would break rule 8. With its cases' task, offer work 2 with no limit, and then work 1 with limit 3: one more tick for the first tap would finish the second at 4, though it was promised 3. So such a request is refused, even for a tap with no limit. The alternative is to move the later promise, which its passenger has already been told.
-
 ## Rules that must always hold
 1. Serving taps never makes a periodic job in an accepted set miss its deadline.
 2. A waiting tap runs immediately whenever every level has slack left.

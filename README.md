@@ -142,7 +142,7 @@ Three slow cards arrive at tick 0, each with a limit of 200 ms.
 ## How it works
 This is Lehoczky and Ramos-Thuel's slack stealing, with a table of differences. Each level has a counter of the delay that it can absorb. The counter falls while the processor serves a tap, runs a lower level or idles. It rises by the unused budget when a job at that level or above finishes early, and by the table's next entry when one of the level's own jobs ends. An entry is four bytes, and a level's row only covers the cycle of that task and those above it, so a period that's a multiple of all those above needs just one.
 
-A counter is kept in parts, so that a step only changes the level that ran. `advance`, and an `add_tap` that starts a queue, make at most one pass over the levels, which adds up the counters only if a tap could spend them. `slack` adds up one counter, and `decide` takes constant time. None of them allocates. `offer_tap` may, since it stores the tap's work, and with a limit it searches as described above. `extend_tap` goes through the waiting offers, and searches once for each that has a promise. A Kernel owns its table, so it gets a copy if you use the table afterward. Copies of a Kernel share one.
+A counter is kept in parts, so that a step only changes the level that ran. `advance`, and an `add_tap` that starts a queue, make at most one pass over the levels, which adds up the counters only if a tap could spend them. `slack` adds up one counter, and `decide` takes constant time. None of them allocates. `offer_tap` may, since it stores the tap's work, and with a limit it searches as described above. `extend_tap` searches once for each waiting tap that has a promise, and only goes through the queue if one of those is behind the oldest. A Kernel owns its table, so it gets a copy if you use the table afterward. Copies of a Kernel share one.
 
 A Run works out the schedule at each burst of taps from the recent jobs' times, and plays only the burst. It looks back no further than the set's longest *busy spell*, which is the longest that the lowest task's job can take from its release to its end. So its time doesn't grow with the quiet time before or between the taps, and arrivals can be in microseconds since 1970. A Run plays those recent jobs one decision at a time instead, on one core, if the budgets fill the whole processor, if a busy spell can hold more than 65,536 jobs, or to find why it fails.
 
@@ -186,6 +186,7 @@ Some extreme sets are slow. If the tasks above leave almost no time free, `Slack
 **A Kernel's requests for more work**
 - **An offered tap never gets more than its stated work plus what it was granted,** and it ends exactly when it has had that much or the caller says that it has finished.
 - **A refused request leaves the kernel exactly as it was.**
+- While no waiting tap has a promise, a request's steps are limited by the number of levels, however long the queue is. If only the oldest has one, looking at the taps behind it takes a fixed number of steps.
 - A granted request is for the oldest unfinished tap, adds just the amount to its stated work, and changes no other tap or job. Any new promise follows the rules above for a tap at an empty queue, within its original limit.
 - If the oldest tap's work was stated, its request is only refused for leaving too many ticks to go, or for lack of time. It isn't refused for lack of time if background service could still meet its limit and every promise behind it. Slack stealing also counts a tap as on time if every counter covers the work up to its own, and that work alone ends in time.
 

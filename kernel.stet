@@ -281,6 +281,8 @@ fn Kernel.can_delay_others(self, work: Ticks) -> Bool {
 
   claim if (every at in 1..offers.size { offers[at].promise is none }) { cost.steps() <= 8 }
 
+  if not @offers.have_later_promise() { return true }
+
   var all_work = i128(work)
   for at, offer in @offers.waiting {
     // The taps so far keep their promises, as if the added work came before all of theirs.

@@ -11,9 +11,12 @@ pub type Offers {
   // The oldest comes first.
   pub readonly waiting: Deque<Offer> = Deque(),
   pub readonly total_work: i128 = 0,
+  // The number of them that have a promise.
+  promised_count: Size = 0,
 }
   claim @total_work == @waiting.items().sum(offer => offer.work_left)
   claim 0 <= @total_work <= @waiting.size * max_ticks
+  claim @promised_count == @waiting.items().count(offer => offer.promise is not none)
 
 pub fn Offers.new() -> Offers { Offers {} }
 
@@ -21,7 +24,15 @@ pub fn Offers.push(edit self, take offer: Offer) {
   claim @waiting.items() == (old @waiting).items() + [offer]
 
   @total_work += offer.work_left
+  @promised_count += Int(offer.promise is not none)
   @waiting.push_back(offer)
+}
+
+// Whether any offer but the oldest has a promise.
+pub fn Offers.have_later_promise(self) -> Bool {
+  claim result == any at in 1..@waiting.size { @waiting.items()[at].promise is not none }
+
+  @promised_count > Int(@waiting.first()?.promise is not none)
 }
 
 // The most work that the kernel's oldest tap has left, or none if it didn't say.
@@ -36,6 +47,7 @@ pub fn Offers.extend(edit self, work: Ticks, promise: Time?) {
   claim @waiting.items() == after_granting((old @waiting).items(), work, promise)
 
   @total_work += work
+  @promised_count += Int(promise is not none) - Int(@waiting[0].promise is not none)
   @waiting[0].work_left += work
   @waiting[0].promise = promise
 }
@@ -55,6 +67,7 @@ pub inline fn Offers.serve(edit self, oldest: Size, ticks: Ticks, is_finished: B
   work_left = @work_left(oldest) else return is_finished
   if is_finished or ticks == work_left {
     @total_work -= work_left
+    @promised_count -= Int(@waiting[0].promise is not none)
     @waiting.pop_front()
     return true
   }
