@@ -38,6 +38,19 @@ test "so may a table of any number of levels" (seed: u32) {
   expect SlackTable(tasks, max_entries: needed - 1) fails :too_large(_)
 }
 
+fn refusal_of(tasks: [Task], max_entries: EntryLimit = default_max_entries) -> Text {
+  _ = SlackTable(tasks, max_entries) catch e { return "{e}" }
+  "accepted"
+}
+
+test "1 kHz, 60 Hz and 30 Hz are refused with a hint, and accepted if a period moves by a tick" {
+  (sensor, screen) = (periodic(1_000, 100), periodic(16_667, 1_666))
+  expect refusal_of([sensor, screen, periodic(33_333, 3_333)])
+    == "the slack table would have more entries than max_entries (4194304); "
+      + "periods that are multiples of one another need far fewer"
+  expect SlackTable([sensor, screen, periodic(33_334, 3_333)]).entry_count() == 1_501
+}
+
 test "a cycle that wouldn't fit in an Int is refused" {
   tasks = [periodic((1 << 30) - 5, 1), periodic(max_ticks, 1), periodic(max_ticks - 1, 1)]
   expect SlackTable(tasks, max_entries: 1 << 30) fails :too_large(_)
