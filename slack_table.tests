@@ -51,6 +51,20 @@ test "1 kHz, 60 Hz and 30 Hz are refused with a hint, and accepted if a period m
   expect SlackTable([sensor, screen, periodic(33_334, 3_333)]).entry_count() == 1_501
 }
 
+test "every refusal for size gives a way out, and it works" (seed: u32) {
+  var rng = random.new(seed)
+  var periods = List.filled_by(rng.between(2, 6), _ => rng.between(100, 10_000))
+  periods.sort()
+  limit = rng.between(periods.size, 1_000)
+  refusal = refusal_of(periods.map(period => periodic(period, 1)), limit)
+  if refusal == "accepted" { return }
+  expect refusal.ends_with("({limit}); periods that are multiples of one another need far fewer")
+
+  for at in 1..periods.size { periods[at] = periods[at].round_up(periods[at - 1]) }
+
+  expect SlackTable(periods.map(period => periodic(period, 1)), limit).entry_count() == periods.size
+}
+
 test "a cycle that wouldn't fit in an Int is refused" {
   tasks = [periodic((1 << 30) - 5, 1), periodic(max_ticks, 1), periodic(max_ticks - 1, 1)]
   expect SlackTable(tasks, max_entries: 1 << 30) fails :too_large(_)
