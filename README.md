@@ -34,6 +34,31 @@ background      10.0      10   10     10       0 of 2
 
 If the budgets fill the whole processor, taps only get the time that jobs give back. Under either policy, a Run fails with `starved` once two whole cycles in a row have passed with a tap waiting throughout, and no tap getting any time, even if a later job would have finished early. It names the oldest unfinished tap. A cycle is the `slack_table.cycle` ticks after which the releases repeat, and cycles are counted from tick 0. You can't change this limit.
 
+### If the table is too large
+Periods with few common factors need a huge table, and moving one by a tick can be enough. These tasks run at 1 kHz, 60 Hz and 30 Hz, in microseconds.
+```stet
+import gates/slackgate { SlackTable, Task }
+
+fn main() {
+  for period in [33_333, 33_334] {
+    slack_table = SlackTable([
+      Task { period: 1_000, budget: 100, deadline: 1_000 },
+      Task { period: 16_667, budget: 1_666, deadline: 16_667 },
+      Task { period, budget: 3_333, deadline: period },
+    ]) catch e {
+      Console.print("{period}: {e}")
+      continue
+    }
+
+    Console.print("{period}: {slack_table.entry_count()} entries")
+  }
+}
+```
+```text
+33333: the slack table would have more entries than max_entries (4194304); periods that are multiples of one another need far fewer
+33334: 1501 entries
+```
+
 ## Driving the kernel yourself
 You play the processor. `decide` says what to run and for how long at most, and `advance` reports how long it ran. When a tap arrives, advance to that time unless it's already `now`, add the tap and ask again.
 ```stet

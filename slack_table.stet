@@ -32,7 +32,10 @@ pub Refusal is Shown {
     match self {
       :deadline_after_period(level) => "task {level} has a deadline that's longer than its period"
       :misses_deadline(level) => "task {level} can miss its deadline, even with no taps"
-      :too_large(limit) => "the slack table would have more entries than max_entries ({limit})"
+      :too_large(limit) => {
+        hint: LogLine = "periods that are multiples of one another need far fewer"
+        "the slack table would have more entries than max_entries ({limit}); {hint}"
+      }
     }
   }
 }
