@@ -188,7 +188,7 @@ bench/limits.stet gives every tap of that day a limit of 50 ms, and then 200 ms.
 
 With a tap always waiting, bench/main.stet measured about 20 ns a decision with 8 levels, and 100 ns with 64. A table of four million entries took 0.02 s to build, and no memory beyond its own 16 MB.
 
-Some extreme sets are slow. If the tasks above leave almost no time free, `SlackTable` and `Task.fits_below` can take 20 s over a task with a deadline near 2^32 ticks. A tap that could arrive during a busy spell costs a Run up to about 40 ns for each job of that spell so far, and a spell can hold billions. A Run takes a minute or two to fail with `starved` if a cycle has a billion jobs, and half a minute to fail with `clock_ran_out`, which slow/clock.stet checks. A promise usually takes a few microseconds. One that spans millions of jobs can take a few milliseconds, and 0.3 s was measured below tasks that leave one tick free in three million. A granted request costs one promise for each promised tap in the queue, which came to 0.1 s for a million of them with three levels.
+Some extreme sets are slow. If the tasks above leave almost no time free, `SlackTable` and `Task.fits_below` can take 20 s over a task with a deadline near 2^32 ticks. A tap that could arrive during a busy spell costs a Run up to about 40 ns for each job of that spell, and a spell can hold billions. A Run takes a minute or two to fail with `starved` if a cycle has a billion jobs, and half a minute to fail with `clock_ran_out`, which slow/clock.stet checks. A promise usually takes a few microseconds. One that spans millions of jobs can take a few milliseconds, and 0.3 s was measured below tasks that leave one tick free in three million. A granted request costs one promise for each promised tap in the queue, which came to 0.1 s for a million of them with three levels.
 
 ## What's proved
 **A SlackTable**
@@ -254,7 +254,7 @@ The last two would be bugs in this package. Working out a burst's state also rec
 - A granted tap's promise is the very one that a new tap with that work would get. Under background service, and under slack stealing with periods that divide each other, a request is refused for lack of time exactly if whole budgets would then make a tap late.
 - A Run with limits admits, promises and finishes as a driven Kernel does, and gives the same results without the taps that it turned away.
 - In the benchmark's day, at most 1% of each gate's taps are turned away although their whole-budget time meets their limit. test/day_with_limits.stet checks that.
-- When a Run fails with `starved` or `clock_ran_out` and which tap it names, and which jobs it asks `job_time` about. None of those is more than the longest period before a tap, or twice that after one.
+- When a Run fails with `starved` or `clock_ran_out` and which tap it names, and which jobs it asks `job_time` about. None of those is released more than the longest period before a tap arrives, or twice that after it ends. test/late_day.stet runs the last day that a tap can name.
 - **No tap's answer rests on a bad job time,** and no tap waits for a job that has one.
 - A set is only refused as too large if its table would be.
 - A decision lasts for as long as it could. With up to a dozen levels and periods of any length, the kernel makes the same decisions as a plain one that updates every counter at each step.
