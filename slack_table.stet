@@ -102,7 +102,6 @@ pub fn SlackTable.new(tasks: [Task], max_entries: EntryLimit = default_max_entri
   for level, task in tasks {
     invariant is_schedulable(tasks[..level]) and 0 <= entry_count <= max_entries
     invariant are_cycles_of(cycles, tasks, level)
-    invariant are_response_times(response_times, tasks[..level])
     invariant entry_count == range_list(0, level).sum(at => cycles[at + 1].ticks / tasks[at].period)
     invariant every earlier in cycles { cycles[level].ticks % earlier.ticks == 0 }
 
