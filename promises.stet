@@ -127,6 +127,11 @@ pub fn stealing_promise(
     spec quotas = quotas.with_item_at(index, quota)
 
     most_spent = max(level.spent, horizon.ceil_div(period) * budget)
+    prove most_spent == quota.spent
+    prove every end in now..=latest {
+      if has_room(levels, tasks, now, work, end) { horizon <= end and wanted + most_spent <= end }
+    }
+
     if most_spent > latest - wanted { return none }
     wanted += most_spent
   }

@@ -257,6 +257,9 @@ pub proof fn lower_quotas_assure(
   horizon: Int,
 ) {
   require are_lower_quotas(quotas, levels, tasks, 0, soonest, promise, horizon)
+
+  // `is_assured` only looks among the lists that code could hold.
+  require quotas.size <= Size.max_items()
   claim is_assured(levels, tasks, :slack_stealing, soonest, promise)
 }
 
