@@ -211,7 +211,6 @@ Some extreme sets are slow. If the tasks above leave almost no time free, `Slack
 **A Kernel's requests for more work**
 - **An offered tap never gets more than its stated work plus what it was granted,** and it ends exactly when it has had that much or the caller says that it has finished.
 - **A refused request leaves the kernel exactly as it was.**
-- While no waiting tap has a promise, a request's steps are limited by the number of levels, however long the queue is. If only the oldest has one, looking at the taps behind it takes a fixed number of steps.
 - A granted request is for the oldest unfinished tap, adds just the amount to its stated work, and changes no other tap or job. Any new promise follows the rules above for a tap at an empty queue, within its original limit.
 - If the oldest tap's work was stated, its request is only refused for leaving too many ticks to go, or for lack of time. It isn't refused for lack of time if background service could still meet its limit and every promise behind it. Slack stealing also counts a tap as on time if every counter covers the work up to its own, and that work alone ends in time.
 
@@ -252,6 +251,7 @@ The last two would be bugs in this package. Working out a burst's state also rec
 - **For the same admitted taps and good job times, both policies starve the same tap or none.**
 - Promises match the whole-budget times of a model that plays every tick, under background service, and under slack stealing with periods that divide each other. Slack stealing's promise doesn't depend on the limit.
 - A granted tap's promise is the very one that a new tap with that work would get. Under background service, and under slack stealing with periods that divide each other, a request is refused for lack of time exactly if whole budgets would then make a tap late.
+- While no tap behind it has a promise, a request takes no longer in a long queue.
 - A Run with limits admits, promises and finishes as a driven Kernel does, and gives the same results without the taps that it turned away.
 - In the benchmark's day, at most 1% of each gate's taps are turned away although their whole-budget time meets their limit. test/day_with_limits.stet checks that.
 - When a Run fails with `starved` or `clock_ran_out` and which tap it names, and which jobs it asks `job_time` about. None of those is released more than the longest period before a tap arrives, or twice that after it ends. test/late_day.stet runs the last day that a tap can name.

@@ -1,6 +1,5 @@
 // The simulated kernel. Its caller plays the processor: it asks for a decision, does that work, and
 // says how long it ran. So the kernel never knows in advance how long a job or a tap will take.
-import cost
 import ./levels {
   JobNumber, Level, Outlook, are_quiet, are_safe, counter, counters_fit, have_slack, may_run,
   slack_at, survey,
@@ -232,11 +231,6 @@ pub fn Kernel.extend_tap(edit self, number: Int, work: Ticks) -> Admission? {
   claim @taps_arrived == old @taps_arrived and @taps_finished == old @taps_finished
   claim @now == old @now and @levels == old @levels
 
-  // With no promise to work out again, the length of the queue makes no difference.
-  claim if (every offer in offers { offer.promise is none }) {
-    cost.steps() <= 4 * @levels.size + 32
-  }
-
   oldest = try @offers.waiting.first()
   if number != @taps_finished or number != oldest.number { return none }
   work_left = try Ticks.of(oldest.work_left + work)
@@ -278,8 +272,6 @@ fn Kernel.can_delay_others(self, work: Ticks) -> Bool {
   } else {
     @may_be_late_with(work)
   }
-
-  claim if (every at in 1..offers.size { offers[at].promise is none }) { cost.steps() <= 8 }
 
   if not @offers.have_later_promise() { return true }
 

@@ -146,3 +146,17 @@ test "a million taps with no promises can each ask for more" {
 
   expect kernel.now == 4_999_994
 }
+
+// This would run out of time if each request went through the queue.
+test "so can any tap with no promise behind it, whatever came before" {
+  var kernel = gate(each(Policy.all))
+  for _ in 0..each(0, 2) { _ = kernel.offer_tap(1, limit: 100) }
+
+  number = kernel.offer_tap(1, each<Ticks?>(none, 1_000_000))?.number else panic("turned away")
+  for behind in 0..200_000 {
+    if behind % 10 == 0 { kernel.add_tap() } else { _ = kernel.offer_tap(1) }
+  }
+
+  while kernel.taps_finished < number { kernel.advance(kernel.decide().ticks) }
+  for _ in 0..200_000 { expect kernel.extend_tap(number, 1) is not none }
+}
