@@ -188,7 +188,7 @@ bench/limits.stet gives every tap of that day a limit of 50 ms, and then 200 ms.
 
 With a tap always waiting, bench/main.stet measured about 20 ns a decision with 8 levels, and 100 ns with 64. A table of four million entries took 0.02 s to build, and no memory beyond its own 16 MB.
 
-Some extreme sets are slow. If the tasks above leave almost no time free, `SlackTable` and `Task.fits_below` can take 20 s over a task with a deadline near 2^32 ticks. A tap that could arrive during a busy spell costs a Run up to about 40 ns for each job of that spell, and a spell can hold billions. A Run takes a minute or two to fail with `starved` if a cycle has a billion jobs, and half a minute to fail with `clock_ran_out`, which slow/clock.stet checks. A promise usually takes a few microseconds. One that spans millions of jobs can take a few milliseconds, and 0.3 s was measured below tasks that leave one tick free in three million. A granted request costs one promise for each promised tap in the queue, which came to 0.1 s for a million of them with three levels.
+Some extreme sets are slow. If the tasks above leave almost no time free, `SlackTable` and `Task.fits_below` can take 20 s over a task with a deadline near 2^32 ticks. A tap that could arrive during a busy spell costs a Run up to about 40 ns for each job of that spell, and a spell can hold billions. A Run takes a minute or two to fail with `starved` if a cycle has a billion jobs, and about a minute to fail with `clock_ran_out`, which slow/clock.stet checks. A promise usually takes a few microseconds. One that spans millions of jobs can take a few milliseconds, and 0.3 s was measured below tasks that leave one tick free in three million. A granted request costs one promise for each promised tap in the queue, which came to 0.1 s for a million of them with three levels.
 
 ## What's proved
 **A SlackTable**
