@@ -86,6 +86,15 @@ test "a tap gets no more before it arrives, after it ends, or if its work is uns
   expect_refusal(edit kernel, each(1, 2, -1, Int.min_value(), Int.max_value()), 1)
 }
 
+test "a tap of unstated work stops later promises, but not a request from the tap ahead of it" {
+  var kernel = gate()
+  expect kernel.offer_tap(2, limit: 11) is not none
+  kernel.add_tap()
+  expect kernel.offer_tap(1, limit: 100) is none
+  expect kernel.extend_tap(0, 3) == Admission { number: 0, promise: 11 }
+  expect kernel.decide() == Decision { work: :tap(0), ticks: 4 }
+}
+
 test "a tap never has more than 2^32 - 1 ticks to go" {
   var kernel = gate()
   _ = kernel.offer_tap(4_294_967_294)

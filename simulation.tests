@@ -15,6 +15,18 @@ test "taps that arrive together finish in the order that they're listed" {
   expect Run(SlackTable([door]), :background, taps, _ => 6).finish_times == [9, 17]
 }
 
+test "under slack stealing, a tap can finish sooner because another came first" {
+  tasks = [(8, 1), (12, 4), (9, 1), (12, 1)].map(((period, budget)) => {
+    Task { period, budget, deadline: period }
+  })
+
+  alone = Comparison(SlackTable(tasks), [tap(9, 4)], job => tasks[job.level].budget)
+  expect alone.slack_stealing.finish_times == [19] and alone.background.finish_times == [21]
+  second = Comparison(SlackTable(tasks), [tap(3, 3), tap(9, 4)], job => tasks[job.level].budget)
+  expect second.slack_stealing.finish_times == [9, 16]
+  expect second.background.finish_times == [12, 23]
+}
+
 test "a tap far in the future is reached at once" {
   arrival = 70_000_000_000_000_001
   expect Run(SlackTable([door]), :background, [tap(arrival, 1)], _ => 6).delays == [5]
@@ -86,6 +98,32 @@ test "bad input is refused" {
     level: 0,
     number: 2,
   })
+}
+
+test "taps that are out of order are reported ahead of a bad job time" {
+  slack_table = SlackTable([door])
+  taps = [tap(0, 5), tap(9, 1), tap(8, 1)]
+  refusal = "tap 2 arrives before the one that's listed ahead of it"
+  expect outcomes(slack_table, taps, job => if job.number == 0 { 0 } else { 6 })
+    == [refusal, refusal, refusal]
+}
+
+test "of two bad jobs, each policy blames one that it needs, and a Comparison blames stealing's" {
+  taps = [tap(0, 2), tap(50, 5)]
+  expect outcomes(SlackTable([door]), taps, job => if job.number is 0 | 5 { 0 } else { 6 }) == [
+    "job 5 of task 0 has to take from 1 tick up to its budget",
+    "job 0 of task 0 has to take from 1 tick up to its budget",
+    "job 5 of task 0 has to take from 1 tick up to its budget",
+  ]
+}
+
+// What becomes of the stealing Run, the background Run and the Comparison.
+fn outcomes(slack_table: SlackTable, taps: [Tap], job_time: pure fn(Job) -> Int) -> List<Text> {
+  [
+    outcome(() => Run(slack_table, :slack_stealing, taps, job_time).finish_times),
+    outcome(() => Run(slack_table, :background, taps, job_time).finish_times),
+    outcome(() => Comparison(slack_table, taps, job_time).slack_stealing.finish_times),
+  ]
 }
 
 expect Run(SlackTable([door]), :slack_stealing, [], _ => 6) == Run {}
@@ -245,6 +283,15 @@ test "the times cover the admitted taps, and each policy admits its own" {
   expect background.finish_times == [9, 10, 17]
   expect List.filled_by(5, index => background.admission(index))
     == [none, none, promised(0, 9), promised(1, 10), Admission { number: 2 }]
+}
+
+test "below a short deadline, stealing admits a tap that background service turns away" {
+  slack_table = SlackTable([Task { period: 10, budget: 2, deadline: 3 }])
+  taps = [limited(0, 2, 3), limited(0, 2, 4), limited(9, 2, 2)]
+  Comparison { slack_stealing, background } = Comparison(slack_table, taps, _ => 2)
+  expect slack_stealing.admissions == [none, promised(0, 4), promised(1, 11)]
+  expect slack_stealing.finish_times == [4, 11]
+  expect background.admissions == [none, promised(0, 4), none] and background.finish_times == [4]
 }
 
 test "a promise counts time that's given back at the very tick of arrival, and none after" {

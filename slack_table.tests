@@ -24,6 +24,24 @@ expect SlackTable([periodic(4, 2), periodic(2, 1)]) fails :misses_deadline(1)
 expect SlackTable([periodic(4, 5)]) fails :misses_deadline(0)
 expect SlackTable([Task { period: 4, budget: 1, deadline: 5 }]) fails :deadline_after_period(0)
 
+test "a refusal blames the first task that's at fault" {
+  expect refusal_of([periodic(10, 6), Task { period: 10, budget: 5, deadline: 11 }])
+    == "task 1 has a deadline that's longer than its period"
+  expect refusal_of([
+    periodic(10, 6),
+    periodic(10, 5),
+    Task { period: 10, budget: 1, deadline: 11 },
+  ]) == "task 1 can miss its deadline, even with no taps"
+}
+
+test "a slow task is only blamed if the rows above it fit in the table" {
+  tasks = [periodic(7, 1), periodic(11, 1), periodic(13, 13)]
+  expect SlackTable(tasks, max_entries: 7) fails :too_large(7)
+  expect SlackTable(tasks, max_entries: 8) fails :misses_deadline(2)
+}
+
+expect SlackTable([], max_entries: 0) succeeds
+
 test "a table may have as many entries as the limit, and no more" {
   tasks = [periodic(7, 1), periodic(11, 1), periodic(13, 1)]
   expect SlackTable(tasks, max_entries: 85).entry_count() == 1 + 7 + 77
