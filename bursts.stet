@@ -4,16 +4,16 @@
 // ahead. When a burst ends there's no work of any kind left, so the jobs then carry on as if there
 // had never been a tap, and the next burst depends on nothing but their times.
 import parallel
+import ./jumper { Jumper }
 import ./kernel { Job, Policy }
 import ./levels { Level, Outlook, are_safe, counter, have_slack, may_run, survey }
-import ./proofs/resuming { keeping_up_leaves_slack, resumed_level_has_kept_up }
 import ./proofs/safety {
   running_is_safe, safe_counters_fit, safe_levels_are_on_time, stealing_is_safe,
 }
 import ./simulation { Tap, finish_in_order }
-import ./slack_table { RowTotals, SlackTable }
+import ./slack_table { SlackTable }
 import ./task { Ticks, Time, max_time }
-import ./workload { Obstacle, Progress, Workload, checked_time, fits_in_workload, time_after }
+import ./workload { Obstacle, Workload, checked_time, fits_in_workload, time_after }
 
 // When each tap finishes under each policy. Only a policy that was asked for has the true times.
 pub data FinishTimes { slack_stealing: List<Int>, background: List<Int> }
@@ -36,10 +36,12 @@ pub fn FinishTimes.of(
 
   if slack_table.is_full() or not fits_in_workload(slack_table) { return none }
   steals = policies.has(:slack_stealing)
+  var jumper = Jumper(slack_table)
+  if steals { jumper.prepare() }
   plan = Plan {
     slack_table,
     steals,
-    row_totals: if steals { slack_table.rows.map(row => RowTotals(row)) } else { [] },
+    jumper,
     horizon: if policies.has(:background) { Int.max_value() } else { taps.last()?.arrival else 0 },
   }
 
@@ -54,19 +56,14 @@ pub fn FinishTimes.of(
 // What all the bursts of a run share.
 type Plan {
   slack_table: read SlackTable,
-  // Whether slack stealing is wanted. If it isn't, there are no `row_totals`.
+  // Whether slack stealing is wanted. Background service needs no levels, and so no Jumper.
   steals: Bool,
-  row_totals: List<RowTotals>,
+  jumper: Jumper,
   // Background service isn't followed past this time. If it's only wanted for finding the bursts,
   // that's the last arrival, so that `job_time` isn't asked about jobs after the run has ended.
   horizon: Int,
 }
-  claim if @steals { are_row_totals(@row_totals, @slack_table) }
-
-pub spec fn are_row_totals(row_totals: [RowTotals], slack_table: SlackTable) -> Bool {
-  row_totals.size == slack_table.rows.size
-    and every level, totals in row_totals { totals.is_of(slack_table.rows[level]) }
-}
+  claim @jumper.slack_table == @slack_table
 
 // Fills in the taps' finish times, on all cores. Each part of the list is served as if a burst
 // began with it. A burst that turns out to span several parts is then served again, whole.
@@ -140,8 +137,8 @@ fn Plan.serve(
   require count <= taps.size, slack_stealing.size == taps.size, background.size == taps.size
   claim if succeeds { count <= result <= taps.size }
 
-  var workload = Workload(@slack_table)
-  var levels = List<Level>(), progress = List<Progress>(), first = 0
+  var workload = Workload(@slack_table), jumper = copy @jumper
+  var levels = List<Level>(), first = 0
   while first < count {
     invariant workload.is_of(@slack_table.tasks) and 0 <= first <= taps.size
     invariant first == taps.size or workload.reached <= taps[first].arrival
@@ -149,11 +146,7 @@ fn Plan.serve(
 
     rest = taps[first..]
     free = workload.jump_to(rest[0].arrival, job_time)
-    if @steals {
-      workload.list_progress(edit progress)
-      resume(edit levels, @slack_table, @row_totals, progress, proof_only(workload.reached))
-    }
-
+    if @steals { levels = jumper.levels_from(workload, levels) }
     size = @serve_in_background(edit workload, free, rest, edit background[first..], job_time)
     if @steals and not (is_guess and background[first + size - 1] > @horizon) {
       @steal_slack(edit levels, rest[..size], edit slack_stealing[first..], job_time)
@@ -163,30 +156,6 @@ fn Plan.serve(
   }
 
   first
-}
-
-// Sets the levels to the state that their jobs have reached.
-pub fn resume(
-  edit levels: List<Level>,
-  slack_table: SlackTable,
-  row_totals: [RowTotals],
-  progress: [Progress],
-  now: ProofOnly<Size>,
-) {
-  spec tasks = slack_table.tasks
-
-  proved require are_row_totals(row_totals, slack_table), progress.size == tasks.size
-  proved require every level, task in tasks { progress[level].keeps_up(tasks[..level], task, now) }
-  claim are_safe(levels, slack_table, now)
-
-  levels.clear()
-  for index in 0..slack_table.tasks.size {
-    Progress { job, used } = progress[index]
-    levels.push(Level.resume(slack_table, index, row_totals[index], job, used))
-    proof resumed_level_has_kept_up(levels[index], progress[index], slack_table, index, now)
-  }
-
-  proof keeping_up_leaves_slack(levels, slack_table, now, levels.size)
 }
 
 // Serves the burst that the taps begin with, and returns its size. The jobs have left `free` ticks

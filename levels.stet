@@ -4,7 +4,8 @@
 // It's the level's `allowance`, plus what it and the levels above have `spent`, less the time. So a
 // step only changes the level that ran.
 import ./proofs/safety { allowance_at_cycle_start, allowance_from_totals }
-import ./slack_table { RowTotals, SlackTable, allowance }
+import ./row_totals { RowTotals }
+import ./slack_table { SlackTable, allowance }
 import ./task { Task, Ticks, Time, free_before, max_ticks, max_time }
 
 // A task with a short period can release more jobs than a Size could count.

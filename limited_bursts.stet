@@ -4,13 +4,13 @@
 // in bursts.stet. Instead a Kernel plays each burst until the jobs have caught up, and then jumps
 // to the next arrival.
 import parallel
-import ./bursts { PartSize, are_row_totals, resume }
+import ./bursts { PartSize }
+import ./jumper { Jumper }
 import ./kernel { Job, Kernel, Policy }
-import ./levels { Level }
 import ./player { Player }
 import ./simulation { Run, RunError, Tap, arrive_in_order }
-import ./slack_table { RowTotals, SlackTable }
-import ./workload { Obstacle, Progress, Workload, fits_in_workload }
+import ./slack_table { SlackTable }
+import ./workload { Obstacle, Workload, fits_in_workload }
 
 // Returns none if the taps have to be played step by step, for the reasons that `FinishTimes.of`
 // has.
@@ -25,13 +25,14 @@ pub fn play_bursts(
   claim if result is some(run) { run.answers(taps) }
 
   if slack_table.is_full() or not fits_in_workload(slack_table) { return none }
-  start = Start {
-    row_totals: slack_table.rows.map(row => RowTotals(row)),
-    kernel: Kernel(slack_table, policy),
-  }
-
+  kernel = Kernel(slack_table, policy)
+  var jumper = Jumper(slack_table)
+  jumper.prepare()
   parts = cut_into_parts(slack_table, taps, part_size)
-  runs = parallel.map(parts, part => some(start.play(part.taps, job_time)) catch _ { none })
+  runs = parallel.map(parts, part => {
+    some(play_part(kernel, jumper, part.taps, job_time)) catch _ { none }
+  })
+
   join(parts, runs)
 }
 
@@ -84,30 +85,27 @@ fn cut_into_parts(slack_table: SlackTable, taps: [Tap], part_size: PartSize) -> 
   parts
 }
 
-// A new kernel, and what it takes to jump it forward.
-type Start { row_totals: List<RowTotals>, kernel: Kernel }
-  claim @kernel.now == 0 and @kernel.taps_arrived == 0
-  claim are_row_totals(@row_totals, @kernel.slack_table)
-
-// Plays some taps, the first of which begins a burst.
-fn Start.play(self, taps: [Tap], job_time: pure fn(Job) -> Int) -> Run fails Obstacle | RunError {
+// Plays some taps through a new kernel. The first of them begins a burst.
+fn play_part(
+  take kernel: Kernel,
+  take jumper: Jumper,
+  taps: [Tap],
+  job_time: pure fn(Job) -> Int,
+) -> Run fails Obstacle | RunError {
+  proved require kernel.now == 0, kernel.taps_arrived == 0, jumper.slack_table == kernel.slack_table
   proved require arrive_in_order(taps)
   claim if succeeds { result.lists(taps) }
 
-  var player = Player(@kernel, has_limits: true), progress = List<Progress>()
-  var workload = Workload(@kernel.slack_table)
+  var player = Player(kernel, has_limits: true), workload = Workload(jumper.slack_table)
   for at, tap in taps {
     invariant player.offered == taps[..at] and player.has_limits
     invariant player.kernel.now == if at == 0 { 0 } else { taps[at - 1].arrival }
-    invariant workload.is_of(@kernel.slack_table.tasks) and workload.reached <= player.kernel.now
+    invariant workload.is_of(jumper.slack_table.tasks) and workload.reached <= player.kernel.now
 
     player.finish_burst(tap.arrival, job_time)
     if player.kernel.now < tap.arrival {
       _ = workload.jump_to(tap.arrival, job_time)
-      workload.list_progress(edit progress)
-      var levels = List<Level>()
-      resume(edit levels, @kernel.slack_table, @row_totals, progress, proof_only(tap.arrival))
-      player.jump_to(tap.arrival, levels)
+      player.jump_to(tap.arrival, jumper.levels_from(workload))
     }
 
     player.offer(tap)

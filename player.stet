@@ -1,14 +1,12 @@
 // Plays the processor for a Run. It offers a kernel each of the taps, and records what becomes of
 // them.
-import ./bursts { are_row_totals, resume }
+import ./jumper { Jumper }
 import ./kernel { Job, Kernel }
 import ./levels { Level, are_safe }
 import ./offers { Offer }
 import ./proofs/runs { one_more_admission }
 import ./simulation { Run, RunError, Tap, admitted, are_admissions_of }
-import ./slack_table { RowTotals }
 import ./task { Ticks, Time, max_time }
-import ./workload { Progress }
 
 // A tap and its place in the caller's list.
 type ListedTap { index: Size, tap: Tap }
@@ -23,10 +21,7 @@ pub type Player {
   pub readonly offered: ProofOnly<List<Tap>> = proof_only([]),
   // When the oldest tap that's waiting last had any time, or else when it became the oldest.
   stalled_since: Time = 0,
-  // These take a pass over the whole table, so they're left empty until a skip needs them.
-  row_totals: List<RowTotals> = [],
 }
-  claim @row_totals.is_empty() or are_row_totals(@row_totals, @kernel.slack_table)
   claim @offered.size == @offered_count and @kernel.taps_arrived <= @offered_count
   claim @run.admissions.size == if @has_limits { @offered_count } else { 0 }
   claim are_admissions_of(@run.admissions, @offered)
@@ -141,7 +136,9 @@ inline fn Player.is_starved(self) -> Bool {
 }
 
 // Plays until `time`, but skips the jobs that can make no difference to the state at that time.
-pub fn Player.play_until(edit self, time: Size, job_time: pure fn(Job) -> Int) fails RunError {
+pub fn Player.play_until(edit self, edit jumper: Jumper, time: Size, job_time: pure fn(Job) -> Int)
+    fails RunError {
+  proved require jumper.slack_table == @kernel.slack_table
   claim @follows(old self, time)
   claim if succeeds { @kernel.now >= time }
   claim never fails :out_of_order(_)
@@ -151,7 +148,7 @@ pub fn Player.play_until(edit self, time: Size, job_time: pure fn(Job) -> Int) f
   @skip_cycles_before(time)
   if @kernel.slack_table.replay_start(@kernel.now, time) is some(start) {
     @finish_burst(start, job_time)
-    if @kernel.now < start { @skip_jobs_before(start) }
+    if @kernel.now < start { @jump_to(start, jumper.idle_levels_at(start)) }
   }
 
   while @kernel.now < time {
@@ -165,19 +162,6 @@ fn Player.skip_cycles_before(edit self, time: Size) {
   claim @follows(old self, time)
 
   if not @kernel.has_waiting_tap() { @kernel.skip_to_cycle_of(time) }
-}
-
-// Moves on to `time`, as if every job that's released before then were over.
-fn Player.skip_jobs_before(edit self, time: Size) {
-  proved require not @kernel.has_waiting_tap(), time >= @kernel.now
-  claim @follows(old self, time) and @kernel.now == time
-
-  slack_table = @kernel.slack_table
-  if @row_totals.is_empty() { @row_totals = slack_table.rows.map(row => RowTotals(row)) }
-  progress = slack_table.tasks.map(task => Progress { job: time.ceil_div(task.period), used: 0 })
-  var levels = List<Level>()
-  resume(edit levels, slack_table, @row_totals, progress, proof_only(time))
-  @jump_to(time, levels)
 }
 
 // Plays until `time`, or until the taps so far can make no difference to the state at that time.

@@ -1,5 +1,6 @@
 // Plays a list of taps through the kernel, and records when each one finishes.
 import ./bursts { FinishTimes }
+import ./jumper { Jumper }
 import ./kernel { Admission, Job, Kernel, Policy }
 import ./limited_bursts { play_bursts }
 import ./player { Player }
@@ -231,12 +232,12 @@ internal fn Run.step_by_step(
       and not (1 <= job_time(job) <= slack_table.tasks[job.level].budget)
   }
 
-  var player = Player(Kernel(slack_table, policy), have_limits(taps))
+  var player = Player(Kernel(slack_table, policy), have_limits(taps)), jumper = Jumper(slack_table)
   for at, tap in taps {
     invariant player.offered == taps[..at] and player.has_limits == have_limits(taps)
     invariant player.kernel.now == if at == 0 { 0 } else { taps[at - 1].arrival }
 
-    player.play_until(tap.arrival, job_time)
+    player.play_until(edit jumper, tap.arrival, job_time)
     player.offer(tap)
   }
 

@@ -171,52 +171,6 @@ internal fn SlackTable.free_share(self, length: Size) -> Size {
   Size(i128(length) * @free_per_cycle / @cycle)
 }
 
-// Finds the total of a row up to any job. It keeps the total before every so many of the gains.
-internal type RowTotals { checkpoints: List<Int>, per_cycle: Int }
-
-const checkpoint_spacing = 256
-
-internal spec fn RowTotals.is_of(self, row: Row) -> Bool {
-  @per_cycle == row.gains.sum()
-    and @checkpoints.size * checkpoint_spacing >= row.gains.size
-    and every at, total in @checkpoints {
-      total == row.gains[..min(at * checkpoint_spacing, row.gains.size)].sum()
-    }
-}
-
-internal fn RowTotals.new(row: Row) -> RowTotals {
-  claim result.is_of(row)
-
-  var checkpoints = List<Int>(), total = 0, start = 0
-  while start < row.gains.size {
-    invariant start == min(checkpoints.size * checkpoint_spacing, row.gains.size)
-
-    checkpoints.push(total)
-    end = min(start + checkpoint_spacing, row.gains.size)
-    total += row.gains[start..end].sum(gain => Int(gain))
-    start = end
-  }
-
-  RowTotals { checkpoints, per_cycle: total }
-}
-
-// The row's initial slack, plus the gains of all the jobs before this one.
-internal spec fn Row.total_before(self, job: Int) -> Int {
-  require job >= 0
-
-  @initial + job / @gains.size * @gains.sum() + @gains[..job % @gains.size].sum()
-}
-
-internal fn RowTotals.before(self, row: Row, job: Size) -> Int {
-  proved require @is_of(row), row.total_before(job) <= Int.max_value()
-  claim result == row.total_before(job)
-
-  index = job % row.gains.size
-  checkpoint = index / checkpoint_spacing
-  rest = row.gains[checkpoint * checkpoint_spacing..index].sum(gain => Int(gain))
-  job / row.gains.size * @per_cycle + @checkpoints[checkpoint] + rest + row.initial
-}
-
 // The time after which some tasks repeat, and how much of it they leave free.
 type Cycle { ticks: CycleLength, free: Int } where 0 <= free <= ticks
 

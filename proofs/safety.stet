@@ -1,6 +1,7 @@
 // Why no job is ever late and no counter goes below zero. The levels are safe as a cycle starts,
 // and stay so whether a tap spends their slack, the most urgent job runs or no job is ready.
 import ../levels { Level, are_quiet, are_safe, counter, counters_fit, have_slack, may_run }
+import ../row_totals { row_total_before }
 import ../slack_table { SlackTable, allowance }
 import ../task {
   Task, demand, demand_in_period, demand_rises, free_before, free_time_below,
@@ -84,7 +85,7 @@ pub proof fn allowance_from_totals(slack_table: SlackTable, index: Int, job: Int
 
   require 0 <= index < tasks.size, job >= 0
 
-  claim allowance(tasks[..index], tasks[index], job) == row.total_before(job)
+  claim allowance(tasks[..index], tasks[index], job) == row_total_before(row, job)
 
   row.repeats(tasks[..index], tasks[index], job)
   row.adds_up(tasks[..index], tasks[index], row.gains.size)
