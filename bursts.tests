@@ -3,6 +3,7 @@ import ./comparison { Comparison }
 import ./limited_bursts { play_bursts }
 import ./model { random_wide_tasks, tasks_with_periods }
 import ./plain_run { PlainRun }
+import ./replay { replay }
 import ./simulation { Run, RunError }
 import ./task { Task, max_ticks }
 
@@ -36,8 +37,8 @@ fn expect_same_as_played(
   expect (both is none) == slack_table.is_full()
   if both is none { return }
 
-  stealing = Run.step_by_step(slack_table, :slack_stealing, taps, job_time).finish_times
-  background = Run.step_by_step(slack_table, :background, taps, job_time).finish_times
+  stealing = replay(slack_table, :slack_stealing, taps, job_time).finish_times
+  background = replay(slack_table, :background, taps, job_time).finish_times
   expect stealing == PlainRun(slack_table, :slack_stealing, taps, job_time).run.finish_times
   expect background == PlainRun(slack_table, :background, taps, job_time).run.finish_times
   expect every at in 0..taps.size { stealing[at] <= background[at] }
@@ -169,7 +170,7 @@ test "one bad job is refused exactly if playing step by step would reach it" (
   } else {
     random_job_time(tasks, seed, job)
   }))
-    == outcome(() => Run.step_by_step(slack_table, policy, taps, job => if job == bad {
+    == outcome(() => replay(slack_table, policy, taps, job => if job == bad {
       bad_time
     } else {
       random_job_time(tasks, seed, job)
@@ -252,7 +253,7 @@ test "with limits, bursts give the same Run as every decision does, and ask noth
     end
   })
 
-  expect played == Run.step_by_step(slack_table, policy, taps, job => {
+  expect played == replay(slack_table, policy, taps, job => {
     if not is_in_run(job, slack_table, taps, ends) { panic("a step asked about a stray job") }
     random_job_time(tasks, seed, job)
   })
@@ -366,7 +367,7 @@ fn expect_good_or_refused(
 ) {
   _ = Run(slack_table, policy, taps, job_time) catch e { expect e is :bad_job_time(_) }
   _ = Comparison(slack_table, taps, job_time) catch e { expect e is :bad_job_time(_) }
-  _ = Run.step_by_step(slack_table, policy, taps, job_time) catch e { expect e is :bad_job_time(_) }
+  _ = replay(slack_table, policy, taps, job_time) catch e { expect e is :bad_job_time(_) }
 }
 
 // `plain` has what becomes of the taps for several good times of the bad job.
@@ -405,7 +406,7 @@ fn expect_each_way(
   job_time: pure fn(Job) -> Int,
 ) {
   expect_no_answer_from(bad, plain, () => Run(slack_table, policy, taps, job_time))
-  expect_no_answer_from(bad, plain, () => Run.step_by_step(slack_table, policy, taps, job_time))
+  expect_no_answer_from(bad, plain, () => replay(slack_table, policy, taps, job_time))
 
   // A Comparison's failure may be the other policy's, but it mustn't miss this one's.
   both = Comparison(slack_table, taps, job_time) catch _ { return }

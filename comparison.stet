@@ -2,6 +2,7 @@
 import unicode
 import ./bursts { FinishTimes }
 import ./kernel { Job, Policy }
+import ./replay { replay }
 import ./simulation { Run, RunError, Tap, arrive_in_order, check_order, have_limits }
 import ./slack_table { SlackTable }
 
@@ -34,8 +35,8 @@ pub fn Comparison.new(
   }
 
   times = FinishTimes.of(slack_table, Policy.all, taps, job_time) else return Comparison {
-    slack_stealing: Run.step_by_step(slack_table, :slack_stealing, taps, job_time),
-    background: Run.step_by_step(slack_table, :background, taps, job_time),
+    slack_stealing: replay(slack_table, :slack_stealing, taps, job_time),
+    background: replay(slack_table, :background, taps, job_time),
   }
 
   Comparison {

@@ -444,7 +444,7 @@ pub inline fn Kernel.advance(edit self, ticks: Ticks, is_finished: Bool = false)
 
 // Jumps to the start of the cycle that holds `time`, if that's ahead. No job outlasts its cycle, so
 // every cycle starts in the same state, whatever happened before it.
-internal fn Kernel.skip_to_cycle_of(edit self, time: Size) {
+internal fn Kernel.jump_to_cycle_of(edit self, time: Size) {
   proved require not @has_waiting_tap()
   claim old @now <= @now <= max(old @now, time)
 

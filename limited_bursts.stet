@@ -102,7 +102,7 @@ fn play_part(
     invariant player.kernel.now == if at == 0 { 0 } else { taps[at - 1].arrival }
     invariant workload.is_of(jumper.slack_table.tasks) and workload.reached <= player.kernel.now
 
-    player.finish_burst(tap.arrival, job_time)
+    player.play_until_caught_up(tap.arrival, job_time)
     if player.kernel.now < tap.arrival {
       _ = workload.jump_to(tap.arrival, job_time)
       player.jump_to(tap.arrival, jumper.levels_from(workload))
@@ -111,6 +111,6 @@ fn play_part(
     player.offer(tap)
   }
 
-  player.serve_taps(Int.max_value(), job_time)
+  player.play_until_served(Int.max_value(), job_time)
   player.into_run()
 }

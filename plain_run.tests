@@ -21,7 +21,7 @@ pub fn PlainRun.new(
   while plain.run.admissions.size < taps.size or kernel.has_waiting_tap() {
     next = taps.get(plain.run.admissions.size)
     if next is some(tap) {
-      if not kernel.has_waiting_tap() { kernel.skip_to_cycle_of(tap.arrival) }
+      if not kernel.has_waiting_tap() { kernel.jump_to_cycle_of(tap.arrival) }
       if tap.arrival == kernel.now {
         admission = kernel.offer_tap(tap.work, tap.limit)
         plain.run.admissions.push(admission)

@@ -1,6 +1,9 @@
 // Plays the processor for a Run. It offers a kernel each of the taps, and records what becomes of
 // them.
-import ./jumper { Jumper }
+//
+// Between taps, the clock moves in two ways. A `play_` method carries out every decision on its
+// way, and a `jump_` method carries out none. Before `jump_to`, a caller uses
+// `play_until_caught_up`, so that the jump loses no delay that a tap has caused.
 import ./kernel { Job, Kernel }
 import ./levels { Level, are_safe }
 import ./offers { Offer }
@@ -110,7 +113,7 @@ pub fn Player.offer(edit self, tap: Tap) {
 }
 
 // Plays until no tap is waiting, or the time is `end`.
-pub fn Player.serve_taps(edit self, end: Int, job_time: pure fn(Job) -> Int) fails RunError {
+pub fn Player.play_until_served(edit self, end: Int, job_time: pure fn(Job) -> Int) fails RunError {
   claim @follows(old self, end)
   claim if succeeds { @kernel.now >= end or not @kernel.has_waiting_tap() }
   claim never fails :out_of_order(_)
@@ -135,43 +138,15 @@ inline fn Player.is_starved(self) -> Bool {
   stalled_for >= 2 * cycle and stalled_for - @kernel.now % cycle >= 2 * cycle
 }
 
-// Plays until `time`, but skips the jobs that can make no difference to the state at that time.
-pub fn Player.play_until(edit self, edit jumper: Jumper, time: Size, job_time: pure fn(Job) -> Int)
-    fails RunError {
-  proved require jumper.slack_table == @kernel.slack_table
-  claim @follows(old self, time)
-  claim if succeeds { @kernel.now >= time }
-  claim never fails :out_of_order(_)
-  claim if fails :bad_job_time(job) { @is_bad_time(job, job_time(job)) }
-
-  @serve_taps(time, job_time)
-  @skip_cycles_before(time)
-  if @kernel.slack_table.replay_start(@kernel.now, time) is some(start) {
-    @finish_burst(start, job_time)
-    if @kernel.now < start { @jump_to(start, jumper.idle_levels_at(start)) }
-  }
-
-  while @kernel.now < time {
-    decreases time - @kernel.now
-
-    @step(time, job_time)
-  }
-}
-
-fn Player.skip_cycles_before(edit self, time: Size) {
-  claim @follows(old self, time)
-
-  if not @kernel.has_waiting_tap() { @kernel.skip_to_cycle_of(time) }
-}
-
 // Plays until `time`, or until the taps so far can make no difference to the state at that time.
-pub fn Player.finish_burst(edit self, time: Size, job_time: pure fn(Job) -> Int) fails RunError {
+pub fn Player.play_until_caught_up(edit self, time: Size, job_time: pure fn(Job) -> Int)
+    fails RunError {
   claim @follows(old self, time)
   claim if succeeds { @kernel.now >= time or not @kernel.has_waiting_tap() }
   claim never fails :out_of_order(_)
   claim if fails :bad_job_time(job) { @is_bad_time(job, job_time(job)) }
 
-  @serve_taps(time, job_time)
+  @play_until_served(time, job_time)
   if @kernel.catches_up_by(time) { return }
   while @kernel.now < time and not @kernel.has_caught_up() {
     decreases time - @kernel.now
@@ -180,6 +155,28 @@ pub fn Player.finish_burst(edit self, time: Size, job_time: pure fn(Job) -> Int)
   }
 }
 
+// Plays until `time`, whether or not a tap is waiting.
+pub fn Player.play_until(edit self, time: Size, job_time: pure fn(Job) -> Int) fails RunError {
+  claim @follows(old self, time)
+  claim if succeeds { @kernel.now >= time }
+  claim never fails :out_of_order(_)
+  claim if fails :bad_job_time(job) { @is_bad_time(job, job_time(job)) }
+
+  while @kernel.now < time {
+    decreases time - @kernel.now
+
+    @step(time, job_time)
+  }
+}
+
+// Jumps to the start of the cycle that holds `time`, if that's ahead and no tap is waiting.
+pub fn Player.jump_to_cycle_of(edit self, time: Size) {
+  claim @follows(old self, time)
+
+  if not @kernel.has_waiting_tap() { @kernel.jump_to_cycle_of(time) }
+}
+
+// Jumps to `time`, with the levels that a Jumper gave for it.
 pub fn Player.jump_to(edit self, time: Size, take levels: List<Level>) {
   proved require not @kernel.has_waiting_tap(), time >= @kernel.now
   proved require are_safe(levels, @kernel.slack_table, time)

@@ -1,10 +1,9 @@
 // Plays a list of taps through the kernel, and records when each one finishes.
 import ./bursts { FinishTimes }
-import ./jumper { Jumper }
-import ./kernel { Admission, Job, Kernel, Policy }
+import ./kernel { Admission, Job, Policy }
 import ./limited_bursts { play_bursts }
-import ./player { Player }
 import ./proofs/runs { runs_join }
+import ./replay { replay }
 import ./slack_table { SlackTable }
 import ./task { Ticks }
 
@@ -152,11 +151,11 @@ pub fn Run.new(
   check_order(taps)
   if have_limits(taps) {
     return play_bursts(slack_table, policy, taps, job_time)
-      else Run.step_by_step(slack_table, policy, taps, job_time)
+      else replay(slack_table, policy, taps, job_time)
   }
 
   times = FinishTimes.of(slack_table, [policy], taps, job_time)
-    else return Run.step_by_step(slack_table, policy, taps, job_time)
+    else return replay(slack_table, policy, taps, job_time)
   match policy {
     :slack_stealing => Run.of(taps, take times.slack_stealing)
     :background => Run.of(taps, take times.background)
@@ -214,33 +213,4 @@ internal fn Run.append(
   @finish_times.extend(later.finish_times)
   @delays.extend(later.delays)
   proof runs_join(old self, earlier_taps, later, later_taps, self)
-}
-
-// Plays every decision that could make a difference to a tap. This is slow, but it works for any
-// set, and stops at the first thing that goes wrong.
-internal fn Run.step_by_step(
-  slack_table: SlackTable,
-  policy: Policy,
-  taps: [Tap],
-  job_time: pure fn(Job) -> Int,
-) -> Run fails RunError {
-  proved require arrive_in_order(taps)
-  claim if succeeds { result.answers(taps) }
-  claim never fails :out_of_order(_)
-  claim if fails :bad_job_time(job) {
-    job.level < slack_table.tasks.size
-      and not (1 <= job_time(job) <= slack_table.tasks[job.level].budget)
-  }
-
-  var player = Player(Kernel(slack_table, policy), have_limits(taps)), jumper = Jumper(slack_table)
-  for at, tap in taps {
-    invariant player.offered == taps[..at] and player.has_limits == have_limits(taps)
-    invariant player.kernel.now == if at == 0 { 0 } else { taps[at - 1].arrival }
-
-    player.play_until(edit jumper, tap.arrival, job_time)
-    player.offer(tap)
-  }
-
-  player.serve_taps(Int.max_value(), job_time)
-  player.into_run()
 }

@@ -140,32 +140,6 @@ internal fn SlackTable.is_full(self) -> Bool { @free_per_cycle == 0 }
 // The longest that the jobs can keep the processor busy without once catching up.
 internal fn SlackTable.longest_spell(self) -> Size { @response_times.last() else 0 }
 
-// A gap of up to this many of the first task's periods is quicker to play than to skip.
-const periods_worth_playing = 16
-
-// A time from which to play the jobs, so as to reach the state that they have at `time` with no
-// taps, however long the earlier ones took. Returns none if they should be played from `now`.
-internal inline fn SlackTable.replay_start(self, now: Time, time: Size) -> Size? {
-  claim if result is some(start) { now < start <= time }
-
-  // However the jobs fall, no busy spell is longer.
-  earliest = time - @longest_spell()
-  first = try @tasks.first()
-  if now >= max(earliest, time - periods_worth_playing * first.period) { return none }
-
-  // A level's latest job only matters if it could be unfinished. Then so does the state of the
-  // levels above at its release.
-  var start = time
-  for level, task in reverse @tasks {
-    age = start % task.period
-    if age < @response_times[level] { start -= age }
-    if start <= max(earliest, now) { break }
-  }
-
-  start = max(start, earliest)
-  if start > now { start } else { none }
-}
-
 // The time that the budgets leave free in a stretch of this length, on average and rounded down.
 internal fn SlackTable.free_share(self, length: Size) -> Size {
   Size(i128(length) * @free_per_cycle / @cycle)
