@@ -1,4 +1,4 @@
-// Works out when taps finish, without playing the schedule between them.
+// Works out when taps with no limits finish, without playing the schedule between them.
 //
 // A burst is a run of taps in which each arrives before background service has finished the one
 // ahead. When a burst ends there's no work of any kind left, so the jobs then carry on as if there
@@ -10,10 +10,10 @@ import ./levels { Level, Outlook, are_safe, counter, have_slack, may_run, survey
 import ./proofs/safety {
   running_is_safe, safe_counters_fit, safe_levels_are_on_time, stealing_is_safe,
 }
-import ./simulation { Tap, finish_in_order }
+import ./run { Run, Tap, finish_in_order }
 import ./slack_table { SlackTable }
 import ./task { Ticks, Time, max_time }
-import ./workload { Obstacle, Workload, checked_time, fits_in_workload, time_after }
+import ./workload { Obstacle, Workload, checked_time, time_after }
 
 // When each tap finishes under each policy. Only a policy that was asked for has the true times.
 pub data FinishTimes { slack_stealing: List<Int>, background: List<Int> }
@@ -21,8 +21,7 @@ pub data FinishTimes { slack_stealing: List<Int>, background: List<Int> }
 // The number of taps that one core serves at a time.
 pub type PartSize = Size where it > 0
 
-// Returns none if the taps have to be played step by step: for a set that fills the processor and
-// so may starve them, for one with too long a busy spell, or to find what has gone wrong.
+// Returns none if it meets an Obstacle. The set has to leave some time free, and fit in a Workload.
 pub fn FinishTimes.of(
   slack_table: SlackTable,
   policies: [Policy],
@@ -34,7 +33,6 @@ pub fn FinishTimes.of(
     times.slack_stealing.size == taps.size and times.background.size == taps.size
   }
 
-  if slack_table.is_full() or not fits_in_workload(slack_table) { return none }
   steals = policies.has(:slack_stealing)
   var jumper = Jumper(slack_table)
   if steals { jumper.prepare() }
@@ -51,6 +49,27 @@ pub fn FinishTimes.of(
   }
 
   FinishTimes { slack_stealing, background }
+}
+
+// Each burst's taps are proved to finish in order, but not that it ends before the next begins. So
+// this checks the order of them all.
+pub fn run_of(taps: [Tap], take finish_times: List<Int>) -> Run {
+  require finish_times.size == taps.size
+  claim result.serves(taps) and result.finish_times == finish_times
+  claim result.admissions.is_empty()
+
+  var delays = List.filled(taps.size, 0), previous = 0
+  for at, tap in taps {
+    end = finish_times[at]
+    if end < tap.arrival + tap.work or end - tap.work < previous {
+      panic("a tap finished out of turn")
+    }
+
+    delays[at] = end - tap.arrival - tap.work
+    previous = finish_times[at]
+  }
+
+  Run { finish_times, delays }
 }
 
 // What all the bursts of a run share.

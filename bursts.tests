@@ -1,10 +1,10 @@
 import random
 import ./comparison { Comparison }
-import ./limited_bursts { play_bursts }
+import ./limited_bursts { play_limited_bursts }
 import ./model { random_wide_tasks, tasks_with_periods }
 import ./plain_run { PlainRun }
 import ./replay { replay }
-import ./simulation { Run, RunError }
+import ./run { RunError }
 import ./task { Task, max_ticks }
 
 // Taps of every length, in bursts, in quiet stretches of the same cycle and in later cycles. Some
@@ -33,10 +33,9 @@ fn expect_same_as_played(
   job_time: pure fn(Job) -> Int,
 ) {
   slack_table = SlackTable(tasks)
-  both = FinishTimes.of(slack_table, Policy.all, taps, job_time, part_size)
-  expect (both is none) == slack_table.is_full()
-  if both is none { return }
+  if slack_table.is_full() { return }
 
+  both = FinishTimes.of(slack_table, Policy.all, taps, job_time, part_size)
   stealing = replay(slack_table, :slack_stealing, taps, job_time).finish_times
   background = replay(slack_table, :background, taps, job_time).finish_times
   expect stealing == PlainRun(slack_table, :slack_stealing, taps, job_time).run.finish_times
@@ -205,24 +204,6 @@ test "a bad job that matters is found wherever the list is cut into parts" {
   }
 }
 
-test "a busy spell of a billion jobs is played step by step" {
-  slack_table = SlackTable([
-    Task { period: 2, budget: 1, deadline: 2 },
-    Task { period: 1 << 31, budget: 1 << 29, deadline: 1 << 31 },
-  ])
-  expect not fits_in_workload(slack_table)
-  taps = [Tap { arrival: 0, work: 1 }]
-  expect Run(slack_table, :slack_stealing, taps, job => [1, 1 << 29][job.level]).delays == [0]
-  expect Run(slack_table, :background, taps, _ => 1).delays == [3]
-}
-
-test "so is one in which several levels have too many jobs between them" {
-  fast = Task { period: 4, budget: 1, deadline: 4 }
-  slow = Task { period: 1 << 20, budget: 100_000, deadline: 1 << 20 }
-  expect fits_in_workload(SlackTable([fast, slow]))
-  expect not fits_in_workload(SlackTable([fast, fast, slow]))
-}
-
 // Gives most of the taps a limit, and always the first. Many of them will be turned away.
 fn with_limits(edit rng: random.Rng, taps: [Tap]) -> List<Tap> {
   List.filled_by(taps.size, at => {
@@ -258,7 +239,7 @@ test "with limits, bursts give the same Run as every decision does, and ask noth
     random_job_time(tasks, seed, job)
   })
 
-  expect played == play_bursts(slack_table, policy, taps, job => {
+  expect played == play_limited_bursts(slack_table, policy, taps, job => {
     if not is_in_run(job, slack_table, taps, ends) { panic("a Run asked about a stray job") }
     random_job_time(tasks, seed, job)
   }, part_size: rng.between(1, 4))
@@ -274,7 +255,7 @@ fn expect_same_refusals(
   for policy in Policy.all {
     _ = Run(slack_table, policy, taps, job_time) catch e { refusals.push(e) }
     if not slack_table.is_full() and matters(bad, slack_table, policy, taps, job_time) {
-      expect play_bursts(slack_table, policy, taps, job_time, part_size: 1) is none
+      expect play_limited_bursts(slack_table, policy, taps, job_time, part_size: 1) is none
     }
   }
 

@@ -1,9 +1,8 @@
 // Compares the delays of the same taps under slack stealing and under background service.
 import unicode
-import ./bursts { FinishTimes }
-import ./kernel { Job, Policy }
-import ./replay { replay }
-import ./simulation { Run, RunError, Tap, arrive_in_order, check_order, have_limits }
+import ./kernel { Job }
+import ./run { Run, RunError, Tap, arrive_in_order }
+import ./simulation { make_both_runs }
 import ./slack_table { SlackTable }
 
 pub data Comparison { slack_stealing: Run, background: Run }
@@ -24,25 +23,8 @@ pub fn Comparison.new(
       and not (1 <= job_time(job) <= slack_table.tasks[job.level].budget)
   }
 
-  check_order(taps)
-
-  // With limits, the policies can have different bursts, so their Runs have nothing to share.
-  if have_limits(taps) {
-    return Comparison {
-      slack_stealing: Run(slack_table, :slack_stealing, taps, job_time),
-      background: Run(slack_table, :background, taps, job_time),
-    }
-  }
-
-  times = FinishTimes.of(slack_table, Policy.all, taps, job_time) else return Comparison {
-    slack_stealing: replay(slack_table, :slack_stealing, taps, job_time),
-    background: replay(slack_table, :background, taps, job_time),
-  }
-
-  Comparison {
-    slack_stealing: Run.of(taps, take times.slack_stealing),
-    background: Run.of(taps, take times.background),
-  }
+  (slack_stealing, background) = make_both_runs(slack_table, taps, job_time)
+  Comparison { slack_stealing, background }
 }
 
 // A table with a row for each policy. Its figures cover the admitted taps, and if any tap has a

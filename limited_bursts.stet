@@ -6,15 +6,15 @@
 import parallel
 import ./bursts { PartSize }
 import ./jumper { Jumper }
-import ./kernel { Job, Kernel, Policy }
+import ./kernel { Admission, Job, Kernel, Policy }
 import ./player { Player }
-import ./simulation { Run, RunError, Tap, arrive_in_order }
+import ./proofs/runs { runs_join }
+import ./run { Run, RunError, Tap, arrive_in_order }
 import ./slack_table { SlackTable }
-import ./workload { Obstacle, Workload, fits_in_workload }
+import ./workload { Obstacle, Workload }
 
-// Returns none if the taps have to be played step by step, for the reasons that `FinishTimes.of`
-// has.
-pub fn play_bursts(
+// Returns none if any part fails. The set has to leave some time free, and fit in a Workload.
+pub fn play_limited_bursts(
   slack_table: SlackTable,
   policy: Policy,
   taps: [Tap],
@@ -24,7 +24,6 @@ pub fn play_bursts(
   proved require arrive_in_order(taps)
   claim if result is some(run) { run.answers(taps) }
 
-  if slack_table.is_full() or not fits_in_workload(slack_table) { return none }
   kernel = Kernel(slack_table, policy)
   var jumper = Jumper(slack_table)
   jumper.prepare()
@@ -47,10 +46,29 @@ fn join(parts: [Part], runs: [Run?]) -> Run? {
 
   var whole = Run {}
   for at, part in parts {
-    whole.append(proof_only(parts[..at].flat_map(done => done.taps)), try runs[at], part.taps)
+    append(edit whole, proof_only(parts[..at].flat_map(done => done.taps)), try runs[at], part.taps)
   }
 
   whole
+}
+
+// Adds the results of some later taps, which were numbered from 0. That they arrive
+// after the earlier ones have finished isn't proved, so this checks it.
+fn append(edit whole: Run, earlier_taps: ProofOnly<List<Tap>>, later: Run, later_taps: [Tap]) {
+  proved require whole.lists(earlier_taps), later.lists(later_taps)
+  claim whole.lists(earlier_taps + later_taps)
+
+  end = whole.finish_times.last() else 0
+  if later_taps.any(tap => tap.arrival < end) { panic("a tap finished out of turn") }
+
+  count = whole.finish_times.size
+  for admission in later.admissions {
+    whole.admissions.push(admission.map(told => Admission { ..told, number: count + told.number }))
+  }
+
+  whole.finish_times.extend(later.finish_times)
+  whole.delays.extend(later.delays)
+  proof runs_join(old whole, earlier_taps, later, later_taps, whole)
 }
 
 // The taps that one core plays.

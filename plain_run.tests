@@ -1,7 +1,7 @@
 // The plain Run, which drives a Kernel through every decision of the cycles that have taps. Its
 // jobs' times have to be good, and leave enough for the taps.
 import ./kernel { Job, Kernel, Policy }
-import ./simulation { Run, Tap, have_limits }
+import ./run { Run, Tap, have_limits }
 import ./slack_table { SlackTable }
 
 pub data PlainRun {

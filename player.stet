@@ -8,7 +8,7 @@ import ./kernel { Job, Kernel }
 import ./levels { Level, are_safe }
 import ./offers { Offer }
 import ./proofs/runs { one_more_admission }
-import ./simulation { Run, RunError, Tap, admitted, are_admissions_of }
+import ./run { Run, RunError, Tap, admitted, are_admissions_of }
 import ./task { Ticks, Time, max_time }
 
 // A tap and its place in the caller's list.

@@ -2,7 +2,7 @@
 // about every job that it works through, so these tests look at which jobs those are.
 import ./comparison { Comparison }
 import ./kernel { Job, Policy }
-import ./simulation { Run, Tap }
+import ./run { Run, Tap }
 import ./slack_table { SlackTable }
 import ./task { Task, Ticks }
 

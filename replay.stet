@@ -4,7 +4,7 @@
 import ./jumper { Jumper }
 import ./kernel { Job, Kernel, Policy }
 import ./player { Player }
-import ./simulation { Run, RunError, Tap, arrive_in_order, have_limits }
+import ./run { Run, RunError, Tap, arrive_in_order, have_limits }
 import ./slack_table { SlackTable }
 import ./task { Time }
 

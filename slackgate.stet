@@ -5,7 +5,7 @@ pub module
 
 import ./comparison
 import ./kernel
-import ./simulation
+import ./run
 import ./slack_table
 import ./task
 
@@ -29,8 +29,8 @@ pub type Decision = kernel.Decision
 pub type Work = kernel.Work
 pub type Job = kernel.Job
 
-pub type Tap = simulation.Tap
-pub type Run = simulation.Run
-pub type RunError = simulation.RunError
+pub type Tap = run.Tap
+pub type Run = run.Run
+pub type RunError = run.RunError
 pub type Comparison = comparison.Comparison
 pub type Summary = comparison.Summary

@@ -15,8 +15,8 @@ import ./task {
   releases_rise, starts_cycle,
 }
 
-// Some job's time isn't from 1 up to its budget, or the clock would pass its end. Playing the run
-// step by step finds which comes first.
+// Some job's time isn't from 1 up to its budget, or the clock would pass its end. A replay finds
+// which comes first.
 pub data Obstacle {}
 
 pub inline fn checked_time(job: Job, budget: Ticks, job_time: pure fn(Job) -> Int) -> Ticks
@@ -34,7 +34,7 @@ pub inline fn time_after(start: Int, length: Int) -> Time fails Obstacle {
 }
 
 // A Workload keeps up to 16 bytes for each job that's released in the longest busy spell. A set
-// with more than this many is played step by step instead.
+// with more than this many is replayed instead.
 const max_recent_jobs = 1 << 16
 
 pub fn fits_in_workload(slack_table: SlackTable) -> Bool {

@@ -1,6 +1,6 @@
 // Lemmas about a Run's admissions, as one more tap is offered or a later part is added.
 import ../kernel { Admission }
-import ../simulation { Run, Tap, admitted, admitted_count, are_admissions_of }
+import ../run { Run, Tap, admitted, admitted_count, are_admissions_of }
 
 // The later admissions follow the earlier ones, with their numbers raised by `count`.
 pub spec fn are_joined(
