@@ -55,7 +55,7 @@ pub fn FinishTimes.of(
 // this checks the order of them all.
 pub fn run_of(taps: [Tap], take finish_times: List<Int>) -> Run {
   require finish_times.size == taps.size
-  claim result.serves(taps) and result.finish_times == finish_times
+  claim result.has_valid_times_for(taps) and result.finish_times == finish_times
   claim result.admissions.is_empty()
 
   var delays = List.filled(taps.size, 0), previous = 0

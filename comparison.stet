@@ -14,7 +14,7 @@ pub fn Comparison.new(
   job_time: pure fn(Job) -> Int,
 ) -> Comparison fails RunError {
   claim if succeeds {
-    result.slack_stealing.answers(taps) and result.background.answers(taps)
+    result.slack_stealing.is_valid_for(taps) and result.background.is_valid_for(taps)
   }
 
   claim (fails :out_of_order(_)) == not arrive_in_order(taps)

@@ -22,7 +22,7 @@ pub fn play_limited_bursts(
   part_size: PartSize = 64,
 ) -> Run? {
   proved require arrive_in_order(taps)
-  claim if result is some(run) { run.answers(taps) }
+  claim if result is some(run) { run.is_valid_for(taps) }
 
   kernel = Kernel(slack_table, policy)
   var jumper = Jumper(slack_table)
@@ -39,10 +39,10 @@ pub fn play_limited_bursts(
 fn join(parts: [Part], runs: [Run?]) -> Run? {
   proved require runs.size == parts.size
   proved require every at, part in parts {
-    if runs[at] is some(run) { run.lists(part.taps) }
+    if runs[at] is some(run) { run.is_valid_part_for(part.taps) }
   }
 
-  claim if result is some(run) { run.lists(parts.flat_map(part => part.taps)) }
+  claim if result is some(run) { run.is_valid_part_for(parts.flat_map(part => part.taps)) }
 
   var whole = Run {}
   for at, part in parts {
@@ -55,8 +55,8 @@ fn join(parts: [Part], runs: [Run?]) -> Run? {
 // Adds the results of some later taps, which were numbered from 0. That they arrive
 // after the earlier ones have finished isn't proved, so this checks it.
 fn append(edit whole: Run, earlier_taps: ProofOnly<List<Tap>>, later: Run, later_taps: [Tap]) {
-  proved require whole.lists(earlier_taps), later.lists(later_taps)
-  claim whole.lists(earlier_taps + later_taps)
+  proved require whole.is_valid_part_for(earlier_taps), later.is_valid_part_for(later_taps)
+  claim whole.is_valid_part_for(earlier_taps + later_taps)
 
   end = whole.finish_times.last() else 0
   if later_taps.any(tap => tap.arrival < end) { panic("a tap finished out of turn") }
@@ -112,7 +112,7 @@ fn play_part(
 ) -> Run fails Obstacle | RunError {
   proved require kernel.now == 0, kernel.taps_arrived == 0, jumper.slack_table == kernel.slack_table
   proved require arrive_in_order(taps)
-  claim if succeeds { result.lists(taps) }
+  claim if succeeds { result.is_valid_part_for(taps) }
 
   var player = Player(kernel, has_limits: true), workload = Workload(jumper.slack_table)
   for at, tap in taps {

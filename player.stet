@@ -29,7 +29,7 @@ pub type Player {
   claim @run.admissions.size == if @has_limits { @offered_count } else { 0 }
   claim are_admissions_of(@run.admissions, @offered)
   claim admitted(@offered, @run.admissions).size == @kernel.taps_arrived
-  claim @run.serves(admitted(@offered, @run.admissions)[..@kernel.taps_finished])
+  claim @run.has_valid_times_for(admitted(@offered, @run.admissions)[..@kernel.taps_finished])
   claim @waiting.size == @kernel.taps_arrived - @kernel.taps_finished
   claim every at in 0..@waiting.size {
     @waiting.items()[at].tap == admitted(@offered, @run.admissions)[@kernel.taps_finished + at]
@@ -90,7 +90,7 @@ pub fn Player.new(take kernel: Kernel, has_limits: Bool) -> Player {
 
 pub fn Player.into_run(take self) -> Run {
   proved require not @kernel.has_waiting_tap()
-  claim result == old @run and result.answers(old @offered)
+  claim result == old @run and result.is_valid_for(old @offered)
 
   take @run
 }

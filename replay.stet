@@ -15,7 +15,7 @@ pub fn replay(
   job_time: pure fn(Job) -> Int,
 ) -> Run fails RunError {
   proved require arrive_in_order(taps)
-  claim if succeeds { result.answers(taps) }
+  claim if succeeds { result.is_valid_for(taps) }
   claim never fails :out_of_order(_)
   claim if fails :bad_job_time(job) {
     job.level < slack_table.tasks.size

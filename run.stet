@@ -55,7 +55,7 @@ pub fn Run.new(
   taps: [Tap],
   job_time: pure fn(Job) -> Int,
 ) -> Run fails RunError {
-  claim if succeeds { result.answers(taps) }
+  claim if succeeds { result.is_valid_for(taps) }
   claim (fails :out_of_order(_)) == not arrive_in_order(taps)
   claim if fails :bad_job_time(job) {
     job.level < slack_table.tasks.size

@@ -1,4 +1,7 @@
-// The spec functions in which the claims about a Run are stated.
+// The spec functions in which the claims about a Run are stated. Three of them build on each other:
+// - `has_valid_times_for` is given just the admitted taps, and covers their times and delays.
+// - `is_valid_for` is given the caller's whole list, and adds the admissions and promises.
+// - `is_valid_part_for` adds that no admission is left out, so that parts can be joined.
 part of run
 
 // Each tap gets all of its work, after it has arrived and the one ahead of it has finished.
@@ -10,7 +13,7 @@ pub spec fn finish_in_order(taps: [Tap], finish_times: [Int]) -> Bool {
 }
 
 // The taps finish in order, and each one's delay is the time that it didn't spend on its own work.
-pub spec fn Run.serves(self, taps: [Tap]) -> Bool {
+pub spec fn Run.has_valid_times_for(self, taps: [Tap]) -> Bool {
   finish_in_order(taps, @finish_times)
     and @delays.size == taps.size
     and every at, tap in taps { @delays[at] == @finish_times[at] - tap.arrival - tap.work }
@@ -50,10 +53,10 @@ pub spec fn are_admissions_of(admissions: [Admission?], taps: [Tap]) -> Bool {
 }
 
 // Each tap is told something, and those that are admitted are served, each by any promise.
-pub spec fn Run.answers(self, taps: [Tap]) -> Bool {
+pub spec fn Run.is_valid_for(self, taps: [Tap]) -> Bool {
   opaque
   are_admissions_of(@admissions, taps)
-    and @serves(admitted(taps, @admissions))
+    and @has_valid_times_for(admitted(taps, @admissions))
     and every admission in @admissions {
       if admission is some(told) and told.promise is some(promise) {
         told.number < @finish_times.size and @finish_times[told.number] <= promise
@@ -62,9 +65,13 @@ pub spec fn Run.answers(self, taps: [Tap]) -> Bool {
 }
 
 // The same, with an admission for every tap, as each part of a Run with limits has.
-internal spec fn Run.lists(self, taps: [Tap]) -> Bool {
-  @answers(taps) and @admissions.size == taps.size
+internal spec fn Run.is_valid_part_for(self, taps: [Tap]) -> Bool {
+  @is_valid_for(taps) and @admissions.size == taps.size
 }
+
+// Callers' claims may use these older names.
+pub spec fn Run.serves(self, taps: [Tap]) -> Bool { @has_valid_times_for(taps) }
+pub spec fn Run.answers(self, taps: [Tap]) -> Bool { @is_valid_for(taps) }
 
 pub spec fn arrive_in_order(taps: [Tap]) -> Bool {
   every at in 1..taps.size { taps[at - 1].arrival <= taps[at].arrival }

@@ -50,7 +50,7 @@ pub proof fn runs_join(
 ) {
   spec taps = earlier_taps + later_taps
 
-  require earlier.lists(earlier_taps), later.lists(later_taps)
+  require earlier.is_valid_part_for(earlier_taps), later.is_valid_part_for(later_taps)
   require are_joined(
     earlier.admissions, later.admissions, earlier.finish_times.size, whole.admissions,
   )
@@ -58,7 +58,7 @@ pub proof fn runs_join(
   require whole.delays == earlier.delays + later.delays
   require every tap in later_taps { tap.arrival >= (earlier.finish_times.last() else 0) }
 
-  claim whole.answers(taps)
+  claim whole.is_valid_for(taps)
 
   prove every at in 0..taps.size {
     taps[at].may_be_told(whole.admissions[at], admitted_count(whole.admissions[..at]))
@@ -75,7 +75,7 @@ pub proof fn runs_join(
     earlier.admissions, earlier_taps, later.admissions, later_taps, whole.admissions,
     later_taps.size,
   )
-  prove whole.serves(
+  prove whole.has_valid_times_for(
     admitted(earlier_taps, earlier.admissions) + admitted(later_taps, later.admissions)
   )
 }

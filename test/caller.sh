@@ -12,4 +12,12 @@ stet new "$scratch/caller" tool empty
 cd "$scratch/caller"
 stet add "$package" gates/slackgate
 sed 's|^import slackgate|import gates/slackgate|' "$package/demo/main.stet" > src/main.stet
+cat >> src/main.stet <<'END'
+
+// Nothing in the package uses these two names, but a caller's claims may.
+pub proof fn older_names_work(comparison: Comparison, taps: [Tap]) {
+  require comparison.background.answers(taps), comparison.background.admissions.is_empty()
+  claim comparison.background.serves(taps)
+}
+END
 stet prove
