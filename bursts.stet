@@ -4,8 +4,8 @@
 // ahead. When a burst ends there's no work of any kind left, so the jobs then carry on as if there
 // had never been a tap, and the next burst depends on nothing but their times.
 import parallel
+import ./decisions { Job, Policy }
 import ./jumper { Jumper }
-import ./kernel { Job, Policy }
 import ./levels { Level, Outlook, are_safe, counter, have_slack, may_run, survey }
 import ./proofs/safety {
   running_is_safe, safe_counters_fit, safe_levels_are_on_time, stealing_is_safe,

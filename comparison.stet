@@ -1,6 +1,6 @@
 // Compares the delays of the same taps under slack stealing and under background service.
 import unicode
-import ./kernel { Job }
+import ./decisions { Job }
 import ./run { Run, RunError, Tap, arrive_in_order }
 import ./simulation { make_both_runs }
 import ./slack_table { SlackTable }

@@ -1,8 +1,8 @@
 // The simulated kernel. Its caller plays the processor: it asks for a decision, does that work, and
 // says how long it ran. So the kernel never knows in advance how long a job or a tap will take.
+import ./decisions { Decider, Decision, Job, Policy }
 import ./levels {
-  JobNumber, Level, Outlook, are_quiet, are_safe, counter, counters_fit, have_slack, may_run,
-  slack_at, survey,
+  Level, are_safe, counter, counters_fit, have_slack, levels_at_cycle_start, slack_at,
 }
 import ./offers { Offer, Offers, after_granting, after_serving }
 import ./promises { background_promise, has_room, stealing_promise }
@@ -13,55 +13,40 @@ import ./proofs/queue {
 }
 import ./proofs/quotas { is_assured, later_promise_is_assured, room_takes_time }
 import ./proofs/safety {
-  cycle_starts_safely, quiet_time_is_slack, running_is_safe, safe_counters_fit,
-  safe_levels_are_on_time, stealing_is_safe,
+  quiet_time_is_slack, running_is_safe, safe_counters_fit, safe_levels_are_on_time,
+  stealing_is_safe,
 }
 import ./slack_table { SlackTable }
 import ./task { Ticks, Time, demand, free_time_rises, max_ticks, max_time }
 
 must not panic
 
-// A waiting tap runs either whenever every level has slack, or only when no job is ready.
-pub type Policy = slack_stealing | background
-
-// Taps are numbered from 0 as they arrive, and each level's jobs from 0 as they're released.
-pub data Job { level: Size, number: JobNumber }
-pub type Work = tap(Size) | job(Job) | idle
-
-// What to run now, and for how long at most. A tap that arrives meanwhile may change it.
-pub data Decision { work: Work, ticks: Ticks }
-
 // What a tap is told when it joins the queue, or is granted more work. A tap with a limit will have
 // finished by its promise.
 pub data Admission { number: Size, promise: Time? = none }
 
-// Most jobs belong to the first few levels, which usually have the shortest periods. So what the
-// rest have to say is remembered from one decision to the next.
-const upper_count = 4
-
 pub type Kernel {
   // Copies of a kernel share the table, so that each core can have a kernel of its own.
   internal readonly slack_table: Frozen<SlackTable>,
-  policy: Policy,
   levels: List<Level>,
-  // The outlook for the levels from `upper_count` on. It's out of date from its `changes_at`.
-  lower: Outlook,
-  decision: Decision,
+  decider: Decider,
   pub readonly now: Time = 0,
   // The queue of taps is the numbers from `taps_finished` up to `taps_arrived`, so it never fills.
   pub readonly taps_arrived: Size = 0,
   pub readonly taps_finished: Size = 0,
-  offers: Offers,
+  offers: Offers = Offers(),
 }
   claim @taps_finished <= @taps_arrived
   claim are_safe(@levels, @slack_table, @now) and counters_fit(@levels, @now)
-  claim is_right_or_stale(@lower, @levels, @now)
-  claim @decision.keeps_rules(@levels, @now, @policy, @taps_finished, @taps_arrived)
-  claim @decision.is_within(@offers)
+  claim @decider.has_valid_cache(@levels, @now)
+  claim @decider.keeps_rules(@levels, @now, oldest_tap(@taps_finished, @taps_arrived))
+  claim @decider.decision.is_within(@offers)
   claim are_queued(@offers.waiting.items(), @taps_finished, @taps_arrived)
-  claim are_assured(@offers.waiting.items(), @levels, @slack_table.tasks, @policy, @now)
+  claim are_assured(@offers.waiting.items(), @levels, @slack_table.tasks, @policy(), @now)
   claim are_within_limits(@offers.waiting.items(), @now)
-  claim every method { @slack_table == old @slack_table and @policy == old @policy }
+  claim every method {
+    @slack_table == old @slack_table and @decider.policy == old @decider.policy
+  }
 
 // Whatever its caller does, a kernel leaves each task's next job enough time before its deadline
 // for the rest of its budget, and no counter is below zero.
@@ -86,7 +71,7 @@ pub proof fn Kernel.keeps_promises(self) {
     if offer.promise is some(promise) { @now + offer.work_left <= promise }
   }
 
-  assured_offers_are_on_time(@waiting_offers(), @levels, @slack_table.tasks, @policy, @now)
+  assured_offers_are_on_time(@waiting_offers(), @levels, @slack_table.tasks, @policy(), @now)
 }
 
 // No counter could be larger. After that much delay, a level's job and the budgets that the levels
@@ -104,17 +89,14 @@ pub proof fn Kernel.hides_no_slack(self, index: Size, end: Int) {
 }
 
 pub fn Kernel.new(take slack_table: SlackTable, policy: Policy = :slack_stealing) -> Kernel {
-  claim result.slack_table == slack_table and result.policy == policy
+  claim result.slack_table == slack_table and result.policy() == policy
   claim result.now == 0 and result.taps_arrived == 0 and result.waiting_offers().is_empty()
   claim every level in result.levels { level.job == 0 and level.budget_left == level.task.budget }
 
-  levels = List.filled_by(slack_table.tasks.size, index => Level(slack_table, index, 0))
-  proof cycle_starts_safely(levels, slack_table, 0)
+  levels = levels_at_cycle_start(slack_table, 0)
   proof safe_counters_fit(levels, slack_table, 0)
-  var lower = Outlook.stale()
-  offers = Offers()
-  decision = plan(levels, edit lower, 0, policy, 0, 0, offers)
-  Kernel { slack_table: Frozen.of(slack_table), policy, levels, lower, decision, offers }
+  decider = Decider(policy, levels, 0)
+  Kernel { slack_table: Frozen.of(slack_table), levels, decider }
 }
 
 // How long a level could be held up from now on, and still meet all its deadlines.
@@ -127,6 +109,14 @@ pub fn Kernel.slack(self, level: Size) -> Size {
 
 pub fn Kernel.has_waiting_tap(self) -> Bool { @taps_finished < @taps_arrived }
 
+// The number of the tap at the head of the queue. This isn't a method, since `advance` needs it
+// while the kernel's claims don't hold.
+inline fn oldest_tap(taps_finished: Size, taps_arrived: Size) -> Size? {
+  if taps_finished < taps_arrived { taps_finished } else { none }
+}
+
+fn Kernel.policy(self) -> Policy { @decider.policy }
+
 // Queues a tap of unstated work that arrives now, and returns its number.
 pub inline fn Kernel.add_tap(edit self) -> ignorable Size {
   require @taps_arrived < 1 << 56
@@ -135,12 +125,10 @@ pub inline fn Kernel.add_tap(edit self) -> ignorable Size {
   claim @waiting_offers() == (old self).waiting_offers()
   claim never allocates
 
+  number = @taps_arrived
   @taps_arrived += 1
-  if @taps_arrived == @taps_finished + 1 {
-    @decision = plan(@levels, edit @lower, @now, @policy, @taps_finished, @taps_arrived, @offers)
-  }
-
-  @taps_arrived - 1
+  if number == @taps_finished { @decider.update(@levels, @now, number, @offers) }
+  number
 }
 
 // Queues a tap that arrives now, and needs at most `work` ticks. If it can't be promised to finish
@@ -170,13 +158,17 @@ pub fn Kernel.offer_tap(edit self, work: Ticks, limit: Ticks? = none) -> Admissi
     offer.promise = try @promise(@offers.total_work + work, offer.latest)
   }
 
-  proof joining_keeps_promises(@waiting_offers(), offer, @levels, @slack_table.tasks, @policy, @now)
+  proof joining_keeps_promises(
+    @waiting_offers(),
+    offer,
+    @levels,
+    @slack_table.tasks,
+    @policy(),
+    @now,
+  )
   @offers.push(offer)
   @taps_arrived += 1
-  if offer.number == @taps_finished {
-    @decision = plan(@levels, edit @lower, @now, @policy, @taps_finished, @taps_arrived, @offers)
-  }
-
+  if offer.number == @taps_finished { @decider.update(@levels, @now, offer.number, @offers) }
   Admission { number: offer.number, promise: offer.promise }
 }
 
@@ -192,7 +184,7 @@ internal spec fn Kernel.is_fair(self, promise: Time?, work: Int, limit: Int) -> 
 // `latest`.
 spec fn Kernel.is_fair_promise(self, promise: Time?, all_work: Int, latest: Int) -> Bool {
   // With the slack for all the work, no job will run first.
-  is_covered = @policy is :slack_stealing and have_slack(@levels, @now, all_work)
+  is_covered = @policy() is :slack_stealing and have_slack(@levels, @now, all_work)
   if is_covered and @now + all_work <= latest {
     return promise is some(end) and end == @now + all_work
   }
@@ -200,7 +192,7 @@ spec fn Kernel.is_fair_promise(self, promise: Time?, all_work: Int, latest: Int)
   // Otherwise background service couldn't have finished it any sooner, with whole budgets.
   if promise is some(end) {
     if end < @now or end > latest { return false }
-    if @policy is :background and not has_room(@levels, @slack_table.tasks, @now, all_work, end) {
+    if @policy() is :background and not has_room(@levels, @slack_table.tasks, @now, all_work, end) {
       return false
     }
   }
@@ -239,11 +231,18 @@ pub fn Kernel.extend_tap(edit self, number: Int, work: Ticks) -> Admission? {
   if not @can_delay_others(work) { return none }
 
   proof granting_keeps_promises(
-    offers, @levels, @slack_table.tasks, @policy, @now, number, @taps_arrived, work,
+    offers,
+    @levels,
+    @slack_table.tasks,
+    @policy(),
+    @now,
+    number,
+    @taps_arrived,
+    work,
     admission.promise,
   )
   @offers.extend(work, admission.promise)
-  @decision = plan(@levels, edit @lower, @now, @policy, @taps_finished, @taps_arrived, @offers)
+  @decider.update(@levels, @now, admission.number, @offers)
   admission
 }
 
@@ -268,7 +267,7 @@ fn Kernel.can_delay_others(self, work: Ticks) -> Bool {
   spec offers = @waiting_offers()
 
   claim if result {
-    can_wait_longer(offers, offers.size, @levels, @slack_table.tasks, @policy, @now + work)
+    can_wait_longer(offers, offers.size, @levels, @slack_table.tasks, @policy(), @now + work)
   } else {
     @may_be_late_with(work)
   }
@@ -278,7 +277,7 @@ fn Kernel.can_delay_others(self, work: Ticks) -> Bool {
   var all_work = i128(work)
   for at, offer in @offers.waiting {
     // The taps so far keep their promises, as if the added work came before all of theirs.
-    invariant can_wait_longer(offers, at, @levels, @slack_table.tasks, @policy, @now + work)
+    invariant can_wait_longer(offers, at, @levels, @slack_table.tasks, @policy(), @now + work)
 
     all_work += offer.work_left
     prove all_work == work + work_through(offers, at)
@@ -287,7 +286,7 @@ fn Kernel.can_delay_others(self, work: Ticks) -> Bool {
       proof later_promise_is_assured(
         @levels,
         @slack_table.tasks,
-        @policy,
+        @policy(),
         @now + all_work,
         end,
         promise,
@@ -304,13 +303,13 @@ fn Kernel.promise(self, all_work: i128, latest: Time) -> Time? {
   proved require all_work >= 1, latest <= @now + max_ticks
   claim @is_fair_promise(result, all_work, latest)
   claim if result is some(promise) {
-    is_assured(@levels, @slack_table.tasks, @policy, @now + all_work, promise)
+    is_assured(@levels, @slack_table.tasks, @policy(), @now + all_work, promise)
   }
 
   proof room_takes_time(@levels, @slack_table, @now, all_work)
   if all_work > latest - @now { return none }
 
-  match @policy {
+  match @policy() {
     :slack_stealing => stealing_promise(@levels, @slack_table, @now, Int(all_work), latest)
     :background => background_promise(@levels, @slack_table, @now, Int(all_work), latest)
   }
@@ -319,7 +318,7 @@ fn Kernel.promise(self, all_work: i128, latest: Time) -> Time? {
 // This takes constant time, since the pass over the levels is made as the clock moves.
 pub fn Kernel.decide(self) -> Decision {
   // A waiting tap runs whenever every level has slack left, and for no longer than any of them has.
-  claim if @taps_finished < @taps_arrived and @policy is :slack_stealing {
+  claim if @taps_finished < @taps_arrived and @policy() is :slack_stealing {
     if every index in 0..@levels.size { counter(@levels, index, @now) > 0 } {
       result.work is :tap(_)
         and every index in 0..@levels.size { result.ticks <= counter(@levels, index, @now) }
@@ -352,13 +351,13 @@ pub fn Kernel.decide(self) -> Decision {
   // The processor never idles while a job is ready or a tap is waiting, and a tap in the background
   // never runs while a job is ready.
   claim if result.work is :idle { not @has_waiting_tap() }
-  claim if result.work is :idle or (result.work is :tap(_) and @policy is :background) {
+  claim if result.work is :idle or (result.work is :tap(_) and @policy() is :background) {
     every level in @levels { level.release >= @now + result.ticks }
   }
 
   claim never allocates
 
-  @decision
+  @decider.decision
 }
 
 // Carries out the current decision for some of its ticks. `is_finished` says that they completed
@@ -404,20 +403,28 @@ pub inline fn Kernel.advance(edit self, ticks: Ticks, is_finished: Bool = false)
 
   spec before = @levels
   proof safe_levels_are_on_time(@levels, @slack_table, @now)
-  proof if @decision.work is not :job(_) {
+  proof if @decider.decision.work is not :job(_) {
     quiet_time_is_slack(@levels, @slack_table, @now, ticks)
     stealing_is_safe(@levels, @slack_table, @now, ticks)
   }
 
-  proof assured_offers_are_on_time(offers, @levels, @slack_table.tasks, @policy, @now)
-  proof if @decision.work is :tap(number) {
+  proof assured_offers_are_on_time(offers, @levels, @slack_table.tasks, @policy(), @now)
+  proof if @decider.decision.work is :tap(number) {
     serving_keeps_promises(
-      offers, @levels, @slack_table.tasks, @policy, @now, number, @taps_arrived, ticks, is_done,
+      offers,
+      @levels,
+      @slack_table.tasks,
+      @policy(),
+      @now,
+      number,
+      @taps_arrived,
+      ticks,
+      is_done,
     )
   }
 
   @now += ticks
-  match @decision.work {
+  match @decider.decision.work {
     :job(Job { level, .. }) => {
       is_over = @levels[level].run(ticks, is_finished, @slack_table.rows[level].gains, @now)
       proof running_is_safe(before, @slack_table, old @now, level, ticks, is_over, @levels[level])
@@ -425,21 +432,21 @@ pub inline fn Kernel.advance(edit self, ticks: Ticks, is_finished: Bool = false)
         offers,
         before,
         @slack_table,
-        @policy,
+        @policy(),
         old @now,
         level,
         ticks,
         @levels[level],
       )
-      proof assured_offers_are_on_time(offers, @levels, @slack_table.tasks, @policy, @now)
-      if is_over and level >= upper_count { @lower = Outlook.stale() }
+      proof assured_offers_are_on_time(offers, @levels, @slack_table.tasks, @policy(), @now)
+      if is_over { @decider.note_job_end(level) }
     }
     :tap(number) => if @offers.serve(number, ticks, is_finished) { @taps_finished += 1 }
     :idle => {}
   }
 
   proof safe_counters_fit(@levels, @slack_table, @now)
-  @decision = plan(@levels, edit @lower, @now, @policy, @taps_finished, @taps_arrived, @offers)
+  @decider.update(@levels, @now, oldest_tap(@taps_finished, @taps_arrived), @offers)
 }
 
 // Jumps to the start of the cycle that holds `time`, if that's ahead. No job outlasts its cycle, so
@@ -449,14 +456,7 @@ internal fn Kernel.jump_to_cycle_of(edit self, time: Size) {
   claim old @now <= @now <= max(old @now, time)
 
   start = time - time % @slack_table.cycle
-  if start <= @now { return }
-  @now = start
-  for index in 0..@levels.size { @levels[index] = Level(@slack_table, index, start) }
-
-  proof cycle_starts_safely(@levels, @slack_table, start)
-  proof safe_counters_fit(@levels, @slack_table, start)
-  @lower = Outlook.stale()
-  @decision = plan(@levels, edit @lower, @now, @policy, @taps_finished, @taps_arrived, @offers)
+  if start > @now { @jump_to(start, levels_at_cycle_start(@slack_table, start)) }
 }
 
 // Jumps to a later time, for which the levels' state has been worked out.
@@ -465,13 +465,13 @@ internal fn Kernel.jump_to(edit self, time: Size, take levels: List<Level>) {
   claim @now == time
 
   proof safe_counters_fit(levels, @slack_table, time)
-  (@now, @levels, @lower) = (time, levels, Outlook.stale())
-  @decision = plan(@levels, edit @lower, @now, @policy, @taps_finished, @taps_arrived, @offers)
+  (@now, @levels) = (time, levels)
+  @decider = Decider(@policy(), @levels, @now)
 }
 
 // Whether the jobs are sure to be where they would be if there had never been a tap.
 internal fn Kernel.has_caught_up(self) -> Bool {
-  @policy is :background or @levels.all(level => level.release >= @now)
+  @policy() is :background or @levels.all(level => level.release >= @now)
 }
 
 // Whether they're sure to be there by `time`, if no tap runs meanwhile. No job is left over when a
@@ -486,104 +486,4 @@ internal fn Kernel.time_used(self, level: Size) -> Size {
   require level < @levels.size
 
   @levels[level].task.budget - @levels[level].budget_left
-}
-
-// Prepares the next decision, in one pass over the levels. The counters only matter if a tap could
-// spend them, so otherwise the pass ends at the first job that's ready.
-inline fn plan(
-  levels: [Level],
-  edit lower: Outlook,
-  now: Time,
-  policy: Policy,
-  taps_finished: Size,
-  taps_arrived: Size,
-  offers: Offers,
-) -> Decision {
-  proved require counters_fit(levels, now), is_right_or_stale(lower, levels, now)
-  claim is_right_or_stale(lower, levels, now)
-  claim result.keeps_rules(levels, now, policy, taps_finished, taps_arrived)
-  claim result.is_within(offers)
-
-  has_tap = taps_finished < taps_arrived
-  filler: Work = if has_tap { :tap(taps_finished) } else { :idle }
-  if not has_tap or policy is :background {
-    return Decision.of(look_ahead(levels, edit lower, now), levels, now, filler, offers)
-  }
-
-  (least_slack, outlook) = survey(levels, now)
-  if least_slack > 0 { return Decision.fill(filler, least_slack, offers) }
-  Decision.of(outlook, levels, now, filler, offers)
-}
-
-spec fn is_right_or_stale(lower: Outlook, levels: [Level], now: Int) -> Bool {
-  lower.changes_at <= now or lower.describes(levels, upper_count, now)
-}
-
-// The outlook for all the levels. It brings `lower` up to date if it has to look that far.
-inline fn look_ahead(levels: [Level], edit lower: Outlook, now: Time) -> Outlook {
-  proved require is_right_or_stale(lower, levels, now)
-  claim is_right_or_stale(lower, levels, now) and result.describes(levels, 0, now)
-
-  if levels.size < upper_count { return Outlook.of(levels, 0, now) }
-
-  upper = Outlook.of(levels[..upper_count], 0, now)
-  if upper.ready_level is not none { return upper }
-  if lower.changes_at <= now { lower = Outlook.of(levels, upper_count, now) }
-  Outlook { ready_level: lower.ready_level, changes_at: min(upper.changes_at, lower.changes_at) }
-}
-
-// Runs the most urgent job, or the `filler` if none is ready. With no levels, a decision lasts for
-// as long as the timer can count.
-inline fn Decision.of(
-  outlook: Outlook,
-  levels: [Level],
-  now: Time,
-  filler: Work,
-  offers: Offers,
-) -> Decision {
-  proved require outlook.describes(levels, 0, now)
-
-  limit = outlook.changes_at - now
-  level = outlook.ready_level else return Decision.fill(filler, min(limit, max_ticks), offers)
-  job = Job { level, number: levels[level].job }
-  Decision { work: :job(job), ticks: min(limit, levels[level].budget_left) }
-}
-
-// Spends ticks that no job needs. An offered tap gets no more of them than its work.
-inline fn Decision.fill(work: Work, ticks: Ticks, offers: Offers) -> Decision {
-  if work is :tap(number) and offers.work_left(number) is some(left) {
-    return Decision { work, ticks: min(ticks, left) }
-  }
-
-  Decision { work, ticks }
-}
-
-spec fn Decision.is_within(self, offers: Offers) -> Bool {
-  if @work is :tap(number) and offers.work_left(number) is some(left) {
-    @ticks <= left
-  } else {
-    true
-  }
-}
-
-// What `decide` claims, which the kernel has to keep true of the decision that it has prepared.
-spec fn Decision.keeps_rules(
-  self,
-  levels: [Level],
-  now: Int,
-  policy: Policy,
-  taps_finished: Int,
-  taps_arrived: Int,
-) -> Bool {
-  has_tap = taps_finished < taps_arrived
-  may_steal = has_tap and policy is :slack_stealing and have_slack(levels, now, 1)
-  is_quiet = are_quiet(levels, 0, levels.size, now + @ticks)
-  match @work {
-    :tap(number) => has_tap
-      and number == taps_finished
-      and if may_steal { have_slack(levels, now, @ticks) } else { is_quiet }
-    :job(Job { level, number }) =>
-      not may_steal and may_run(levels, level, now, @ticks) and number == levels[level].job
-    :idle => not has_tap and is_quiet
-  }
 }

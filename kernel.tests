@@ -1,4 +1,5 @@
 import random
+import ./decisions { Work }
 import ./model { Model, random_tasks, random_wide_tasks, tasks_with_periods }
 import ./plain_kernel { PlainKernel }
 import ./task { Task }

@@ -5,8 +5,9 @@
 // to the next arrival.
 import parallel
 import ./bursts { PartSize }
+import ./decisions { Job, Policy }
 import ./jumper { Jumper }
-import ./kernel { Admission, Job, Kernel, Policy }
+import ./kernel { Admission, Kernel }
 import ./player { Player }
 import ./proofs/runs { runs_join }
 import ./run { Run, RunError, Tap, arrive_in_order }

@@ -1,7 +1,7 @@
 // A slow, plain model of the schedule, which goes one tick at a time. It has no table and no
 // counters, and calls none of the package's code. The tests' sets of tasks are made here too.
 import random
-import ./kernel { Policy }
+import ./decisions { Policy }
 import ./task { Task, max_ticks }
 
 // A set of tasks at the start of a tick. For each task, `ended` counts the jobs that are over, and

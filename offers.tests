@@ -1,5 +1,6 @@
 // Requests for more work. Most use one task, whose jobs leave 4 ticks free in every 10.
-import ./kernel { Admission, Decision, Kernel, Policy }
+import ./decisions { Decision, Policy }
+import ./kernel { Admission, Kernel }
 import ./slack_table { SlackTable }
 import ./task { Task }
 

@@ -1,5 +1,5 @@
 // The plain kernel, which stores every level's counter and updates them all at each step.
-import ./kernel { Decision, Job, Policy, Work }
+import ./decisions { Decision, Job, Policy, Work }
 import ./slack_table { SlackTable }
 import ./task { Ticks, max_ticks }
 

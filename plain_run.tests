@@ -1,6 +1,7 @@
 // The plain Run, which drives a Kernel through every decision of the cycles that have taps. Its
 // jobs' times have to be good, and leave enough for the taps.
-import ./kernel { Job, Kernel, Policy }
+import ./decisions { Job, Policy }
+import ./kernel { Kernel }
 import ./run { Run, Tap, have_limits }
 import ./slack_table { SlackTable }
 

@@ -4,7 +4,8 @@
 // Between taps, the clock moves in two ways. A `play_` method carries out every decision on its
 // way, and a `jump_` method carries out none. Before `jump_to`, a caller uses
 // `play_until_caught_up`, so that the jump loses no delay that a tap has caused.
-import ./kernel { Job, Kernel }
+import ./decisions { Job }
+import ./kernel { Kernel }
 import ./levels { Level, are_safe }
 import ./offers { Offer }
 import ./proofs/runs { one_more_admission }

@@ -1,5 +1,6 @@
 import random
-import ./kernel { Admission, Decision, Kernel, Policy }
+import ./decisions { Decision, Policy }
+import ./kernel { Admission, Kernel }
 import ./model { Model, random_tasks, random_wide_tasks }
 import ./task { Task, max_ticks }
 

@@ -1,7 +1,7 @@
 // A Run's time doesn't grow with the quiet time before or between its taps. It asks `job_time`
 // about every job that it works through, so these tests look at which jobs those are.
 import ./comparison { Comparison }
-import ./kernel { Job, Policy }
+import ./decisions { Job, Policy }
 import ./run { Run, Tap }
 import ./slack_table { SlackTable }
 import ./task { Task, Ticks }

@@ -1,8 +1,9 @@
 // Makes a Run by playing every decision that could make a difference to a tap, on one core. It only
 // jumps over the jobs that can't. This is slow, but it works for any set, and stops at the first
 // thing that goes wrong.
+import ./decisions { Job, Policy }
 import ./jumper { Jumper }
-import ./kernel { Job, Kernel, Policy }
+import ./kernel { Kernel }
 import ./player { Player }
 import ./run { Run, RunError, Tap, arrive_in_order, have_limits }
 import ./slack_table { SlackTable }

@@ -1,7 +1,8 @@
 // The taps that a caller lists, and what becomes of them. simulation.stet says how a Run is made.
 part run_rules
 
-import ./kernel { Admission, Job, Policy }
+import ./decisions { Job, Policy }
+import ./kernel { Admission }
 import ./simulation { make_run }
 import ./slack_table { SlackTable }
 import ./task { Ticks }

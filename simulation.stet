@@ -1,7 +1,7 @@
 // How a Run is made. There are three ways, which give the same answers, and only this module
 // chooses among them.
 import ./bursts { FinishTimes, run_of }
-import ./kernel { Job, Policy }
+import ./decisions { Job, Policy }
 import ./limited_bursts { play_limited_bursts }
 import ./replay { replay }
 import ./run { Run, RunError, Tap, arrive_in_order, have_limits }

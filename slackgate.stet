@@ -4,6 +4,7 @@
 pub module
 
 import ./comparison
+import ./decisions
 import ./kernel
 import ./run
 import ./slack_table
@@ -23,11 +24,11 @@ pub type EntryLimit = slack_table.EntryLimit
 pub type Refusal = slack_table.Refusal
 
 pub type Kernel = kernel.Kernel
-pub type Policy = kernel.Policy
 pub type Admission = kernel.Admission
-pub type Decision = kernel.Decision
-pub type Work = kernel.Work
-pub type Job = kernel.Job
+pub type Policy = decisions.Policy
+pub type Decision = decisions.Decision
+pub type Work = decisions.Work
+pub type Job = decisions.Job
 
 pub type Tap = run.Tap
 pub type Run = run.Run

@@ -6,7 +6,7 @@
 // start of their current busy spell, so only recent jobs have to be remembered.
 part proofs/histories
 
-import ./kernel { Job }
+import ./decisions { Job }
 import ./levels { JobNumber }
 import ./proofs/job_times { JobTimes, are_totals_of, totals_rise }
 import ./slack_table { CycleLength, SlackTable }

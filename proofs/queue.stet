@@ -1,6 +1,6 @@
 // Why every promise in a kernel's queue stays assured, as taps join it or get more work, and the
 // clock moves.
-import ../kernel { Policy }
+import ../decisions { Policy }
 import ../levels { Level, are_safe, have_slack, may_run }
 import ../offers { Offer, after_granting, after_serving }
 import ../slack_table { SlackTable }

@@ -1,7 +1,7 @@
 // Why a promise is kept. Each level has a quota, which is the most that it can have spent while the
 // tap is unfinished. There's room for every quota before the promise, and no job that gets to run
 // takes its level past its own. An early finish only uses up a quota sooner.
-import ../kernel { Policy }
+import ../decisions { Policy }
 import ../levels { Level, are_safe, counter, have_slack, may_run }
 import ../promises { has_room }
 import ../slack_table { SlackTable, allowance }
