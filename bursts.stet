@@ -5,7 +5,7 @@
 // had never been a tap, and the next burst depends on nothing but their times.
 import parallel
 import ./decisions { Job, Policy }
-import ./jumper { Jumper }
+import ./jumper { Jumper, Landing }
 import ./levels { Level, Outlook, are_safe, counter, have_slack, may_run, survey }
 import ./proofs/safety {
   running_is_safe, safe_counters_fit, safe_levels_are_on_time, stealing_is_safe,
@@ -75,7 +75,7 @@ pub fn run_of(taps: [Tap], take finish_times: List<Int>) -> Run {
 // What all the bursts of a run share.
 type Plan {
   slack_table: read SlackTable,
-  // Whether slack stealing is wanted. Background service needs no levels, and so no Jumper.
+  // Whether slack stealing is wanted. Only that needs the levels.
   steals: Bool,
   jumper: Jumper,
   // Background service isn't followed past this time. If it's only wanted for finding the bursts,
@@ -83,6 +83,7 @@ type Plan {
   horizon: Int,
 }
   claim @jumper.slack_table == @slack_table
+  claim if @steals { @jumper.is_prepared() }
 
 // Fills in the taps' finish times, on all cores. Each part of the list is served as if a burst
 // began with it. A burst that turns out to span several parts is then served again, whole.
@@ -156,8 +157,7 @@ fn Plan.serve(
   require count <= taps.size, slack_stealing.size == taps.size, background.size == taps.size
   claim if succeeds { count <= result <= taps.size }
 
-  var workload = Workload(@slack_table), jumper = copy @jumper
-  var levels = List<Level>(), first = 0
+  var workload = Workload(@slack_table), landing = Landing(), first = 0
   while first < count {
     invariant workload.is_of(@slack_table.tasks) and 0 <= first <= taps.size
     invariant first == taps.size or workload.reached <= taps[first].arrival
@@ -165,10 +165,10 @@ fn Plan.serve(
 
     rest = taps[first..]
     free = workload.jump_to(rest[0].arrival, job_time)
-    if @steals { levels = jumper.levels_from(workload, levels) }
+    if @steals { @jumper.land_with(edit landing, workload) }
     size = @serve_in_background(edit workload, free, rest, edit background[first..], job_time)
     if @steals and not (is_guess and background[first + size - 1] > @horizon) {
-      @steal_slack(edit levels, rest[..size], edit slack_stealing[first..], job_time)
+      @steal_slack(edit landing.levels, rest[..size], edit slack_stealing[first..], job_time)
     }
 
     first += size

@@ -1,9 +1,7 @@
 // The simulated kernel. Its caller plays the processor: it asks for a decision, does that work, and
 // says how long it ran. So the kernel never knows in advance how long a job or a tap will take.
 import ./decisions { Decider, Decision, Job, Policy }
-import ./levels {
-  Level, are_safe, counter, counters_fit, have_slack, levels_at_cycle_start, slack_at,
-}
+import ./levels { Level, are_safe, counter, counters_fit, have_slack, slack_at }
 import ./offers { Offer, Offers, after_granting, after_serving }
 import ./promises { background_promise, has_room, stealing_promise }
 import ./proofs/queue {
@@ -13,8 +11,8 @@ import ./proofs/queue {
 }
 import ./proofs/quotas { is_assured, later_promise_is_assured, room_takes_time }
 import ./proofs/safety {
-  quiet_time_is_slack, running_is_safe, safe_counters_fit, safe_levels_are_on_time,
-  stealing_is_safe,
+  cycle_starts_safely, quiet_time_is_slack, running_is_safe, safe_counters_fit,
+  safe_levels_are_on_time, stealing_is_safe,
 }
 import ./slack_table { SlackTable }
 import ./task { Ticks, Time, demand, free_time_rises, max_ticks, max_time }
@@ -93,7 +91,8 @@ pub fn Kernel.new(take slack_table: SlackTable, policy: Policy = :slack_stealing
   claim result.now == 0 and result.taps_arrived == 0 and result.waiting_offers().is_empty()
   claim every level in result.levels { level.job == 0 and level.budget_left == level.task.budget }
 
-  levels = levels_at_cycle_start(slack_table, 0)
+  levels = List.filled_by(slack_table.tasks.size, index => Level(slack_table, index, 0))
+  proof cycle_starts_safely(levels, slack_table, 0)
   proof safe_counters_fit(levels, slack_table, 0)
   decider = Decider(policy, levels, 0)
   Kernel { slack_table: Frozen.of(slack_table), levels, decider }
@@ -449,23 +448,15 @@ pub inline fn Kernel.advance(edit self, ticks: Ticks, is_finished: Bool = false)
   @decider.update(@levels, @now, oldest_tap(@taps_finished, @taps_arrived), @offers)
 }
 
-// Jumps to the start of the cycle that holds `time`, if that's ahead. No job outlasts its cycle, so
-// every cycle starts in the same state, whatever happened before it.
-internal fn Kernel.jump_to_cycle_of(edit self, time: Size) {
-  proved require not @has_waiting_tap()
-  claim old @now <= @now <= max(old @now, time)
-
-  start = time - time % @slack_table.cycle
-  if start > @now { @jump_to(start, levels_at_cycle_start(@slack_table, start)) }
-}
-
 // Jumps to a later time, for which the levels' state has been worked out.
-internal fn Kernel.jump_to(edit self, time: Size, take levels: List<Level>) {
+internal fn Kernel.jump_to(edit self, time: Size, levels: [Level]) {
   proved require not @has_waiting_tap(), are_safe(levels, @slack_table, time)
   claim @now == time
 
   proof safe_counters_fit(levels, @slack_table, time)
-  (@now, @levels) = (time, levels)
+  @now = time
+  @levels.clear()
+  @levels.extend(levels)
   @decider = Decider(@policy(), @levels, @now)
 }
 

@@ -3,7 +3,7 @@
 // A level's slack counter isn't stored as one number, since every tick would then change them all.
 // It's the level's `allowance`, plus what it and the levels above have `spent`, less the time. So a
 // step only changes the level that ran.
-import ./proofs/safety { allowance_at_cycle_start, allowance_from_totals, cycle_starts_safely }
+import ./proofs/safety { allowance_at_cycle_start, allowance_from_totals }
 import ./row_totals { RowTotals }
 import ./slack_table { SlackTable, allowance }
 import ./task { Task, Ticks, Time, free_before, max_ticks, max_time }
@@ -86,18 +86,6 @@ pub fn Level.new(slack_table: SlackTable, index: Size, start: Size) -> Level {
     allowance: slack_table.rows[index].initial + free,
     table_index: 0,
   }
-}
-
-pub fn levels_at_cycle_start(slack_table: SlackTable, start: Size) -> List<Level> {
-  proved require start % slack_table.cycle == 0
-  claim are_safe(result, slack_table, start)
-  claim every level in result {
-    level.release == start and level.budget_left == level.task.budget
-  }
-
-  levels = List.filled_by(slack_table.tasks.size, index => Level(slack_table, index, start))
-  proof cycle_starts_safely(levels, slack_table, start)
-  levels
 }
 
 // A level whose next unfinished job has had `used` ticks.

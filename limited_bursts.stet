@@ -6,7 +6,7 @@
 import parallel
 import ./bursts { PartSize }
 import ./decisions { Job, Policy }
-import ./jumper { Jumper }
+import ./jumper { Jumper, Landing }
 import ./kernel { Admission, Kernel }
 import ./player { Player }
 import ./proofs/runs { runs_join }
@@ -105,17 +105,14 @@ fn cut_into_parts(slack_table: SlackTable, taps: [Tap], part_size: PartSize) -> 
 }
 
 // Plays some taps through a new kernel. The first of them begins a burst.
-fn play_part(
-  take kernel: Kernel,
-  take jumper: Jumper,
-  taps: [Tap],
-  job_time: pure fn(Job) -> Int,
-) -> Run fails Obstacle | RunError {
+fn play_part(take kernel: Kernel, jumper: Jumper, taps: [Tap], job_time: pure fn(Job) -> Int) -> Run
+    fails Obstacle | RunError {
   proved require kernel.now == 0, kernel.taps_arrived == 0, jumper.slack_table == kernel.slack_table
-  proved require arrive_in_order(taps)
+  proved require jumper.is_prepared(), arrive_in_order(taps)
   claim if succeeds { result.is_valid_part_for(taps) }
 
-  var player = Player(kernel, has_limits: true), workload = Workload(jumper.slack_table)
+  var player = Player(kernel, has_limits: true)
+  var workload = Workload(jumper.slack_table), landing = Landing()
   for at, tap in taps {
     invariant player.offered == taps[..at] and player.has_limits
     invariant player.kernel.now == if at == 0 { 0 } else { taps[at - 1].arrival }
@@ -124,7 +121,8 @@ fn play_part(
     player.play_until_caught_up(tap.arrival, job_time)
     if player.kernel.now < tap.arrival {
       _ = workload.jump_to(tap.arrival, job_time)
-      player.jump_to(tap.arrival, jumper.levels_from(workload))
+      jumper.land_with(edit landing, workload)
+      player.jump_to(tap.arrival, landing.levels)
     }
 
     player.offer(tap)

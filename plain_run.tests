@@ -2,6 +2,7 @@
 // jobs' times have to be good, and leave enough for the taps.
 import ./decisions { Job, Policy }
 import ./kernel { Kernel }
+import ./levels { Level }
 import ./run { Run, Tap, have_limits }
 import ./slack_table { SlackTable }
 
@@ -22,7 +23,12 @@ pub fn PlainRun.new(
   while plain.run.admissions.size < taps.size or kernel.has_waiting_tap() {
     next = taps.get(plain.run.admissions.size)
     if next is some(tap) {
-      if not kernel.has_waiting_tap() { kernel.jump_to_cycle_of(tap.arrival) }
+      start = tap.arrival / slack_table.cycle * slack_table.cycle
+      if not kernel.has_waiting_tap() and kernel.now < start {
+        levels = List.filled_by(slack_table.tasks.size, index => Level(slack_table, index, start))
+        kernel.jump_to(start, levels)
+      }
+
       if tap.arrival == kernel.now {
         admission = kernel.offer_tap(tap.work, tap.limit)
         plain.run.admissions.push(admission)

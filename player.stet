@@ -1,9 +1,9 @@
 // Plays the processor for a Run. It offers a kernel each of the taps, and records what becomes of
 // them.
 //
-// Between taps, the clock moves in two ways. A `play_` method carries out every decision on its
-// way, and a `jump_` method carries out none. Before `jump_to`, a caller uses
-// `play_until_caught_up`, so that the jump loses no delay that a tap has caused.
+// Each `play_until` method carries out every decision on its way, and `jump_to` carries out none. A
+// jump mustn't lose a delay that a tap has caused. So `play_until_served` comes before a jump to
+// the start of a cycle, and `play_until_caught_up` before any other.
 import ./decisions { Job }
 import ./kernel { Kernel }
 import ./levels { Level, are_safe }
@@ -170,15 +170,8 @@ pub fn Player.play_until(edit self, time: Size, job_time: pure fn(Job) -> Int) f
   }
 }
 
-// Jumps to the start of the cycle that holds `time`, if that's ahead and no tap is waiting.
-pub fn Player.jump_to_cycle_of(edit self, time: Size) {
-  claim @follows(old self, time)
-
-  if not @kernel.has_waiting_tap() { @kernel.jump_to_cycle_of(time) }
-}
-
 // Jumps to `time`, with the levels that a Jumper gave for it.
-pub fn Player.jump_to(edit self, time: Size, take levels: List<Level>) {
+pub fn Player.jump_to(edit self, time: Size, levels: [Level]) {
   proved require not @kernel.has_waiting_tap(), time >= @kernel.now
   proved require are_safe(levels, @kernel.slack_table, time)
   claim @follows(old self, time) and @kernel.now == time

@@ -2,7 +2,7 @@
 // jumps over the jobs that can't. This is slow, but it works for any set, and stops at the first
 // thing that goes wrong.
 import ./decisions { Job, Policy }
-import ./jumper { Jumper }
+import ./jumper { Jumper, Landing }
 import ./kernel { Kernel }
 import ./player { Player }
 import ./run { Run, RunError, Tap, arrive_in_order, have_limits }
@@ -23,12 +23,13 @@ pub fn replay(
       and not (1 <= job_time(job) <= slack_table.tasks[job.level].budget)
   }
 
-  var player = Player(Kernel(slack_table, policy), have_limits(taps)), jumper = Jumper(slack_table)
+  var player = Player(Kernel(slack_table, policy), have_limits(taps))
+  var jumper = Jumper(slack_table), landing = Landing()
   for at, tap in taps {
     invariant player.offered == taps[..at] and player.has_limits == have_limits(taps)
     invariant player.kernel.now == if at == 0 { 0 } else { taps[at - 1].arrival }
 
-    reach(edit player, edit jumper, tap.arrival, job_time)
+    reach(edit player, edit jumper, edit landing, tap.arrival, job_time)
     player.offer(tap)
   }
 
@@ -38,8 +39,13 @@ pub fn replay(
 
 // Moves on to `time`, and jumps over the jobs that can make no difference to the state at that
 // time.
-fn reach(edit player: Player, edit jumper: Jumper, time: Size, job_time: pure fn(Job) -> Int)
-    fails RunError {
+fn reach(
+  edit player: Player,
+  edit jumper: Jumper,
+  edit landing: Landing,
+  time: Size,
+  job_time: pure fn(Job) -> Int,
+) fails RunError {
   proved require jumper.slack_table == player.kernel.slack_table
   claim player.follows(old player, time)
   claim if succeeds { player.kernel.now >= time }
@@ -47,10 +53,19 @@ fn reach(edit player: Player, edit jumper: Jumper, time: Size, job_time: pure fn
   claim if fails :bad_job_time(job) { player.is_bad_time(job, job_time(job)) }
 
   player.play_until_served(time, job_time)
-  player.jump_to_cycle_of(time)
+  cycle_start = time - time % jumper.slack_table.cycle
+  if player.kernel.now < cycle_start {
+    jumper.land_at_cycle_start(edit landing, cycle_start)
+    player.jump_to(cycle_start, landing.levels)
+  }
+
   if replay_start(jumper.slack_table, player.kernel.now, time) is some(start) {
     player.play_until_caught_up(start, job_time)
-    if player.kernel.now < start { player.jump_to(start, jumper.idle_levels_at(start)) }
+    if player.kernel.now < start {
+      jumper.prepare()
+      jumper.land_idle_at(edit landing, start)
+      player.jump_to(start, landing.levels)
+    }
   }
 
   player.play_until(time, job_time)
