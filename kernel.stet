@@ -1,5 +1,7 @@
 // The simulated kernel. Its caller plays the processor: it asks for a decision, does that work, and
 // says how long it ran. So the kernel never knows in advance how long a job or a tap will take.
+part kernel_promises, kernel_runs
+
 import ./decisions { Decider, Decision, Job, Policy }
 import ./levels { Level, are_safe, counter, counters_fit, have_slack, slack_at }
 import ./offers { Offer, Offers, after_granting, after_serving }
@@ -108,14 +110,6 @@ pub fn Kernel.slack(self, level: Size) -> Size {
 
 pub fn Kernel.has_waiting_tap(self) -> Bool { @taps_finished < @taps_arrived }
 
-// The number of the tap at the head of the queue. This isn't a method, since `advance` needs it
-// while the kernel's claims don't hold.
-inline fn oldest_tap(taps_finished: Size, taps_arrived: Size) -> Size? {
-  if taps_finished < taps_arrived { taps_finished } else { none }
-}
-
-fn Kernel.policy(self) -> Policy { @decider.policy }
-
 // Queues a tap of unstated work that arrives now, and returns its number.
 pub inline fn Kernel.add_tap(edit self) -> ignorable Size {
   require @taps_arrived < 1 << 56
@@ -171,36 +165,6 @@ pub fn Kernel.offer_tap(edit self, work: Ticks, limit: Ticks? = none) -> Admissi
   Admission { number: offer.number, promise: offer.promise }
 }
 
-// Whether a tap that's offered now may be given this promise, or be turned away if it's none.
-internal spec fn Kernel.is_fair(self, promise: Time?, work: Int, limit: Int) -> Bool {
-  if @waiting_offers().size < @taps_arrived - @taps_finished { return promise is none }
-
-  all_work = @waiting_offers().sum(offer => offer.work_left) + work
-  @is_fair_promise(promise, all_work, min(@now + limit, max_time))
-}
-
-// Whether this may be the promise for the next `all_work` ticks of taps, which have to be done by
-// `latest`.
-spec fn Kernel.is_fair_promise(self, promise: Time?, all_work: Int, latest: Int) -> Bool {
-  // With the slack for all the work, no job will run first.
-  is_covered = @policy() is :slack_stealing and have_slack(@levels, @now, all_work)
-  if is_covered and @now + all_work <= latest {
-    return promise is some(end) and end == @now + all_work
-  }
-
-  // Otherwise background service couldn't have finished it any sooner, with whole budgets.
-  if promise is some(end) {
-    if end < @now or end > latest { return false }
-    if @policy() is :background and not has_room(@levels, @slack_table.tasks, @now, all_work, end) {
-      return false
-    }
-  }
-
-  every end in @now..(promise else latest + 1) {
-    not has_room(@levels, @slack_table.tasks, @now, all_work, end)
-  }
-}
-
 // Asks for `work` more ticks for the oldest tap, and returns its number and any new promise. It has
 // to have been offered with its work, still meet its limit, and break no promise to a tap behind
 // it. Otherwise the request is refused: this returns none, and changes nothing.
@@ -243,75 +207,6 @@ pub fn Kernel.extend_tap(edit self, number: Int, work: Ticks) -> Admission? {
   @offers.extend(work, admission.promise)
   @decider.update(@levels, @now, admission.number, @offers)
   admission
-}
-
-// Whether this is the oldest unfinished tap, its work was stated, and the sum isn't too large.
-spec fn Kernel.can_take_more(self, number: Int, work: Int) -> Bool {
-  oldest = @waiting_offers().first() else return false
-  number == @taps_finished and number == oldest.number and oldest.work_left + work <= max_ticks
-}
-
-// Whether that much more work could take the oldest tap past its limit, or another past its
-// promise.
-spec fn Kernel.may_be_late_with(self, work: Int) -> Bool {
-  any at, offer in @waiting_offers() {
-    latest = if at == 0 { offer.latest } else { offer.promise else 0 }
-    offer.promise is not none
-      and @is_fair_promise(none, work_through(@waiting_offers(), at) + work, latest)
-  }
-}
-
-// Whether every tap behind the oldest could still be given its promise, with more work ahead of it.
-fn Kernel.can_delay_others(self, work: Ticks) -> Bool {
-  spec offers = @waiting_offers()
-
-  claim if result {
-    can_wait_longer(offers, offers.size, @levels, @slack_table.tasks, @policy(), @now + work)
-  } else {
-    @may_be_late_with(work)
-  }
-
-  if not @offers.have_later_promise() { return true }
-
-  var all_work = i128(work)
-  for at, offer in @offers.waiting {
-    // The taps so far keep their promises, as if the added work came before all of theirs.
-    invariant can_wait_longer(offers, at, @levels, @slack_table.tasks, @policy(), @now + work)
-
-    all_work += offer.work_left
-    prove all_work == work + work_through(offers, at)
-    if at > 0 and offer.promise is some(promise) {
-      end = @promise(all_work, promise) else return false
-      proof later_promise_is_assured(
-        @levels,
-        @slack_table.tasks,
-        @policy(),
-        @now + all_work,
-        end,
-        promise,
-      )
-    }
-  }
-
-  true
-}
-
-// A tick by which the taps will have had `all_work` more ticks, or none if it's after `latest`.
-// That only ends the search early, and never changes a promise that meets it.
-fn Kernel.promise(self, all_work: i128, latest: Time) -> Time? {
-  proved require all_work >= 1, latest <= @now + max_ticks
-  claim @is_fair_promise(result, all_work, latest)
-  claim if result is some(promise) {
-    is_assured(@levels, @slack_table.tasks, @policy(), @now + all_work, promise)
-  }
-
-  proof room_takes_time(@levels, @slack_table, @now, all_work)
-  if all_work > latest - @now { return none }
-
-  match @policy() {
-    :slack_stealing => stealing_promise(@levels, @slack_table, @now, Int(all_work), latest)
-    :background => background_promise(@levels, @slack_table, @now, Int(all_work), latest)
-  }
 }
 
 // This takes constant time, since the pass over the levels is made as the clock moves.
@@ -448,33 +343,10 @@ pub inline fn Kernel.advance(edit self, ticks: Ticks, is_finished: Bool = false)
   @decider.update(@levels, @now, oldest_tap(@taps_finished, @taps_arrived), @offers)
 }
 
-// Jumps to a later time, for which the levels' state has been worked out.
-internal fn Kernel.jump_to(edit self, time: Size, levels: [Level]) {
-  proved require not @has_waiting_tap(), are_safe(levels, @slack_table, time)
-  claim @now == time
+fn Kernel.policy(self) -> Policy { @decider.policy }
 
-  proof safe_counters_fit(levels, @slack_table, time)
-  @now = time
-  @levels.clear()
-  @levels.extend(levels)
-  @decider = Decider(@policy(), @levels, @now)
-}
-
-// Whether the jobs are sure to be where they would be if there had never been a tap.
-internal fn Kernel.has_caught_up(self) -> Bool {
-  @policy() is :background or @levels.all(level => level.release >= @now)
-}
-
-// Whether they're sure to be there by `time`, if no tap runs meanwhile. No job is left over when a
-// cycle starts, or when the lowest level's job ends.
-internal fn Kernel.catches_up_by(self, time: Size) -> Bool {
-  lowest = @levels.last() else return true
-  @now <= time - time % @slack_table.cycle or lowest.release <= time - lowest.task.deadline
-}
-
-// The ticks that a level's next unfinished job has had.
-internal fn Kernel.time_used(self, level: Size) -> Size {
-  require level < @levels.size
-
-  @levels[level].task.budget - @levels[level].budget_left
+// The number of the tap at the head of the queue. This isn't a method, since `advance` needs it
+// while the kernel's claims don't hold.
+inline fn oldest_tap(taps_finished: Size, taps_arrived: Size) -> Size? {
+  if taps_finished < taps_arrived { taps_finished } else { none }
 }
