@@ -111,8 +111,7 @@ pub fn SlackTable.new(tasks: [Task], max_entries: EntryLimit = default_max_entri
     cycle = cycles[level]
     proof cycle.none_is_free_if_full(tasks[..level], task.deadline)
     if cycle.free == 0 { fail :misses_deadline(level) }
-    response_time =
-      task.response_time(tasks[..level], task.deadline) else fail :misses_deadline(level)
+    response_time = task.response_time(tasks[..level]) else fail :misses_deadline(level)
     response_times.push(response_time)
 
     entry_count += cycle.row_size(task)

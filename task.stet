@@ -63,7 +63,7 @@ pub spec fn starts_cycle(tasks: [Task], time: Int) -> Bool {
 pub fn Task.fits_below(self, above: [Task]) -> Bool {
   claim result == (free_before(above, @deadline) >= @budget)
 
-  @response_time(above, @deadline) is not none
+  @response_time(above) is not none
 }
 
 // The first moment by which the tasks above have left a whole budget free.
@@ -77,13 +77,13 @@ pub spec fn are_response_times(times: [Int], tasks: [Task]) -> Bool {
 }
 
 // The longest that a job can take from its release to its end when there are no taps, or none if
-// that's more than `limit`. The first job takes that long, since it's released together with all of
+// that's past its deadline. The first job takes that long, since it's released together with all of
 // those above, which is the worst case.
-internal fn Task.response_time(self, above: [Task], limit: Size) -> Size? {
-  claim (result is not none) == (free_before(above, limit) >= @budget)
-  claim if result is some(time) { @responds_in(above, time) and time <= limit }
+internal fn Task.response_time(self, above: [Task]) -> Size? {
+  claim (result is not none) == (free_before(above, @deadline) >= @budget)
+  claim if result is some(time) { @responds_in(above, time) and time <= @deadline }
 
-  try time_to_free(above, @budget, 0, limit)
+  try time_to_free(above, @budget, 0, @deadline)
 }
 
 // The first time from `start` on at which the clock is `wanted` ticks ahead of the tasks' demand,

@@ -1,5 +1,5 @@
-// Times the kernel's decisions, the largest tables and a day of taps.
-import slackgate { Comparison, Kernel, SlackTable, Tap, Task, Ticks }
+// Times the kernel's decisions and the largest tables.
+import slackgate { Kernel, SlackTable, Task, Ticks }
 
 // Tasks with equal shares of a load, which is in thousandths of the processor.
 fn tasks_with(periods: [Ticks], load: Int) -> List<Task> {
@@ -34,17 +34,7 @@ fn time_table(load: Int) {
   Console.print("{slack_table.entry_count()} entries at {load / 10}% load: {elapsed}")
 }
 
-// A passenger every second, day and night.
-fn time_day() {
-  slack_table = table_with_levels(8)
-  taps = List.filled_by(86_400, index => Tap { arrival: index * 1_000_003, work: 3_000 })
-  start = Clock.monotonic()
-  comparison = Comparison(slack_table, taps, job => slack_table.tasks[job.level].budget * 9 / 10)
-  Console.print("{taps.size} taps under both policies: {Clock.monotonic() - start}\n{comparison}")
-}
-
 fn main() {
   for level_count in [4, 8, 64] { time_decisions(level_count) }
   for load in [500, 990] { time_table(load) }
-  time_day()
 }

@@ -47,7 +47,7 @@ proof fn reading_below(
 }
 
 // Each job's allowance is at least that of the one before, and less than a period more.
-pub proof fn allowance_rises(above: [Task], task: Task, job: Int) {
+proof fn gain_is_within_period(above: [Task], task: Task, job: Int) {
   require task.is_schedulable_below(above), job >= 0
   claim 0
     <= allowance(above, task, job + 1) - allowance(above, task, job)
@@ -67,7 +67,7 @@ proof fn readings_give_gain(above: [Task], task: Task, job: Int, reading: Readin
   claim (next -% reading) - task.budget
     == allowance(above, task, job + 1) - allowance(above, task, job)
 
-  allowance_rises(above, task, job)
+  gain_is_within_period(above, task, job)
 }
 
 // A row is right in every later cycle too.
