@@ -42,7 +42,7 @@ pub type Kernel {
   claim @decider.keeps_rules(@levels, @now, oldest_tap(@taps_finished, @taps_arrived))
   claim @decider.decision.is_within(@offers)
   claim are_queued(@offers.waiting.items(), @taps_finished, @taps_arrived)
-  claim are_assured(@offers.waiting.items(), @levels, @slack_table.tasks, @policy(), @now)
+  claim are_assured(@offers.waiting.items(), @levels, @slack_table.tasks, @decider.policy, @now)
   claim are_within_limits(@offers.waiting.items(), @now)
   claim every method {
     @slack_table == old @slack_table and @decider.policy == old @decider.policy
@@ -71,7 +71,7 @@ pub proof fn Kernel.keeps_promises(self) {
     if offer.promise is some(promise) { @now + offer.work_left <= promise }
   }
 
-  assured_offers_are_on_time(@waiting_offers(), @levels, @slack_table.tasks, @policy(), @now)
+  assured_offers_are_on_time(@waiting_offers(), @levels, @slack_table.tasks, @decider.policy, @now)
 }
 
 // No counter could be larger. After that much delay, a level's job and the budgets that the levels
@@ -89,7 +89,7 @@ pub proof fn Kernel.hides_no_slack(self, index: Size, end: Int) {
 }
 
 pub fn Kernel.new(take slack_table: SlackTable, policy: Policy = :slack_stealing) -> Kernel {
-  claim result.slack_table == slack_table and result.policy() == policy
+  claim result.slack_table == slack_table and result.decider.policy == policy
   claim result.now == 0 and result.taps_arrived == 0 and result.waiting_offers().is_empty()
   claim every level in result.levels { level.job == 0 and level.budget_left == level.task.budget }
 
@@ -156,7 +156,7 @@ pub fn Kernel.offer_tap(edit self, work: Ticks, limit: Ticks? = none) -> Admissi
     offer,
     @levels,
     @slack_table.tasks,
-    @policy(),
+    @decider.policy,
     @now,
   )
   @offers.push(offer)
@@ -194,14 +194,7 @@ pub fn Kernel.extend_tap(edit self, number: Int, work: Ticks) -> Admission? {
   if not @can_delay_others(work) { return none }
 
   proof granting_keeps_promises(
-    offers,
-    @levels,
-    @slack_table.tasks,
-    @policy(),
-    @now,
-    number,
-    @taps_arrived,
-    work,
+    offers, @levels, @slack_table.tasks, @decider.policy, @now, number, @taps_arrived, work,
     admission.promise,
   )
   @offers.extend(work, admission.promise)
@@ -212,7 +205,7 @@ pub fn Kernel.extend_tap(edit self, number: Int, work: Ticks) -> Admission? {
 // This takes constant time, since the pass over the levels is made as the clock moves.
 pub fn Kernel.decide(self) -> Decision {
   // A waiting tap runs whenever every level has slack left, and for no longer than any of them has.
-  claim if @taps_finished < @taps_arrived and @policy() is :slack_stealing {
+  claim if @taps_finished < @taps_arrived and @decider.policy is :slack_stealing {
     if every index in 0..@levels.size { counter(@levels, index, @now) > 0 } {
       result.work is :tap(_)
         and every index in 0..@levels.size { result.ticks <= counter(@levels, index, @now) }
@@ -245,7 +238,7 @@ pub fn Kernel.decide(self) -> Decision {
   // The processor never idles while a job is ready or a tap is waiting, and a tap in the background
   // never runs while a job is ready.
   claim if result.work is :idle { not @has_waiting_tap() }
-  claim if result.work is :idle or (result.work is :tap(_) and @policy() is :background) {
+  claim if result.work is :idle or (result.work is :tap(_) and @decider.policy is :background) {
     every level in @levels { level.release >= @now + result.ticks }
   }
 
@@ -302,17 +295,10 @@ pub inline fn Kernel.advance(edit self, ticks: Ticks, is_finished: Bool = false)
     stealing_is_safe(@levels, @slack_table, @now, ticks)
   }
 
-  proof assured_offers_are_on_time(offers, @levels, @slack_table.tasks, @policy(), @now)
+  proof assured_offers_are_on_time(offers, @levels, @slack_table.tasks, @decider.policy, @now)
   proof if @decider.decision.work is :tap(number) {
     serving_keeps_promises(
-      offers,
-      @levels,
-      @slack_table.tasks,
-      @policy(),
-      @now,
-      number,
-      @taps_arrived,
-      ticks,
+      offers, @levels, @slack_table.tasks, @decider.policy, @now, number, @taps_arrived, ticks,
       is_done,
     )
   }
@@ -326,13 +312,13 @@ pub inline fn Kernel.advance(edit self, ticks: Ticks, is_finished: Bool = false)
         offers,
         before,
         @slack_table,
-        @policy(),
+        @decider.policy,
         old @now,
         level,
         ticks,
         @levels[level],
       )
-      proof assured_offers_are_on_time(offers, @levels, @slack_table.tasks, @policy(), @now)
+      proof assured_offers_are_on_time(offers, @levels, @slack_table.tasks, @decider.policy, @now)
       if is_over { @decider.note_job_end(level) }
     }
     :tap(number) => if @offers.serve(number, ticks, is_finished) { @taps_finished += 1 }
@@ -342,8 +328,6 @@ pub inline fn Kernel.advance(edit self, ticks: Ticks, is_finished: Bool = false)
   proof safe_counters_fit(@levels, @slack_table, @now)
   @decider.update(@levels, @now, oldest_tap(@taps_finished, @taps_arrived), @offers)
 }
-
-fn Kernel.policy(self) -> Policy { @decider.policy }
 
 // The number of the tap at the head of the queue. This isn't a method, since `advance` needs it
 // while the kernel's claims don't hold.

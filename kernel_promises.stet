@@ -14,7 +14,7 @@ internal spec fn Kernel.is_fair(self, promise: Time?, work: Int, limit: Int) -> 
 // `latest`.
 spec fn Kernel.is_fair_promise(self, promise: Time?, all_work: Int, latest: Int) -> Bool {
   // With the slack for all the work, no job will run first.
-  is_covered = @policy() is :slack_stealing and have_slack(@levels, @now, all_work)
+  is_covered = @decider.policy is :slack_stealing and have_slack(@levels, @now, all_work)
   if is_covered and @now + all_work <= latest {
     return promise is some(end) and end == @now + all_work
   }
@@ -22,7 +22,8 @@ spec fn Kernel.is_fair_promise(self, promise: Time?, all_work: Int, latest: Int)
   // Otherwise background service couldn't have finished it any sooner, with whole budgets.
   if promise is some(end) {
     if end < @now or end > latest { return false }
-    if @policy() is :background and not has_room(@levels, @slack_table.tasks, @now, all_work, end) {
+    if @decider.policy is :background
+        and not has_room(@levels, @slack_table.tasks, @now, all_work, end) {
       return false
     }
   }
@@ -38,13 +39,13 @@ fn Kernel.promise(self, all_work: i128, latest: Time) -> Time? {
   proved require all_work >= 1, latest <= @now + max_ticks
   claim @is_fair_promise(result, all_work, latest)
   claim if result is some(promise) {
-    is_assured(@levels, @slack_table.tasks, @policy(), @now + all_work, promise)
+    is_assured(@levels, @slack_table.tasks, @decider.policy, @now + all_work, promise)
   }
 
   proof room_takes_time(@levels, @slack_table, @now, all_work)
   if all_work > latest - @now { return none }
 
-  match @policy() {
+  match @decider.policy {
     :slack_stealing => stealing_promise(@levels, @slack_table, @now, Int(all_work), latest)
     :background => background_promise(@levels, @slack_table, @now, Int(all_work), latest)
   }
@@ -71,7 +72,7 @@ fn Kernel.can_delay_others(self, work: Ticks) -> Bool {
   spec offers = @waiting_offers()
 
   claim if result {
-    can_wait_longer(offers, offers.size, @levels, @slack_table.tasks, @policy(), @now + work)
+    can_wait_longer(offers, offers.size, @levels, @slack_table.tasks, @decider.policy, @now + work)
   } else {
     @may_be_late_with(work)
   }
@@ -81,7 +82,7 @@ fn Kernel.can_delay_others(self, work: Ticks) -> Bool {
   var all_work = i128(work)
   for at, offer in @offers.waiting {
     // The taps so far keep their promises, as if the added work came before all of theirs.
-    invariant can_wait_longer(offers, at, @levels, @slack_table.tasks, @policy(), @now + work)
+    invariant can_wait_longer(offers, at, @levels, @slack_table.tasks, @decider.policy, @now + work)
 
     all_work += offer.work_left
     prove all_work == work + work_through(offers, at)
@@ -90,7 +91,7 @@ fn Kernel.can_delay_others(self, work: Ticks) -> Bool {
       proof later_promise_is_assured(
         @levels,
         @slack_table.tasks,
-        @policy(),
+        @decider.policy,
         @now + all_work,
         end,
         promise,

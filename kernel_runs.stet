@@ -10,12 +10,12 @@ internal fn Kernel.jump_to(edit self, time: Size, levels: [Level]) {
   @now = time
   @levels.clear()
   @levels.extend(levels)
-  @decider = Decider(@policy(), @levels, @now)
+  @decider = Decider(@decider.policy, @levels, @now)
 }
 
 // Whether the jobs are sure to be where they would be if there had never been a tap.
 internal fn Kernel.has_caught_up(self) -> Bool {
-  @policy() is :background or @levels.all(level => level.release >= @now)
+  @decider.policy is :background or @levels.all(level => level.release >= @now)
 }
 
 // Whether they're sure to be there by `time`, if no tap runs meanwhile. No job is left over when a
