@@ -30,7 +30,7 @@ pub fn Jumper.new(slack_table: SlackTable) -> Jumper { Jumper { slack_table } }
 pub spec fn Jumper.is_prepared(self) -> Bool { @row_totals is not none }
 
 pub fn Jumper.prepare(edit self) {
-  claim @is_prepared()
+  claim @is_prepared() and @slack_table == old @slack_table
 
   if @row_totals is none { @row_totals = @slack_table.rows.map(row => RowTotals(row)) }
 }

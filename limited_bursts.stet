@@ -25,14 +25,11 @@ pub fn play_limited_bursts(
   proved require arrive_in_order(taps)
   claim if result is some(run) { run.is_valid_for(taps) }
 
-  kernel = Kernel(slack_table, policy)
   var jumper = Jumper(slack_table)
   jumper.prepare()
+  start = Start { jumper, kernel: Kernel(slack_table, policy) }
   parts = cut_into_parts(slack_table, taps, part_size)
-  runs = parallel.map(parts, part => {
-    some(play_part(kernel, jumper, part.taps, job_time)) catch _ { none }
-  })
-
+  runs = parallel.map(parts, part => some(start.play(part.taps, job_time)) catch _ { none })
   join(parts, runs)
 }
 
@@ -104,24 +101,28 @@ fn cut_into_parts(slack_table: SlackTable, taps: [Tap], part_size: PartSize) -> 
   parts
 }
 
-// Plays some taps through a new kernel. The first of them begins a burst.
-fn play_part(take kernel: Kernel, jumper: Jumper, taps: [Tap], job_time: pure fn(Job) -> Int) -> Run
-    fails Obstacle | RunError {
-  proved require kernel.now == 0, kernel.taps_arrived == 0, jumper.slack_table == kernel.slack_table
-  proved require jumper.is_prepared(), arrive_in_order(taps)
+// What every part begins with. These facts are a type's claims, and not a `proved require` of
+// `play`, because a caller's proof can't carry one of those through `parallel.map`.
+type Start { jumper: Jumper, kernel: Kernel }
+  claim @kernel.now == 0 and @kernel.taps_arrived == 0
+  claim @jumper.is_prepared() and @jumper.slack_table == @kernel.slack_table
+
+// Plays some taps, the first of which begins a burst.
+fn Start.play(self, taps: [Tap], job_time: pure fn(Job) -> Int) -> Run fails Obstacle | RunError {
+  proved require arrive_in_order(taps)
   claim if succeeds { result.is_valid_part_for(taps) }
 
-  var player = Player(kernel, has_limits: true)
-  var workload = Workload(jumper.slack_table), landing = Landing()
+  var player = Player(@kernel, has_limits: true)
+  var workload = Workload(@jumper.slack_table), landing = Landing()
   for at, tap in taps {
     invariant player.offered == taps[..at] and player.has_limits
     invariant player.kernel.now == if at == 0 { 0 } else { taps[at - 1].arrival }
-    invariant workload.is_of(jumper.slack_table.tasks) and workload.reached <= player.kernel.now
+    invariant workload.is_of(@jumper.slack_table.tasks) and workload.reached <= player.kernel.now
 
     player.play_until_caught_up(tap.arrival, job_time)
     if player.kernel.now < tap.arrival {
       _ = workload.jump_to(tap.arrival, job_time)
-      jumper.land_with(edit landing, workload)
+      @jumper.land_with(edit landing, workload)
       player.jump_to(tap.arrival, landing.levels)
     }
 
