@@ -1,30 +1,14 @@
 import random
 import ./comparison { Comparison }
 import ./limited_bursts { play_limited_bursts }
-import ./model { random_wide_tasks, tasks_with_periods }
 import ./plain_run { PlainRun }
 import ./replay { replay }
 import ./run { RunError }
-import ./task { Task, max_ticks }
-
-// Taps of every length, in bursts, in quiet stretches of the same cycle and in later cycles. Some
-// arrive just as a job is released.
-fn random_taps(edit rng: random.Rng, tasks: [Task], count: Size) -> List<Tap> {
-  var arrival = if rng.chance(0.1) { rng.below(1 << 55) } else { 0 }
-  List.filled_by(count, _ => {
-    period = rng.choice(tasks)?.period else 10
-    arrival += rng.below([1, period, period, 3 * period, 30 * period][rng.below(5)])
-    if rng.chance(0.2) { arrival = arrival.round_up(period) }
-    Tap { arrival, work: rng.between(1, period.ceil_div([1, 4, 40][rng.below(3)])) }
-  })
+import ./samples {
+  mixed_job_time, outcome, periodic, random_job_near, random_traffic, random_wide_taps,
+  random_wide_tasks, tasks_with_periods, with_limits,
 }
-
-// By the seed, jobs take their whole budgets, most of them or any part.
-fn random_job_time(tasks: [Task], seed: u32, job: Job) -> Int {
-  budget = tasks[job.level].budget
-  var rng = random.stream(seed, job.number * tasks.size + job.level)
-  rng.between([budget, budget - budget / 4, 1][seed % 3], budget)
-}
+import ./task { Task }
 
 fn expect_same_as_played(
   tasks: [Task],
@@ -51,8 +35,8 @@ fn expect_same_as_played(
 test "bursts end as they do when they're played step by step" (seed: u32) {
   var rng = random.new(seed)
   tasks = random_wide_tasks(edit rng)
-  taps = random_taps(edit rng, tasks, rng.below(12))
-  expect_same_as_played(tasks, taps, rng.between(1, 12), job => random_job_time(tasks, seed, job))
+  taps = random_wide_taps(edit rng, tasks, rng.below(12))
+  expect_same_as_played(tasks, taps, rng.between(1, 12), job => mixed_job_time(tasks, seed, job))
 }
 
 test "so do two taps at any ticks of a small set's cycle, and stealing makes neither later" {
@@ -64,7 +48,7 @@ test "so do two taps at any ticks of a small set's cycle, and stealing makes nei
     for arrival in 0..12 {
       for gap in 0..8 {
         taps = [Tap { arrival, work: 2 }, Tap { arrival: arrival + gap, work: 3 }]
-        expect_same_as_played(tasks, taps, 1, job => random_job_time(tasks, seed, job))
+        expect_same_as_played(tasks, taps, 1, job => mixed_job_time(tasks, seed, job))
       }
     }
   }
@@ -84,7 +68,7 @@ test "so do those that begin far along a long row" {
   ]
   taps = List.filled_by(40, index => Tap { arrival: index * 2_003, work: 60 })
   seed = u32(each(0..3))
-  expect_same_as_played(tasks, taps, 16, job => random_job_time(tasks, seed, job))
+  expect_same_as_played(tasks, taps, 16, job => mixed_job_time(tasks, seed, job))
 }
 
 // Whether a job is released before the last tap finishes, in a cycle that has a tap.
@@ -99,17 +83,17 @@ fn is_in_run(job: Job, slack_table: SlackTable, taps: [Tap], ends: [Int]) -> Boo
 // Checks a Run's questions, and those that it would ask with parts of any other size.
 fn expect_no_stray_questions(slack_table: SlackTable, policy: Policy, taps: [Tap], seed: u32) {
   tasks = slack_table.tasks
-  ends = Run(slack_table, policy, taps, job => random_job_time(tasks, seed, job)).finish_times
+  ends = Run(slack_table, policy, taps, job => mixed_job_time(tasks, seed, job)).finish_times
   again = Run(slack_table, policy, taps, job => {
     if not is_in_run(job, slack_table, taps, ends) { panic("a Run asked about a stray job") }
-    random_job_time(tasks, seed, job)
+    mixed_job_time(tasks, seed, job)
   })
 
   expect again.finish_times == ends
   for part_size in 1..taps.size {
     times = FinishTimes.of(slack_table, [policy], taps, job => {
       if not is_in_run(job, slack_table, taps, ends) { panic("a part asked about a stray job") }
-      random_job_time(tasks, seed, job)
+      mixed_job_time(tasks, seed, job)
     }, part_size)
 
     expect ends == if policy is :background { times?.background } else { times?.slack_stealing }
@@ -124,7 +108,7 @@ test "nothing is asked about a cycle with no tap, or after the last tap" (
   tasks = random_wide_tasks(edit rng)
   slack_table = SlackTable(tasks)
   if slack_table.is_full() { return }
-  taps = random_taps(edit rng, tasks, rng.between(1, 6))
+  taps = random_wide_taps(edit rng, tasks, rng.between(1, 6))
   expect_no_stray_questions(slack_table, policy, taps, seed)
 }
 
@@ -135,7 +119,7 @@ test "nor in the sets where a tap can finish sooner because another came first" 
     [(9, 1), (13, 4), (10, 1), (13, 2)],
     [(17, 3), (4, 1), (11, 1), (15, 1)],
     [(7, 2), (14, 5), (12, 1), (16, 1)],
-  ).map(((period, budget)) => Task { period, budget, deadline: period })
+  ).map(((period, budget)) => periodic(period, budget))
 
   slack_table = SlackTable(tasks)
   policy = each(Policy.all)
@@ -147,9 +131,14 @@ test "nor in the sets where a tap can finish sooner because another came first" 
   }
 }
 
-// The finish times, or the reason why there are none.
-fn outcome(run: fn() -> Run fails RunError) -> Text {
-  "{run().finish_times}" catch e { "{e}" }
+fn expect_same_outcome_as_replay(
+  slack_table: SlackTable,
+  policy: Policy,
+  taps: [Tap],
+  job_time: pure fn(Job) -> Int,
+) {
+  expect outcome(() => Run(slack_table, policy, taps, job_time).finish_times)
+    == outcome(() => replay(slack_table, policy, taps, job_time).finish_times)
 }
 
 test "one bad job is refused exactly if playing step by step would reach it" (
@@ -159,21 +148,13 @@ test "one bad job is refused exactly if playing step by step would reach it" (
   var rng = random.new(seed)
   tasks = random_wide_tasks(edit rng)
   slack_table = SlackTable(tasks)
-  taps = random_taps(edit rng, tasks, rng.between(1, 6))
+  taps = random_wide_taps(edit rng, tasks, rng.between(1, 6))
   level = rng.below(tasks.size)
-  near = taps[rng.below(taps.size)].arrival / tasks[level].period
-  bad = Job { level, number: max(0, near + rng.between(-rng.below(50), 3)) }
+  bad = random_job_near(edit rng, tasks, level, taps, back: 50, ahead: 3)
   bad_time = if rng.chance(0.5) { 0 } else { tasks[level].budget + 1 }
-  expect outcome(() => Run(slack_table, policy, taps, job => if job == bad {
-    bad_time
-  } else {
-    random_job_time(tasks, seed, job)
-  }))
-    == outcome(() => replay(slack_table, policy, taps, job => if job == bad {
-      bad_time
-    } else {
-      random_job_time(tasks, seed, job)
-    }))
+  expect_same_outcome_as_replay(slack_table, policy, taps, job => {
+    if job == bad { bad_time } else { mixed_job_time(tasks, seed, job) }
+  })
 }
 
 // Whether a tap waits for a job, or could get another answer if its time were different.
@@ -204,14 +185,6 @@ test "a bad job that matters is found wherever the list is cut into parts" {
   }
 }
 
-// Gives most of the taps a limit, and always the first. Many of them will be turned away.
-fn with_limits(edit rng: random.Rng, taps: [Tap]) -> List<Tap> {
-  List.filled_by(taps.size, at => {
-    limit = min(rng.between(1, taps[at].work * [2, 5, 50][rng.below(3)]), max_ticks)
-    if at == 0 or rng.chance(0.8) { Tap { ..taps[at], limit } } else { taps[at] }
-  })
-}
-
 test "with limits, bursts give the same Run as every decision does, and ask nothing stray" (
   seed: u32,
   policy: Policy,
@@ -220,9 +193,9 @@ test "with limits, bursts give the same Run as every decision does, and ask noth
   tasks = random_wide_tasks(edit rng)
   slack_table = SlackTable(tasks)
   if slack_table.is_full() { return }
-  plain_taps = random_taps(edit rng, tasks, rng.between(1, 20))
+  plain_taps = random_wide_taps(edit rng, tasks, rng.between(1, 20))
   taps = with_limits(edit rng, plain_taps)
-  played = PlainRun(slack_table, policy, taps, job => random_job_time(tasks, seed, job)).run
+  played = PlainRun(slack_table, policy, taps, job => mixed_job_time(tasks, seed, job)).run
 
   // When each tap and all those before it are over.
   var end = 0
@@ -236,12 +209,12 @@ test "with limits, bursts give the same Run as every decision does, and ask noth
 
   expect played == replay(slack_table, policy, taps, job => {
     if not is_in_run(job, slack_table, taps, ends) { panic("a step asked about a stray job") }
-    random_job_time(tasks, seed, job)
+    mixed_job_time(tasks, seed, job)
   })
 
   expect played == play_limited_bursts(slack_table, policy, taps, job => {
     if not is_in_run(job, slack_table, taps, ends) { panic("a Run asked about a stray job") }
-    random_job_time(tasks, seed, job)
+    mixed_job_time(tasks, seed, job)
   }, part_size: rng.between(1, 4))
 }
 
@@ -273,13 +246,12 @@ test "with limits, the parts miss no bad job that matters, and a Comparison fail
   var rng = random.new(seed)
   tasks = random_wide_tasks(edit rng)
   slack_table = SlackTable(tasks)
-  plain_taps = random_taps(edit rng, tasks, rng.between(1, 8))
+  plain_taps = random_wide_taps(edit rng, tasks, rng.between(1, 8))
   taps = with_limits(edit rng, plain_taps)
-  for level, task in tasks {
-    near = taps[rng.below(taps.size)].arrival / task.period
-    bad = Job { level, number: max(0, near + rng.between(-rng.below(8), 1)) }
+  for level in 0..tasks.size {
+    bad = random_job_near(edit rng, tasks, level, taps, back: 8)
     expect_same_refusals(bad, slack_table, taps, job => {
-      if job == bad { 0 } else { random_job_time(tasks, seed, job) }
+      if job == bad { 0 } else { mixed_job_time(tasks, seed, job) }
     })
   }
 }
@@ -289,21 +261,6 @@ test "so it refuses one that only runs in the background, because stealing admit
   taps = [Tap { arrival: 0, work: 50, limit: 50 }, Tap { arrival: 1, work: 2, limit: 2 }]
   expect Run(SlackTable(tasks), :slack_stealing, taps, _ => 0) succeeds
   expect Comparison(SlackTable(tasks), taps, _ => 0) fails :bad_job_time(_)
-}
-
-// Some taps, with limits or without, in a set that leaves them time.
-fn random_traffic(edit rng: random.Rng) -> (SlackTable, List<Tap>) {
-  var slack_table = SlackTable(random_wide_tasks(edit rng))
-  while slack_table.is_full() { slack_table = SlackTable(random_wide_tasks(edit rng)) }
-  taps = random_taps(edit rng, slack_table.tasks, rng.between(1, 6))
-  (slack_table, if rng.chance(0.5) { with_limits(edit rng, taps) } else { taps })
-}
-
-// A job that's released shortly before one of the taps, or just after.
-fn random_job_near(edit rng: random.Rng, tasks: [Task], taps: [Tap]) -> Job {
-  level = rng.below(tasks.size)
-  near = taps[rng.below(taps.size)].arrival / tasks[level].period
-  Job { level, number: max(0, near + rng.between(-rng.below(12), 1)) }
 }
 
 // Whether a job is released within the longest period before a tap arrives, while it waits, or
@@ -325,9 +282,10 @@ test "nothing is asked about the quiet time, whether a Run succeeds or fails" (
   var rng = random.new(seed)
   (slack_table, taps) = random_traffic(edit rng)
   tasks = slack_table.tasks
-  bad = random_job_near(edit rng, tasks, taps)
+  level = rng.below(tasks.size)
+  bad = random_job_near(edit rng, tasks, level, taps, back: 12)
   runs = Policy.all.map(each_policy => {
-    PlainRun(slack_table, each_policy, taps, job => random_job_time(tasks, seed, job)).run
+    PlainRun(slack_table, each_policy, taps, job => mixed_job_time(tasks, seed, job)).run
   })
 
   expect_good_or_refused(slack_table, policy, taps, job => {
@@ -335,7 +293,7 @@ test "nothing is asked about the quiet time, whether a Run succeeds or fails" (
       panic("a Run asked about the quiet time")
     }
 
-    if has_bad_job and job == bad { 0 } else { random_job_time(tasks, seed, job) }
+    if has_bad_job and job == bad { 0 } else { mixed_job_time(tasks, seed, job) }
   })
 }
 
@@ -364,16 +322,17 @@ fn expect_no_answer_from(bad: Job, plain: [PlainRun], play: fn() -> Run fails Ru
 test "no answer rests on a bad job time, and no tap waits for a job that has one" (seed: u32) {
   var rng = random.new(seed)
   (slack_table, taps) = random_traffic(edit rng)
-  bad = random_job_near(edit rng, slack_table.tasks, taps)
+  level = rng.below(slack_table.tasks.size)
+  bad = random_job_near(edit rng, slack_table.tasks, level, taps, back: 12)
   budget = slack_table.tasks[bad.level].budget
   bad_time = if rng.chance(0.5) { 0 } else { budget + 1 }
   for policy in Policy.all {
     plain = [1, budget].map(good_time => PlainRun(slack_table, policy, taps, job => {
-      if job == bad { good_time } else { random_job_time(slack_table.tasks, seed, job) }
+      if job == bad { good_time } else { mixed_job_time(slack_table.tasks, seed, job) }
     }))
 
     expect_each_way(bad, plain, slack_table, policy, taps, job => {
-      if job == bad { bad_time } else { random_job_time(slack_table.tasks, seed, job) }
+      if job == bad { bad_time } else { mixed_job_time(slack_table.tasks, seed, job) }
     })
   }
 }

@@ -1,6 +1,5 @@
+import ./samples { door }
 import ./task { Task }
-
-const door = Task { period: 10, budget: 6, deadline: 10 }
 
 expect Summary.of([]) is none
 

@@ -1,16 +1,17 @@
 import random
 import ./decisions { Work }
-import ./model { Model, random_tasks, random_wide_tasks, tasks_with_periods }
+import ./model { Model }
 import ./plain_kernel { PlainKernel }
+import ./samples { random_tasks, random_wide_tasks, tasks_with_periods }
 import ./task { Task }
 
 const sensor = Task { period: 4, budget: 1, deadline: 4 }
-const door = Task { period: 6, budget: 3, deadline: 6 }
+const motor = Task { period: 6, budget: 3, deadline: 6 }
 
 fn job(level: Size, number: Size) -> Work { :job(Job { level, number }) }
 
 test "a tap runs ahead of the jobs until a level has no slack left" {
-  var kernel = Kernel(SlackTable([sensor, door]))
+  var kernel = Kernel(SlackTable([sensor, motor]))
   expect kernel.decide() == Decision { work: job(0, 0), ticks: 1 }
   expect kernel.add_tap() == 0
   expect kernel.decide() == Decision { work: :tap(0), ticks: 1 }
@@ -20,7 +21,7 @@ test "a tap runs ahead of the jobs until a level has no slack left" {
 }
 
 test "in the background, a tap waits until no job is ready" {
-  var kernel = Kernel(SlackTable([door]), :background)
+  var kernel = Kernel(SlackTable([motor]), :background)
   kernel.add_tap()
   expect kernel.decide() == Decision { work: job(0, 0), ticks: 3 }
   kernel.advance(3)
@@ -28,11 +29,11 @@ test "in the background, a tap waits until no job is ready" {
 }
 
 test "a job that finishes early gives its time to its own level and those below" {
-  var kernel = Kernel(SlackTable([sensor, door, Task { period: 12, budget: 2, deadline: 12 }]))
+  var kernel = Kernel(SlackTable([sensor, motor, Task { period: 12, budget: 2, deadline: 12 }]))
   kernel.advance(1)
   expect (kernel.slack(0), kernel.slack(1), kernel.slack(2)) == (6, 1, 1)
 
-  // The door gives back two ticks, and its next deadline brings it two more.
+  // The motor gives back two ticks, and its next deadline brings it two more.
   kernel.advance(1, is_finished: true)
   expect (kernel.slack(0), kernel.slack(1), kernel.slack(2)) == (5, 5, 3)
 }

@@ -1,8 +1,7 @@
 // A slow, plain model of the schedule, which goes one tick at a time. It has no table and no
-// counters, and calls none of the package's code. The tests' sets of tasks are made here too.
-import random
+// counters, and calls none of the package's code.
 import ./decisions { Policy }
-import ./task { Task, max_ticks }
+import ./task { Task }
 
 // A set of tasks at the start of a tick. For each task, `ended` counts the jobs that are over, and
 // `used` is the time that the next one has had.
@@ -85,51 +84,4 @@ pub fn Model.whole_budget_times(take self, policy: Policy, work: Int) -> List<In
   }
 
   times
-}
-
-// Up to five tasks that meet their deadlines, in no particular order. They repeat within 120 ticks.
-pub fn random_tasks(edit rng: random.Rng) -> List<Task> {
-  periods = [2, 3, 4, 5, 6, 8, 10, 12, 15, 20, 24]
-  var tasks = List<Task>()
-  for _ in 0..5 {
-    period = periods[rng.below(periods.size)]
-    deadline = if rng.chance(0.5) { period } else { rng.between(1, period) }
-    tasks.push(Task { period, budget: rng.between(1, deadline.ceil_div(3)), deadline })
-    if not Model(tasks).survives(tasks.size - 1, 0, 120) { _ = tasks.pop() }
-  }
-
-  tasks
-}
-
-// Up to a dozen tasks that meet their deadlines, usually with the shortest periods first. Their
-// periods are small multiples of a unit, which can be as long as the timer allows. These sets are
-// too long for the model, so they're chosen by the package's own test, and given to the plain
-// versions.
-pub fn random_wide_tasks(edit rng: random.Rng) -> List<Task> {
-  multiples = [2, 3, 4, 5, 6, 7, 8, 10, 12, 14, 15, 20, 21, 24, 30, 35, 40, 42, 60, 70, 105, 120]
-  unit = [1, 7, 100, 1_000_003, max_ticks / 120][rng.below(5)]
-  var periods = List.filled_by(rng.between(1, 12), _ => multiples[rng.below(multiples.size)] * unit)
-  if rng.chance(0.7) { periods.sort() }
-
-  var tasks = List<Task>()
-  for period in periods {
-    deadline = if rng.chance(0.7) { period } else { rng.between(1, period) }
-    budget = rng.between(1, min(deadline, (2 * period).ceil_div(periods.size)))
-    task = Task { period, budget, deadline }
-    if task.fits_below(tasks) { tasks.push(task) }
-  }
-
-  tasks
-}
-
-// Every task that has one of these periods.
-pub fn tasks_with_periods(periods: [Int]) -> List<Task> {
-  var tasks = List<Task>()
-  for period in periods {
-    for deadline in 1..=period {
-      for budget in 1..=deadline { tasks.push(Task { period, budget, deadline }) }
-    }
-  }
-
-  tasks
 }

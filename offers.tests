@@ -1,12 +1,10 @@
 // Requests for more work. Most use one task, whose jobs leave 4 ticks free in every 10.
 import ./decisions { Decision, Policy }
 import ./kernel { Admission, Kernel }
+import ./samples { door }
 import ./slack_table { SlackTable }
-import ./task { Task }
 
-fn gate(policy: Policy = :slack_stealing) -> Kernel {
-  Kernel(SlackTable([Task { period: 10, budget: 6, deadline: 10 }]), policy)
-}
+fn gate(policy: Policy = :slack_stealing) -> Kernel { Kernel(SlackTable([door]), policy) }
 
 fn expect_refusal(edit kernel: Kernel, number: Int, work: Ticks) {
   before = copy kernel

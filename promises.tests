@@ -1,10 +1,8 @@
 import random
 import ./decisions { Decision, Policy }
 import ./kernel { Admission, Kernel }
-import ./model { Model, random_tasks, random_wide_tasks }
-import ./task { Task, max_ticks }
-
-fn periodic(period: Ticks, budget: Ticks) -> Task { Task { period, budget, deadline: period } }
+import ./model { Model }
+import ./samples { periodic, random_tasks, random_wide_tasks }
 
 test "a tap that's turned away takes no number, and one that's admitted gets just its work" {
   var kernel = Kernel(SlackTable([periodic(10, 6)]))

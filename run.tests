@@ -1,11 +1,10 @@
 import random
 import ./comparison { Comparison }
-import ./model { Model, random_tasks }
+import ./model { Model }
+import ./samples {
+  door, limited, outcome, periodic, random_short_taps, random_tasks, tap, uniform_job_time,
+}
 import ./task { Task }
-
-const door = Task { period: 10, budget: 6, deadline: 10 }
-
-fn tap(arrival: Size, work: Ticks) -> Tap { Tap { arrival, work } }
 
 test "taps that arrive together finish in the order that they're listed" {
   // The first tap leaves one tick of slack, so the second has to wait for the door's next period.
@@ -16,10 +15,7 @@ test "taps that arrive together finish in the order that they're listed" {
 }
 
 test "under slack stealing, a tap can finish sooner because another came first" {
-  tasks = [(8, 1), (12, 4), (9, 1), (12, 1)].map(((period, budget)) => {
-    Task { period, budget, deadline: period }
-  })
-
+  tasks = [periodic(8, 1), periodic(12, 4), periodic(9, 1), periodic(12, 1)]
   alone = Comparison(SlackTable(tasks), [tap(9, 4)], job => tasks[job.level].budget)
   expect alone.slack_stealing.finish_times == [19] and alone.background.finish_times == [21]
   second = Comparison(SlackTable(tasks), [tap(3, 3), tap(9, 4)], job => tasks[job.level].budget)
@@ -129,22 +125,6 @@ fn outcomes(slack_table: SlackTable, taps: [Tap], job_time: pure fn(Job) -> Int)
 expect Run(SlackTable([door]), :slack_stealing, [], _ => 6) == Run {}
 expect Run(SlackTable([]), :background, [tap(9, 50), tap(20, 1)], _ => 1).finish_times == [59, 60]
 
-// A mix of bursts and quiet stretches, some of which last for several cycles.
-fn random_taps(edit rng: random.Rng) -> List<Tap> {
-  var taps = List<Tap>(), arrival = 0
-  for _ in 0..rng.between(1, 20) {
-    arrival += if rng.chance(0.2) { rng.below(400) } else { rng.below(6) }
-    taps.push(tap(arrival, rng.between(1, 8)))
-  }
-
-  taps
-}
-
-fn random_job_time(tasks: [Task], seed: u32, job: Job) -> Int {
-  var rng = random.stream(seed, job.number * tasks.size + job.level)
-  rng.between(1, tasks[job.level].budget)
-}
-
 // Goes through every tick, and skips nothing.
 fn played_finish_times(
   tasks: [Task],
@@ -183,7 +163,7 @@ fn played_finish_times(
 }
 
 fn plain_finish_times(tasks: [Task], policy: Policy, taps: [Tap], seed: u32) -> List<Int> {
-  played_finish_times(tasks, policy, taps, job => random_job_time(tasks, seed, job))
+  played_finish_times(tasks, policy, taps, job => uniform_job_time(tasks, seed, job))
 }
 
 // Tasks whose budgets fill the whole processor, in a cycle of 12 ticks.
@@ -199,11 +179,6 @@ fn random_full_tasks(edit rng: random.Rng) -> List<Task> {
   free = 12 - tasks.sum(task => 12 / task.period * task.budget)
   if free > 0 { tasks.push(Task { period: 12, budget: free, deadline: 12 }) }
   tasks
-}
-
-// The finish times, or the reason why there are none.
-fn outcome(finish_times: fn() -> List<Int> fails RunError) -> Text {
-  "{finish_times()}" catch e { "{e}" }
 }
 
 fn expect_same_starving(tasks: [Task], taps: [Tap], job_time: pure fn(Job) -> Int) {
@@ -241,10 +216,10 @@ test "both policies starve the same tap or none, just when the model does" (seed
 test "runs agree with the model, and stealing never makes a tap later" (seed: u32) {
   var rng = random.new(seed)
   tasks = random_tasks(edit rng)
-  taps = random_taps(edit rng)
+  taps = random_short_taps(edit rng)
   var runs = List<Run>()
   for policy in [Policy.slack_stealing, :background] {
-    run = Run(SlackTable(tasks), policy, taps, job => random_job_time(tasks, seed, job)) catch e {
+    run = Run(SlackTable(tasks), policy, taps, job => uniform_job_time(tasks, seed, job)) catch e {
       // Only a set whose budgets fill the whole processor may starve a tap.
       expect e is :starved(_) and tasks.sum(task => 120 / task.period * task.budget) == 120
       return
@@ -257,8 +232,6 @@ test "runs agree with the model, and stealing never makes a tap later" (seed: u3
 
   for index in 0..taps.size { expect 0 <= runs[0].delays[index] <= runs[1].delays[index] }
 }
-
-fn limited(arrival: Size, work: Ticks, limit: Ticks) -> Tap { Tap { arrival, work, limit } }
 
 fn promised(number: Size, promise: Size) -> Admission? { Admission { number, promise } }
 
@@ -320,10 +293,7 @@ test "a tap that's turned away doesn't save another from starving" {
 }
 
 test "a tap is turned away if an early finish could make it late" {
-  slack_table = SlackTable([(20, 5), (15, 3), (20, 3)].map(((period, budget)) => {
-    Task { period, budget, deadline: period }
-  }))
-
+  slack_table = SlackTable([periodic(20, 5), periodic(15, 3), periodic(20, 3)])
   (third, end) = each((3, 28), (1, 31))
   times = [5, 3, third]
   expect Run(slack_table, :slack_stealing, [tap(0, 14)], job => times[job.level]).finish_times
@@ -370,11 +340,11 @@ test "admitted taps keep their promises, and finish as if the others had never c
 ) {
   var rng = random.new(seed)
   tasks = random_tasks(edit rng)
-  taps = random_taps(edit rng).map(plain => {
+  taps = random_short_taps(edit rng).map(plain => {
     if rng.chance(0.8) { Tap { ..plain, limit: rng.between(1, 40) } } else { plain }
   })
 
-  run = Run(SlackTable(tasks), policy, taps, job => random_job_time(tasks, seed, job)) catch e {
+  run = Run(SlackTable(tasks), policy, taps, job => uniform_job_time(tasks, seed, job)) catch e {
     expect e is :starved(index) and taps[index].limit is none and SlackTable(tasks).is_full()
     return
   }
@@ -397,7 +367,7 @@ test "admitted taps keep their promises, and finish as if the others had never c
   }
 
   expect run.finish_times == plain_finish_times(tasks, policy, admitted, seed)
-  again = Run(SlackTable(tasks), policy, admitted, job => random_job_time(tasks, seed, job))
+  again = Run(SlackTable(tasks), policy, admitted, job => uniform_job_time(tasks, seed, job))
   for number, end in plain_finish_times(tasks, :background, admitted, seed) {
     expect run.finish_times[number] <= end and again.admission(number) == admissions[number]
   }

@@ -1,6 +1,6 @@
 // Which way a Run is made.
 import random
-import ./model { random_wide_tasks, tasks_with_periods }
+import ./samples { random_wide_tasks, tasks_with_periods }
 import ./task { Task }
 
 fn expect_replay_only_if_full(tasks: [Task]) {

@@ -1,9 +1,7 @@
 import random
-import ./model { Model, random_tasks, random_wide_tasks }
+import ./model { Model }
 import ./plain_table { plain_rows }
-import ./task { Ticks, max_ticks }
-
-fn periodic(period: Ticks, budget: Ticks) -> Task { Task { period, budget, deadline: period } }
+import ./samples { periodic, random_tasks, random_wide_tasks }
 
 test "a table that was worked out by hand" {
   // The first task runs in ticks 0, 4, 8, 12 and 16, so it leaves 4, 9 and 13 ticks free before

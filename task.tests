@@ -1,4 +1,5 @@
-import ./model { Model, tasks_with_periods }
+import ./model { Model }
+import ./samples { tasks_with_periods }
 
 const sensor = Task { period: 4, budget: 1, deadline: 4 }
 
