@@ -83,18 +83,6 @@ fn expected_work(plain: Model, policy: Policy, oldest_tap: Size?) -> Work {
   job(level, plain.ended[level])
 }
 
-// Does a tick of some work in the model.
-fn follow(edit plain: Model, work: Work, is_finished: Bool) {
-  if work is :job(Job { level, .. }) {
-    plain.run_job(
-      level,
-      if is_finished { plain.used[level] + 1 } else { plain.tasks[level].budget },
-    )
-  } else {
-    plain.now += 1
-  }
-}
-
 fn expect_exact_slack(kernel: Kernel, plain: Model) {
   expect kernel.now == plain.now
   for level in 0..plain.tasks.size {
@@ -115,7 +103,7 @@ test "the kernel agrees with the model in every tick of a random run" (seed: u32
     is_finished = rng.chance(0.5)
     for tick in 1..=ticks {
       expect decision.work == expected_work(plain, policy, queue.first())
-      follow(edit plain, decision.work, is_finished and tick == ticks)
+      plain.follow(decision.work, is_finished and tick == ticks)
     }
 
     kernel.advance(ticks, is_finished)
@@ -124,7 +112,7 @@ test "the kernel agrees with the model in every tick of a random run" (seed: u32
   }
 }
 
-test "it makes the plain kernel's decisions, with many levels and long periods" (
+test "the kernel makes the plain kernel's decisions, with many levels and long periods" (
   seed: u32,
   policy: Policy,
   has_offers: Bool,
@@ -194,7 +182,7 @@ fn check_every_run(slack_table: SlackTable, policy: Policy) {
     for is_finished in [false, true] {
       var next_kernel = copy kernel, next_plain = copy plain
       next_kernel.advance(1, is_finished)
-      follow(edit next_plain, work, is_finished)
+      next_plain.follow(work, is_finished)
       pending.push((next_kernel, next_plain))
     }
   }
@@ -216,7 +204,10 @@ test "no pattern of taps and early finishes makes a small set miss a deadline" {
   check_every_run(SlackTable([first]), policy)
 }
 
-test "no pattern makes a random set of up to five tasks miss one" (seed: u32, policy: Policy) {
+test "no pattern makes a random set of up to five tasks miss a deadline" (
+  seed: u32,
+  policy: Policy,
+) {
   var rng = random.new(seed)
   check_every_run(SlackTable(random_tasks(edit rng)), policy)
 }

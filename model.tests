@@ -1,6 +1,6 @@
 // A slow, plain model of the schedule, which goes one tick at a time. It has no table and no
 // counters, and calls none of the package's code.
-import ./decisions { Policy }
+import ./decisions { Job, Policy, Work }
 import ./task { Task }
 
 // A set of tasks at the start of a tick. For each task, `ended` counts the jobs that are over, and
@@ -27,6 +27,15 @@ pub fn Model.run_job(edit self, level: Int, needed: Int) {
   if @used[level] == needed {
     @ended[level] += 1
     @used[level] = 0
+  }
+}
+
+// Does a tick of some work. A job takes its whole budget, unless `is_finished` ends it here.
+pub fn Model.follow(edit self, work: Work, is_finished: Bool) {
+  if work is :job(Job { level, .. }) {
+    @run_job(level, if is_finished { @used[level] + 1 } else { @tasks[level].budget })
+  } else {
+    @now += 1
   }
 }
 

@@ -2,7 +2,8 @@ import random
 import ./decisions { Decision, Policy }
 import ./kernel { Admission, Kernel }
 import ./model { Model }
-import ./samples { periodic, random_tasks, random_wide_tasks }
+import ./pair { Pair, promise_for, random_state }
+import ./samples { is_harmonic, periodic, random_harmonic_tasks, random_tasks, random_wide_tasks }
 
 test "a tap that's turned away takes no number, and one that's admitted gets just its work" {
   var kernel = Kernel(SlackTable([periodic(10, 6)]))
@@ -45,48 +46,6 @@ test "with no tasks, the longest tap meets the longest limit" {
   expect kernel.offer_tap(1, limit: max_ticks) is none
 }
 
-// A kernel and the model, in the same state.
-type Pair { kernel: Kernel, plain: Model }
-
-fn Pair.tick(edit self, is_finished: Bool) {
-  if @kernel.decide().work is :job(job) {
-    level = job.level
-    @plain.run_job(
-      level,
-      if is_finished { @plain.used[level] + 1 } else { @plain.tasks[level].budget },
-    )
-  } else {
-    @plain.now += 1
-  }
-
-  @kernel.advance(1, is_finished)
-}
-
-// Some state with no tap waiting, after taps have held up the jobs, and jobs have finished early.
-fn random_state(edit rng: random.Rng, tasks: [Task], policy: Policy) -> Pair {
-  var pair = Pair { kernel: Kernel(SlackTable(tasks), policy), plain: Model(tasks) }
-  var chosen = copy pair
-  (tap_chance, finish_chance) = (rng.float(), rng.float() / 2.0)
-  for _ in 0..rng.below(150) {
-    if not pair.kernel.has_waiting_tap() and rng.chance(tap_chance) { _ = pair.kernel.offer_tap(1) }
-    pair.tick(rng.chance(finish_chance))
-    if not pair.kernel.has_waiting_tap() { chosen = pair }
-  }
-
-  chosen
-}
-
-// What a tap would be promised with the longest limit. The tightest one has to give the same.
-fn promise_for(kernel: Kernel, work: Ticks) -> Int? {
-  var patient = copy kernel, hurried = copy kernel
-  promise = try patient.offer_tap(work, limit: max_ticks)?.promise
-  limit = promise - kernel.now
-  if limit > 1 { expect hurried.offer_tap(work, limit: limit - 1) is none }
-  expect hurried == kernel
-  expect hurried.offer_tap(work, limit)?.promise == promise
-  promise
-}
-
 const most_work = 20
 
 test "background service promises the whole-budget time" (seed: u32) {
@@ -116,12 +75,6 @@ fn worst_times(take pair: Pair, work: Ticks) -> List<Int> {
   }
 
   worst
-}
-
-fn is_harmonic(tasks: [Task]) -> Bool {
-  every level, task in tasks {
-    task.deadline == task.period and tasks[..level].all(above => task.period % above.period == 0)
-  }
 }
 
 // Tries taps of every length against all that's asked of slack stealing's promise.
@@ -158,7 +111,7 @@ test "no early finish breaks a promise, and none is later than background servic
 }
 
 // Such sets are too rare to be drawn at random.
-test "nor in the sets where stealing sooner can finish a tap later" {
+test "promises hold in the sets where stealing sooner can finish a tap later" {
   tasks = each<List<Task>>(
     [periodic(20, 5), periodic(15, 3), periodic(20, 3)],
     [periodic(8, 1), periodic(12, 4), periodic(9, 1), periodic(12, 1)],
@@ -168,17 +121,6 @@ test "nor in the sets where stealing sooner can finish a tap later" {
 
   var rng = random.new(each(0..25))
   check_promises(random_state(edit rng, tasks, :slack_stealing))
-}
-
-fn random_harmonic_tasks(edit rng: random.Rng) -> List<Task> {
-  var tasks = List<Task>(), period = rng.between(1, 6)
-  while period <= 36 and tasks.size < 5 {
-    task = periodic(period, rng.between(1, period.ceil_div(3)))
-    if task.fits_below(tasks) { tasks.push(task) }
-    period *= rng.between(1, 3)
-  }
-
-  tasks
 }
 
 test "with periods that divide each other, the promise is the whole-budget time" (seed: u32) {
@@ -240,92 +182,5 @@ test "promises are kept in a random run, with taps of every kind" (seed: u32, po
       rng.chance(finish_chance),
     )
     for promise in promises[oldest..] { expect kernel.now <= (promise else kernel.now) }
-  }
-}
-
-// What a waiting tap has been told. `due` is its arrival plus its limit.
-type Passenger { work_left: Int, promise: Int?, due: Int }
-
-// Whether the oldest tap should get more work, if the taps' next ticks can be promised by `times`.
-fn should_grant(queue: [Passenger], work: Int, times: [Int]) -> Bool {
-  every at, passenger in queue {
-    end = times.get(queue[..=at].sum(ahead => ahead.work_left) + work - 1) else Int.max_value()
-    passenger.promise is none
-      or end <= if at == 0 { passenger.due } else { passenger.promise else 0 }
-  }
-}
-
-// Checks the answers to requests of several sizes. `single` is in the same state as the pair's
-// kernel, except that its queue holds just one tick of work.
-fn check_requests(pair: Pair, policy: Policy, single: Kernel, queue: [Passenger]) {
-  most = queue.sum(passenger => passenger.work_left) + 6
-  whole = pair.plain.whole_budget_times(policy, most)
-
-  // The first tick's time is never looked at, since a request always leaves at least two.
-  var promised: List<Int> = [0]
-  for more in 1..most { promised.push(promise_for(single, more) else break) }
-
-  for work in 1..=6 {
-    var kernel = copy pair.kernel
-    answer = kernel.extend_tap(kernel.taps_finished, work)
-    expect (answer is not none) == should_grant(queue, work, promised)
-
-    // Where promises are exact, a request is only refused if it really could make a tap late.
-    if policy is :background or is_harmonic(pair.plain.tasks) {
-      expect (answer is not none) == should_grant(queue, work, whole)
-    }
-
-    if answer is some(Admission { promise, .. }) {
-      expect promise == queue[0].promise.map(_ => promised[queue[0].work_left + work - 1])
-      expect should_grant(queue, work, whole)
-    } else {
-      expect kernel == pair.kernel
-    }
-  }
-}
-
-test "requests get the model's answers, and each tap just its work, by its promise" (
-  seed: u32,
-  policy: Policy,
-) {
-  var rng = random.new(seed)
-  tasks = if rng.chance(0.5) { random_tasks(edit rng) } else { random_harmonic_tasks(edit rng) }
-  var pair = random_state(edit rng, tasks, policy), single = copy pair.kernel
-  var queue = List<Passenger>()
-  finish_chance = rng.float() / 2.0
-  for _ in 0..80 {
-    while queue.size < 4 and rng.chance(0.2) {
-      work = rng.between(1, 5)
-      limit: Ticks? = if rng.chance(0.7) { rng.between(1, 60) } else { none }
-      admission = pair.kernel.offer_tap(work, limit) else continue
-      due = pair.kernel.now + (limit else 0)
-      queue.push(Passenger { work_left: work, promise: admission.promise, due })
-    }
-
-    if not queue.is_empty() and not single.has_waiting_tap() { _ = single.offer_tap(1) }
-    if not queue.is_empty() and queue[0].work_left < 8 and rng.chance(0.2) {
-      check_requests(pair, policy, single, queue)
-      work = rng.between(1, 3)
-      if pair.kernel.extend_tap(pair.kernel.taps_finished, work) is some(admission) {
-        queue[0].work_left += work
-        queue[0].promise = admission.promise
-      }
-    }
-
-    decision = pair.kernel.decide()
-    is_finished = rng.chance(finish_chance)
-    pair.tick(is_finished)
-    single.advance(1, is_finished)
-    for passenger in queue {
-      expect pair.kernel.now <= (passenger.promise else pair.kernel.now)
-    }
-
-    if decision.work is :tap(_) {
-      expect decision.ticks <= queue[0].work_left
-      queue[0].work_left -= 1
-      if is_finished or queue[0].work_left == 0 { _ = queue.remove(0) }
-    }
-
-    expect pair.kernel.taps_arrived - pair.kernel.taps_finished == queue.size
   }
 }

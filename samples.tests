@@ -62,6 +62,23 @@ pub fn random_wide_tasks(edit rng: random.Rng) -> List<Task> {
   tasks
 }
 
+pub fn is_harmonic(tasks: [Task]) -> Bool {
+  every level, task in tasks {
+    task.deadline == task.period and tasks[..level].all(above => task.period % above.period == 0)
+  }
+}
+
+pub fn random_harmonic_tasks(edit rng: random.Rng) -> List<Task> {
+  var tasks = List<Task>(), period = rng.between(1, 6)
+  while period <= 36 and tasks.size < 5 {
+    task = periodic(period, rng.between(1, period.ceil_div(3)))
+    if task.fits_below(tasks) { tasks.push(task) }
+    period *= rng.between(1, 3)
+  }
+
+  tasks
+}
+
 // A mix of bursts and quiet stretches, some of which last for several cycles.
 pub fn random_short_taps(edit rng: random.Rng) -> List<Tap> {
   var taps = List<Tap>(), arrival = 0

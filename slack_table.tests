@@ -22,6 +22,11 @@ expect SlackTable([periodic(4, 2), periodic(2, 1)]) fails :misses_deadline(1)
 expect SlackTable([periodic(4, 5)]) fails :misses_deadline(0)
 expect SlackTable([Task { period: 4, budget: 1, deadline: 5 }]) fails :deadline_after_period(0)
 
+fn refusal_of(tasks: [Task], max_entries: EntryLimit = default_max_entries) -> Text {
+  _ = SlackTable(tasks, max_entries) catch e { return "{e}" }
+  "accepted"
+}
+
 test "a refusal blames the first task that's at fault" {
   expect refusal_of([periodic(10, 6), Task { period: 10, budget: 5, deadline: 11 }])
     == "task 1 has a deadline that's longer than its period"
@@ -46,17 +51,14 @@ test "a table may have as many entries as the limit, and no more" {
   expect SlackTable(tasks, max_entries: 84) fails :too_large(84)
 }
 
-test "so may a table of any number of levels" (seed: u32) {
+test "a table of any number of levels is accepted exactly if its entries are within the limit" (
+  seed: u32,
+) {
   var rng = random.new(seed)
   tasks = random_wide_tasks(edit rng)
   needed = plain_rows(tasks).sum(row => row.gains.size)
   expect SlackTable(tasks, max_entries: needed).entry_count() == needed
   expect SlackTable(tasks, max_entries: needed - 1) fails :too_large(_)
-}
-
-fn refusal_of(tasks: [Task], max_entries: EntryLimit = default_max_entries) -> Text {
-  _ = SlackTable(tasks, max_entries) catch e { return "{e}" }
-  "accepted"
 }
 
 test "1 kHz, 60 Hz and 30 Hz are refused with a hint, and accepted if a period moves by a tick" {
@@ -128,7 +130,7 @@ test "a row adds up to the time that's idle at its level before each deadline" (
   expect_rows_match_idle_time(random_tasks(edit rng))
 }
 
-test "so do the long rows of busy tasks whose periods have no common factor" {
+test "long rows add up to the idle time, for busy tasks whose periods have no common factor" {
   expect_rows_match_idle_time([periodic(13, 4), periodic(37, 12), periodic(401, 135)])
   expect_rows_match_idle_time([periodic(2, 1), periodic(3, 1), periodic(7, 1), periodic(43, 1)])
 }
@@ -139,7 +141,7 @@ test "rows are the plain ones, with periods of any length" (seed: u32) {
   expect SlackTable(tasks).rows == plain_rows(tasks)
 }
 
-test "so are rows of several blocks, whose readings wrap many times" {
+test "rows of several blocks are the plain ones, though their readings wrap many times" {
   unit = 10_000_000
   tasks = [
     periodic(73 * unit, 20 * unit + 1),

@@ -1,8 +1,11 @@
 // Requests for more work. Most use one task, whose jobs leave 4 ticks free in every 10.
+import random
 import ./decisions { Decision, Policy }
 import ./kernel { Admission, Kernel }
-import ./samples { door }
+import ./pair { Pair, promise_for, random_state }
+import ./samples { door, is_harmonic, random_harmonic_tasks, random_tasks }
 import ./slack_table { SlackTable }
+import ./task { Ticks }
 
 fn gate(policy: Policy = :slack_stealing) -> Kernel { Kernel(SlackTable([door]), policy) }
 
@@ -143,6 +146,93 @@ test "a request is granted if every promise behind has room for it" {
   expect finish_times(kernel) == [4, 11]
 }
 
+// What a waiting tap has been told. `due` is its arrival plus its limit.
+type Passenger { work_left: Int, promise: Int?, due: Int }
+
+// Whether the oldest tap should get more work, if the taps' next ticks can be promised by `times`.
+fn should_grant(queue: [Passenger], work: Int, times: [Int]) -> Bool {
+  every at, passenger in queue {
+    end = times.get(queue[..=at].sum(ahead => ahead.work_left) + work - 1) else Int.max_value()
+    passenger.promise is none
+      or end <= if at == 0 { passenger.due } else { passenger.promise else 0 }
+  }
+}
+
+// Checks the answers to requests of several sizes. `single` is in the same state as the pair's
+// kernel, except that its queue holds just one tick of work.
+fn check_requests(pair: Pair, policy: Policy, single: Kernel, queue: [Passenger]) {
+  most = queue.sum(passenger => passenger.work_left) + 6
+  whole = pair.plain.whole_budget_times(policy, most)
+
+  // The first tick's time is never looked at, since a request always leaves at least two.
+  var promised: List<Int> = [0]
+  for more in 1..most { promised.push(promise_for(single, more) else break) }
+
+  for work in 1..=6 {
+    var kernel = copy pair.kernel
+    answer = kernel.extend_tap(kernel.taps_finished, work)
+    expect (answer is not none) == should_grant(queue, work, promised)
+
+    // Where promises are exact, a request is only refused if it really could make a tap late.
+    if policy is :background or is_harmonic(pair.plain.tasks) {
+      expect (answer is not none) == should_grant(queue, work, whole)
+    }
+
+    if answer is some(Admission { promise, .. }) {
+      expect promise == queue[0].promise.map(_ => promised[queue[0].work_left + work - 1])
+      expect should_grant(queue, work, whole)
+    } else {
+      expect kernel == pair.kernel
+    }
+  }
+}
+
+test "requests get the model's answers, and each tap just its work, by its promise" (
+  seed: u32,
+  policy: Policy,
+) {
+  var rng = random.new(seed)
+  tasks = if rng.chance(0.5) { random_tasks(edit rng) } else { random_harmonic_tasks(edit rng) }
+  var pair = random_state(edit rng, tasks, policy), single = copy pair.kernel
+  var queue = List<Passenger>()
+  finish_chance = rng.float() / 2.0
+  for _ in 0..80 {
+    while queue.size < 4 and rng.chance(0.2) {
+      work = rng.between(1, 5)
+      limit: Ticks? = if rng.chance(0.7) { rng.between(1, 60) } else { none }
+      admission = pair.kernel.offer_tap(work, limit) else continue
+      due = pair.kernel.now + (limit else 0)
+      queue.push(Passenger { work_left: work, promise: admission.promise, due })
+    }
+
+    if not queue.is_empty() and not single.has_waiting_tap() { _ = single.offer_tap(1) }
+    if not queue.is_empty() and queue[0].work_left < 8 and rng.chance(0.2) {
+      check_requests(pair, policy, single, queue)
+      work = rng.between(1, 3)
+      if pair.kernel.extend_tap(pair.kernel.taps_finished, work) is some(admission) {
+        queue[0].work_left += work
+        queue[0].promise = admission.promise
+      }
+    }
+
+    decision = pair.kernel.decide()
+    is_finished = rng.chance(finish_chance)
+    pair.tick(is_finished)
+    single.advance(1, is_finished)
+    for passenger in queue {
+      expect pair.kernel.now <= (passenger.promise else pair.kernel.now)
+    }
+
+    if decision.work is :tap(_) {
+      expect decision.ticks <= queue[0].work_left
+      queue[0].work_left -= 1
+      if is_finished or queue[0].work_left == 0 { _ = queue.remove(0) }
+    }
+
+    expect pair.kernel.taps_arrived - pair.kernel.taps_finished == queue.size
+  }
+}
+
 test "a million taps with no promises can each ask for more" {
   var kernel = gate()
   for _ in 0..1_000_000 { _ = kernel.offer_tap(1) }
@@ -156,7 +246,7 @@ test "a million taps with no promises can each ask for more" {
 }
 
 // This would run out of time if each request went through the queue.
-test "so can any tap with no promise behind it, whatever came before" {
+test "a request is quick in any long queue with no promise behind it, whatever came before" {
   var kernel = gate(each(Policy.all))
   for _ in 0..each(0, 2) { _ = kernel.offer_tap(1, limit: 100) }
 
