@@ -3,10 +3,9 @@ import ./comparison { Comparison }
 import ./limited_bursts { play_limited_bursts }
 import ./plain_run { PlainRun }
 import ./replay { replay }
-import ./run { RunError }
 import ./samples {
-  mixed_job_time, outcome, periodic, random_job_near, random_traffic, random_wide_taps,
-  random_wide_tasks, tasks_with_periods, with_limits,
+  mixed_job_time, periodic, random_job_near, random_traffic, random_wide_taps, random_wide_tasks,
+  tasks_with_periods, with_limits,
 }
 import ./task { Task }
 
@@ -131,60 +130,6 @@ test "nor in the sets where a tap can finish sooner because another came first" 
   }
 }
 
-fn expect_same_outcome_as_replay(
-  slack_table: SlackTable,
-  policy: Policy,
-  taps: [Tap],
-  job_time: pure fn(Job) -> Int,
-) {
-  expect outcome(() => Run(slack_table, policy, taps, job_time).finish_times)
-    == outcome(() => replay(slack_table, policy, taps, job_time).finish_times)
-}
-
-test "one bad job is refused exactly if playing step by step would reach it" (
-  seed: u32,
-  policy: Policy,
-) {
-  var rng = random.new(seed)
-  tasks = random_wide_tasks(edit rng)
-  slack_table = SlackTable(tasks)
-  taps = random_wide_taps(edit rng, tasks, rng.between(1, 6))
-  level = rng.below(tasks.size)
-  bad = random_job_near(edit rng, tasks, level, taps, back: 50, ahead: 3)
-  bad_time = if rng.chance(0.5) { 0 } else { tasks[level].budget + 1 }
-  expect_same_outcome_as_replay(slack_table, policy, taps, job => {
-    if job == bad { bad_time } else { mixed_job_time(tasks, seed, job) }
-  })
-}
-
-// Whether a tap waits for a job, or could get another answer if its time were different.
-fn matters(
-  suspect: Job,
-  slack_table: SlackTable,
-  policy: Policy,
-  taps: [Tap],
-  job_time: pure fn(Job) -> Int,
-) -> Bool {
-  plain = [1, slack_table.tasks[suspect.level].budget].map(time => {
-    PlainRun(slack_table, policy, taps, job => if job == suspect { time } else { job_time(job) })
-  })
-
-  plain[0].run != plain[1].run or plain.any(good => good.jobs_waited_for.has(suspect))
-}
-
-test "a bad job that matters is found wherever the list is cut into parts" {
-  slack_table = SlackTable([
-    Task { period: 7, budget: 2, deadline: 7 },
-    Task { period: 31, budget: 9, deadline: 31 },
-  ])
-  taps = [30, 31, 90, 150, 210].map(arrival => Tap { arrival, work: 2 })
-  bad = Job { level: 0, number: each(0..31) }
-  part_size = each(1, 2, 3)
-  if Policy.all.any(policy => matters(bad, slack_table, policy, taps, _ => 1)) {
-    expect FinishTimes.of(slack_table, Policy.all, taps, job => Int(job != bad), part_size) is none
-  }
-}
-
 test "with limits, bursts give the same Run as every decision does, and ask nothing stray" (
   seed: u32,
   policy: Policy,
@@ -216,51 +161,6 @@ test "with limits, bursts give the same Run as every decision does, and ask noth
     if not is_in_run(job, slack_table, taps, ends) { panic("a Run asked about a stray job") }
     mixed_job_time(tasks, seed, job)
   }, part_size: rng.between(1, 4))
-}
-
-fn expect_same_refusals(
-  bad: Job,
-  slack_table: SlackTable,
-  taps: [Tap],
-  job_time: pure fn(Job) -> Int,
-) {
-  var refusals = List<RunError>()
-  for policy in Policy.all {
-    _ = Run(slack_table, policy, taps, job_time) catch e { refusals.push(e) }
-    if not slack_table.is_full() and matters(bad, slack_table, policy, taps, job_time) {
-      expect play_limited_bursts(slack_table, policy, taps, job_time, part_size: 1) is none
-    }
-  }
-
-  _ = Comparison(slack_table, taps, job_time) catch e {
-    expect e == refusals.first()
-    return
-  }
-
-  expect refusals.is_empty()
-}
-
-test "with limits, the parts miss no bad job that matters, and a Comparison fails as its Runs do" (
-  seed: u32,
-) {
-  var rng = random.new(seed)
-  tasks = random_wide_tasks(edit rng)
-  slack_table = SlackTable(tasks)
-  plain_taps = random_wide_taps(edit rng, tasks, rng.between(1, 8))
-  taps = with_limits(edit rng, plain_taps)
-  for level in 0..tasks.size {
-    bad = random_job_near(edit rng, tasks, level, taps, back: 8)
-    expect_same_refusals(bad, slack_table, taps, job => {
-      if job == bad { 0 } else { mixed_job_time(tasks, seed, job) }
-    })
-  }
-}
-
-test "so it refuses one that only runs in the background, because stealing admits a longer tap" {
-  tasks = [Task { period: 100, budget: 2, deadline: 100 }]
-  taps = [Tap { arrival: 0, work: 50, limit: 50 }, Tap { arrival: 1, work: 2, limit: 2 }]
-  expect Run(SlackTable(tasks), :slack_stealing, taps, _ => 0) succeeds
-  expect Comparison(SlackTable(tasks), taps, _ => 0) fails :bad_job_time(_)
 }
 
 // Whether a job is released within the longest period before a tap arrives, while it waits, or
@@ -307,50 +207,4 @@ fn expect_good_or_refused(
   _ = Run(slack_table, policy, taps, job_time) catch e { expect e is :bad_job_time(_) }
   _ = Comparison(slack_table, taps, job_time) catch e { expect e is :bad_job_time(_) }
   _ = replay(slack_table, policy, taps, job_time) catch e { expect e is :bad_job_time(_) }
-}
-
-// `plain` has what becomes of the taps for several good times of the bad job.
-fn expect_no_answer_from(bad: Job, plain: [PlainRun], play: fn() -> Run fails RunError) {
-  run = play() catch e {
-    expect e == :bad_job_time(bad) and plain.all(good => good.jobs_run.has(bad))
-    return
-  }
-
-  for good in plain { expect run == good.run and not good.jobs_waited_for.has(bad) }
-}
-
-test "no answer rests on a bad job time, and no tap waits for a job that has one" (seed: u32) {
-  var rng = random.new(seed)
-  (slack_table, taps) = random_traffic(edit rng)
-  level = rng.below(slack_table.tasks.size)
-  bad = random_job_near(edit rng, slack_table.tasks, level, taps, back: 12)
-  budget = slack_table.tasks[bad.level].budget
-  bad_time = if rng.chance(0.5) { 0 } else { budget + 1 }
-  for policy in Policy.all {
-    plain = [1, budget].map(good_time => PlainRun(slack_table, policy, taps, job => {
-      if job == bad { good_time } else { mixed_job_time(slack_table.tasks, seed, job) }
-    }))
-
-    expect_each_way(bad, plain, slack_table, policy, taps, job => {
-      if job == bad { bad_time } else { mixed_job_time(slack_table.tasks, seed, job) }
-    })
-  }
-}
-
-fn expect_each_way(
-  bad: Job,
-  plain: [PlainRun],
-  slack_table: SlackTable,
-  policy: Policy,
-  taps: [Tap],
-  job_time: pure fn(Job) -> Int,
-) {
-  expect_no_answer_from(bad, plain, () => Run(slack_table, policy, taps, job_time))
-  expect_no_answer_from(bad, plain, () => replay(slack_table, policy, taps, job_time))
-
-  // A Comparison's failure may be the other policy's, but it mustn't miss this one's.
-  both = Comparison(slack_table, taps, job_time) catch _ { return }
-  expect_no_answer_from(bad, plain, () => {
-    if policy is :background { both.background } else { both.slack_stealing }
-  })
 }

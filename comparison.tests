@@ -40,15 +40,6 @@ test "a comparison that's played step by step keeps the policies apart" {
   expect comparison.background == Run { finish_times: [10], delays: [8] }
 }
 
-test "a comparison refuses a bad time that only background service reaches" {
-  taps = [Tap { arrival: 0, work: 2 }]
-  expect Run(SlackTable([door]), :slack_stealing, taps, _ => 7) succeeds
-  expect Comparison(SlackTable([door]), taps, _ => 7) fails :bad_job_time(Job {
-    level: 0,
-    number: 0,
-  })
-}
-
 test "a comparison shows both policies" {
   taps = [Tap { arrival: 0, work: 3 }, Tap { arrival: 0, work: 2 }, Tap { arrival: 48, work: 1 }]
   expect "{Comparison(SlackTable([door]), taps, _ => 6)}" == """

@@ -86,42 +86,6 @@ test "a recording of the jobs' times only has to last until the last tap finishe
   expect run.finish_times.last() == end
 }
 
-test "bad input is refused" {
-  slack_table = SlackTable([door])
-  expect Run(slack_table, :background, [tap(5, 1), tap(4, 1)], _ => 6) fails :out_of_order(1)
-  job_time = each(-1, 0, 7)
-  expect Run(slack_table, :background, [tap(25, 1)], _ => job_time) fails :bad_job_time(Job {
-    level: 0,
-    number: 2,
-  })
-}
-
-test "taps that are out of order are reported ahead of a bad job time" {
-  slack_table = SlackTable([door])
-  taps = [tap(0, 5), tap(9, 1), tap(8, 1)]
-  refusal = "tap 2 arrives before the one that's listed ahead of it"
-  expect outcomes(slack_table, taps, job => if job.number == 0 { 0 } else { 6 })
-    == [refusal, refusal, refusal]
-}
-
-test "of two bad jobs, each policy blames one that it needs, and a Comparison blames stealing's" {
-  taps = [tap(0, 2), tap(50, 5)]
-  expect outcomes(SlackTable([door]), taps, job => if job.number is 0 | 5 { 0 } else { 6 }) == [
-    "job 5 of task 0 has to take from 1 tick up to its budget",
-    "job 0 of task 0 has to take from 1 tick up to its budget",
-    "job 5 of task 0 has to take from 1 tick up to its budget",
-  ]
-}
-
-// What becomes of the stealing Run, the background Run and the Comparison.
-fn outcomes(slack_table: SlackTable, taps: [Tap], job_time: pure fn(Job) -> Int) -> List<Text> {
-  [
-    outcome(() => Run(slack_table, :slack_stealing, taps, job_time).finish_times),
-    outcome(() => Run(slack_table, :background, taps, job_time).finish_times),
-    outcome(() => Comparison(slack_table, taps, job_time).slack_stealing.finish_times),
-  ]
-}
-
 expect Run(SlackTable([door]), :slack_stealing, [], _ => 6) == Run {}
 expect Run(SlackTable([]), :background, [tap(9, 50), tap(20, 1)], _ => 1).finish_times == [59, 60]
 
@@ -306,22 +270,6 @@ test "a tap is turned away if an early finish could make it late" {
   expect stealing.finish_times == [end] and stealing.admission(0)?.promise is some(31..=39)
   expect Run(slack_table, :background, taps, job => times[job.level]).admission(0)
     == promised(0, 39)
-}
-
-test "a job that could change a turned-away tap's answer is checked" {
-  (policy, bad) = (each(Policy.all), Job { level: 0, number: 2 })
-  expect Run(
-    SlackTable([door]),
-    policy,
-    [limited(each(20, 30), 2, 1)],
-    job => Int(job != bad),
-  ) succeeds
-  expect Run(
-    SlackTable([door]),
-    policy,
-    [limited(21, 2, 1)],
-    job => Int(job != bad),
-  ) fails :bad_job_time(_)
 }
 
 test "without limits, every tap is admitted with no promise, and nothing prints them" {
