@@ -31,7 +31,7 @@ test "a summary's figures are those that counting the delays gives" (small_delay
   expect summary.undelayed_count == delays.size - delays.count(delay => delay > 0)
 }
 
-test "a comparison that's played step by step keeps the policies apart" {
+test "a comparison that's replayed keeps the policies apart" {
   // The budgets fill the processor. The first job gives back two ticks, which a tap can steal at
   // once.
   full = SlackTable([door, Task { period: 10, budget: 4, deadline: 10 }])
