@@ -1,6 +1,7 @@
 // A slow, plain model of the schedule, which goes one tick at a time. It has no table and no
 // counters, and calls none of the package's code.
 import ./decisions { Job, Policy, Work }
+import ./run { RunError, Tap }
 import ./task { Task }
 
 // A set of tasks at the start of a tick. For each task, `ended` counts the jobs that are over, and
@@ -93,4 +94,41 @@ pub fn Model.whole_budget_times(take self, policy: Policy, work: Int) -> List<In
   }
 
   times
+}
+
+// When some admitted taps finish. This goes through every tick, and skips nothing.
+pub fn model_finish_times(
+  tasks: [Task],
+  policy: Policy,
+  taps: [Tap],
+  job_time: pure fn(Job) -> Int,
+) -> List<Int> fails RunError {
+  var plain = Model(tasks), finish_times = List<Int>(), served = 0
+
+  // The cycles in a row in which a tap has waited throughout, and none has had any time.
+  var stalled_cycles = 0, is_stalled = true
+  while taps.get(finish_times.size) is some(oldest) {
+    if stalled_cycles == 2 { fail :starved(finish_times.size) }
+    if oldest.arrival > plain.now { is_stalled = false }
+    if oldest.arrival <= plain.now and plain.lets_tap_run(policy) {
+      is_stalled = false
+      plain.now += 1
+      served += 1
+      if served == oldest.work {
+        finish_times.push(plain.now)
+        served = 0
+      }
+    } else if plain.ready_level() is some(level) {
+      plain.run_job(level, job_time(Job { level, number: plain.ended[level] }))
+    } else {
+      plain.now += 1
+    }
+
+    if tasks.all(task => plain.now % task.period == 0) {
+      stalled_cycles = if is_stalled { stalled_cycles + 1 } else { 0 }
+      is_stalled = true
+    }
+  }
+
+  finish_times
 }
