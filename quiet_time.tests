@@ -1,6 +1,7 @@
 // A Run's time doesn't grow with the quiet time before or between its taps. It asks `job_time`
 // about every job that it works through, so these tests look at which jobs those are.
 import random
+import ./bench/station { gates }
 import ./bursts { FinishTimes }
 import ./comparison { Comparison }
 import ./decisions { Job, Policy }
@@ -21,12 +22,7 @@ const today = 1_799_366_400_000_000
 
 // The benchmark's fifth gate, with a last task that runs once a minute. Its cycle is 674 days.
 fn minute_gate(last_budget: Ticks) -> SlackTable {
-  periods: List<Ticks> = [
-    500, 1_200, 3_300, 7_000, 13_000, 17_000, 45_000, 60_000, 110_000, 250_000, 650_000, 950_000,
-  ]
-
-  tasks = periods.map(period => Task { period, budget: period * 85 / 100 / 12, deadline: period })
-  SlackTable(tasks + [Task { period: minute, budget: last_budget, deadline: minute }])
+  SlackTable(gates[4].tasks() + [Task { period: minute, budget: last_budget, deadline: minute }])
 }
 
 // A job's whole budget. No job that's a minute from every tap should be asked about.

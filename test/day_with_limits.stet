@@ -2,30 +2,15 @@
 // than 1% of the taps be turned away although their whole-budget time meets their limit, and a Run
 // has to tell each tap the same. Background service promises just that time, so it's left out.
 import parallel
-import slackgate { Kernel, Run, SlackTable, Tap, Task, Ticks }
+import slackgate { Kernel, Run, SlackTable, Tap, Ticks }
 import ../bench/station { day_of_taps, gates, job_time, taps_per_day }
+import ./support/processor { Processor }
 
 fn fits_with_whole_budgets(take kernel: Kernel, work: Ticks, limit: Ticks) -> Bool {
   latest = kernel.now + limit
   _ = kernel.offer_tap(work)
   while kernel.has_waiting_tap() { kernel.advance(kernel.decide().ticks) }
   kernel.now <= latest
-}
-
-fn drive_until(edit kernel: Kernel, edit job_left: [Int], tasks: [Task], time: Int) {
-  while kernel.now < time {
-    decision = kernel.decide()
-    most = min(decision.ticks, time - kernel.now)
-    if decision.work is :job(job) {
-      edit left = job_left[job.level]
-      if left == 0 { left = job_time(tasks, job) }
-      ticks = min(left, most)
-      left -= ticks
-      kernel.advance(ticks, is_finished: left == 0)
-    } else {
-      kernel.advance(most)
-    }
-  }
 }
 
 // Returns the number of taps that were turned away although they'd have fitted.
@@ -35,12 +20,13 @@ fn check_gate(index: Size, limit: Ticks) -> Int {
   taps = day_of_taps(index, taps_per_day / gates.size).map(tap => Tap { ..tap, limit })
   run = Run(slack_table, :slack_stealing, taps, job => job_time(tasks, job))
 
-  var kernel = Kernel(slack_table), job_left = List.filled(tasks.size, 0), count = 0
+  var processor = Processor(slack_table, :slack_stealing), count = 0
   for at, tap in taps {
-    drive_until(edit kernel, edit job_left, tasks, tap.arrival)
-    admission = kernel.offer_tap(tap.work, limit)
+    admission = processor.offer(tap)
     if admission != run.admission(at) { panic("a Run and a Kernel told a tap different things") }
-    if admission is none and fits_with_whole_budgets(copy kernel, tap.work, limit) { count += 1 }
+    if admission is none and fits_with_whole_budgets(copy processor.kernel, tap.work, limit) {
+      count += 1
+    }
   }
 
   if count * 100 > taps.size {
