@@ -48,7 +48,7 @@ pub fn Jumper.land_at_cycle_start(self, edit landing: Landing, start: Size) {
 }
 
 // Lands where a workload has just jumped to, in a schedule with no taps.
-pub inline fn Jumper.land_with(self, edit landing: Landing, workload: Workload) {
+pub fn Jumper.land_with(self, edit landing: Landing, workload: Workload) {
   proved require @is_prepared(), workload.is_of(@slack_table.tasks), workload.has_just_jumped()
   claim are_safe(landing.levels, @slack_table, workload.reached)
 
@@ -66,12 +66,7 @@ pub fn Jumper.land_idle_at(self, edit landing: Landing, time: Size) {
 }
 
 // Sets the levels to the state that their jobs have reached.
-inline fn Jumper.resume(
-  self,
-  edit levels: List<Level>,
-  progress: [Progress],
-  now: ProofOnly<Size>,
-) {
+fn Jumper.resume(self, edit levels: List<Level>, progress: [Progress], now: ProofOnly<Size>) {
   spec tasks = @slack_table.tasks
 
   proved require @is_prepared(), progress.size == tasks.size

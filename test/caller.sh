@@ -1,7 +1,7 @@
 #!/bin/sh
-# Adds the package to a new program, and proves the demo there. A caller's `job_time` makes new
-# instances of a Run's code, whose guards have to be proved without this package's claims. If one
-# isn't, the `must` lines here fail the caller's build, though our own proofs pass.
+# Adds the package to a new program, and proves and releases the demo there. A caller's `job_time`
+# makes new instances of a Run's code, whose guards have to be proved without this package's claims.
+# If one isn't, the `must` lines here fail the caller's release, though our own proofs pass.
 set -eu
 
 package=$PWD
@@ -21,3 +21,4 @@ pub proof fn older_names_work(comparison: Comparison, taps: [Tap]) {
 }
 END
 stet prove
+stet release
