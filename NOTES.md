@@ -14,11 +14,9 @@
 11. A tap's answer never rests on a bad job time.
 
 ## Other rules
-- Every task releases its first job at tick 0.
 - The package doesn't look for an order of priorities that would make a set fit.
 - A job that finishes exactly at its deadline is on time.
-- A period, a budget, a deadline, a tap's work and a decision are each from 1 to 2^32 - 1 ticks.
-- The clock ends at tick 2^63 - 2^34 + 3, and `clock_ran_out` names the first tap that hasn't finished.
+- A decision lasts from 1 to 2^32 - 1 ticks.
 - Taps that arrive in the same tick are admitted and served in the order that they're listed, added or offered.
 - A tap that runs out of slack is paused, and keeps its place in the queue.
 - A tap takes whatever slack there is at once, even in the rare case where waiting would finish it sooner. So a tap can finish earlier because another came before it.
