@@ -91,7 +91,7 @@ Admission { number: 0, promise: some(2) }
 ```
 - `kernel.offer_tap(work, limit)` gives the tap's number and any promise, or none if it's turned away. The limit is optional. The tap may finish early, and otherwise ends by itself once it has had its work. While a tap from `add_tap` is unfinished, every tap with a limit is turned away.
 - `run.admission(index)` gives the same for a tap in your list. Its number is its place in `finish_times` and `delays`, which only cover the admitted taps.
-- In a Comparison, each policy admits taps for itself, and the table gains the column "turned away".
+- In a Comparison, each policy admits taps for itself, and if any tap has a limit, the table gains the column "turned away".
 
 Background service promises the tap's **whole-budget time**. That's when it would finish if every job took its whole budget, and it and the taps ahead took all their work. Slack stealing promises its own whole-budget time if every level has the slack for all that work, or if each deadline is its period and each period is a multiple of those above. Elsewhere its promise may be later, since a job that finishes early can delay a tap. So it can turn away a tap, or refuse more work, that would have fitted. If the budgets fill the processor, only the time that jobs have already given back can be promised.
 
@@ -127,16 +127,16 @@ A granted tap keeps its number and its place, and may ask again or finish early.
 - It fails with `out_of_order` exactly if its taps aren't in order of arrival, and `bad_job_time` only blames a job whose time is out of range.
 - While it steals slack for a tap, no job is late and no counter is below zero. A job only runs ahead of that tap while some counter is zero.
 
-That a Run's taps finish in order is checked on every call, and isn't proved for the whole Run.
+That a Run's taps finish in order is checked on every call, and isn't proved for the whole Run. It also checks that it never idles while it serves a burst of taps or resumes a finished job, and panics if any of those checks fails, which would be a bug here. It recurses at most once for each level.
 
 Every loop in the package ends, if your `job_time` does, and nothing overflows or reads out of range. A SlackTable or a Kernel only panics at a caller's mistake that "Limits and failures" lists.
 
 ## What's only tested
-- **A Run's exact finish times and promises, and which taps it turns away, are only tested.** They match those of a Kernel that's driven through every decision. The times also match a model that plays every tick, and finds the slack by trying each delay.
+- **A Run's exact finish times and promises, and which taps it turns away, are only tested.** A Run jumps over the time between taps, to a state that's proved to be safe but not to be the right one. Its answers match those of a Kernel that's driven through every decision. The times also match a model that plays every tick, and finds the slack by trying each delay.
 - **Stealing never makes a tap finish later than background service of the same admitted taps would.**
 - For the same admitted taps and good job times, both policies starve the same tap or none.
 - No tap's answer rests on a bad job time, and no tap waits for a job that has one.
-- Promises match the model's whole-budget times where this page says that they do, and a request is then only refused for lack of time if whole budgets would make a tap late. A promise doesn't depend on the limit, and a granted tap's is the very one that a new tap with that work would get.
+- Promises match the model's whole-budget times where this page says that they do. Under background service, or with periods that divide each other and equal their deadlines, a request is only refused for lack of time if whole budgets would make a tap late. A promise doesn't depend on the limit, and a granted tap's is the very one that a new tap with that work would get.
 - A Run gives the same results without the taps that it turned away.
 - In the benchmark's day, at most 1% of each gate's taps are turned away although their whole-budget time meets their limit.
 - A Run fails with `starved` or `clock_ran_out`, and asks `job_time` about jobs, as the next section says.

@@ -38,7 +38,8 @@ pub fn replay(
 }
 
 // Moves on to `time`, and jumps over the jobs that can make no difference to the state at that
-// time.
+// time. Once no tap is waiting, it jumps over whole cycles, and then over the last one's early
+// jobs.
 fn reach(
   edit player: Player,
   edit jumper: Jumper,
