@@ -117,6 +117,8 @@ fn Start.play(self, taps: [Tap], job_time: pure fn(Job) -> Int) -> Run fails Obs
   for at, tap in taps {
     invariant player.offered == taps[..at] and player.has_limits
     invariant player.kernel.now == if at == 0 { 0 } else { taps[at - 1].arrival }
+
+    // The workload is never ahead of the kernel, so it can always jump to the next arrival.
     invariant workload.is_of(@jumper.slack_table.tasks) and workload.reached <= player.kernel.now
 
     player.play_until_caught_up(tap.arrival, job_time)

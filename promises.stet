@@ -136,6 +136,7 @@ pub fn stealing_promise(
     wanted += most_spent
   }
 
+  // This folder's proof passes without the next step, but a caller's may not.
   prove every end in now..=latest {
     if has_room(levels, tasks, now, work, end) { wanted <= end }
   } by {

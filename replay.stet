@@ -37,9 +37,8 @@ pub fn replay(
   player.into_run()
 }
 
-// Moves on to `time`, and jumps over the jobs that can make no difference to the state at that
-// time. Once no tap is waiting, it jumps over whole cycles, and then over the last one's early
-// jobs.
+// Moves on to `time`. Once no tap is waiting, it jumps over any whole cycles, and then over the
+// jobs of the last one that are too early to make a difference.
 fn reach(
   edit player: Player,
   edit jumper: Jumper,
