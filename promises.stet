@@ -136,7 +136,7 @@ pub fn stealing_promise(
     wanted += most_spent
   }
 
-  // This folder's proof passes without the next step, but a caller's may not.
+  // With every level counted, the promise is no later than any tick with room for the work.
   prove every end in now..=latest {
     if has_room(levels, tasks, now, work, end) { wanted <= end }
   } by {
