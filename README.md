@@ -168,7 +168,7 @@ That a decision takes one pass over the levels is neither proved nor tested, tho
 **Some extreme inputs are slow.**
 - If the tasks above leave almost no time free, `SlackTable` and `Task.fits_below` can take 20 s over a task with a deadline near 2^32 ticks.
 - A Run's time doesn't grow with the quiet time before or between its taps, but it does with the set's longest **busy spell**. That's the longest that the lowest task's job can take from its release to its end. A tap that could arrive during one costs up to about 40 ns for each of its jobs, and a spell can hold billions.
-- A Run takes a minute or two to fail with `starved` if a cycle has a billion jobs, and about a minute to fail with `clock_ran_out`.
+- A Run takes a minute or two to fail with `starved` if a cycle has a billion jobs, and as long to fail with `clock_ran_out`.
 - A promise usually takes a few microseconds. One that spans millions of jobs can take a few milliseconds, and 0.3 s was measured below tasks that leave one tick free in three million. A granted request costs one promise for each promised tap in the queue.
 
 ## Speed
